@@ -1,0 +1,32 @@
+const header = "sheet,cell,value,formula,type\n"
+
+test "cells are gathered by sheet, whatever its case" {
+  sheets = read_sheets(header + "Orders,B2,7.50,=A2*3,\nRates,A1,5,,text\nORDERS,a2,007,,number\n")
+  expect sheets.map(sheet => sheet.name) == ["Orders", "Rates"]
+  expect sheets[0].cells.values() == [
+    Cell { text: "7.50", value: value.of_float(7.5), formula: "=A2*3" },
+    Cell { text: "007", value: value.of_float(7.0) },
+  ]
+  expect sheets[1].cells.get(Address { row: 1, column: 1 })?.value == Value.text("5")
+}
+
+test "the type is optional, and other columns are ignored" {
+  sheets = read_sheets("\u{feff}Formula,Value,Font,Cell,Sheet\r\n,x,bold,A1,S\r\n")
+  expect sheets[0].cells.values() == [Cell { text: "x", value: :text("x") }]
+}
+
+fn problem(text: Str) -> Text {
+  _ = read_sheets(text) catch e { return "{e}" }
+  "none"
+}
+
+test "a damaged export is refused, with its line" {
+  expect problem("") == "line 1: there's no column named sheet"
+  expect problem("sheet,cell,value\n") == "line 1: there's no column named formula"
+  expect problem(header + ",A1,1,,\n") == "line 2: the sheet has no name"
+  expect problem(header + "S,A0,1,,\n") == `line 2: "A0" isn't a cell, such as B2`
+  expect problem(header + "S,A1,1,,\ns,a1,2,,\n") == "line 3: s!A1 is listed twice"
+  expect problem(header + "S,A1,x,,number\n") == `line 2: "x" can't be read as type "number"`
+  expect problem(header + "S,A1,1,,date\n") == `line 2: "1" can't be read as type "date"`
+  expect problem(header + "S,A1,1\n").starts_with("line 2: ")
+}
