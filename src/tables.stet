@@ -1,0 +1,66 @@
+// Turns a sheet into a table, with a record for each row.
+import ./address { Address, ColumnNumber, Row }
+import ./export { Cell, Sheet }
+
+// `cells` has a cell for each record.
+pub data Column { number: ColumnNumber, heading: Cell, cells: List<Cell> }
+
+// `rows` has the source row of each record.
+pub data Table { name: Text, heading_row: Row?, rows: List<Row>, columns: List<Column> }
+
+// Positions in a workbook's list of tables, and in that table's columns.
+pub data ColumnId { table: Size, column: Size }
+
+// Takes the first row for headings if it's mostly typed text. When in doubt the row stays a record.
+pub fn guess_heading_row(sheet: Sheet) -> Row? {
+  first =
+    try sheet.cells.filter_map((at, cell) => if cell.is_empty() { none } else { at.row }).min()
+  var filled = 0, labels = 0
+  for at, cell in sheet.cells {
+    if at.row != first or cell.is_empty() { continue }
+    filled += 1
+    if cell.value is :text(_) and not cell.has_formula() { labels += 1 }
+  }
+
+  if labels * 2 > filled { first } else { none }
+}
+
+pub fn tabulate(sheet: Sheet, heading_row: Row?) -> Table {
+  // Each row but the headings is a record, and nothing else is.
+  claim every at, _ in sheet.cells { result.rows.has(at.row) == (at.row != heading_row) }
+  claim every row in result.rows { sheet.cells.keys().any(at => at.row == row) }
+
+  // No row is a record twice, and the records are in the rows' order.
+  claim every i in 1..result.rows.size { result.rows[i - 1] < result.rows[i] }
+
+  // No column is left out, and each record holds its own row's cells.
+  claim every at, _ in sheet.cells { result.columns.any(column => column.number == at.column) }
+  claim every column in result.columns {
+    column.cells == result.rows.map(row => cell_at(sheet, row, column.number))
+  }
+
+  places = sheet.cells.keys()
+  rows = ascending(places.map(at => at.row).filter(row => row != heading_row))
+  columns = ascending(places.map(at => at.column)).map(number => Column {
+    number,
+    heading: if heading_row is some(row) { cell_at(sheet, row, number) } else { Cell {} },
+    cells: rows.map(row => cell_at(sheet, row, number)),
+  })
+
+  Table { name: sheet.name, heading_row, rows, columns }
+}
+
+fn cell_at(sheet: Sheet, row: Row, column: ColumnNumber) -> Cell {
+  sheet.cells.get(Address { row, column }) else Cell {}
+}
+
+// Sorts the numbers, and drops repeats.
+fn ascending(take numbers: List<Row>) -> List<Row> {
+  claim every i in 1..result.size { result[i - 1] < result[i] }
+  claim every number in old numbers { result.has(number) }
+  claim every number in result { (old numbers).has(number) }
+
+  numbers.sort()
+  numbers.dedup()
+  numbers
+}
