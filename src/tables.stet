@@ -64,3 +64,9 @@ fn ascending(take numbers: List<Row>) -> List<Row> {
   numbers.dedup()
   numbers
 }
+
+// Returns the position of the column with this number, unless the export has nothing in it.
+pub fn Table.find_column(self, number: Int) -> Size? {
+  at = @columns.partition_point(column => column.number < number)
+  if @columns.get(at)?.number == number { at } else { none }
+}
