@@ -1,0 +1,57 @@
+// Calculates a column formula for each record of a table.
+import ./arithmetic
+import ./formula { Formula }
+import ./tables { ColumnId, Table }
+import ./value { Value }
+
+// What each field of each record holds in the new tables.
+pub data Values { tables: List<TableValues> }
+
+pub data TableValues { record_count: Size, columns: List<List<Value>> }
+
+pub fn exported_values(workbook: [Table]) -> Values {
+  Values {
+    tables: workbook.map(table => TableValues {
+      record_count: table.rows.size,
+      columns: table.columns.map(column => column.cells.map(cell => cell.value)),
+    }),
+  }
+}
+
+pub fn Values.of(self, id: ColumnId) -> [Value] { @tables[id.table].columns[id.column] }
+
+// Returns what a column with this formula would show.
+pub fn Values.recalculate(self, table: Size, formula: Formula) -> List<Value> {
+  @evaluate(table, formula).map(result => arithmetic.blank_as_zero(result))
+}
+
+// Returns the value of a formula, or a part of one, in each record.
+pub fn Values.evaluate(self, table: Size, formula: Formula) -> List<Value> {
+  record_count = @tables[table].record_count
+  match formula {
+    :constant(constant) => List.filled(record_count, constant)
+    :field(column) => copy @of(column)
+    :negate(operand) => @evaluate(table, operand).map(each => arithmetic.negate(each))
+    :binary(operator, left, right) => pairwise(
+      @evaluate(table, left),
+      @evaluate(table, right),
+      (a, b) => arithmetic.apply(operator, a, b),
+    )
+    :round(number, places) =>
+      pairwise(@evaluate(table, number), @evaluate(table, places), arithmetic.round)
+    :sum(terms) => {
+      var totals = List.filled(record_count, arithmetic.zero())
+      for term in terms {
+        totals = pairwise(totals, @evaluate(table, term), arithmetic.accumulate)
+      }
+
+      totals
+    }
+  }
+}
+
+fn pairwise(left: [Value], right: [Value], combine: fn(Value, Value) -> Value) -> List<Value> {
+  require left.size == right.size
+
+  List.filled_by(left.size, at => combine(left[at], right[at]))
+}

@@ -1,0 +1,50 @@
+import ./fixtures { workbook_of }
+import ./translate { translate }
+
+// Copies a formula down the first sheet from row 2, and returns its values.
+fn copied_down(grids: Str, cell_formula: Str) -> Text {
+  workbook = workbook_of(grids)
+  formula = translate(workbook, 0, 2, cell_formula) catch e { panic("{e.why}") }
+  exported_values(workbook).recalculate(0, formula).map(result => "{result}").join(" ")
+}
+
+const operands = """
+  # S
+  First | Second
+  7     | 2
+  7     |
+  007   | TRUE
+  x     | 1
+  #N/A  | x
+  """
+
+test "arithmetic converts its operands, and passes errors on" {
+  expect copied_down(operands, "=A2+B2") == "9 7 8 #VALUE! #N/A"
+  expect copied_down(operands, "=A2-B2*2") == "3 7 5 #VALUE! #N/A"
+  expect copied_down(operands, "=A2/B2") == "3.5 #DIV/0! 7 #VALUE! #N/A"
+  expect copied_down(operands, "=-A2^B2") == "49 1 -7 #VALUE! #N/A"
+  expect copied_down(operands, "=B2") == "2 0 TRUE 1 x"
+}
+
+test "a sum skips text and booleans, but not errors" {
+  expect copied_down(operands, "=SUM(A2:B2)") == "9 7 0 1 #N/A"
+}
+
+fn calculated(cell_formula: Str) -> Text { copied_down("# S\nName\nAnn", cell_formula) }
+
+test "results that aren't numbers are errors" {
+  expect calculated(each("=1e308*10", "=0^0", "=-8^0.5", "=ROUND(1.7e308,-308)")) == "#NUM!"
+  expect calculated("=0^-1") == "#DIV/0!"
+}
+
+test "ROUND takes any number of places" {
+  expect calculated("=ROUND(1.15*50%,2)") == "0.58"
+  expect calculated("=ROUND(-1250,-2.9)") == "-1300"
+  expect calculated("=ROUND(1.25,1e30)") == "1.25"
+  expect calculated("=ROUND(1.25,-1e30)") == "0"
+}
+
+test "the longest formula that a spreadsheet allows is calculated" {
+  expect calculated("=1" + "+1".repeat(4095)) == "4096"
+  expect calculated("=" + "-".repeat(8190) + "1") == "1"
+}
