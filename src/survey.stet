@@ -1,0 +1,81 @@
+// Finds a column's prevailing formula, and how each cell stands to it.
+import ./export { Cell }
+import ./formula { Formula }
+import ./syntax { Unsupported }
+import ./tables { ColumnId, Table }
+import ./translate { translate }
+
+pub type Role =
+  | follows  // The cell has the prevailing formula.
+  | typed
+  | blank
+  | other_formula
+  | unsupported(why: Text)
+
+// `roles` has a role for each record.
+pub data Survey { prevailing: Formula?, roles: List<Role> }
+
+type Reading = no_formula | translated(Formula) | unsupported(why: Text)
+
+// `voters` is how many of the table's records aren't wholly empty.
+pub fn survey(workbook: [Table], id: ColumnId, voters: Size) -> Survey {
+  spec cells = workbook[id.table].columns[id.column].cells
+  claim result.roles.size == cells.size
+
+  // A typed value is never taken for a copy of the formula, whatever it equals.
+  claim every at in 0..cells.size {
+    (result.roles[at] is :typed) == (not cells[at].has_formula() and cells[at].value is not :blank)
+      and if result.roles[at] is :follows { cells[at].has_formula() }
+  }
+
+  column = workbook[id.table].columns[id.column]
+  readings =
+    List.filled_by(column.cells.size, at => read_cell(workbook, id.table, at, column.cells[at]))
+  prevailing = majority(readings, voters)
+  roles = List.filled_by(readings.size, at => role(column.cells[at], readings[at], prevailing))
+  Survey { prevailing, roles }
+}
+
+fn read_cell(workbook: [Table], table: Size, record: Size, cell: Cell) -> Reading {
+  claim (result is :no_formula) == not cell.has_formula()
+
+  if not cell.has_formula() { return :no_formula }
+  row = workbook[table].rows[record]
+  formula = translate(workbook, table, row, cell.formula) catch Unsupported(e) {
+    return :unsupported(e.why)
+  }
+
+  :translated(formula)
+}
+
+// Returns the formula that more than half of the voters have.
+fn majority(readings: [Reading], voters: Size) -> Formula? {
+  var counts = Map<Formula, Int>()
+  for reading in readings {
+    :translated(formula) = reading else continue
+    counts.increment(formula)
+  }
+
+  for formula, count in counts {
+    if count * 2 > voters { return formula }
+  }
+
+  none
+}
+
+fn role(cell: Cell, reading: Reading, prevailing: Formula?) -> Role {
+  match reading {
+    :no_formula => if cell.value is :blank { :blank } else { :typed }
+    :translated(formula) => if formula == prevailing { :follows } else { :other_formula }
+    :unsupported(why) => :unsupported(why)
+  }
+}
+
+pub fn count_voters(table: Table) -> Size {
+  var voters = 0
+  for record in 0..table.rows.size {
+    if table.columns.any(column => not column.cells[record].is_empty()) { voters += 1 }
+  }
+
+  voters
+}
