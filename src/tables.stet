@@ -70,3 +70,12 @@ pub fn Table.find_column(self, number: Int) -> Size? {
   at = @columns.partition_point(column => column.number < number)
   if @columns.get(at)?.number == number { at } else { none }
 }
+
+pub fn column_ids(workbook: [Table]) -> List<ColumnId> {
+  var ids = List<ColumnId>()
+  for table in 0..workbook.size {
+    for column in 0..workbook[table].columns.size { ids.push(ColumnId { table, column }) }
+  }
+
+  ids
+}

@@ -1,0 +1,182 @@
+// Decides which columns become formulas.
+import ./export { Cell }
+import ./formula { Formula }
+import ./recalculate { Values }
+import ./survey { Role }
+import ./tables { ColumnId, Table }
+import ./value { Places, Value, agrees }
+
+pub type Verdict = formula(Formula) | no_prevailing_formula | circular | differs(Mismatch)
+
+// The first record in which the prevailing formula doesn't give the exported value.
+pub data Mismatch { record: Size, recalculated: Value }
+
+// `roles` has a role for each record.
+pub data Decision { verdict: Verdict, roles: List<Role> }
+
+// `decisions` has a list for each table, with a decision for each column.
+pub data Conversion { decisions: List<List<Decision>>, values: Values }
+
+pub fn Conversion.decision(self, id: ColumnId) -> read Decision { @decisions[id.table][id.column] }
+
+// Says whether the new tool calculates this record's value. Otherwise the value is stored.
+pub fn Decision.is_calculated(self, record: Size) -> Bool {
+  @verdict is :formula(_) and @roles[record] is :follows
+}
+
+pub fn convert(workbook: [Table], places: Places) -> Conversion {
+  claim is_faithful(workbook, result, places)
+
+  var conversion = propose(workbook)
+  var states = conversion.decisions.map(columns => List.filled(columns.size, State.waiting))
+  for id in tables.column_ids(workbook) {
+    try_with_inputs(edit conversion, edit states, workbook, id, places)
+  }
+
+  if not is_faithful(workbook, conversion, places) {
+    panic("the new tables differ from the export")
+  }
+
+  conversion
+}
+
+// Gives each column its prevailing formula, which has yet to be tried.
+fn propose(workbook: [Table]) -> Conversion {
+  decisions = List.filled_by(workbook.size, table => {
+    voters = survey.count_voters(workbook[table])
+    List.filled_by(workbook[table].columns.size, column => {
+      found = survey.survey(workbook, ColumnId { table, column }, voters)
+      Decision {
+        verdict: if found.prevailing is some(formula) {
+          :formula(formula)
+        } else {
+          :no_prevailing_formula
+        },
+        roles: found.roles,
+      }
+    })
+  })
+
+  Conversion { decisions, values: recalculate.exported_values(workbook) }
+}
+
+type State = waiting | open | done
+
+// Tries a column's formula after those that it depends on. So it's tried on the values that the new
+// tool will give it, and differences that are too small to show one by one can't add up unseen.
+fn try_with_inputs(
+  edit conversion: Conversion,
+  edit states: List<List<State>>,
+  workbook: [Table],
+  start: ColumnId,
+  places: Places,
+) {
+  var path: List<ColumnId> = [start]
+  while path.last() is some(last) {
+    id = copy last
+    if states[id.table][id.column] is not :done
+        and conversion.decision(id).verdict is :formula(formula) {
+      states[id.table][id.column] = :open
+      inputs = formula.inputs()
+      if inputs.any(input => states[input.table][input.column] is :open) {
+        conversion.decisions[id.table][id.column].verdict = :circular
+      } else if inputs.first_where(input => states[input.table][input.column] is :waiting)
+          is some(input) {
+        path.push(input)
+        continue
+      } else {
+        conversion.try_formula(
+          workbook,
+          id,
+          conversion.values.recalculate(id.table, formula),
+          places,
+        )
+      }
+    }
+
+    states[id.table][id.column] = :done
+    _ = path.pop()
+  }
+}
+
+fn Conversion.try_formula(
+  edit self,
+  workbook: [Table],
+  id: ColumnId,
+  recalculated: [Value],
+  places: Places,
+) {
+  edit decision = @decisions[id.table][id.column]
+  cells = workbook[id.table].columns[id.column].cells
+  @values.tables[id.table].columns[id.column] = settle(
+    cells, decision.roles, recalculated, places,
+  ) catch mismatch {
+    decision.verdict = :differs(mismatch)
+    return
+  }
+}
+
+// Returns a formula column's new values, or fails if the formula doesn't reproduce the export.
+fn settle(cells: [Cell], roles: [Role], recalculated: [Value], places: Places) -> List<Value> {
+  require roles.size == cells.size, recalculated.size == cells.size
+
+  // A formula is refused exactly when one of its copies has some other value.
+  claim succeeds == every at in 0..cells.size {
+    if roles[at] is :follows { agrees(recalculated[at], cells[at].value, places) }
+  }
+
+  // No record changes its value, and a cell that isn't a copy of the formula keeps it exactly.
+  claim if succeeds {
+    result.size == cells.size and every at in 0..cells.size {
+      agrees(result[at], cells[at].value, places)
+        and result[at] == if roles[at] is :follows { recalculated[at] } else { cells[at].value }
+    }
+  }
+
+  for record, cell in cells {
+    if roles[record] is :follows and not agrees(recalculated[record], cell.value, places) {
+      fail Mismatch { record, recalculated: recalculated[record] }
+    }
+  }
+
+  List.filled_by(cells.size, at => if roles[at] is :follows {
+    recalculated[at]
+  } else {
+    cells[at].value
+  })
+}
+
+// Recalculates the finished tables, and says whether they all reproduce the export. This doesn't
+// rely on the order in which the columns were tried.
+pub fn is_faithful(workbook: [Table], conversion: Conversion, places: Places) -> Bool {
+  tables.column_ids(workbook).all(id => is_column_faithful(workbook, conversion, id, places))
+}
+
+fn is_column_faithful(
+  workbook: [Table],
+  conversion: Conversion,
+  id: ColumnId,
+  places: Places,
+) -> Bool {
+  decision = conversion.decision(id)
+  values = conversion.values.of(id)
+  recalculated = if decision.verdict is :formula(formula) {
+    conversion.values.recalculate(id.table, formula)
+  } else {
+    List<Value>()
+  }
+
+  for record, cell in workbook[id.table].columns[id.column].cells {
+    is_kept = if decision.is_calculated(record) {
+      cell.has_formula()
+        and values[record] == recalculated[record]
+        and agrees(values[record], cell.value, places)
+    } else {
+      values[record] == cell.value
+    }
+
+    if not is_kept { return false }
+  }
+
+  true
+}

@@ -1,0 +1,64 @@
+import ./fixtures { workbook_of }
+
+// Returns a word for each column of the first sheet.
+fn verdicts(grids: Str, places: Places = 2) -> Text {
+  convert(workbook_of(grids), places).decisions[0]
+    .map(decision => match decision.verdict {
+      :formula(_) => "formula"
+      :no_prevailing_formula => "stored"
+      :circular => "circular"
+      :differs(mismatch) => "differs({mismatch.record}, {mismatch.recalculated})"
+    })
+    .join(" ")
+}
+
+test "one value that isn't reproduced keeps a column from becoming a formula" {
+  grids = """
+    # S
+    N | Quarter
+    1 | =A2/4 -> 0.25
+    2 | =A3/4 -> 0.5
+    3 | =A4/4 -> 0.754
+    """
+  expect verdicts(grids, places: 2) == "stored formula"
+  expect verdicts(grids, places: 3) == "stored differs(2, 0.75)"
+}
+
+test "a formula is tried on recalculated inputs, even those to its right" {
+  // Each formula fits the exported values beside it, but 100 thirds aren't 33.
+  expect verdicts("# S\nHundred | Third | N\n=B2*100 -> 33 | =C2/3 -> 0.33 | 1")
+    == "differs(0, 33.33333333333333) formula stored"
+}
+
+test "a formula sees the values that stayed fixed" {
+  expect verdicts("""
+    # S
+    N | Double      | Stale        | Total
+    1 | =A2*2 -> 2  | =A2*3 -> 50  | =B2+C2 -> 52
+    2 | 99          | =A3*3 -> 6   | =B3+C3 -> 105
+    3 | =A4*2 -> 6  | =A4*3 -> 9   | =B4+C4 -> 15
+    """)
+    == "stored formula differs(0, 3) formula"
+}
+
+test "a circle is broken at one column" {
+  expect verdicts("# S\nA | B | C | D\n=B2 -> 1 | =C2 -> 1 | =B2 -> 1 | =D2 -> 1")
+    == "formula formula circular circular"
+}
+
+test "the final check rejects tables that differ from the export" {
+  workbook = workbook_of("# S\nN | Double\n1 | =A2*2 -> 2\n2 | 4\n3 | =A4*2 -> 6")
+  var conversion = convert(workbook, 2)
+  match each(0..5) {
+    0 => conversion.decisions[0][1].roles[1] = :follows
+    1 => conversion.values.tables[0].columns[1][1] = value.of_float(4.001)
+    2 => conversion.values.tables[0].columns[1][0] = value.of_float(2.001)
+    3 => conversion.decisions[0][1].verdict = :formula(:constant(value.of_float(2.0)))
+    else => {
+      conversion.decisions[0][1].verdict = :formula(:constant(value.of_float(2.0)))
+      conversion.values.tables[0].columns[1][2] = value.of_float(2.0)
+    }
+  }
+
+  expect not is_faithful(workbook, conversion, 2)
+}
