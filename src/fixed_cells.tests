@@ -1,0 +1,47 @@
+import ./fixtures { workbook_of }
+
+fn listed(grids: Str) -> List<Text> {
+  workbook = workbook_of(grids)
+  rows = csv.rows(to_csv(list(workbook, convert.convert(workbook, 2))), ',') catch e {
+    panic("{e}")
+  }
+
+  rows[1..].map(row => row.join(","))
+}
+
+test "a formula column's exceptions are listed, even a number that the formula would give" {
+  expect listed("""
+    # S
+    N | Double
+    1 | =A2*2 -> 2
+    1 | 2.00
+    1 | =A4*2 -> 2
+    1 | =A5*-3 -> -3
+    1 | =A6*2 -> 2
+    1 |
+    1 | =A8*2 -> 2
+    1 | =A9*2 -> 2
+      | =SUM(B2:B9) -> 9
+    """)
+    == [
+      "S,B3,2.00,,typed over the column's formula",
+      "S,B5,-3,'=A5*-3,the formula differs from the column's",
+      "S,B7,,,left blank in a column that has a formula",
+      "S,B10,9,'=SUM(B2:B9),the formula adds up other rows",
+    ]
+}
+
+test "every formula in a column that stays fixed is listed" {
+  reason = `recalculating B3 gives "4", but the export has "5"`
+  expect listed("# S\nN | Double\n1 | =A2*2 -> 2\n2 | =A3*2 -> 5\n3 | 6")
+    == ["S,B2,2,'=A2*2,{reason}", "S,B3,5,'=A3*2,{reason}"]
+  expect listed("# S\nN\n1\n=1+1 -> 2")
+    == ["S,A3,2,'=1+1,no supported formula is in more than half of the column"]
+  expect listed("# S\nN\n=A2 -> 0")
+    == ["S,A2,0,'=A2,the column's formula depends on the column itself"]
+}
+
+test "a heading's formula is listed" {
+  expect listed("# S\nName | Team | =2026+1 -> 2027")
+    == ["S,C1,2027,'=2026+1,a heading can't be a formula"]
+}
