@@ -74,7 +74,7 @@ fn typed_value(text: Str, kind: Str) -> Value? {
     "text" => Value.text(text)
     "number" => value.of_float(try text.to_float())
     "boolean" => Value.boolean(try value.parse_boolean(text))
-    "error" => Value.error(text)
+    "error" if text.starts_with("#") => Value.error(text)
     else => none
   }
 }
