@@ -1,0 +1,152 @@
+// Lays out the new tables: a field for each column, and the extra ones that its formula needs.
+import format
+import unicode
+import ./address
+import ./convert { Conversion }
+import ./database { Database, Definition, Field, FormulaField, NewTable, field_of }
+import ./export { Cell }
+import ./formula { Formula }
+import ./names { Names }
+import ./survey { Role }
+import ./tables { Column, ColumnId, Table }
+import ./value { Places, Value }
+
+// A new table's fields are its id, then one for each of the sheet's columns, and then any extras.
+type Builder {
+  workbook: [Table],
+  conversion: read Conversion,
+  tables: List<NewTable> = [],
+  field_names: List<Names> = [],  // One for each table.
+  file_names: Names = Names(),
+}
+
+pub fn build(workbook: [Table], conversion: Conversion, places: Places) -> Database {
+  var builder = Builder { workbook, conversion }
+  for table in workbook { builder.add_table(table) }
+  for id in tables.column_ids(workbook) {
+    if conversion.decision(id).verdict is :formula(formula) { builder.define_column(id, formula) }
+  }
+
+  Database { places, tables: take builder.tables }
+}
+
+// Returns the field that a column of the workbook became.
+pub fn field_for(tables: [NewTable], id: ColumnId) -> read Field {
+  tables[id.table].fields[id.column + 1]
+}
+
+fn Builder.add_table(edit self, table: Table) {
+  var names = Names()
+  fields = table.columns.map(column => stored_field(names.reserve(heading(column)), column))
+  id = Field {
+    name: names.reserve("Row"),
+    definition: format.Flat(Definition.id),
+    cells: table.rows.map(row => "{row}"),
+  }
+
+  @field_names.push(names)
+  @tables.push(NewTable {
+    name: table.name,
+    file: database.file_name(edit @file_names, table.name),
+    record_count: table.rows.size,
+    heading_row: table.heading_row,
+    fields: [id] + fields,
+  })
+}
+
+fn heading(column: Column) -> Text {
+  text = unicode.trim(column.heading.text)
+  if text.is_empty() { address.column_letters(column.number) } else { text }
+}
+
+fn stored_field(name: Str, column: Column) -> Field {
+  field = field_of(name, :stored, column.cells.map(cell => (cell.value, cell.text)))
+  Field { ..field, column: address.column_letters(column.number) }
+}
+
+// A formula belongs to the whole column, so the column's exceptions move to fields of their own,
+// which the formula looks at first.
+fn Builder.define_column(edit self, id: ColumnId, formula: Formula) {
+  name = copy field_for(@tables, id).name
+  roles = copy @conversion.decision(id).roles
+  exceptions = exceptions_of(@workbook[id.table].columns[id.column].cells, roles)
+  var text = @render(id.table, formula)
+
+  if exceptions.any(exception => exception is some(cell) and cell.value is not :blank) {
+    fixed = braced(@add_field(id.table, fixed_values_field("{name} (fixed)", exceptions)))
+    text = "IF(ISBLANK({fixed}), {text}, {fixed})"
+  }
+
+  // An empty fixed value means "calculate it", so a cell that was left blank needs a checkbox.
+  are_blank = exceptions.map(exception => exception is some(cell) and cell.value is :blank)
+  if are_blank.has(true) {
+    checkbox = calculated_field("{name} (blank)", :stored, are_blank.map(b => Value.boolean(b)))
+    text = "IF({braced(@add_field(id.table, checkbox))}, BLANK(), {text})"
+  }
+
+  definition = Definition.formula(FormulaField { formula: text })
+  @tables[id.table].fields[id.column + 1].definition = format.Flat(definition)
+}
+
+// Returns, for each record, its cell unless that's a copy of the column's formula.
+fn exceptions_of(cells: [Cell], roles: [Role]) -> List<Cell?> {
+  require roles.size == cells.size
+  claim result.size == cells.size
+  claim every at in 0..cells.size {
+    if roles[at] is not :follows { result[at] == cells[at] }
+  }
+
+  List.filled_by(cells.size, at => if roles[at] is :follows { none } else { cells[at] })
+}
+
+fn fixed_values_field(name: Str, exceptions: [Cell?]) -> Field {
+  // A number that was typed over the formula is stored in its own record, digit for digit.
+  claim result.cells.size == exceptions.size and every at in 0..exceptions.size {
+    if exceptions[at] is some(cell) and cell.value is :number(_) { result.cells[at] == cell.text }
+  }
+
+  cells = exceptions.map(exception => exception else Cell {})
+  field_of(name, :stored, cells.map(cell => (cell.value, cell.text)))
+}
+
+fn calculated_field(name: Str, take definition: Definition, values: [Value]) -> Field {
+  field_of(name, definition, values.map(each => (each, "{each}")))
+}
+
+// Returns the field's name, which is changed if it's taken.
+fn Builder.add_field(edit self, table: Size, take field: Field) -> Text {
+  name = @field_names[table].reserve(field.name)
+  @tables[table].fields.push(Field { ..field, name })
+  name
+}
+
+const tightest = 3
+
+// Writes a formula with field names, in parentheses if it binds less tightly than `precedence`.
+fn Builder.render(edit self, table: Size, formula: Formula, precedence: Int = 0) -> Text {
+  match formula {
+    :constant(constant) => render_constant(constant)
+    :field(column) => braced(field_for(@tables, column).name)
+    :negate(operand) => "-{@render(table, operand, tightest)}"
+    // Tools disagree on how ^ groups.
+    :binary(:power, base, exponent) => "POWER({@render(table, base)}, {@render(table, exponent)})"
+    :binary(operator, left, right) => {
+      first = @render(table, left, operator.precedence)
+      second = @render(table, right, operator.precedence + 1)
+      text = "{first} {operator.symbol} {second}"
+      if operator.precedence < precedence { "({text})" } else { text }
+    }
+    :round(number, places) => "ROUND({@render(table, number)}, {@render(table, places)})"
+    :sum(terms) => "SUM({terms.map(term => @render(table, term)).join(", ")})"
+  }
+}
+
+fn render_constant(constant: Value) -> Text {
+  match constant {
+    :blank => "BLANK()"
+    :text(text) => "\"{text.replace("\"", "\"\"")}\""
+    :number(_) | :boolean(_) | :error(_) => "{constant}"
+  }
+}
+
+fn braced(name: Str) -> Text { "\{{name.replace("}", "}}")}}" }

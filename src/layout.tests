@@ -1,0 +1,52 @@
+import ./fixtures { workbook_of }
+
+fn tables_of(grids: Str) -> List<NewTable> {
+  workbook = workbook_of(grids)
+  build(workbook, convert.convert(workbook, 2), 2).tables
+}
+
+fn formula_of(table: NewTable, name: Str) -> Text {
+  field = table.fields.first_where(field => field.name == name) else return "no such field"
+  if field.definition.value is :formula(defined) { defined.formula } else { "not a formula" }
+}
+
+test "a column's exceptions move to fields that its formula looks at first" {
+  table = tables_of("""
+    # S
+    N | Double
+    1 | =A2*2 -> 2
+    2 | 4.00
+    3 | =A4*2 -> 6
+    4 |
+    5 | =A6*2 -> 10
+    """)[0]
+  expect formula_of(table, "Double")
+    == `IF({Double (blank)}, BLANK(), IF(ISBLANK({Double (fixed)}), {N} * 2, {Double (fixed)}))`
+  expect table.to_csv().lines() == [
+    "Row,N,Double,Double (fixed),Double (blank)",
+    "2,1,2,,FALSE",
+    "3,2,4.00,4.00,FALSE",
+    "4,3,6,,FALSE",
+    "5,4,,,TRUE",
+    "6,5,10,,FALSE",
+  ]
+}
+
+test "headings keep their names, and new fields make way" {
+  table = tables_of("# S\nRow | X | x | | X (fixed)\n1 | =A2 -> 1 | | 1\n1 | =A3 -> 1\n1 | 5")[0]
+  expect table.fields.map(field => field.name)
+    == ["Row 2", "Row", "X", "x 2", "D", "X (fixed)", "X (fixed) 2"]
+  expect formula_of(table, "X") == `IF(ISBLANK({X (fixed) 2}), {Row}, {X (fixed) 2})`
+}
+
+fn rendered(cell_formula: Str) -> Text {
+  formula_of(tables_of("# S\nN | a}b | F\n2 | 4 | {cell_formula}")[0], "F")
+}
+
+test "a formula is written with field names, and the parentheses that it needs" {
+  expect rendered("=(A2+1)*3-(A2*2) -> 5") == `({N} + 1) * 3 - {N} * 2`
+  expect rendered("=8/(A2*2)-(1-A2) -> 3") == `8 / ({N} * 2) - (1 - {N})`
+  expect rendered("=-(A2*3)^2 -> 36") == `POWER(-({N} * 3), 2)`
+  expect rendered("=ROUND(SUM(A2:B2)*5%,1) -> 0.3") == `ROUND(SUM({N}, {a}}b}) * (5 / 100), 1)`
+  expect rendered(`="a""b" -> a"b`) == `"a""b"`
+}
