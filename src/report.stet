@@ -1,0 +1,49 @@
+// Tells the user what became of each sheet and column.
+import printf
+import ./convert { Conversion }
+import ./database { Database, Definition, NewTable }
+import ./fixed_cells
+import ./layout
+import ./tables { ColumnId, Table }
+
+pub fn summary(workbook: [Table], conversion: Conversion, built: Database) -> Text {
+  var lines = List<Text>()
+  for at, table in built.tables {
+    lines.push(title(table))
+    for field in table.fields {
+      if describe(field.definition.value) is some(text) { lines.push("  {field.name} {text}") }
+    }
+
+    for column in 0..workbook[at].columns.size {
+      id = ColumnId { table: at, column }
+      name = layout.field_for(built.tables, id).name
+      for remark in remarks(workbook, conversion, id) { lines.push("  {name}: {remark}") }
+    }
+  }
+
+  lines.map(line => "{printf.replace_control_chars(line)}\n").join("")
+}
+
+fn title(table: NewTable) -> Text {
+  origin = if table.heading_row is some(row) { "headings from row {row}" } else { "no headings" }
+  "{table.name}: {table.record_count.with_noun("record", "records")}, {origin}"
+}
+
+fn describe(definition: Definition) -> Text? {
+  match definition {
+    :id | :stored => none
+    :formula(field) => "= {field.formula}"
+  }
+}
+
+fn remarks(workbook: [Table], conversion: Conversion, id: ColumnId) -> List<Text> {
+  table = workbook[id.table]
+  column = table.columns[id.column]
+  decision = conversion.decision(id)
+  count = fixed_cells.fixed_records(column, decision).size
+  if count == 0 { return [] }
+
+  cells = count.with_noun("fixed cell", "fixed cells")
+  if decision.verdict is :formula(_) { return [cells] }
+  ["{cells}, as {fixed_cells.column_reason(table, column, decision.verdict)}"]
+}
