@@ -25,9 +25,17 @@ pub data Field {
   cells: List<Text> = [],  // One for each record.
 }
 
-pub type Definition = id | stored | formula(FormulaField)
+pub type Definition = id | stored | formula(FormulaField) | link(LinkField) | lookup(LookupField)
 
 pub data FormulaField { formula: Text }
+
+// A link's cells hold the ids of records in `table`. `matches` says how they were chosen.
+pub data LinkField { table: Text, matches: List<Match> }
+
+// `value` is a formula in the link's own table, and `field` is in the linked one.
+pub data Match { value: Text, field: Text }
+
+pub data LookupField { link: Text, field: Text }
 
 pub type Kind = number | text | boolean | mixed
 

@@ -10,6 +10,15 @@ pub type Formula =
   | binary(Operator, Formula, Formula)
   | round(number: Formula, places: Formula)
   | sum(List<Formula>)
+  | lookup(link: Link, column: ColumnId)
+
+// How each record finds the one record that it's linked to.
+pub type Link = first_match(Key)
+
+// Records match if this record's `wanted` equals the other's `column`.
+pub data Key { wanted: Formula, column: ColumnId }
+
+fn Key.inputs(self) -> List<ColumnId> { @wanted.inputs() + [@column] }
 
 // Returns the columns that have to be calculated before this formula can be.
 pub fn Formula.inputs(self) -> List<ColumnId> {
@@ -19,5 +28,6 @@ pub fn Formula.inputs(self) -> List<ColumnId> {
     :negate(operand) => operand.inputs()
     :binary(_, left, right) | :round(left, right) => left.inputs() + right.inputs()
     :sum(terms) => terms.flat_map(term => term.inputs())
+    :lookup(:first_match(key), column) => key.inputs() + [column]
   }
 }

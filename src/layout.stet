@@ -3,9 +3,11 @@ import format
 import unicode
 import ./address
 import ./convert { Conversion }
-import ./database { Database, Definition, Field, FormulaField, NewTable, field_of }
+import ./database {
+  Database, Definition, Field, FormulaField, LinkField, LookupField, Match, NewTable, field_of,
+}
 import ./export { Cell }
-import ./formula { Formula }
+import ./formula { Formula, Key, Link }
 import ./names { Names }
 import ./survey { Role }
 import ./tables { Column, ColumnId, Table }
@@ -18,6 +20,10 @@ type Builder {
   tables: List<NewTable> = [],
   field_names: List<Names> = [],  // One for each table.
   file_names: Names = Names(),
+
+  // The names of the fields made so far, by their table and their meaning, so that they're shared.
+  links: Map<(Size, Link), Text> = Map(),
+  helpers: Map<(Size, Formula), Text> = Map(),
 }
 
 pub fn build(workbook: [Table], conversion: Conversion, places: Places) -> Database {
@@ -64,12 +70,22 @@ fn stored_field(name: Str, column: Column) -> Field {
   Field { ..field, column: address.column_letters(column.number) }
 }
 
+fn Builder.define_column(edit self, id: ColumnId, formula: Formula) {
+  has_exceptions = @conversion.decision(id).roles.any(role => role is not :follows)
+  definition = match formula {
+    :lookup(link, column) if not has_exceptions => @lookup(id.table, link, column)
+    else => Definition.formula(FormulaField { formula: @render_with_exceptions(id, formula) })
+  }
+
+  @tables[id.table].fields[id.column + 1].definition = format.Flat(definition)
+}
+
 // A formula belongs to the whole column, so the column's exceptions move to fields of their own,
 // which the formula looks at first.
-fn Builder.define_column(edit self, id: ColumnId, formula: Formula) {
-  name = copy field_for(@tables, id).name
-  roles = copy @conversion.decision(id).roles
-  exceptions = exceptions_of(@workbook[id.table].columns[id.column].cells, roles)
+fn Builder.render_with_exceptions(edit self, id: ColumnId, formula: Formula) -> Text {
+  name = @name_of(id)
+  cells = @workbook[id.table].columns[id.column].cells
+  exceptions = exceptions_of(cells, @conversion.decision(id).roles)
   var text = @render(id.table, formula)
 
   if exceptions.any(exception => exception is some(cell) and cell.value is not :blank) {
@@ -84,8 +100,7 @@ fn Builder.define_column(edit self, id: ColumnId, formula: Formula) {
     text = "IF({braced(@add_field(id.table, checkbox))}, BLANK(), {text})"
   }
 
-  definition = Definition.formula(FormulaField { formula: text })
-  @tables[id.table].fields[id.column + 1].definition = format.Flat(definition)
+  text
 }
 
 // Returns, for each record, its cell unless that's a copy of the column's formula.
@@ -120,13 +135,63 @@ fn Builder.add_field(edit self, table: Size, take field: Field) -> Text {
   name
 }
 
+fn Builder.name_of(self, id: ColumnId) -> Text { field_for(@tables, id).name }
+
+fn Builder.lookup(edit self, table: Size, link: Link, column: ColumnId) -> Definition {
+  :lookup(LookupField { link: @link_field(table, link, column.table), field: @name_of(column) })
+}
+
+fn Builder.link_field(edit self, table: Size, link: Link, target: Size) -> Text {
+  if @links.get((table, copy link)) is some(name) { return name }
+
+  matches: List<Match> = match link {
+    :first_match(key) => [@describe_key(table, key)]
+  }
+
+  cells = @conversion.values.linked_records(table, link).map(linked => {
+    if linked is some(record) { "{@workbook[target].rows[record]}" } else { "" }
+  })
+
+  name = @add_link(table, LinkField { table: @tables[target].name, matches }, cells)
+  @links[(table, copy link)] = name
+  name
+}
+
+fn Builder.add_link(edit self, table: Size, take link: LinkField, take cells: List<Text>) -> Text {
+  @add_field(table, Field {
+    name: link.table,
+    definition: format.Flat(Definition.link(link)),
+    cells,
+  })
+}
+
+fn Builder.describe_key(edit self, table: Size, key: Key) -> Match {
+  Match { value: @render(table, key.wanted), field: @name_of(key.column) }
+}
+
+// A formula can only name fields, so a lookup inside one gets a field of its own.
+fn Builder.helper_field(
+  edit self,
+  table: Size,
+  part: Formula,
+  wanted_name: Str,
+  take definition: Definition,
+) -> Text {
+  if @helpers.get((table, copy part)) is some(name) { return name }
+
+  field = calculated_field(wanted_name, definition, @conversion.values.evaluate(table, part))
+  name = @add_field(table, field)
+  @helpers[(table, copy part)] = name
+  name
+}
+
 const tightest = 3
 
 // Writes a formula with field names, in parentheses if it binds less tightly than `precedence`.
 fn Builder.render(edit self, table: Size, formula: Formula, precedence: Int = 0) -> Text {
   match formula {
     :constant(constant) => render_constant(constant)
-    :field(column) => braced(field_for(@tables, column).name)
+    :field(column) => braced(@name_of(column))
     :negate(operand) => "-{@render(table, operand, tightest)}"
     // Tools disagree on how ^ groups.
     :binary(:power, base, exponent) => "POWER({@render(table, base)}, {@render(table, exponent)})"
@@ -138,6 +203,10 @@ fn Builder.render(edit self, table: Size, formula: Formula, precedence: Int = 0)
     }
     :round(number, places) => "ROUND({@render(table, number)}, {@render(table, places)})"
     :sum(terms) => "SUM({terms.map(term => @render(table, term)).join(", ")})"
+    :lookup(link, column) => {
+      name = "{@name_of(column)} (from {@tables[column.table].name})"
+      braced(@helper_field(table, formula, name, @lookup(table, link, column)))
+    }
   }
 }
 

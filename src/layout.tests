@@ -50,3 +50,47 @@ test "a formula is written with field names, and the parentheses that it needs" 
   expect rendered("=ROUND(SUM(A2:B2)*5%,1) -> 0.3") == `ROUND(SUM({N}, {a}}b}) * (5 / 100), 1)`
   expect rendered(`="a""b" -> a"b`) == `"a""b"`
 }
+
+fn definition_of(table: NewTable, name: Str) -> Definition? {
+  table.fields.first_where(field => field.name == name)?.definition.value
+}
+
+test "lookups with the same key share a link" {
+  orders = tables_of("""
+    # Orders
+    Item | Kind                               | Cost
+    INK  | =VLOOKUP(A2,Items!A:C,3,0) -> b    | =2*VLOOKUP(A2,Items!A:C,2,0) -> 10
+    pen  | =VLOOKUP(A3,Items!A:C,3,0) -> a    | =2*VLOOKUP(A3,Items!A:C,2,0) -> 6
+    pad  | =VLOOKUP(A4,Items!A:C,3,0) -> #N/A | =2*VLOOKUP(A4,Items!A:C,2,0) -> #N/A
+    # Items
+    Name | Price | Kind
+    pen  | 3     | a
+
+    ink  | 5     | b
+    """)[0]
+  expect definition_of(orders, "Items") == Definition.link(LinkField {
+    table: "Items",
+    matches: [Match { value: `{Item}`, field: "Name" }],
+  })
+
+  expect definition_of(orders, "Kind")
+    == Definition.lookup(LookupField { link: "Items", field: "Kind" })
+  expect formula_of(orders, "Cost") == `2 * {Price (from Items)}`
+  expect orders.to_csv().lines() == [
+    "Row,Item,Kind,Cost,Items,Price (from Items)",
+    "2,INK,b,10,4,5",
+    "3,pen,a,6,2,3",
+    "4,pad,#N/A,#N/A,,#N/A",
+  ]
+}
+
+test "a number typed over a lookup is kept" {
+  table = tables_of("""
+    # S
+    N | Found
+    1 | =VLOOKUP(A2,A:A,1,0) -> 1
+    2 | =VLOOKUP(A3,A:A,1,0) -> 2
+    3 | 3
+    """)[0]
+  expect formula_of(table, "Found") == `IF(ISBLANK({Found (fixed)}), {N (from S)}, {Found (fixed)})`
+}

@@ -1,6 +1,7 @@
 // Calculates a column formula for each record of a table.
 import ./arithmetic
-import ./formula { Formula }
+import ./formula { Formula, Link }
+import ./matching
 import ./tables { ColumnId, Table }
 import ./value { Value }
 
@@ -47,6 +48,17 @@ pub fn Values.evaluate(self, table: Size, formula: Formula) -> List<Value> {
 
       totals
     }
+    :lookup(link, column) => @linked_records(table, link).map(linked => {
+      record = linked else return Value.error("#N/A")
+      arithmetic.blank_as_zero(@of(column)[record])
+    })
+  }
+}
+
+// Returns the record that each of this table's records is linked to.
+pub fn Values.linked_records(self, table: Size, link: Link) -> List<Size?> {
+  match link {
+    :first_match(key) => matching.first_matches(@evaluate(table, key.wanted), @of(key.column))
   }
 }
 

@@ -48,3 +48,16 @@ test "the longest formula that a spreadsheet allows is calculated" {
   expect calculated("=1" + "+1".repeat(4095)) == "4096"
   expect calculated("=" + "-".repeat(8190) + "1") == "1"
 }
+
+test "a lookup gives the first match's value, and can use another lookup" {
+  grids = """
+    # Staff
+    Name | Boss | Room
+    Ann  | BO   | 1
+    Bo   | Cy   | 2
+    Cy   | Dee  |
+    bo   |      | 4
+    """
+  expect copied_down(grids, "=VLOOKUP(B2,A:C,3,0)") == "2 0 #N/A #N/A"
+  expect copied_down(grids, "=VLOOKUP(VLOOKUP(B2,A:B,2,0),A:B,2,0)") == "Dee #N/A #N/A #N/A"
+}

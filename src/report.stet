@@ -33,6 +33,11 @@ fn describe(definition: Definition) -> Text? {
   match definition {
     :id | :stored => none
     :formula(field) => "= {field.formula}"
+    :link(link) => {
+      matches = link.matches.map(each => "{each.field} is {each.value}").join(" and ")
+      "links to {link.table} where {matches}"
+    }
+    :lookup(lookup) => "looks up {lookup.field} through {lookup.link}"
   }
 }
 

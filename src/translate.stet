@@ -1,9 +1,10 @@
 // Restates one cell's formula as the column formula that it's a copy of.
 import unicode
 import ./address { Address, Row }
-import ./formula { Formula }
+import ./formula { Formula, Key }
 import ./syntax { Expression, Range, Reference, Unsupported }
 import ./tables { ColumnId, Table }
+import ./value
 
 // Where the formula stands.
 type Translator { workbook: [Table], table: Size, row: Row }
@@ -33,6 +34,12 @@ fn Translator.call(self, name: Str, arguments: [Expression]) -> Formula {
       :round(@formula(number), @formula(places))
     }
     "SUM" => :sum(arguments.flat_map(argument => @sum_terms(argument)))
+    "VLOOKUP" => @vlookup(arguments)
+    "INDEX" => @index_match(arguments)
+    "XLOOKUP" => {
+      [wanted, :range(keys), :range(results)] = arguments else fail bad_arguments(name)
+      @lookup(wanted, keys, results)
+    }
     else => fail unsupported("uses the function {name}")
   }
 }
@@ -64,6 +71,67 @@ fn Translator.sum_terms(self, argument: Expression) -> List<Formula> {
   }
 
   terms
+}
+
+fn Translator.vlookup(self, arguments: [Expression]) -> Formula {
+  if arguments.size == 3 { fail approximate() }
+  [wanted, :range(range), position, mode] = arguments else fail bad_arguments("VLOOKUP")
+  if not is_exact(mode) { fail approximate() }
+  @lookup(wanted, Range { ..range, last_column: range.first_column }, nth_column(range, position))
+}
+
+fn Translator.index_match(self, arguments: [Expression]) -> Formula {
+  [:range(range), :call("MATCH", search), ..] = arguments else fail bad_arguments("INDEX")
+  if arguments.size > 3 { fail bad_arguments("INDEX") }
+  if search.size == 2 { fail approximate() }
+  [wanted, :range(keys), mode] = search[..] else fail bad_arguments("MATCH")
+  if not is_exact(mode) { fail approximate() }
+  @lookup(
+    wanted,
+    keys,
+    if arguments.get(2) is some(position) { nth_column(range, position) } else { range },
+  )
+}
+
+fn is_exact(mode: Expression) -> Bool {
+  mode == :literal(:boolean(false)) or mode == :literal(value.of_float(0.0))
+}
+
+fn approximate() -> Unsupported { unsupported("has a lookup that isn't exact") }
+
+fn nth_column(range: Range, position: Expression) -> Range {
+  :literal(:number(number)) = position else fail unsupported("calculates which column to look up")
+  width = range.last_column - range.first_column + 1
+  nth = number.float().trunc().to_int(1, width) else fail unsupported("looks outside its range")
+  column = range.first_column + nth - 1
+  Range { ..range, first_column: column, last_column: column }
+}
+
+fn Translator.lookup(self, wanted: Expression, keys: Range, results: Range) -> Formula {
+  @check_side_by_side(keys, results)
+  key = Key { wanted: @formula(wanted), column: @whole_column(keys) }
+  :lookup(:first_match(key), @whole_column(results))
+}
+
+// Two ranges describe the same records only if they start on the same row of the same sheet.
+fn Translator.check_side_by_side(self, a: Range, b: Range) {
+  if @table_named(a.sheet) != @table_named(b.sheet) or a.first_row != b.first_row {
+    fail unsupported("has ranges that don't line up")
+  }
+}
+
+// A link searches a whole table, even if the range stopped short. Recalculating then shows whether
+// that changes any value.
+fn Translator.whole_column(self, range: Range) -> ColumnId {
+  if range.first_column != range.last_column {
+    fail unsupported("has a range that isn't one column")
+  }
+
+  if range.is_stretching {
+    fail unsupported("has a range that changes size as it's copied")
+  }
+
+  @column(@table_named(range.sheet), range.first_column)
 }
 
 fn Translator.table_named(self, sheet: Text?) -> Size {

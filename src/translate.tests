@@ -44,3 +44,35 @@ test "a formula that reaches outside its record is refused" {
   expect refusal("=if(B2,1,2)") == "uses the function IF"
   expect refusal("=ROUND(B2)") == "gives ROUND unsupported arguments"
 }
+
+test "each way to write an exact lookup gives the same link" {
+  key = Key { wanted: orders(0), column: ColumnId { table: 1, column: 0 } }
+  expect in_row(
+    2,
+    each(
+      "=VLOOKUP(A2,Items!$A$2:$C$3,2,FALSE)",
+      "=VLOOKUP(A2,Items!A:B,2,0)",
+      "=INDEX(Items!B:B,MATCH(A2,Items!A:A,0))",
+      "=INDEX(Items!A2:C3,MATCH(A2,Items!A2:A3,0),2)",
+      "=_xlfn.XLOOKUP(A2,Items!A:A,Items!B:B)",
+    ),
+  ) == :lookup(:first_match(key), ColumnId { table: 1, column: 1 })
+}
+
+test "a lookup that no link could do is refused" {
+  expect refusal(
+    each(
+      "=VLOOKUP(A2,Items!A:B,2)",
+      "=VLOOKUP(A2,Items!A:B,2,TRUE)",
+      "=INDEX(Items!B:B,MATCH(A2,Items!A:A))",
+      "=INDEX(Items!B:B,MATCH(A2,Items!A:A,1))",
+    )
+  ) == "has a lookup that isn't exact"
+  expect refusal("=VLOOKUP(A2,Items!A:B,{each(0, 3)},0)") == "looks outside its range"
+  expect refusal("=VLOOKUP(A2,Items!A:B,B2,0)") == "calculates which column to look up"
+  expect refusal("=XLOOKUP(A2,Items!A:A,{each("B:B", "Items!B2:B9")})")
+    == "has ranges that don't line up"
+  expect refusal("=XLOOKUP(A2,Items!A:A,Items!B:C)") == "has a range that isn't one column"
+  expect refusal("=XLOOKUP(A2,Items!A:A,Items!B:B,0)") == "gives XLOOKUP unsupported arguments"
+  expect refusal("=VLOOKUP(A2,$A$1:B2,2,0)") == "has a range that changes size as it's copied"
+}
