@@ -29,8 +29,9 @@ pub type Definition = id | stored | formula(FormulaField) | link(LinkField) | lo
 
 pub data FormulaField { formula: Text }
 
-// A link's cells hold the ids of records in `table`. `matches` says how they were chosen.
-pub data LinkField { table: Text, matches: List<Match> }
+// A link's cells hold the ids of records in `table`. They were chosen by `matches`, unless
+// they're all the one `record`.
+pub data LinkField { table: Text, matches: List<Match>? = none, record: Row? = none }
 
 // `value` is a formula in the link's own table, and `field` is in the linked one.
 pub data Match { value: Text, field: Text }

@@ -13,7 +13,9 @@ pub type Formula =
   | lookup(link: Link, column: ColumnId)
 
 // How each record finds the one record that it's linked to.
-pub type Link = first_match(Key)
+pub type Link =
+  | first_match(Key)
+  | record(Size)  // They're all linked to this one, as they would be to a tax rate.
 
 // Records match if this record's `wanted` equals the other's `column`.
 pub data Key { wanted: Formula, column: ColumnId }
@@ -29,5 +31,6 @@ pub fn Formula.inputs(self) -> List<ColumnId> {
     :binary(_, left, right) | :round(left, right) => left.inputs() + right.inputs()
     :sum(terms) => terms.flat_map(term => term.inputs())
     :lookup(:first_match(key), column) => key.inputs() + [column]
+    :lookup(:record(_), column) => [column]
   }
 }

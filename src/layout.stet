@@ -144,15 +144,17 @@ fn Builder.lookup(edit self, table: Size, link: Link, column: ColumnId) -> Defin
 fn Builder.link_field(edit self, table: Size, link: Link, target: Size) -> Text {
   if @links.get((table, copy link)) is some(name) { return name }
 
-  matches: List<Match> = match link {
-    :first_match(key) => [@describe_key(table, key)]
+  var field = LinkField { table: @tables[target].name }
+  match link {
+    :first_match(key) => field.matches = [@describe_key(table, key)]
+    :record(record) => field.record = @workbook[target].rows[record]
   }
 
   cells = @conversion.values.linked_records(table, link).map(linked => {
     if linked is some(record) { "{@workbook[target].rows[record]}" } else { "" }
   })
 
-  name = @add_link(table, LinkField { table: @tables[target].name, matches }, cells)
+  name = @add_link(table, field, cells)
   @links[(table, copy link)] = name
   name
 }

@@ -94,3 +94,18 @@ test "a number typed over a lookup is kept" {
     """)[0]
   expect formula_of(table, "Found") == `IF(ISBLANK({Found (fixed)}), {N (from S)}, {Found (fixed)})`
 }
+
+test "an anchored cell becomes a link to its record" {
+  orders = tables_of("""
+    # Orders
+    Net | Tax
+    10  | =A2*Rates!$B$2 -> 2
+    20  | =A3*Rates!$B$2 -> 4
+    # Rates
+    Fee | 5
+    Tax | 0.2
+    """)[0]
+  expect definition_of(orders, "Rates") == Definition.link(LinkField { table: "Rates", record: 2 })
+  expect formula_of(orders, "Tax") == `{Net} * {B (from Rates)}`
+  expect orders.to_csv() == "Row,Net,Tax,Rates,B (from Rates)\n2,10,2,2,0.2\n3,20,4,2,0.2\n"
+}

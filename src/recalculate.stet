@@ -59,6 +59,7 @@ pub fn Values.evaluate(self, table: Size, formula: Formula) -> List<Value> {
 pub fn Values.linked_records(self, table: Size, link: Link) -> List<Size?> {
   match link {
     :first_match(key) => matching.first_matches(@evaluate(table, key.wanted), @of(key.column))
+    :record(record) => List.filled(@tables[table].record_count, some(record))
   }
 }
 

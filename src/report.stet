@@ -1,7 +1,7 @@
 // Tells the user what became of each sheet and column.
 import printf
 import ./convert { Conversion }
-import ./database { Database, Definition, NewTable }
+import ./database { Database, Definition, LinkField, NewTable }
 import ./fixed_cells
 import ./layout
 import ./tables { ColumnId, Table }
@@ -33,12 +33,15 @@ fn describe(definition: Definition) -> Text? {
   match definition {
     :id | :stored => none
     :formula(field) => "= {field.formula}"
-    :link(link) => {
-      matches = link.matches.map(each => "{each.field} is {each.value}").join(" and ")
-      "links to {link.table} where {matches}"
-    }
+    :link(link) => "links to {link.table}{describe_choice(link)}"
     :lookup(lookup) => "looks up {lookup.field} through {lookup.link}"
   }
+}
+
+fn describe_choice(link: LinkField) -> Text {
+  if link.record is some(row) { return ", row {row}" }
+  matches = link.matches else return ""
+  " where " + matches.map(each => "{each.field} is {each.value}").join(" and ")
 }
 
 fn remarks(workbook: [Table], conversion: Conversion, id: ColumnId) -> List<Text> {

@@ -79,3 +79,8 @@ pub fn column_ids(workbook: [Table]) -> List<ColumnId> {
 
   ids
 }
+
+pub fn Table.find_record(self, row: Row) -> Size? {
+  at = @rows.partition_point(each => each < row)
+  if @rows.get(at) == row { at } else { none }
+}

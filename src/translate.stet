@@ -48,12 +48,29 @@ fn bad_arguments(name: Str) -> Unsupported { unsupported("gives {name} unsupport
 
 fn Translator.cell(self, reference: Reference) -> Formula {
   table = @table_named(reference.sheet)
-  if table != @table or reference.row != @row or reference.is_anchored {
-    place = Address { row: reference.row, column: reference.column }
-    fail unsupported("refers to {@workbook[table].name}!{place}, which is in another record")
+  if not reference.is_anchored {
+    if table != @table or reference.row != @row {
+      fail unsupported("refers to {@name_cell(table, reference)}, which is in another record")
+    }
+
+    return :field(@column(table, reference.column))
   }
 
-  :field(@column(table, reference.column))
+  column = @column(table, reference.column)
+  if @workbook[table].find_record(reference.row) is some(record) {
+    return :lookup(:record(record), column)
+  }
+
+  if reference.row != @workbook[table].heading_row {
+    fail unsupported("refers to {@name_cell(table, reference)}, which is in an empty row")
+  }
+
+  // A heading becomes a field's name, which no link can lead to.
+  :constant(@workbook[table].columns[column.column].heading.value)
+}
+
+fn Translator.name_cell(self, table: Size, reference: Reference) -> Text {
+  "{@workbook[table].name}!{Address { row: reference.row, column: reference.column }}"
 }
 
 // A range in SUM has to lie across the formula's own row.

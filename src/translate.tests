@@ -76,3 +76,10 @@ test "a lookup that no link could do is refused" {
   expect refusal("=XLOOKUP(A2,Items!A:A,Items!B:B,0)") == "gives XLOOKUP unsupported arguments"
   expect refusal("=VLOOKUP(A2,$A$1:B2,2,0)") == "has a range that changes size as it's copied"
 }
+
+test "an anchored cell is the same one for every record, even its own" {
+  expect in_row(each(2, 3), "=C$2") == :lookup(:record(0), ColumnId { table: 0, column: 2 })
+  expect in_row(2, "=Items!$B$3") == :lookup(:record(1), ColumnId { table: 1, column: 1 })
+  expect in_row(2, "=$B$1") == :constant(:text("Count"))
+  expect refusal("=$B$9") == "refers to Orders!B9, which is in an empty row"
+}
