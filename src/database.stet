@@ -25,18 +25,35 @@ pub data Field {
   cells: List<Text> = [],  // One for each record.
 }
 
-pub type Definition = id | stored | formula(FormulaField) | link(LinkField) | lookup(LookupField)
+pub type Definition =
+  | id
+  | stored
+  | formula(FormulaField)
+  | link(LinkField)
+  | lookup(LookupField)
+  | rollup(RollupField)
 
 pub data FormulaField { formula: Text }
 
 // A link's cells hold the ids of records in `table`. They were chosen by `matches`, unless
 // they're all the one `record`.
-pub data LinkField { table: Text, matches: List<Match>? = none, record: Row? = none }
+pub data LinkField {
+  table: Text,
+  many: Bool = false,
+  matches: List<Match>? = none,
+  record: Row? = none,
+}
 
 // `value` is a formula in the link's own table, and `field` is in the linked one.
 pub data Match { value: Text, field: Text }
 
 pub data LookupField { link: Text, field: Text }
+
+// The total of `field`, over the linked records that pass every filter.
+pub data RollupField { link: Text, field: Text, filters: List<FieldFilter> }
+
+// `value` is a constant, as a formula would have it.
+pub data FieldFilter { field: Text, operator: Text, value: Text }
 
 pub type Kind = number | text | boolean | mixed
 

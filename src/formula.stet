@@ -1,4 +1,5 @@
 // A column's formula. It names no cell by its address, so copies of a cell formula come out equal.
+import ./criteria { Condition }
 import ./syntax { Operator }
 import ./tables { ColumnId }
 import ./value { Value }
@@ -11,6 +12,7 @@ pub type Formula =
   | round(number: Formula, places: Formula)
   | sum(List<Formula>)
   | lookup(link: Link, column: ColumnId)
+  | rollup(Rollup)
 
 // How each record finds the one record that it's linked to.
 pub type Link =
@@ -19,6 +21,11 @@ pub type Link =
 
 // Records match if this record's `wanted` equals the other's `column`.
 pub data Key { wanted: Formula, column: ColumnId }
+
+// The total of `column`, over the records that match every key and pass every filter.
+pub data Rollup { column: ColumnId, keys: List<Key> = [], filters: List<Filter> = [] }
+
+pub data Filter { column: ColumnId, condition: Condition }
 
 fn Key.inputs(self) -> List<ColumnId> { @wanted.inputs() + [@column] }
 
@@ -32,5 +39,8 @@ pub fn Formula.inputs(self) -> List<ColumnId> {
     :sum(terms) => terms.flat_map(term => term.inputs())
     :lookup(:first_match(key), column) => key.inputs() + [column]
     :lookup(:record(_), column) => [column]
+    :rollup(rollup) => [rollup.column]
+      + rollup.keys.flat_map(key => key.inputs())
+      + rollup.filters.map(filter => filter.column)
   }
 }

@@ -1,13 +1,16 @@
 // Lays out the new tables: a field for each column, and the extra ones that its formula needs.
+part layout_rollups
+
 import format
 import unicode
 import ./address
 import ./convert { Conversion }
 import ./database {
-  Database, Definition, Field, FormulaField, LinkField, LookupField, Match, NewTable, field_of,
+  Database, Definition, Field, FieldFilter, RollupField, FormulaField, LinkField, LookupField,
+  Match, NewTable, field_of,
 }
 import ./export { Cell }
-import ./formula { Formula, Key, Link }
+import ./formula { Formula, Key, Link, Rollup }
 import ./names { Names }
 import ./survey { Role }
 import ./tables { Column, ColumnId, Table }
@@ -23,6 +26,7 @@ type Builder {
 
   // The names of the fields made so far, by their table and their meaning, so that they're shared.
   links: Map<(Size, Link), Text> = Map(),
+  sum_links: Map<SumLinkId, Text> = Map(),
   helpers: Map<(Size, Formula), Text> = Map(),
 }
 
@@ -74,6 +78,7 @@ fn Builder.define_column(edit self, id: ColumnId, formula: Formula) {
   has_exceptions = @conversion.decision(id).roles.any(role => role is not :follows)
   definition = match formula {
     :lookup(link, column) if not has_exceptions => @lookup(id.table, link, column)
+    :rollup(rollup) if not has_exceptions => @rollup(id.table, rollup)
     else => Definition.formula(FormulaField { formula: @render_with_exceptions(id, formula) })
   }
 
@@ -171,7 +176,7 @@ fn Builder.describe_key(edit self, table: Size, key: Key) -> Match {
   Match { value: @render(table, key.wanted), field: @name_of(key.column) }
 }
 
-// A formula can only name fields, so a lookup inside one gets a field of its own.
+// A formula can only name fields, so a lookup or a rollup inside one gets a field of its own.
 fn Builder.helper_field(
   edit self,
   table: Size,
@@ -209,6 +214,8 @@ fn Builder.render(edit self, table: Size, formula: Formula, precedence: Int = 0)
       name = "{@name_of(column)} (from {@tables[column.table].name})"
       braced(@helper_field(table, formula, name, @lookup(table, link, column)))
     }
+    :rollup(rollup) =>
+      braced(@helper_field(table, formula, @rollup_name(rollup), @rollup(table, rollup)))
   }
 }
 

@@ -109,3 +109,25 @@ test "an anchored cell becomes a link to its record" {
   expect formula_of(orders, "Tax") == `{Net} * {B (from Rates)}`
   expect orders.to_csv() == "Row,Net,Tax,Rates,B (from Rates)\n2,10,2,2,0.2\n3,20,4,2,0.2\n"
 }
+
+test "conditional sums become rollups over a link to many records" {
+  teams = tables_of("""
+    # Teams
+    Team | Spent                                | Small
+    red  | =SUMIF(Costs!A:A,A2,Costs!B:B) -> 21 | =-SUMIFS(Costs!B:B,Costs!A:A,A2,Costs!B:B,"<5") -> -1
+    blue | =SUMIF(Costs!A:A,A3,Costs!B:B) -> 0  | =-SUMIFS(Costs!B:B,Costs!A:A,A3,Costs!B:B,"<5") -> 0
+    # Costs
+    Team  | Cost
+    red   | 1
+    green | 2
+    Red   | 20
+    """)[0]
+  filter = FieldFilter { field: "Cost", operator: "<", value: "5" }
+  expect definition_of(teams, "Spent")
+    == Definition.rollup(RollupField { link: "Costs", field: "Cost", filters: [] })
+  expect definition_of(teams, "Sum of Cost (from Costs)")
+    == Definition.rollup(RollupField { link: "Costs", field: "Cost", filters: [filter] })
+  expect formula_of(teams, "Small") == `-{Sum of Cost (from Costs)}`
+  expect teams.to_csv().lines()
+    == ["Row,Team,Spent,Small,Costs,Sum of Cost (from Costs)", "2,red,21,-1,2 4,1", "3,blue,0,0,,0"]
+}

@@ -1,4 +1,6 @@
 // Finds the records that a link leads to.
+import ./arithmetic
+import ./criteria
 import ./export { fold_case }
 import ./value { Value }
 
@@ -44,6 +46,50 @@ fn first_positions(wanted: [Value?], targets: [Value?]) -> List<Size?> {
   }
 
   wanted.map(key => if key is none { none } else { index.get(key) })
+}
+
+// The values that a conditional sum matches on, one for each of its keys.
+pub type SumKey = List<Value>
+
+// `wanted` has a key for each record that sums, and `groups` has the records to be summed, by key.
+pub data SumMatches { wanted: List<SumKey>, groups: Map<SumKey, List<Size>> }
+
+// A condition that comes from a blank cell looks for 0, and not for other blanks.
+pub fn all_matches(wanted: [SumKey], targets: [SumKey]) -> SumMatches {
+  SumMatches {
+    wanted: wanted.map(key => key.map(part => criteria.comparable(arithmetic.blank_as_zero(part)))),
+    groups: group_positions(targets.map(key => key.map(criteria.comparable))),
+  }
+}
+
+fn group_positions(keys: [SumKey]) -> Map<SumKey, List<Size>> {
+  // Each record is in its own key's group, once, and in no other.
+  claim every record in 0..keys.size {
+    result.get(keys[record]) is some(group) and group.has(record)
+  }
+
+  claim every key, group in result {
+    every at in 0..group.size {
+      group[at] < keys.size and keys[group[at]] == key and (at == 0 or group[at - 1] < group[at])
+    }
+  }
+
+  var groups = Map<SumKey, List<Size>>()
+  for record, key in keys {
+    invariant every earlier in 0..record {
+      groups.get(keys[earlier]) is some(group) and group.has(earlier)
+    }
+
+    invariant every known, group in groups {
+      every at in 0..group.size {
+        group[at] < record and keys[group[at]] == known and (at == 0 or group[at - 1] < group[at])
+      }
+    }
+
+    groups.get_or_insert(key, []).push(record)
+  }
+
+  groups
 }
 
 test "a lookup finds the first equal value, whatever its case" {

@@ -1,7 +1,7 @@
 // Calculates a column formula for each record of a table.
 import ./arithmetic
-import ./formula { Formula, Link }
-import ./matching
+import ./formula { Formula, Link, Rollup }
+import ./matching { SumKey, SumMatches }
 import ./tables { ColumnId, Table }
 import ./value { Value }
 
@@ -52,7 +52,36 @@ pub fn Values.evaluate(self, table: Size, formula: Formula) -> List<Value> {
       record = linked else return Value.error("#N/A")
       arithmetic.blank_as_zero(@of(column)[record])
     })
+    :rollup(rollup) => {
+      matches = @summed_records(table, rollup)
+      var totals = Map<SumKey, Value>()
+      for key, records in matches.groups { totals[key] = @total(rollup, records) }
+      matches.wanted.map(key => totals.get(key) else arithmetic.zero())
+    }
   }
+}
+
+fn Values.total(self, rollup: Rollup, records: [Size]) -> Value {
+  var total = arithmetic.zero()
+  for record in records {
+    if rollup.filters.all(filter => filter.condition.accepts(@of(filter.column)[record])) {
+      total = arithmetic.accumulate(total, @of(rollup.column)[record])
+    }
+  }
+
+  total
+}
+
+// Returns the records that each of this table's records is linked to, before any filter.
+pub fn Values.summed_records(self, table: Size, rollup: Rollup) -> SumMatches {
+  wanted = rollup.keys.map(key => @evaluate(table, key.wanted))
+  matching.all_matches(
+    List.filled_by(@tables[table].record_count, record => wanted.map(values => values[record])),
+    List.filled_by(
+      @tables[rollup.column.table].record_count,
+      record => rollup.keys.map(key => @of(key.column)[record]),
+    ),
+  )
 }
 
 // Returns the record that each of this table's records is linked to.

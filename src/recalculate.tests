@@ -61,3 +61,28 @@ test "a lookup gives the first match's value, and can use another lookup" {
   expect copied_down(grids, "=VLOOKUP(B2,A:C,3,0)") == "2 0 #N/A #N/A"
   expect copied_down(grids, "=VLOOKUP(VLOOKUP(B2,A:B,2,0),A:B,2,0)") == "Dee #N/A #N/A #N/A"
 }
+
+test "a conditional sum adds the numbers in the records that match" {
+  grids = """
+    # Teams
+    Team | Year
+    red  | 1
+    Blue | 1
+    05   | 2
+         | 1
+    none | 1
+    # Costs
+    Team | Year | Cost
+    Red  | 1    | 1
+    RED  | 2    | 2
+    red  | 1    | n/a
+    blue | 2    | #REF!
+    5    | 2    | 4
+         | 1    | 8
+    0    | 1    | 16
+    """
+  expect copied_down(grids, "=SUMIF(Costs!A:A,A2,Costs!C:C)") == "3 #REF! 4 16 0"
+  expect copied_down(grids, "=SUMIFS(Costs!C:C,Costs!A:A,A2,Costs!B:B,B2)") == "1 0 4 16 0"
+  expect copied_down(grids, `=SUMIFS(Costs!C:C,Costs!A:A,A2,Costs!B:B,"<2")`) == "1 0 0 16 0"
+  expect copied_down(grids, `=SUMIF(Costs!C:C,">4")`) == "24 24 24 24 24"
+}

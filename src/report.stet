@@ -35,13 +35,21 @@ fn describe(definition: Definition) -> Text? {
     :formula(field) => "= {field.formula}"
     :link(link) => "links to {link.table}{describe_choice(link)}"
     :lookup(lookup) => "looks up {lookup.field} through {lookup.link}"
+    :rollup(rollup) => {
+      filters = rollup.filters.map(each => "{each.field} {each.operator} {each.value}")
+      "totals {rollup.field} over {rollup.link}{where_clause(filters)}"
+    }
   }
 }
 
 fn describe_choice(link: LinkField) -> Text {
   if link.record is some(row) { return ", row {row}" }
   matches = link.matches else return ""
-  " where " + matches.map(each => "{each.field} is {each.value}").join(" and ")
+  where_clause(matches.map(each => "{each.field} is {each.value}"))
+}
+
+fn where_clause(conditions: [Text]) -> Text {
+  if conditions.is_empty() { "" } else { " where {conditions.join(" and ")}" }
 }
 
 fn remarks(workbook: [Table], conversion: Conversion, id: ColumnId) -> List<Text> {

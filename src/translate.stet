@@ -1,7 +1,8 @@
 // Restates one cell's formula as the column formula that it's a copy of.
 import unicode
 import ./address { Address, Row }
-import ./formula { Formula, Key }
+import ./criteria
+import ./formula { Filter, Formula, Key, Rollup }
 import ./syntax { Expression, Range, Reference, Unsupported }
 import ./tables { ColumnId, Table }
 import ./value
@@ -39,6 +40,15 @@ fn Translator.call(self, name: Str, arguments: [Expression]) -> Formula {
     "XLOOKUP" => {
       [wanted, :range(keys), :range(results)] = arguments else fail bad_arguments(name)
       @lookup(wanted, keys, results)
+    }
+    "SUMIF" => match arguments {
+      [tested, condition] => @conditional_sum(name, tested, [tested, condition])
+      [_, _, summed] => @conditional_sum(name, summed, arguments[..2])
+      else => fail bad_arguments(name)
+    }
+    "SUMIFS" => {
+      [summed, _, _, ..] = arguments else fail bad_arguments(name)
+      @conditional_sum(name, summed, arguments[1..])
     }
     else => fail unsupported("uses the function {name}")
   }
@@ -128,6 +138,25 @@ fn Translator.lookup(self, wanted: Expression, keys: Range, results: Range) -> F
   @check_side_by_side(keys, results)
   key = Key { wanted: @formula(wanted), column: @whole_column(keys) }
   :lookup(:first_match(key), @whole_column(results))
+}
+
+// `tests` has a range and then its condition, any number of times. A condition that's written out
+// is the same for every record, so it's a filter. Any other picks the records to link to.
+fn Translator.conditional_sum(self, name: Str, summed: Expression, tests: [Expression]) -> Formula {
+  :range(amounts) = summed else fail bad_arguments(name)
+  var rollup = Rollup { column: @whole_column(amounts) }
+  for pair in tests.chunks(2) {
+    [:range(tested), condition] = pair else fail bad_arguments(name)
+    @check_side_by_side(amounts, tested)
+    column = @whole_column(tested)
+    if condition is :literal(literal) {
+      rollup.filters.push(Filter { column, condition: criteria.parse(literal) })
+    } else {
+      rollup.keys.push(Key { wanted: @formula(condition), column })
+    }
+  }
+
+  :rollup(rollup)
 }
 
 // Two ranges describe the same records only if they start on the same row of the same sheet.

@@ -83,3 +83,16 @@ test "an anchored cell is the same one for every record, even its own" {
   expect in_row(2, "=$B$1") == :constant(:text("Count"))
   expect refusal("=$B$9") == "refers to Orders!B9, which is in an empty row"
 }
+
+test "SUMIF and SUMIFS give the same rollup" {
+  expect in_row(2, "=SUMIF(Items!A:A,A2,Items!B:B)")
+    == in_row(3, "=SUMIFS(Items!B2:B3,Items!A2:A3,A3)")
+  expect in_row(2, `=SUMIFS(Items!B:B,Items!A:A,A2,Items!C:C,"a")`).inputs().size == 4
+}
+
+test "a sum that no rollup could do is refused" {
+  expect refusal("=SUMIF($A$2:A2,A2,$B$2:B2)") == "has a range that changes size as it's copied"
+  expect refusal("=SUMIF(A2:A3,A2,B3:B4)") == "has ranges that don't line up"
+  expect refusal("=SUMIFS(B:B,A:A,A2,C:C)") == "gives SUMIFS unsupported arguments"
+  expect refusal("=SUMIF(A:A)") == "gives SUMIF unsupported arguments"
+}

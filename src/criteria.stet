@@ -1,0 +1,57 @@
+// The conditions in a conditional sum.
+import ./export { fold_case }
+import ./syntax { Unsupported }
+import ./value { Value }
+
+// A symbol comes before any that it starts with.
+pub table Comparison | symbol: Str {
+  not_equal          | "<>"
+  at_most            | "<="
+  at_least           | ">="
+  less               | "<"
+  greater            | ">"
+  equal              | "="
+}
+
+pub data Condition { comparison: Comparison, operand: Value }
+
+// Reads a condition that's written out in the formula, such as "Paid", ">=10" or 5.
+pub fn parse(literal: Value) -> Condition {
+  :text(text) = literal else return Condition { comparison: :equal, operand: literal }
+  if text.has('*') or text.has('?') or text.has('~') {
+    fail Unsupported { why: "has a wildcard in a condition" }
+  }
+
+  written = Comparison.all.first_where(each => text.starts_with(each.symbol))
+  comparison: Comparison = written else :equal
+  rest = text.trim_prefix(comparison.symbol)
+  operand = if rest.to_float() is some(float) { value.of_float(float) } else { value.infer(rest) }
+  if comparison is not :equal | :not_equal and operand is not :number(_) {
+    fail Unsupported { why: "has a condition that puts text in order" }
+  }
+
+  Condition { comparison, operand }
+}
+
+// A condition ignores case, and unlike a lookup it takes the text "5" for the number 5.
+pub fn comparable(held: Value) -> Value {
+  :text(text) = held else return held
+  if text.to_float() is some(float) { value.of_float(float) } else { :text(fold_case(text)) }
+}
+
+pub fn Condition.accepts(self, held: Value) -> Bool {
+  match @comparison {
+    :equal => comparable(held) == comparable(@operand)
+    // Spreadsheets convert text to a number for = but not for <>.
+    :not_equal if @operand is :number(_) => held != @operand
+    :not_equal => comparable(held) != comparable(@operand)
+    :at_most => @compare_numbers(held, (a, b) => a <= b)
+    :at_least => @compare_numbers(held, (a, b) => a >= b)
+    :less => @compare_numbers(held, (a, b) => a < b)
+    :greater => @compare_numbers(held, (a, b) => a > b)
+  }
+}
+
+fn Condition.compare_numbers(self, held: Value, test: fn(F64, F64) -> Bool) -> Bool {
+  held is :number(a) and @operand is :number(b) and test(a.float(), b.float())
+}
