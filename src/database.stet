@@ -14,6 +14,7 @@ pub data NewTable {
   file: Text,
   record_count: Size,
   heading_row: Row? = none,
+  groups: Text? = none,  // This is set if the table isn't a sheet, but groups another's records.
   fields: List<Field> = [],
 }
 

@@ -3,7 +3,7 @@ part layout_rollups
 
 import format
 import unicode
-import ./address
+import ./address { Row }
 import ./convert { Conversion }
 import ./database {
   Database, Definition, Field, FieldFilter, RollupField, FormulaField, LinkField, LookupField,
@@ -11,6 +11,7 @@ import ./database {
 }
 import ./export { Cell }
 import ./formula { Formula, Key, Link, Rollup }
+import ./matching { SumKey, SumMatches }
 import ./names { Names }
 import ./survey { Role }
 import ./tables { Column, ColumnId, Table }
@@ -22,11 +23,12 @@ type Builder {
   conversion: read Conversion,
   tables: List<NewTable> = [],
   field_names: List<Names> = [],  // One for each table.
+  table_names: Names = Names(),
   file_names: Names = Names(),
 
   // The names of the fields made so far, by their table and their meaning, so that they're shared.
   links: Map<(Size, Link), Text> = Map(),
-  sum_links: Map<SumLinkId, Text> = Map(),
+  sum_links: Map<SumLinkId, SumLink> = Map(),
   helpers: Map<(Size, Formula), Text> = Map(),
 }
 
@@ -48,20 +50,19 @@ pub fn field_for(tables: [NewTable], id: ColumnId) -> read Field {
 fn Builder.add_table(edit self, table: Table) {
   var names = Names()
   fields = table.columns.map(column => stored_field(names.reserve(heading(column)), column))
-  id = Field {
-    name: names.reserve("Row"),
-    definition: format.Flat(Definition.id),
-    cells: table.rows.map(row => "{row}"),
-  }
-
+  id = id_field(names.reserve("Row"), table.rows)
   @field_names.push(names)
   @tables.push(NewTable {
-    name: table.name,
+    name: @table_names.reserve(table.name),
     file: database.file_name(edit @file_names, table.name),
     record_count: table.rows.size,
     heading_row: table.heading_row,
     fields: [id] + fields,
   })
+}
+
+fn id_field(name: Str, ids: [Row]) -> Field {
+  Field { name, definition: format.Flat(Definition.id), cells: ids.map(id => "{id}") }
 }
 
 fn heading(column: Column) -> Text {
@@ -184,9 +185,13 @@ fn Builder.helper_field(
   wanted_name: Str,
   take definition: Definition,
 ) -> Text {
+  values = @conversion.values.evaluate(table, part)
+  @add_helper(table, part, calculated_field(wanted_name, definition, values))
+}
+
+fn Builder.add_helper(edit self, table: Size, part: Formula, take field: Field) -> Text {
   if @helpers.get((table, copy part)) is some(name) { return name }
 
-  field = calculated_field(wanted_name, definition, @conversion.values.evaluate(table, part))
   name = @add_field(table, field)
   @helpers[(table, copy part)] = name
   name

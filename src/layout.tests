@@ -131,3 +131,33 @@ test "conditional sums become rollups over a link to many records" {
   expect teams.to_csv().lines()
     == ["Row,Team,Spent,Small,Costs,Sum of Cost (from Costs)", "2,red,21,-1,2 4,1", "3,blue,0,0,,0"]
 }
+
+test "records that sum the same ones are linked through a table of groups" {
+  built = tables_of("""
+    # Costs
+    Team | Cost | Team total
+    red  | 1    | =SUMIF(A:A,A2,B:B) -> 5
+    blue | 2    | =SUMIF(A:A,A3,B:B) -> 2
+    RED  | 4    | =SUMIF(A:A,A4,B:B) -> 5
+    """)
+  expect built.map(table => table.name) == ["Costs", "Costs by Team"]
+  expect definition_of(built[0], "Team total")
+    == Definition.lookup(LookupField { link: "Costs by Team", field: "Sum of Cost (from Costs)" })
+  expect built[0].to_csv().lines()
+    == ["Row,Team,Cost,Team total,Costs by Team", "2,red,1,5,1", "3,blue,2,2,2", "4,RED,4,5,1"]
+  expect built[1].to_csv().lines()
+    == ["Id,Team,Costs,Sum of Cost (from Costs)", "1,red,2 4,5", "2,blue,3,2"]
+}
+
+test "a sum with no key is one group" {
+  built = tables_of("""
+    # Costs
+    Cost | Share
+    1    | =A2/SUMIF(A:A,">0") -> 0.25
+    3    | =A3/SUMIF(A:A,">0") -> 0.75
+    # All Costs
+    Taken
+    """)
+  expect built[2].name == "All Costs 2"
+  expect built[2].to_csv() == "Id,Costs,Sum of Cost (from Costs)\n1,2 3,4\n"
+}

@@ -14,6 +14,7 @@ pub fn summary(workbook: [Table], conversion: Conversion, built: Database) -> Te
       if describe(field.definition.value) is some(text) { lines.push("  {field.name} {text}") }
     }
 
+    if table.groups is not none { continue }
     for column in 0..workbook[at].columns.size {
       id = ColumnId { table: at, column }
       name = layout.field_for(built.tables, id).name
@@ -25,7 +26,14 @@ pub fn summary(workbook: [Table], conversion: Conversion, built: Database) -> Te
 }
 
 fn title(table: NewTable) -> Text {
-  origin = if table.heading_row is some(row) { "headings from row {row}" } else { "no headings" }
+  origin = if table.groups is some(summed) {
+    "new, to group {summed}"
+  } else if table.heading_row is some(row) {
+    "headings from row {row}"
+  } else {
+    "no headings"
+  }
+
   "{table.name}: {table.record_count.with_noun("record", "records")}, {origin}"
 }
 
