@@ -43,6 +43,7 @@ pub data LinkField {
   many: Bool = false,
   matches: List<Match>? = none,
   record: Row? = none,
+  inverse: Text? = none,  // The link in `table` that joins the same records the other way.
 }
 
 // `value` is a formula in the link's own table, and `field` is in the linked one.

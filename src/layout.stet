@@ -39,6 +39,7 @@ pub fn build(workbook: [Table], conversion: Conversion, places: Places) -> Datab
     if conversion.decision(id).verdict is :formula(formula) { builder.define_column(id, formula) }
   }
 
+  builder.pair_links()
   Database { places, tables: take builder.tables }
 }
 

@@ -161,3 +161,25 @@ test "a sum with no key is one group" {
   expect built[2].name == "All Costs 2"
   expect built[2].to_csv() == "Id,Costs,Sum of Cost (from Costs)\n1,2 3,4\n"
 }
+
+fn inverse_of(table: NewTable, name: Str) -> Text? {
+  :link(link) = try definition_of(table, name) else return none
+  link.inverse
+}
+
+test "a lookup and a sum are two sides of a link only if they join the same records" {
+  // A sum takes the text 07 for the number 7, and a lookup doesn't.
+  (team, found, is_paired) = each(("7", "7", true), ("07", "#N/A", false))
+  built = tables_of("""
+    # Teams
+    Team | Spent
+    7    | =SUMIF(Costs!A:A,A2,Costs!B:B) -> 1
+    # Costs
+    Team   | Cost | Known
+    {team} | 1    | =VLOOKUP(A2,Teams!A:A,1,0) -> {found}
+    """)
+  expect definition_of(built[0], "Costs") is some(:link(_))
+  expect definition_of(built[1], "Teams") is some(:link(_))
+  expect inverse_of(built[0], "Costs") == if is_paired { "Teams" } else { none }
+  expect inverse_of(built[1], "Teams") == if is_paired { "Costs" } else { none }
+}

@@ -133,3 +133,34 @@ fn Builder.add_groups_table(
   @tables.push(NewTable { name, file, record_count, groups: summed, fields: [id] })
   @tables.size - 1
 }
+
+// If orders look up their customer and customers sum their orders, the two links are usually the
+// sides of one relationship. A tool that knows this keeps the totals right as orders are added.
+fn Builder.pair_links(edit self) {
+  for id, down in copy @sum_links {
+    [Key { wanted: :field(own), column: other }] = id.keys[..] else continue
+    back = Link.first_match(Key { wanted: :field(other), column: own })
+    up = copy (@links.get((id.target, copy back)) else continue)
+    if down.groups is not none { continue }
+
+    // Lookups and sums match by slightly different rules, so the records have to be compared.
+    var members = List.filled(@tables[id.table].record_count, List<Text>())
+    for record, linked in @conversion.values.linked_records(id.target, back) {
+      if linked is some(owner) { members[owner].push("{@workbook[id.target].rows[record]}") }
+    }
+
+    if members.map(ids => ids.join(" ")) == @field_named(id.table, down.name).cells {
+      set_inverse(edit @field_named(id.table, down.name), up)
+      set_inverse(edit @field_named(id.target, up), down.name)
+    }
+  }
+}
+
+fn Builder.field_named(self, table: Size, name: Str) -> edit Field {
+  @tables[table].fields.first_where(field => field.name == name) else panic("the field was added")
+}
+
+fn set_inverse(edit field: Field, name: Str) {
+  :link(link) = field.definition.value else panic("only links are paired")
+  field.definition = format.Flat(Definition.link(LinkField { ..link, inverse: name }))
+}
