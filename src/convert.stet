@@ -4,6 +4,7 @@ import ./formula { Formula }
 import ./recalculate { Values }
 import ./survey { Role }
 import ./tables { ColumnId, Table }
+import ./translate { Caveat }
 import ./value { Places, Value, agrees }
 
 pub type Verdict = formula(Formula) | no_prevailing_formula | circular | differs(Mismatch)
@@ -12,7 +13,7 @@ pub type Verdict = formula(Formula) | no_prevailing_formula | circular | differs
 pub data Mismatch { record: Size, recalculated: Value }
 
 // `roles` has a role for each record.
-pub data Decision { verdict: Verdict, roles: List<Role> }
+pub data Decision { verdict: Verdict, roles: List<Role>, caveats: List<Caveat> }
 
 // `decisions` has a list for each table, with a decision for each column.
 pub data Conversion { decisions: List<List<Decision>>, values: Values }
@@ -53,6 +54,7 @@ fn propose(workbook: [Table]) -> Conversion {
           :no_prevailing_formula
         },
         roles: found.roles,
+        caveats: found.caveats,
       }
     })
   })

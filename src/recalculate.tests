@@ -4,7 +4,7 @@ import ./translate { translate }
 // Copies a formula down the first sheet from row 2, and returns its values.
 fn copied_down(grids: Str, cell_formula: Str) -> Text {
   workbook = workbook_of(grids)
-  formula = translate(workbook, 0, 2, cell_formula) catch e { panic("{e.why}") }
+  formula = translate(workbook, 0, 2, cell_formula).formula catch e { panic("{e.why}") }
   exported_values(workbook).recalculate(0, formula).map(result => "{result}").join(" ")
 }
 

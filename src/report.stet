@@ -5,6 +5,7 @@ import ./database { Database, Definition, LinkField, NewTable }
 import ./fixed_cells
 import ./layout
 import ./tables { ColumnId, Table }
+import ./translate { Caveat }
 
 pub fn summary(workbook: [Table], conversion: Conversion, built: Database) -> Text {
   var lines = List<Text>()
@@ -65,9 +66,36 @@ fn remarks(workbook: [Table], conversion: Conversion, id: ColumnId) -> List<Text
   column = table.columns[id.column]
   decision = conversion.decision(id)
   count = fixed_cells.fixed_records(column, decision).size
-  if count == 0 { return [] }
-
   cells = count.with_noun("fixed cell", "fixed cells")
-  if decision.verdict is :formula(_) { return [cells] }
-  ["{cells}, as {fixed_cells.column_reason(table, column, decision.verdict)}"]
+  match decision.verdict {
+    :formula(_) => {
+      var lines = decision.caveats.map(caveat => describe_caveat(workbook, caveat))
+      if count > 0 { lines.push(cells) }
+      lines
+    }
+    :no_prevailing_formula | :circular | :differs(_) => {
+      if count == 0 { return [] }
+      var lines: List<Text> = [
+        "{cells}, as {fixed_cells.column_reason(table, column, decision.verdict)}",
+      ]
+
+      // A range that stops short is a likely cause of a difference.
+      for caveat in decision.caveats {
+        if caveat is :widened_range(_) { lines.push(describe_caveat(workbook, caveat)) }
+      }
+
+      lines
+    }
+  }
+}
+
+fn describe_caveat(workbook: [Table], caveat: Caveat) -> Text {
+  match caveat {
+    :widened_range(table) =>
+      "a range leaves out rows of {workbook[table].name}, which a link would search"
+    :copied_heading(id) => {
+      heading = workbook[id.table].columns[id.column].heading.text
+      "the formula has a copy of the heading \"{heading}\" from {workbook[id.table].name}"
+    }
+  }
 }

@@ -3,7 +3,7 @@ import ./export { Cell }
 import ./formula { Formula }
 import ./syntax { Unsupported }
 import ./tables { ColumnId, Table }
-import ./translate { translate }
+import ./translate { Caveat, Translation, translate }
 
 pub type Role =
   | follows  // The cell has the prevailing formula.
@@ -13,9 +13,9 @@ pub type Role =
   | unsupported(why: Text)
 
 // `roles` has a role for each record.
-pub data Survey { prevailing: Formula?, roles: List<Role> }
+pub data Survey { prevailing: Formula?, roles: List<Role>, caveats: List<Caveat> }
 
-type Reading = no_formula | translated(Formula) | unsupported(why: Text)
+type Reading = no_formula | translated(Translation) | unsupported(why: Text)
 
 // `voters` is how many of the table's records aren't wholly empty.
 pub fn survey(workbook: [Table], id: ColumnId, voters: Size) -> Survey {
@@ -33,7 +33,7 @@ pub fn survey(workbook: [Table], id: ColumnId, voters: Size) -> Survey {
     List.filled_by(column.cells.size, at => read_cell(workbook, id.table, at, column.cells[at]))
   prevailing = majority(readings, voters)
   roles = List.filled_by(readings.size, at => role(column.cells[at], readings[at], prevailing))
-  Survey { prevailing, roles }
+  Survey { prevailing, roles, caveats: caveats_of(readings, prevailing) }
 }
 
 fn read_cell(workbook: [Table], table: Size, record: Size, cell: Cell) -> Reading {
@@ -41,19 +41,19 @@ fn read_cell(workbook: [Table], table: Size, record: Size, cell: Cell) -> Readin
 
   if not cell.has_formula() { return :no_formula }
   row = workbook[table].rows[record]
-  formula = translate(workbook, table, row, cell.formula) catch Unsupported(e) {
+  translation = translate(workbook, table, row, cell.formula) catch Unsupported(e) {
     return :unsupported(e.why)
   }
 
-  :translated(formula)
+  :translated(translation)
 }
 
 // Returns the formula that more than half of the voters have.
 fn majority(readings: [Reading], voters: Size) -> Formula? {
   var counts = Map<Formula, Int>()
   for reading in readings {
-    :translated(formula) = reading else continue
-    counts.increment(formula)
+    :translated(translation) = reading else continue
+    counts.increment(translation.formula)
   }
 
   for formula, count in counts {
@@ -66,9 +66,24 @@ fn majority(readings: [Reading], voters: Size) -> Formula? {
 fn role(cell: Cell, reading: Reading, prevailing: Formula?) -> Role {
   match reading {
     :no_formula => if cell.value is :blank { :blank } else { :typed }
-    :translated(formula) => if formula == prevailing { :follows } else { :other_formula }
+    :translated(translation) => if translation.formula == prevailing {
+      :follows
+    } else {
+      :other_formula
+    }
     :unsupported(why) => :unsupported(why)
   }
+}
+
+fn caveats_of(readings: [Reading], prevailing: Formula?) -> List<Caveat> {
+  var caveats = Set<Caveat>()
+  for reading in readings {
+    if reading is :translated(translation) and translation.formula == prevailing {
+      caveats.extend(translation.caveats)
+    }
+  }
+
+  caveats.keys()
 }
 
 pub fn count_voters(table: Table) -> Size {

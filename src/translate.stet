@@ -7,17 +7,24 @@ import ./syntax { Expression, Range, Reference, Unsupported }
 import ./tables { ColumnId, Table }
 import ./value
 
-// Where the formula stands.
-type Translator { workbook: [Table], table: Size, row: Row }
+// A way in which the column formula would answer a later edit differently from the cell's.
+pub type Caveat = widened_range(table: Size) | copied_heading(ColumnId)
+
+pub data Translation { formula: Formula, caveats: List<Caveat> }
+
+// `table` and `row` are where the formula stands.
+type Translator { workbook: [Table], table: Size, row: Row, caveats: List<Caveat> = [] }
 
 // Fails with Unsupported if no column formula means the same.
-pub fn translate(workbook: [Table], table: Size, row: Row, cell_formula: Str) -> Formula {
-  Translator { workbook, table, row }.formula(syntax.parse(cell_formula))
+pub fn translate(workbook: [Table], table: Size, row: Row, cell_formula: Str) -> Translation {
+  var translator = Translator { workbook, table, row }
+  formula = translator.formula(syntax.parse(cell_formula))
+  Translation { formula, caveats: take translator.caveats }
 }
 
 fn unsupported(why: Str) -> Unsupported { Unsupported { why } }
 
-fn Translator.formula(self, expression: Expression) -> Formula {
+fn Translator.formula(edit self, expression: Expression) -> Formula {
   match expression {
     :literal(constant) => :constant(constant)
     :cell(reference) => @cell(reference)
@@ -28,7 +35,7 @@ fn Translator.formula(self, expression: Expression) -> Formula {
   }
 }
 
-fn Translator.call(self, name: Str, arguments: [Expression]) -> Formula {
+fn Translator.call(edit self, name: Str, arguments: [Expression]) -> Formula {
   match name {
     "ROUND" => {
       [number, places] = arguments else fail bad_arguments(name)
@@ -56,7 +63,7 @@ fn Translator.call(self, name: Str, arguments: [Expression]) -> Formula {
 
 fn bad_arguments(name: Str) -> Unsupported { unsupported("gives {name} unsupported arguments") }
 
-fn Translator.cell(self, reference: Reference) -> Formula {
+fn Translator.cell(edit self, reference: Reference) -> Formula {
   table = @table_named(reference.sheet)
   if not reference.is_anchored {
     if table != @table or reference.row != @row {
@@ -76,6 +83,7 @@ fn Translator.cell(self, reference: Reference) -> Formula {
   }
 
   // A heading becomes a field's name, which no link can lead to.
+  @caveats.push_unique(:copied_heading(column))
   :constant(@workbook[table].columns[column.column].heading.value)
 }
 
@@ -84,7 +92,7 @@ fn Translator.name_cell(self, table: Size, reference: Reference) -> Text {
 }
 
 // A range in SUM has to lie across the formula's own row.
-fn Translator.sum_terms(self, argument: Expression) -> List<Formula> {
+fn Translator.sum_terms(edit self, argument: Expression) -> List<Formula> {
   :range(range) = argument else return [@formula(argument)]
   if @table_named(range.sheet) != @table or range.first_row != @row or range.last_row != @row {
     fail unsupported("adds up other rows")
@@ -100,14 +108,14 @@ fn Translator.sum_terms(self, argument: Expression) -> List<Formula> {
   terms
 }
 
-fn Translator.vlookup(self, arguments: [Expression]) -> Formula {
+fn Translator.vlookup(edit self, arguments: [Expression]) -> Formula {
   if arguments.size == 3 { fail approximate() }
   [wanted, :range(range), position, mode] = arguments else fail bad_arguments("VLOOKUP")
   if not is_exact(mode) { fail approximate() }
   @lookup(wanted, Range { ..range, last_column: range.first_column }, nth_column(range, position))
 }
 
-fn Translator.index_match(self, arguments: [Expression]) -> Formula {
+fn Translator.index_match(edit self, arguments: [Expression]) -> Formula {
   [:range(range), :call("MATCH", search), ..] = arguments else fail bad_arguments("INDEX")
   if arguments.size > 3 { fail bad_arguments("INDEX") }
   if search.size == 2 { fail approximate() }
@@ -134,7 +142,7 @@ fn nth_column(range: Range, position: Expression) -> Range {
   Range { ..range, first_column: column, last_column: column }
 }
 
-fn Translator.lookup(self, wanted: Expression, keys: Range, results: Range) -> Formula {
+fn Translator.lookup(edit self, wanted: Expression, keys: Range, results: Range) -> Formula {
   @check_side_by_side(keys, results)
   key = Key { wanted: @formula(wanted), column: @whole_column(keys) }
   :lookup(:first_match(key), @whole_column(results))
@@ -142,7 +150,12 @@ fn Translator.lookup(self, wanted: Expression, keys: Range, results: Range) -> F
 
 // `tests` has a range and then its condition, any number of times. A condition that's written out
 // is the same for every record, so it's a filter. Any other picks the records to link to.
-fn Translator.conditional_sum(self, name: Str, summed: Expression, tests: [Expression]) -> Formula {
+fn Translator.conditional_sum(
+  edit self,
+  name: Str,
+  summed: Expression,
+  tests: [Expression],
+) -> Formula {
   :range(amounts) = summed else fail bad_arguments(name)
   var rollup = Rollup { column: @whole_column(amounts) }
   for pair in tests.chunks(2) {
@@ -168,7 +181,7 @@ fn Translator.check_side_by_side(self, a: Range, b: Range) {
 
 // A link searches a whole table, even if the range stopped short. Recalculating then shows whether
 // that changes any value.
-fn Translator.whole_column(self, range: Range) -> ColumnId {
+fn Translator.whole_column(edit self, range: Range) -> ColumnId {
   if range.first_column != range.last_column {
     fail unsupported("has a range that isn't one column")
   }
@@ -177,7 +190,15 @@ fn Translator.whole_column(self, range: Range) -> ColumnId {
     fail unsupported("has a range that changes size as it's copied")
   }
 
-  @column(@table_named(range.sheet), range.first_column)
+  table = @table_named(range.sheet)
+  if not covers(range, @workbook[table].rows) { @caveats.push_unique(:widened_range(table)) }
+  @column(table, range.first_column)
+}
+
+fn covers(range: Range, rows: [Row]) -> Bool {
+  rows.is_empty()
+    or (range.first_row <= rows[0]
+      and (range.last_row is not some(last) or rows[rows.size - 1] <= last))
 }
 
 fn Translator.table_named(self, sheet: Text?) -> Size {

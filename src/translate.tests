@@ -13,7 +13,7 @@ const grids = """
 
 // Translates a formula that stands in this row of Orders.
 fn in_row(row: Row, cell_formula: Str) -> Formula {
-  translate(workbook_of(grids), 0, row, cell_formula)
+  translate(workbook_of(grids), 0, row, cell_formula).formula
 }
 
 fn refusal(cell_formula: Str) -> Text {

@@ -1,0 +1,45 @@
+import ./fixtures { workbook_of }
+
+fn summary_of(grids: Str) -> List<Text> {
+  workbook = workbook_of(grids)
+  conversion = convert.convert(workbook, 2)
+  summary(workbook, conversion, layout.build(workbook, conversion, 2)).lines().map(line => "{line}")
+}
+
+test "a range that stops short is pointed out, whether or not it changes a value" {
+  most = "=SUMIF(Costs!A2:A3,A2,Costs!B2:B3)"
+  part = "=SUMIF(Costs!A3:A4,A2,Costs!B3:B4)"
+  all = "=SUMIF(Costs!A2:A4,A2,Costs!B2:B4)"
+  expect summary_of("""
+    # Teams
+    Team | Most        | Some        | All
+    red  | {most} -> 3 | {part} -> 2 | {all} -> 3
+    # Costs
+    Team  | Cost
+    red   | 1
+    red   | 2
+    Total | 3
+    """)
+    == [
+      "Teams: 1 record, headings from row 1",
+      "  Most totals Cost over Costs",
+      "  All totals Cost over Costs",
+      `  Costs links to Costs where Team is {Team}`,
+      "  Most: a range leaves out rows of Costs, which a link would search",
+      `  Some: 1 fixed cell, as recalculating C2 gives "3", but the export has "2"`,
+      "  Some: a range leaves out rows of Costs, which a link would search",
+      "Costs: 3 records, headings from row 1",
+    ]
+}
+
+test "a heading that's copied into a formula is pointed out" {
+  expect summary_of("# S\nNet | Tax | 0.2\n5 | =A2*$C$1 -> 1") == [
+    "S: 1 record, headings from row 1",
+    `  Tax = {Net} * 0.2`,
+    `  Tax: the formula has a copy of the heading "0.2" from S`,
+  ]
+}
+
+test "a sheet's name can't send codes to the terminal" {
+  expect not summary_of("# a\u{1b}[2J\n1")[0].contains("\u{1b}")
+}
