@@ -106,7 +106,7 @@ fn is_mistakable(text: Str) -> Bool {
     or value.parse_boolean(text) is not none
 }
 
-// A sheet's name can be anything, so its file's name keeps only what every system allows.
+// A sheet's name can be anything, so its file's name keeps only plain characters.
 pub fn file_name(edit files: Names, table_name: Str) -> Text {
   var stem = ""
   for c in table_name.first_bytes(100).chars {

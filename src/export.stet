@@ -59,11 +59,15 @@ fn read_lines(text: Str) -> List<Sheet> {
 fn read_cell(reader: csv.Reader) -> Cell {
   text = field(reader, "value")
   kind = reader.get("type") else ""
+  formula = field(reader, "formula").trim()
+
+  // Some exporters repeat a typed value where its formula would be.
+  is_repeated = formula == text.trim() and not formula.starts_with("=")
   Cell {
     text,
     value: typed_value(text, kind)
       else fail problem_at(reader, "\"{text}\" can't be read as type \"{kind}\""),
-    formula: field(reader, "formula").trim(),
+    formula: if is_repeated { "" } else { formula },
   }
 }
 

@@ -15,6 +15,11 @@ test "the type is optional, and other columns are ignored" {
   expect sheets[0].cells.values() == [Cell { text: "x", value: :text("x") }]
 }
 
+test "a value that's repeated as its own formula was typed" {
+  sheets = read_sheets(header + "S,A1,5,5,\nS,A2,pen,pen,\nS,A3,5,=5,\nS,A4,5,A1,\n")
+  expect sheets[0].cells.values().map(cell => cell.has_formula()) == [false, false, true, true]
+}
+
 fn problem(text: Str) -> Text {
   _ = read_sheets(text) catch e { return "{e}" }
   "none"
