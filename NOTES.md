@@ -19,3 +19,24 @@
 4. Every cell that had to become a fixed value is on the list, with the reason.
 5. A link leads to the records that my lookup or my sum would have matched.
 6. The new tables are written whole or not at all, and never over something that I already have.
+
+## Other rules
+- A sheet is one table. A row is a record if the export lists any cell in it, even an empty one, so
+  titles and totals are records too. Rows that it doesn't list leave a gap in the ids.
+- Records with nothing in them don't count when the prevailing formula is chosen.
+- A formula is recalculated from the recalculated values of the columns that it uses, in binary
+  floats. Rounding takes halves away from zero, after dropping noise past the fifteenth digit.
+- If columns depend on each other in a circle, one of them stays fixed. A column that looks up, sums
+  or anchors its own values is such a circle.
+- Formulas are read in English, with commas. One that uses another function, a name, `&`, a
+  comparison or another row is fixed, as is one over 8,192 characters or about 500 levels deep.
+- A link searches its whole table, even if the range stopped short, and the summary says so. A range
+  that's anchored at only one end, as in a running total, isn't converted.
+- Lookups and sums ignore case. A lookup takes the first match, and tells 5 from the text "5". A sum
+  doesn't, and takes a blank key for 0.
+- A key that comes from a cell is matched as it stands, so `*` or `>5` there has no special meaning.
+  A condition that's written in the formula may compare numbers, but can't have wildcards.
+- An anchored cell among the headings is copied into the formula, and the summary says so.
+- A blank heading becomes the column's letters, and a name that's taken gets a number after it.
+- Sheet names ignore case. A cell that's listed twice makes the export invalid.
+- A `formula` that only repeats the value, with no `=`, means that the value was typed.

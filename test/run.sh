@@ -18,10 +18,12 @@ expect_text() {
   grep -qF -- "$2" "$1" || { echo "expected '$2' in $1, but got: $(cat "$1")"; exit 1; }
 }
 
-printf 'sheet,cell,value,formula\nS,A1,N,\nS,B1,Double,\nS,A2,4,\nS,B2,8,=A2*2\n' > cells.csv
+# The example prints what README.md shows.
+project=$(dirname "$0")/..
+cp "$project/example/cells.csv" .
 expect_exit 0 "$PROGRAM" cells.csv --out new --places 2
-expect_text out 'Double = {N} * 2'
-expect_text new/tables/S.csv '2,4,8'
+sed -n '/^    Orders: /,/fixed-cells.csv/s/^    //p' "$project/README.md" | diff - out
+expect_text new/tables/Orders.csv '3,Sales,Toner,2,42.00,80.00,3,80.00'
 
 expect_exit 3 "$PROGRAM" cells.csv --out new --places 2
 expect_text err 'exists'
