@@ -24,8 +24,8 @@ pub fn survey(workbook: [Table], id: ColumnId, voters: Size) -> Survey {
 
   // A typed value is never taken for a copy of the formula, whatever it equals.
   claim every at in 0..cells.size {
-    (result.roles[at] is :typed) == (not cells[at].has_formula() and cells[at].value is not :blank)
-      and if result.roles[at] is :follows { cells[at].has_formula() }
+    (result.roles[at] is :typed) == (cells[at].formula.is_empty() and cells[at].value is not :blank)
+      and if result.roles[at] is :follows { not cells[at].formula.is_empty() }
   }
 
   column = workbook[id.table].columns[id.column]

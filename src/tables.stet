@@ -36,7 +36,9 @@ pub fn tabulate(sheet: Sheet, heading_row: Row?) -> Table {
   // No column is left out, and each record holds its own row's cells.
   claim every at, _ in sheet.cells { result.columns.any(column => column.number == at.column) }
   claim every column in result.columns {
-    column.cells == result.rows.map(row => cell_at(sheet, row, column.number))
+    column.cells == result.rows.map(
+      row => sheet.cells.get(Address { row, column: column.number }) else Cell {}
+    )
   }
 
   places = sheet.cells.keys()
