@@ -17,6 +17,9 @@ import ./survey { Role }
 import ./tables { Column, ColumnId, Table }
 import ./value { Places, Value }
 
+// Lookups share a link if they go between the same tables in the same way.
+data LinkId { table: Size, target: Size, link: Link }
+
 // A new table's fields are its id, then one for each of the sheet's columns, and then any extras.
 type Builder {
   workbook: [Table],
@@ -27,7 +30,7 @@ type Builder {
   file_names: Names = Names(),
 
   // The names of the fields made so far, by their table and their meaning, so that they're shared.
-  links: Map<(Size, Link), Text> = Map(),
+  links: Map<LinkId, Text> = Map(),
   sum_links: Map<SumLinkId, SumLink> = Map(),
   helpers: Map<(Size, Formula), Text> = Map(),
 }
@@ -149,7 +152,8 @@ fn Builder.lookup(edit self, table: Size, link: Link, column: ColumnId) -> Defin
 }
 
 fn Builder.link_field(edit self, table: Size, link: Link, target: Size) -> Text {
-  if @links.get((table, copy link)) is some(name) { return name }
+  id = LinkId { table, target, link }
+  if @links.get(id) is some(name) { return name }
 
   var field = LinkField { table: @tables[target].name }
   match link {
@@ -162,7 +166,7 @@ fn Builder.link_field(edit self, table: Size, link: Link, target: Size) -> Text 
   })
 
   name = @add_link(table, field, cells)
-  @links[(table, copy link)] = name
+  @links[id] = name
   name
 }
 

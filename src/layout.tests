@@ -110,6 +110,23 @@ test "an anchored cell becomes a link to its record" {
   expect orders.to_csv() == "Row,Net,Tax,Rates,B (from Rates)\n2,10,2,2,0.2\n3,20,4,2,0.2\n"
 }
 
+test "anchored cells in the same place on different sheets get different links" {
+  orders = tables_of("""
+    # Orders
+    Net | Tax                 | Fee
+    10  | =A2*Rates!$B$2 -> 2 | =Fees!$B$2 -> 5
+    # Rates
+    Name | Amount
+    Tax  | 0.2
+    # Fees
+    Name | Amount
+    Post | 5
+    """)[0]
+  expect definition_of(orders, "Fee")
+    == Definition.lookup(LookupField { link: "Fees", field: "Amount" })
+  expect definition_of(orders, "Fees") == Definition.link(LinkField { table: "Fees", record: 2 })
+}
+
 test "conditional sums become rollups over a link to many records" {
   teams = tables_of("""
     # Teams

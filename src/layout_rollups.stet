@@ -140,7 +140,7 @@ fn Builder.pair_links(edit self) {
   for id, down in copy @sum_links {
     [Key { wanted: :field(own), column: other }] = id.keys[..] else continue
     back = Link.first_match(Key { wanted: :field(other), column: own })
-    up = copy (@links.get((id.target, copy back)) else continue)
+    up = copy (@links.get(LinkId { table: id.target, target: id.table, link: back }) else continue)
     if down.groups is not none { continue }
 
     // Lookups and sums match by slightly different rules, so the records have to be compared.
