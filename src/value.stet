@@ -1,4 +1,5 @@
 // What a cell can hold, how it's read from an export, and when two values count as the same.
+part value_precision
 
 // A finite binary float, as a spreadsheet has. It's kept as bits so that it can be a Map's key.
 pub type Number { bits: u64 }
@@ -57,45 +58,4 @@ pub Value is Shown {
       :boolean(boolean) => if boolean { "TRUE" } else { "FALSE" }
     }
   }
-}
-
-// Says whether a recalculated value reproduces an exported one. Numbers have to show the same with
-// this many places, and anything else has to be exactly the same.
-pub fn agrees(recalculated: Value, exported: Value, places: Places) -> Bool {
-  claim if recalculated == exported { result }
-  claim if recalculated is not :number(_) or exported is not :number(_) {
-    result == (recalculated == exported)
-  }
-
-  if recalculated == exported { return true }
-  recalculated is :number(a)
-    and exported is :number(b)
-    and rounded(a.float(), places) == rounded(b.float(), places)
-}
-
-// Rounds as a spreadsheet does: in decimal, with halves going away from zero. Negative places round
-// to tens, hundreds and so on.
-pub fn rounded(float: F64, places: Int) -> F64 {
-  require -400 <= places <= 400
-
-  (digits, exponent) = float.decimal_digits() else panic("a value's number is finite")
-  var exact = Scaled { digits, exponent }
-
-  // Digits past the fifteenth are binary noise, which would put 1.15 * 0.5 just below 0.575.
-  noise = "{digits.abs()}".size - significant_digits
-  if noise > 0 and exponent + noise < -places { exact = exact.rounded_at(exponent + noise) }
-
-  shown = exact.rounded_at(-places)
-  F64.from_decimal(shown.digits, shown.exponent)
-}
-
-// The number digits * 10^exponent, with at most 17 digits.
-data Scaled { digits: Int, exponent: Int }
-
-fn Scaled.rounded_at(self, exponent: Int) -> Scaled {
-  dropped = exponent - @exponent
-  if dropped <= 0 { return self }
-  if dropped > 17 { return Scaled { digits: 0, exponent } }
-  digits = @digits.mul_div(1, 10.pow(dropped), :half_up) else panic("the quotient is smaller")
-  Scaled { digits, exponent }
 }

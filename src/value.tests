@@ -42,3 +42,11 @@ test "thousandths agree when whole-number rounding says so" (thousandths: i32, g
   cents = [a, b].map(n => n.sign() * ((n.abs() + 5) / 10))
   expect agrees(of_float(F64(a) / 1000.0), of_float(F64(b) / 1000.0), 2) == (cents[0] == cents[1])
 }
+
+test "numbers of very different sizes, or with many digits, are compared exactly" {
+  expect not agrees(infer("64.00000000000001"), infer("64.00000000000003"), 14)
+  expect not agrees(infer("1e300"), infer("1"), 0)
+  expect not agrees(infer("1e300"), infer("0"), 0)
+  expect agrees(infer("1e-300"), infer("0"), 15)
+  expect agrees(infer("99.996"), infer("100"), 2)
+}
