@@ -66,11 +66,9 @@ Definition is Json { tag = :member("type") }
 
 // Makes a field from each record's value, and the text that the value was exported as.
 pub fn field_of(name: Str, take definition: Definition, values: [(Value, Text)]) -> Field {
-  // Each record gets a cell, and a number is written just as it was exported.
+  // Each record gets a cell, which has its own value as it was exported.
   claim result.cells.size == values.size
-  claim every at in 0..values.size {
-    if values[at].0 is :number(_) { result.cells[at] == values[at].1 }
-  }
+  claim every at in 0..values.size { is_written_as(values[at].0, values[at].1, result.cells[at]) }
 
   kind = common_kind(values)
   cells = values.map(((held, text)) => {
@@ -79,6 +77,11 @@ pub fn field_of(name: Str, take definition: Definition, values: [(Value, Text)])
   })
 
   Field { name, definition: format.Flat(definition), holds: kind, cells }
+}
+
+// Says whether a cell has a value's exported text. Only a text value may have a ' put before it.
+pub spec fn is_written_as(held: Value, exported: Str, cell: Str) -> Bool {
+  cell == exported or (held is :text(_) and cell.bytes == ['\''] + exported.bytes)
 }
 
 fn common_kind(values: [(Value, Text)]) -> Kind {

@@ -104,7 +104,7 @@ fn Builder.render_with_exceptions(edit self, id: ColumnId, formula: Formula) -> 
   }
 
   // An empty fixed value means "calculate it", so a cell that was left blank needs a checkbox.
-  are_blank = exceptions.map(exception => exception is some(cell) and cell.value is :blank)
+  are_blank = blanks_of(exceptions)
   if are_blank.has(true) {
     checkbox = calculated_field("{name} (blank)", :stored, are_blank.map(b => Value.boolean(b)))
     text = "IF({braced(@add_field(id.table, checkbox))}, BLANK(), {text})"
@@ -117,17 +117,31 @@ fn Builder.render_with_exceptions(edit self, id: ColumnId, formula: Formula) -> 
 fn exceptions_of(cells: [Cell], roles: [Role]) -> List<Cell?> {
   require roles.size == cells.size
   claim result.size == cells.size
+
+  // Every exception is kept, and no copy of the formula is frozen along with them.
   claim every at in 0..cells.size {
-    if roles[at] is not :follows { result[at] == cells[at] }
+    if roles[at] is :follows { result[at] is none } else { result[at] == cells[at] }
   }
 
   List.filled_by(cells.size, at => if roles[at] is :follows { none } else { cells[at] })
+}
+
+fn blanks_of(exceptions: [Cell?]) -> List<Bool> {
+  claim result.size == exceptions.size
+    and every at in 0..exceptions.size { result[at] == (exceptions[at]?.value == Value.blank) }
+
+  exceptions.map(exception => exception is some(cell) and cell.value is :blank)
 }
 
 fn fixed_values_field(name: Str, exceptions: [Cell?]) -> Field {
   // A number that was typed over the formula is stored in its own record, digit for digit.
   claim result.cells.size == exceptions.size and every at in 0..exceptions.size {
     if exceptions[at] is some(cell) and cell.value is :number(_) { result.cells[at] == cell.text }
+  }
+
+  // The field is empty for a copy of the formula, which is what has that record calculated.
+  claim every at in 0..exceptions.size {
+    if exceptions[at] is none { result.cells[at].is_empty() }
   }
 
   cells = exceptions.map(exception => exception else Cell {})

@@ -50,8 +50,17 @@ fn read_cell(workbook: [Table], table: Size, record: Size, cell: Cell) -> Readin
 
 // Returns the formula that more than half of the voters have.
 fn majority(readings: [Reading], voters: Size) -> Formula? {
+  claim if result is some(formula) { copies_of(formula, readings) * 2 > voters }
+  claim if result is none {
+    every formula: Formula { copies_of(formula, readings) * 2 <= voters }
+  }
+
   var counts = Map<Formula, Int>()
-  for reading in readings {
+  for at, reading in readings {
+    invariant every formula: Formula {
+      (counts.get(formula) else 0) == copies_of(formula, readings[..at])
+    }
+
     :translated(translation) = reading else continue
     counts.increment(translation.formula)
   }
@@ -63,7 +72,15 @@ fn majority(readings: [Reading], voters: Size) -> Formula? {
   none
 }
 
+spec fn copies_of(formula: Formula, readings: [Reading]) -> Int {
+  readings.count(reading => reading is :translated(translation) and translation.formula == formula)
+}
+
 fn role(cell: Cell, reading: Reading, prevailing: Formula?) -> Role {
+  // Each copy of the prevailing formula is calculated, and no other formula is replaced by it.
+  claim (result is :follows)
+    == (reading is :translated(translation) and prevailing == translation.formula)
+
   match reading {
     :no_formula => if cell.value is :blank { :blank } else { :typed }
     :translated(translation) => if translation.formula == prevailing {
