@@ -20,6 +20,14 @@ pub data Conversion { decisions: List<List<Decision>>, values: Values }
 
 pub fn Conversion.decision(self, id: ColumnId) -> read Decision { @decisions[id.table][id.column] }
 
+// Says whether there's a decision for each of the workbook's columns, and a role for each cell.
+pub fn Conversion.covers(self, workbook: [Table]) -> Bool {
+  @decisions.size == workbook.size and every at, table in workbook {
+    @decisions[at].size == table.columns.size
+      and @decisions[at].all(decision => decision.roles.size == table.rows.size)
+  }
+}
+
 // Says whether the new tool calculates this record's value. Otherwise the value is stored.
 pub fn Decision.is_calculated(self, record: Size) -> Bool {
   @verdict is :formula(_) and @roles[record] is :follows

@@ -13,19 +13,21 @@ fn is_fixed(cell: Cell, decision: Decision, record: Size) -> Bool {
   (cell.has_formula() or decision.verdict is :formula(_)) and not decision.is_calculated(record)
 }
 
+// No formula disappears unlisted, and nor does a value that was typed over one.
+spec fn has_to_be_listed(column: Column, decision: Decision, record: Int) -> Bool {
+  if decision.verdict is :formula(_) {
+    decision.roles.get(record) is some(role) and role is not :follows
+  } else {
+    column.cells.get(record) is some(cell) and not cell.formula.is_empty()
+  }
+}
+
 // Returns the positions of a column's fixed cells.
 pub fn fixed_records(column: Column, decision: Decision) -> List<Size> {
-  // No formula disappears unlisted, and nor does a value that was typed over one.
-  claim every record in 0..column.cells.size {
-    result.has(record)
-      == if decision.verdict is :formula(_) {
-        decision.roles[record] is not :follows
-      } else {
-        not column.cells[record].formula.is_empty()
-      }
-  }
-
   require decision.roles.size == column.cells.size
+  claim every record: Size {
+    result.has(record) == has_to_be_listed(column, decision, record)
+  }
 
   var records = List<Size>()
   for record, cell in column.cells {
@@ -35,34 +37,85 @@ pub fn fixed_records(column: Column, decision: Decision) -> List<Size> {
   records
 }
 
+// Says whether a line of the list gives this cell's place, value and formula, and some reason.
+spec fn FixedCell.is_for(self, table: Table, column: Column, row: Int, cell: Cell) -> Bool {
+  @sheet == table.name
+    and @address.column == column.number
+    and @address.row == row
+    and @cell == cell
+    and not @reason.is_empty()
+}
+
+spec fn lists_all(lines: [FixedCell], table: Table, column: Column, decision: Decision) -> Bool {
+  has_heading = if table.heading_row is some(row) and not column.heading.formula.is_empty() {
+    any line in lines { line.is_for(table, column, row, column.heading) }
+  } else {
+    true
+  }
+
+  has_heading and every record, row in table.rows {
+    if record < column.cells.size and has_to_be_listed(column, decision, record) {
+      any line in lines { line.is_for(table, column, row, column.cells[record]) }
+    }
+  }
+}
+
+spec fn FixedCell.is_fixed_in(self, table: Table, column: Column, decision: Decision) -> Bool {
+  is_heading = table.heading_row is some(row)
+    and not column.heading.formula.is_empty()
+    and @is_for(table, column, row, column.heading)
+  is_heading or any record, row in table.rows {
+    record < column.cells.size
+      and has_to_be_listed(column, decision, record)
+      and @is_for(table, column, row, column.cells[record])
+  }
+}
+
 // Lists them sheet by sheet, and down each column.
 pub fn list(workbook: [Table], conversion: Conversion) -> List<FixedCell> {
-  var fixed = List<FixedCell>()
-  for id in tables.column_ids(workbook) {
-    table = workbook[id.table]
-    column = table.columns[id.column]
-    if table.heading_row is some(row) and column.heading.has_formula() {
-      fixed.push(FixedCell {
-        sheet: table.name,
-        address: Address { row, column: column.number },
-        cell: column.heading,
-        reason: "a heading can't be a formula",
-      })
-    }
+  require conversion.covers(workbook)
 
-    decision = conversion.decision(id)
-    shared_reason = column_reason(table, column, decision.verdict)
-    for record in fixed_records(column, decision) {
-      fixed.push(FixedCell {
-        sheet: table.name,
-        address: Address { row: table.rows[record], column: column.number },
-        cell: column.cells[record],
-        reason: cell_reason(decision.roles[record], decision.verdict) else shared_reason,
-      })
+  // Every fixed cell in the workbook is listed, and nothing else is.
+  claim every id in tables.column_ids(workbook) {
+    table = workbook[id.table]
+    lists_all(result, table, table.columns[id.column], conversion.decision(id))
+  }
+
+  claim every line in result {
+    any id in tables.column_ids(workbook) {
+      table = workbook[id.table]
+      line.is_fixed_in(table, table.columns[id.column], conversion.decision(id))
     }
   }
 
-  fixed
+  tables.column_ids(workbook).flat_map(id => {
+    table = workbook[id.table]
+    list_column(table, table.columns[id.column], conversion.decision(id))
+  })
+}
+
+fn list_column(table: Table, column: Column, decision: Decision) -> List<FixedCell> {
+  require column.cells.size == table.rows.size, decision.roles.size == table.rows.size
+  claim lists_all(result, table, column, decision)
+  claim every line in result { line.is_fixed_in(table, column, decision) }
+
+  shared_reason = column_reason(table, column, decision.verdict)
+  records = fixed_records(column, decision).map(record => FixedCell {
+    sheet: table.name,
+    address: Address { row: table.rows[record], column: column.number },
+    cell: column.cells[record],
+    reason: cell_reason(decision.roles[record], decision.verdict) else shared_reason,
+  })
+
+  if table.heading_row is not some(row) or not column.heading.has_formula() { return records }
+  heading = FixedCell {
+    sheet: table.name,
+    address: Address { row, column: column.number },
+    cell: column.heading,
+    reason: "a heading can't be a formula",
+  }
+
+  [heading] + records
 }
 
 // Returns none if the cell is fixed only because its whole column is.

@@ -7,6 +7,7 @@ pub data Column { number: ColumnNumber, heading: Cell, cells: List<Cell> }
 
 // `rows` has the source row of each record.
 pub data Table { name: Text, heading_row: Row?, rows: List<Row>, columns: List<Column> }
+  where every column in columns { column.cells.size == rows.size }
 
 // Positions in a workbook's list of tables, and in that table's columns.
 pub data ColumnId { table: Size, column: Size }
@@ -39,6 +40,14 @@ pub fn tabulate(sheet: Sheet, heading_row: Row?) -> Table {
     column.cells == result.rows.map(
       row => sheet.cells.get(Address { row, column: column.number }) else Cell {}
     )
+  }
+
+  // The headings' row isn't lost either.
+  claim result.name == sheet.name and result.heading_row == heading_row
+  claim every column in result.columns {
+    if heading_row is some(row) {
+      column.heading == (sheet.cells.get(Address { row, column: column.number }) else Cell {})
+    }
   }
 
   places = sheet.cells.keys()
@@ -74,9 +83,24 @@ pub fn Table.find_column(self, number: Int) -> Size? {
 }
 
 pub fn column_ids(workbook: [Table]) -> List<ColumnId> {
+  claim every id: ColumnId {
+    result.has(id) == (id.table < workbook.size and id.column < workbook[id.table].columns.size)
+  }
+
   var ids = List<ColumnId>()
   for table in 0..workbook.size {
-    for column in 0..workbook[table].columns.size { ids.push(ColumnId { table, column }) }
+    invariant every id: ColumnId {
+      ids.has(id) == (id.table < table and id.column < workbook[id.table].columns.size)
+    }
+
+    spec earlier = ids
+    for column in 0..workbook[table].columns.size {
+      invariant every id: ColumnId {
+        ids.has(id) == (earlier.has(id) or (id.table == table and id.column < column))
+      }
+
+      ids.push(ColumnId { table, column })
+    }
   }
 
   ids
