@@ -24,20 +24,44 @@ data LinkId { table: Size, target: Size, link: Link }
 type Builder {
   workbook: [Table],
   conversion: read Conversion,
-  tables: List<NewTable> = [],
-  field_names: List<Names> = [],  // One for each table.
-  table_names: Names = Names(),
-  file_names: Names = Names(),
+  tables: List<NewTable>,
+  field_names: List<Names>,  // One for each table.
+  table_names: Names,
+  file_names: Names,
 
   // The names of the fields made so far, by their table and their meaning, so that they're shared.
   links: Map<LinkId, Text> = Map(),
   sum_links: Map<SumLinkId, SumLink> = Map(),
   helpers: Map<(Size, Formula), Text> = Map(),
 }
+  // Whatever is added to the sheets' tables, their records stay as they were.
+  claim has_every_record(@tables, @workbook)
+
+// Each sheet has its table. Each row is one record there, in order, with its id and its own values.
+pub spec fn has_every_record(built: [NewTable], workbook: [Table]) -> Bool {
+  built.size >= workbook.size and every at, table in workbook { has_records_of(built[at], table) }
+}
+
+spec fn has_records_of(built: NewTable, table: Table) -> Bool {
+  built.record_count == table.rows.size
+    and built.fields.size > table.columns.size
+    and are_ids_of(built.fields[0].cells, table.rows)
+    and every at, column in table.columns { are_values_of(built.fields[at + 1].cells, column) }
+}
+
+spec fn are_ids_of(cells: [Text], rows: [Row]) -> Bool {
+  cells.size == rows.size and every at, row in rows { cells[at].bytes == signed_decimal(row) }
+}
+
+spec fn are_values_of(cells: [Text], column: Column) -> Bool {
+  cells.size == column.cells.size
+    and every at, cell in column.cells { database.is_written_as(cell.value, cell.text, cells[at]) }
+}
 
 pub fn build(workbook: [Table], conversion: Conversion, places: Places) -> Database {
-  var builder = Builder { workbook, conversion }
-  for table in workbook { builder.add_table(table) }
+  claim has_every_record(result.tables, workbook)
+
+  var builder = Builder.new(workbook, conversion)
   for id in tables.column_ids(workbook) {
     if conversion.decision(id).verdict is :formula(formula) { builder.define_column(id, formula) }
   }
@@ -51,21 +75,43 @@ pub fn field_for(tables: [NewTable], id: ColumnId) -> read Field {
   tables[id.table].fields[id.column + 1]
 }
 
-fn Builder.add_table(edit self, table: Table) {
-  var names = Names()
-  fields = table.columns.map(column => stored_field(names.reserve(heading(column)), column))
+// Begins with a table for each sheet, in which every column is stored.
+fn Builder.new(workbook: [Table], conversion: Conversion) -> Builder {
+  claim identical(result.workbook, workbook)
+
+  var stored = List<NewTable>(), field_names = List<Names>()
+  var table_names = Names(), file_names = Names()
+  for at, table in workbook {
+    invariant stored.size == at and has_every_record(stored, workbook[..at])
+
+    var names = Names()
+    name = table_names.reserve(table.name)
+    file = database.file_name(edit file_names, table.name)
+    stored.push(stored_table(name, file, table, edit names))
+    field_names.push(names)
+  }
+
+  Builder { workbook, conversion, tables: stored, field_names, table_names, file_names }
+}
+
+fn stored_table(name: Str, file: Str, table: Table, edit names: Names) -> NewTable {
+  claim has_records_of(result, table)
+
+  headings = table.columns.map(column => names.reserve(heading(column)))
   id = id_field(names.reserve("Row"), table.rows)
-  @field_names.push(names)
-  @tables.push(NewTable {
-    name: @table_names.reserve(table.name),
-    file: database.file_name(edit @file_names, table.name),
+  fields = List.filled_by(table.columns.size, at => stored_field(headings[at], table.columns[at]))
+  NewTable {
+    name,
+    file,
     record_count: table.rows.size,
     heading_row: table.heading_row,
     fields: [id] + fields,
-  })
+  }
 }
 
 fn id_field(name: Str, ids: [Row]) -> Field {
+  claim are_ids_of(result.cells, ids)
+
   Field { name, definition: format.Flat(Definition.id), cells: ids.map(id => "{id}") }
 }
 
@@ -75,6 +121,8 @@ fn heading(column: Column) -> Text {
 }
 
 fn stored_field(name: Str, column: Column) -> Field {
+  claim are_values_of(result.cells, column)
+
   field = field_of(name, :stored, column.cells.map(cell => (cell.value, cell.text)))
   Field { ..field, column: address.column_letters(column.number) }
 }

@@ -149,18 +149,20 @@ fn Builder.pair_links(edit self) {
       if linked is some(owner) { members[owner].push("{@workbook[id.target].rows[record]}") }
     }
 
-    if members.map(ids => ids.join(" ")) == @field_named(id.table, down.name).cells {
-      set_inverse(edit @field_named(id.table, down.name), up)
-      set_inverse(edit @field_named(id.target, up), down.name)
+    down_at = @position_of(id.table, down.name)
+    if members.map(ids => ids.join(" ")) == @tables[id.table].fields[down_at].cells {
+      @set_inverse(id.table, down_at, up)
+      @set_inverse(id.target, @position_of(id.target, up), down.name)
     }
   }
 }
 
-fn Builder.field_named(self, table: Size, name: Str) -> edit Field {
-  @tables[table].fields.first_where(field => field.name == name) else panic("the field was added")
+fn Builder.position_of(self, table: Size, name: Str) -> Size {
+  @tables[table].fields.find_where(field => field.name == name) else panic("the field was added")
 }
 
-fn set_inverse(edit field: Field, name: Str) {
+fn Builder.set_inverse(edit self, table: Size, position: Size, name: Str) {
+  edit field = @tables[table].fields[position]
   :link(link) = field.definition.value else panic("only links are paired")
   field.definition = format.Flat(Definition.link(LinkField { ..link, inverse: name }))
 }
