@@ -51,6 +51,16 @@ test "a formula is written with field names, and the parentheses that it needs" 
   expect rendered(`="a""b" -> a"b`) == `"a""b"`
 }
 
+test "a heading that's copied into a formula is written as the value that it gave" {
+  table = tables_of("""
+    # S
+    N | Blank      | Less          | Note |   | -5
+    1 | =$E$1 -> 0 | =A2-$F$1 -> 6 |      | x
+    """)[0]
+  expect formula_of(table, "Blank") == "0"
+  expect formula_of(table, "Less") == `{N} - -5`
+}
+
 fn definition_of(table: NewTable, name: Str) -> Definition? {
   table.fields.first_where(field => field.name == name)?.definition.value
 }

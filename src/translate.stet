@@ -1,11 +1,12 @@
 // Restates one cell's formula as the column formula that it's a copy of.
 import unicode
 import ./address { Address, Row }
+import ./arithmetic
 import ./criteria
 import ./formula { Filter, Formula, Key, Rollup }
 import ./syntax { Expression, Range, Reference, Unsupported }
 import ./tables { ColumnId, Table }
-import ./value
+import ./value { Value }
 
 // A way in which the column formula would answer a later edit differently from the cell's.
 pub type Caveat = widened_range(table: Size) | copied_heading(ColumnId)
@@ -84,7 +85,18 @@ fn Translator.cell(edit self, reference: Reference) -> Formula {
 
   // A heading becomes a field's name, which no link can lead to.
   @caveats.push_unique(:copied_heading(column))
-  :constant(@workbook[table].columns[column.column].heading.value)
+  constant_for(@workbook[table].columns[column.column].heading.value)
+}
+
+// Returns what a formula would have if this value were written into it.
+fn constant_for(held: Value) -> Formula {
+  match held {
+    // A blank cell gives 0. In the new tables, BLANK() would leave the column blank.
+    :blank => :constant(arithmetic.zero())
+    :number(number) if number.float() < 0.0 => :negate(:constant(arithmetic.negate(held)))
+    :error(name) if value.infer(name) != held => fail unsupported("uses the unknown error {name}")
+    else => :constant(held)
+  }
 }
 
 fn Translator.name_cell(self, table: Size, reference: Reference) -> Text {

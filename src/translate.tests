@@ -1,3 +1,4 @@
+import ./export
 import ./fixtures { workbook_of }
 
 const grids = """
@@ -95,4 +96,11 @@ test "a sum that no rollup could do is refused" {
   expect refusal("=SUMIF(A2:A3,A2,B3:B4)") == "has ranges that don't line up"
   expect refusal("=SUMIFS(B:B,A:A,A2,C:C)") == "gives SUMIFS unsupported arguments"
   expect refusal("=SUMIF(A:A)") == "gives SUMIF unsupported arguments"
+}
+
+test "an error that no formula could spell isn't copied from a heading" {
+  sheets = export.read_sheets("sheet,cell,value,formula,type\nS,A1,#1) + 2,,error\nS,A2,1,,\n")
+  expect translate([tables.tabulate(sheets[0], 1)], 0, 2, "=$A$1") fails Unsupported {
+    why: "uses the unknown error #1) + 2",
+  }
 }
