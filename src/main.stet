@@ -7,11 +7,12 @@ import io
 import system
 import unicode
 import ./address { Row }
-import ./convert
-import ./database { Database }
+import ./audit
+import ./convert { Conversion }
 import ./export { Sheet }
-import ./fixed_cells { FixedCell }
+import ./fixed_cells
 import ./layout
+import ./output { File, fixed_cells_file }
 import ./report
 import ./tables { Table }
 import ./value { Places }
@@ -35,22 +36,41 @@ Options is cli.Cli {
 // The ways that a run can fail. Each one holds the message for the user.
 type Failure = bad_export(Text) | bad_request(Text) | write_failed(Text)
 
-const fixed_cells_file = "fixed-cells.csv"
+// Nothing is saved until those very files have passed the audit, against the workbook that was read
+// and at the precision that was asked for.
+claim before save(_, files) {
+  any read_workbook(options) returned workbook {
+    audit.check(workbook, _, options.places, files) returned _
+  }
+}
+
+// The only way that anything is written is as one whole, new folder.
+claim never uses files except [files.read, save]
 
 fn run(options: Options) {
   workbook = read_workbook(options)
   conversion = convert.convert(workbook, options.places)
-  built = layout.build(workbook, conversion, options.places)
-  fixed = fixed_cells.list(workbook, conversion)
-  save(options.out.path(), built, fixed) catch e {
+  (files, summary) = write_out(workbook, conversion, options.places)
+  audit.check(workbook, conversion, options.places, files) catch flaw {
+    panic("nothing was written, as the new tables failed their check: {flaw.what}")
+  }
+
+  save(options.out.path(), files) catch e {
     fail Failure.write_failed("can't create the folder: {e.operator_message()}")
   }
 
-  summary = report.summary(workbook, conversion, built)
-    + "{fixed.size.with_noun("fixed cell is", "fixed cells are")} listed in {fixed_cells_file}.\n"
   io.with_stdout(add => add(summary)) catch e {
     fail Failure.write_failed("the tables were written, but the summary was lost: {e}")
   }
+}
+
+// Returns the files, and the summary that's printed once they're saved.
+fn write_out(workbook: [Table], conversion: Conversion, places: Places) -> (List<File>, Text) {
+  built = layout.build(workbook, conversion, places)
+  fixed = fixed_cells.list(workbook, conversion)
+  summary = report.summary(workbook, conversion, built)
+    + "{fixed.size.with_noun("fixed cell is", "fixed cells are")} listed in {fixed_cells_file}.\n"
+  (output.files_of(built, fixed), summary)
 }
 
 fn read_workbook(options: Options) -> List<Table> {
@@ -87,12 +107,13 @@ fn bad_headings(choice: Str, problem: Str) -> Failure {
 }
 
 // The folder appears whole or not at all, and never replaces anything.
-fn save(folder: Path, built: Database, fixed: [FixedCell]) {
+fn save(folder: Path, files: [File]) {
+  claim never uses files except [file_trees.save_tree_with, file_trees.TreeWriter.add_file]
+  claim file_trees.save_tree_with.calls.size <= 1
+
   options = system.TreeOptions { max_total_bytes: Size.largest(), mode: 0o666 }
   file_trees.save_tree_with(folder, options, tree => {
-    tree.add_file("schema.json", fill: add => add(built.schema()))
-    tree.add_file(fixed_cells_file, fill: add => add(fixed_cells.to_csv(fixed)))
-    for table in built.tables { tree.add_file(table.file, fill: add => add(table.to_csv())) }
+    for file in files { tree.add_file(file.path, fill: add => add(file.text)) }
   })
 }
 

@@ -1,0 +1,68 @@
+import ./fixed_cells
+import ./fixtures { workbook_of }
+import ./layout
+
+fn files_for(workbook: [Table], conversion: Conversion) -> List<File> {
+  output.files_of(layout.build(workbook, conversion, 2), fixed_cells.list(workbook, conversion))
+}
+
+const shop = """
+  # Orders
+  Item | Count | Price                             | Total        | Fee             | Item count
+  pen  | 2     | =VLOOKUP(A2,Items!A:B,2,0) -> 3   | =B2*C2 -> 6  | =Fees!$B$2 -> 3 | =SUMIF(A:A,A2,B:B) -> 5
+  ink  | 007   | =VLOOKUP(A3,Items!A:B,2,0) -> 3   | 21.00        | =Fees!$B$2 -> 3 | =SUMIF(A:A,A3,B:B) -> 0
+  PEN  | 3     | =VLOOKUP(A4,Items!A:B,2,0) -> 3   | =B4*C4 -> 9  | =Fees!$B$2 -> 3 | =SUMIF(A:A,A4,B:B) -> 5
+  pad  | 1     | =VLOOKUP(A5,Items!A:B,2,0) -> 3   |              | =Fees!$B$2 -> 3 | =SUMIF(A:A,A5,B:B) -> 1
+  cap  | 1     | =VLOOKUP(A6,Items!A:B,2,0) -> 3   | =B6*C6 -> 3  | =Fees!$B$2 -> 3 | =SUMIF(A:A,A6,B:B) -> 1
+  # Items
+  Name | Price | Sold
+  pen  | 3     | =SUMIFS(Orders!B:B,Orders!A:A,A2,Orders!B:B,">-1") -> 5
+  ink  | 3     | =SUMIFS(Orders!B:B,Orders!A:A,A3,Orders!B:B,">-1") -> 0
+  pad  | 3     | =SUMIFS(Orders!B:B,Orders!A:A,A4,Orders!B:B,">-1") -> 1
+  cap  | 3     | =SUMIFS(Orders!B:B,Orders!A:A,A5,Orders!B:B,">-1") -> 1
+  # Fees
+  Name | Price | =1+1 -> 2
+  post | 3     | =NOW() -> 9
+  wrap | 3
+  """
+
+// Makes one slip in one of the shop's files, and returns what the audit says about it.
+fn verdict_on(path: Str, right: Str, wrong: Str) -> Text {
+  workbook = workbook_of(shop)
+  conversion = convert.convert(workbook, 2)
+  var files = files_for(workbook, conversion)
+  edit file = files.first_where(each => each.path == path) else panic("there's no {path}")
+  (before, some(after)) = file.text.cut_text(right) else panic("{right} isn't in {file.text}")
+  file.text = "{before}{wrong}{after}"
+  check(workbook, conversion, 2, files) catch e { return e.what }
+  "passed"
+}
+
+const orders = "tables/Orders.csv"
+const schema = "schema.json"
+
+expect verdict_on(orders, "pen", "pen") == "passed"
+
+test "a record that's lost, repeated, moved or changed is caught" {
+  fees = "tables/Fees.csv"
+  miscounted = "{fees} doesn't have the schema's number of records"
+  expect verdict_on(fees, "3,wrap,3,\n", each("", "3,wrap,3,\n3,wrap,3,\n")) == miscounted
+  expect verdict_on(fees, "2,post,3,9\n3,wrap,3,\n", "3,wrap,3,\n2,post,3,9\n")
+    == "the records of Fees aren't its rows"
+  expect verdict_on(fees, "post,3,", "post,3.0,") == "Fees!B2 doesn't have its exported value"
+  expect verdict_on(orders, "'007", "007") == "Orders!B3 doesn't have its exported value"
+}
+
+test "a schema that misdescribes the tables is caught" {
+  expect verdict_on(schema, `"places": 2`, `"places": 3`) == "the schema has the wrong precision"
+  expect verdict_on(schema, `"name": "Orders"`, `"name": "Fees"`) == "two tables have the same name"
+  expect verdict_on(schema, `"heading_row": 1`, `"heading_row": 2`)
+    == "Orders isn't described as it should be"
+  expect verdict_on(schema, `"column": "A"`, `"column": "B"`)
+    == "the fields of Orders aren't its columns"
+  expect verdict_on(schema, `"holds": "number"`, `"holds": "text"`)
+    == "Orders!C2 doesn't have its exported value"
+  expect verdict_on(schema, "tables/Fees.csv", "tables/Gone.csv") == "tables/Gone.csv is missing"
+  expect verdict_on(orders, "Item,Count", "Count,Item")
+    == "{orders} doesn't have the schema's fields"
+}
