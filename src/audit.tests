@@ -55,7 +55,7 @@ test "a record that's lost, repeated, moved or changed is caught" {
 
 test "a schema that misdescribes the tables is caught" {
   expect verdict_on(schema, `"places": 2`, `"places": 3`) == "the schema has the wrong precision"
-  expect verdict_on(schema, `"name": "Orders"`, `"name": "Fees"`) == "two tables have the same name"
+  expect verdict_on(schema, `"name": "Orders"`, `"name": "Fees"`) == "the name Fees is used twice"
   expect verdict_on(schema, `"heading_row": 1`, `"heading_row": 2`)
     == "Orders isn't described as it should be"
   expect verdict_on(schema, `"column": "A"`, `"column": "B"`)
@@ -65,4 +65,49 @@ test "a schema that misdescribes the tables is caught" {
   expect verdict_on(schema, "tables/Fees.csv", "tables/Gone.csv") == "tables/Gone.csv is missing"
   expect verdict_on(orders, "Item,Count", "Count,Item")
     == "{orders} doesn't have the schema's fields"
+}
+
+test "a slip in a formula is caught, even if today's values would be the same" {
+  (right, wrong, column) = each(
+    (`{Count} * {Price}`, `{Count} + {Price}`, "D of Orders"),
+    (`{Count} * {Price}`, `{Count} * {Fee}`, "D of Orders"),
+    (`{Count} * {Price}`, `{Count} * 3`, "D of Orders"),
+    (`"link": "Fees"`, `"link": "Items"`, "E of Orders"),
+    (`"record": 2`, `"record": 3`, "E of Orders"),
+    (`"value": "{Item}"`, `"value": "{Count}"`, "C of Orders"),
+    (`"field": "Name"`, `"field": "Price"`, "C of Orders"),
+    (`"field": "Count"`, `"field": "Total"`, "C of Items"),
+    (`"operator": ">"`, `"operator": ">="`, "C of Items"),
+    (`"value": "-1"`, `"value": "0"`, "C of Items"),
+    (`"type": "lookup"`, `"type": "stored"`, "C of Orders"),
+  )
+  expect verdict_on(schema, right, wrong) == "column {column} has another formula"
+}
+
+test "a formula that can't be followed is caught" {
+  expect verdict_on(schema, `{Count} *`, `{Cost} *`) == "Orders has no field Cost"
+  expect verdict_on(schema, `{Count} *`, `{Row} *`) == "a formula uses a field that it shouldn't"
+  expect verdict_on(schema, `{Count} *`, `{Count} &`).starts_with("a formula can't be read after")
+  expect verdict_on(schema, `{Total (fixed)}))`, `{Count}))`)
+    == "a formula has an IF that isn't for its exceptions"
+  expect verdict_on(schema, `"many": true`, `"many": false`)
+    == "a rollup goes through a link to one of Orders"
+}
+
+test "an exception that's lost or altered is caught, and so is a copy that's frozen" {
+  (path, right, wrong, place) = each(
+    (orders, "21.00,FALSE", ",FALSE", "D3"),
+    (orders, "21.00,FALSE", "21,FALSE", "D3"),
+    (orders, "21.00,FALSE", "21.00,TRUE", "D3"),
+    (orders, ",TRUE", ",FALSE", "D5"),
+    (orders, ",,FALSE", ",6,FALSE", "D2"),
+    (orders, ",,FALSE", ",,TRUE", "D2"),
+    (
+      schema,
+      `IF(ISBLANK({Total (fixed)}), {Count} * {Price}, {Total (fixed)})`,
+      `{Count} * {Price}`,
+      "D3",
+    ),
+  )
+  expect verdict_on(path, right, wrong) == "Orders!{place} has the wrong (fixed) or (blank) value"
 }
