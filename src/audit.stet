@@ -1,12 +1,16 @@
 // Checks the text that's about to be saved, by reading it back and comparing it with the workbook.
 // It mustn't call the layout's code, or a slip there would be made here too.
+part audit_links
+
 import ./address { Address }
 import ./convert { Conversion, Decision }
-import ./database { Field, NewTable }
+import ./database { Field, LinkField, NewTable }
 import ./export { Cell }
+import ./matching { SumKey, SumMatches }
 import ./output { File }
 import ./read_back { flaw }
 import ./read_formulas { Schema }
+import ./recalculate { Values }
 import ./tables { ColumnId, Table }
 import ./value { Places, Value }
 
@@ -24,6 +28,8 @@ pub fn check(workbook: [Table], conversion: Conversion, places: Places, files: [
   for id in tables.column_ids(workbook) {
     check_formula(workbook[id.table], schema, id, conversion.decision(id))
   }
+
+  for table in 0..workbook.size { check_links(schema, conversion.values, table) }
 }
 
 fn name_cell(table: Table, column: Size, record: Size) -> Text {

@@ -111,3 +111,20 @@ test "an exception that's lost or altered is caught, and so is a copy that's fro
   )
   expect verdict_on(path, right, wrong) == "Orders!{place} has the wrong (fixed) or (blank) value"
 }
+
+test "a wrong id is caught, even if that record has the same value" {
+  groups = "tables/Orders by Item.csv"
+  (path, right, wrong, link) = each(
+    (orders, "5,2,,FALSE,2,1", "5,3,,FALSE,2,1", "Items in Orders"),
+    (orders, "5,2,,FALSE,2,1", "5,,,FALSE,2,1", "Items in Orders"),
+    (orders, "5,2,,FALSE,2,1", "5,2,,FALSE,3,1", "Fees in Orders"),
+    (orders, "TRUE,2,3", "TRUE,2,4", "Orders by Item in Orders"),
+    ("tables/Items.csv", "2 4", "2", "Orders in Items"),
+    ("tables/Items.csv", "2 4", "2 3 4", "Orders in Items"),
+    ("tables/Items.csv", "0,3", "0,", "Orders in Items"),
+    (groups, "2 4", "2 4 4", "Orders by Item in Orders"),
+    (groups, "pad", "pod", "Orders by Item in Orders"),
+    (groups, "3,pad", "4,pad", "Orders by Item in Orders"),
+  )
+  expect verdict_on(path, right, wrong) == "{link} links to the wrong records"
+}

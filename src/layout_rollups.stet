@@ -44,7 +44,7 @@ fn Builder.sum_link(edit self, table: Size, rollup: Rollup) -> SumLink {
   id = SumLinkId { table, target: rollup.column.table, keys: rollup.keys }
   if @sum_links.get(id) is some(link) { return link }
 
-  found = @conversion.values.summed_records(table, rollup)
+  found = @conversion.values.summed_records(table, id.target, id.keys)
   matches = rollup.keys.map(key => @describe_key(table, key))
   link = if shares_records(found) {
     @link_through_groups(id, found, matches)

@@ -1,6 +1,6 @@
 // Calculates a column formula for each record of a table.
 import ./arithmetic
-import ./formula { Formula, Link, Rollup }
+import ./formula { Formula, Key, Link, Rollup }
 import ./matching { SumKey, SumMatches }
 import ./tables { ColumnId, Table }
 import ./value { Value }
@@ -53,7 +53,7 @@ pub fn Values.evaluate(self, table: Size, formula: Formula) -> List<Value> {
       arithmetic.blank_as_zero(@of(column)[record])
     })
     :rollup(rollup) => {
-      matches = @summed_records(table, rollup)
+      matches = @summed_records(table, rollup.column.table, rollup.keys)
       var totals = Map<SumKey, Value>()
       for key, records in matches.groups { totals[key] = @total(rollup, records) }
       matches.wanted.map(key => totals.get(key) else arithmetic.zero())
@@ -73,13 +73,13 @@ fn Values.total(self, rollup: Rollup, records: [Size]) -> Value {
 }
 
 // Returns the records that each of this table's records is linked to, before any filter.
-pub fn Values.summed_records(self, table: Size, rollup: Rollup) -> SumMatches {
-  wanted = rollup.keys.map(key => @evaluate(table, key.wanted))
+pub fn Values.summed_records(self, table: Size, target: Size, keys: [Key]) -> SumMatches {
+  wanted = keys.map(key => @evaluate(table, key.wanted))
   matching.all_matches(
     List.filled_by(@tables[table].record_count, record => wanted.map(values => values[record])),
     List.filled_by(
-      @tables[rollup.column.table].record_count,
-      record => rollup.keys.map(key => @of(key.column)[record]),
+      @tables[target].record_count,
+      record => keys.map(key => @of(key.column)[record]),
     ),
   )
 }
