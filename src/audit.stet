@@ -1,8 +1,9 @@
 // Checks the text that's about to be saved, by reading it back and comparing it with the workbook.
 // It mustn't call the layout's code, or a slip there would be made here too.
-part audit_links
+part audit_links, audit_list
 
-import ./address { Address }
+import csv
+import ./address { Address, Row }
 import ./convert { Conversion, Decision }
 import ./database { Field, LinkField, NewTable }
 import ./export { Cell }
@@ -11,7 +12,7 @@ import ./output { File }
 import ./read_back { flaw }
 import ./read_formulas { Schema }
 import ./recalculate { Values }
-import ./tables { ColumnId, Table }
+import ./tables { Column, ColumnId, Table }
 import ./value { Places, Value }
 
 // Fails with a Flaw unless the files say just what the conversion does.
@@ -30,6 +31,7 @@ pub fn check(workbook: [Table], conversion: Conversion, places: Places, files: [
   }
 
   for table in 0..workbook.size { check_links(schema, conversion.values, table) }
+  check_list(workbook, conversion, read_back.text_of(files, output.fixed_cells_file))
 }
 
 fn name_cell(table: Table, column: Size, record: Size) -> Text {

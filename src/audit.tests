@@ -1,6 +1,7 @@
 import ./fixed_cells
 import ./fixtures { workbook_of }
 import ./layout
+import ./translate
 
 fn files_for(workbook: [Table], conversion: Conversion) -> List<File> {
   output.files_of(layout.build(workbook, conversion, 2), fixed_cells.list(workbook, conversion))
@@ -127,4 +128,112 @@ test "a wrong id is caught, even if that record has the same value" {
     (groups, "3,pad", "4,pad", "Orders by Item in Orders"),
   )
   expect verdict_on(path, right, wrong) == "{link} links to the wrong records"
+}
+
+test "a fixed cell that's missing from the list, or is listed wrongly, is caught" {
+  list = "fixed-cells.csv"
+  typed = "Orders,D3,21.00,,typed over the column's formula\n"
+  wrong = each("", "Orders,D3,21,,typed\n", "Orders,D2,21.00,,typed\n", "Orders,D3,21.00,,\n")
+  expect verdict_on(list, typed, wrong) == "Orders!D3 isn't listed as it should be"
+  expect verdict_on(list, typed, typed + typed) == "Orders!D5 isn't listed as it should be"
+  expect verdict_on(list, "=1+1", "=1+2") == "Fees!C1 isn't listed as it should be"
+  expect verdict_on(list, "=NOW()", "") == "Fees!C2 isn't listed as it should be"
+  expect verdict_on(list, "function NOW\"\n", "function NOW\"\nFees,B2,3,,typed\n")
+    == "Fees!B2 is listed, but isn't fixed"
+}
+
+// A false alarm would leave someone with no tables at all, so the rest try workbooks that are odd.
+fn audit_of(workbook: [Table]) -> Text {
+  conversion = convert.convert(workbook, 2)
+  check(workbook, conversion, 2, files_for(workbook, conversion)) catch e { return e.what }
+  "passed"
+}
+
+table Piece  | text: Str {
+  quote      | "\""
+  apostrophe | "'"
+  open       | "\{"
+  close      | "}"
+  comma      | ","
+  semicolon  | ";"
+  line_feed  | "\n"
+  carriage   | "\r"
+  tab        | "\t"
+  space      | " "
+  equals     | "="
+  minus      | "-"
+  hash       | "#"
+  digit      | "5"
+  zero       | "0"
+  letter     | "É"
+  truth      | "true"
+  error      | "#N/A"
+  huge       | "1e30"
+  tiny       | "1e-30"
+  mark       | "\u{feff}"
+  nul        | "\u{0}"
+}
+
+type Word = List<Piece> where it.size <= 3
+type Typing = inferred | text | error
+
+test "any names and values pass" (words: [Word; 6], extra: Text, typing: Typing) {
+  [sheet, heading, key, other, typed, literal] =
+    words.map(w => w.map(p => p.text).join(""))[..] else panic("there are six")
+  kind = match typing {
+    :text => "text"
+    :error if key.starts_with("#") => "error"
+    else => ""
+  }
+
+  var writer = csv.Writer.for_programs(',')
+  name = "{sheet}S"
+  quoted = "\"{literal.replace("\"", "\"\"")}\""
+  writer.write_row(["sheet", "cell", "value", "formula", "type"])
+  for column in ["A", "B", "C"] { writer.write_row([name, "{column}1", heading, "", ""]) }
+  writer.write_row([name, "D1", extra, "", ""])
+  for row in 2..=4 {
+    writer.write_row([name, "A{row}", if row == 4 { other } else { key }, "", ""])
+    writer.write_row([name, "B{row}", key, "", kind])
+    for column, formula in [
+      "=VLOOKUP(B{row},B:B,1,0)",
+      "=SUMIF(B:B,B{row},A:A)",
+      "=SUMIF(A:A,{quoted})",
+      "=$A$1",
+      "={quoted}",
+      "=B{row}",
+    ] {
+      writer.write_row([name, "{Address { row, column: column + 3 }}", "", formula, ""])
+    }
+  }
+
+  sheets = export.read_sheets(writer.take_text()) catch e { panic("{e}") }
+  var workbook = [tables.tabulate(sheets[0], 1)]
+  expect audit_of(workbook) == "passed"
+
+  // With up-to-date values the columns become formulas, and then one cell of each is typed over.
+  var table = copy workbook[0]
+  for edit column in table.columns[2..] {
+    translated = translate.translate(workbook, 0, 2, column.cells[0].formula) catch _ { continue }
+    for record, held in recalculate.exported_values(workbook).recalculate(0, translated.formula) {
+      column.cells[record].text = "{held}"
+      column.cells[record].value = if "{held}".is_empty() { Value.blank } else { held }
+    }
+
+    column.cells[2] = Cell { text: typed, value: value.infer(typed) }
+  }
+
+  expect audit_of([table]) == "passed"
+}
+
+test "the deepest formulas that a spreadsheet allows pass" {
+  cell = each(
+    "=1" + "^1".repeat(4095) + " -> 1",
+    "=1" + "*1".repeat(4095) + " -> 1",
+    "=" + "-".repeat(8190) + "1 -> 1",
+    "=1" + "%".repeat(8190) + " -> 0",
+  )
+  workbook = workbook_of("# S\nName | Deep\nAnn | {cell}")
+  expect convert.convert(workbook, 2).decisions[0][1].verdict is :formula(_)
+  expect audit_of(workbook) == "passed"
 }
