@@ -25,7 +25,9 @@ pub BadExport is Shown {
 const required_columns: List<Text> = ["sheet", "cell", "value", "formula"]
 
 // Spreadsheets ignore case in names and in matched text.
-pub fn fold_case(text: Str) -> Text { unicode.fold_simple(text) }
+pub fn fold_case(text: Str) -> Text {
+  if text.is_ascii() { text.lower_ascii() } else { unicode.fold_simple(text) }
+}
 
 // Returns the sheets in the order that they first appear. Cells may come in any order.
 pub fn read_sheets(text: Str) -> List<Sheet> {
@@ -53,7 +55,10 @@ fn read_lines(text: Str) -> List<Sheet> {
     sheet.cells[place] = read_cell(reader)
   }
 
-  sheets.values()
+  // Moving them out saves a copy of every cell.
+  var list = List<Sheet>()
+  for _, sheet in take sheets { list.push(sheet) }
+  list
 }
 
 fn read_cell(reader: csv.Reader) -> Cell {
