@@ -59,7 +59,7 @@ moves to a field named `â€¦ (fixed)`, and a blank is kept by a checkbox named `â
 |-|-|
 | `id` | The record's row in the sheet. |
 | `stored` | Data. |
-| `formula` | `formula` names fields in braces, and doubles any `}` in a name. It calculates as a spreadsheet does. |
+| `formula` | `formula` names fields in braces, and doubles any `}` in a name. It calculates as a spreadsheet does, so a result that's a blank field is 0, and only `BLANK()` leaves it blank. |
 | `link` | Ids in `table`, with spaces between them if it's `many`. `matches` or `record` says how they were chosen. `inverse` names the same link from the other side. |
 | `lookup` | `field` of the record that `link` leads to. It's #N/A if there's none, and 0 if that's blank. |
 | `rollup` | The total of `field`, over the records in `link` that pass all `filters`. |
@@ -68,6 +68,9 @@ moves to a field named `â€¦ (fixed)`, and a blank is kept by a checkbox named `â
 text that could be taken for anything else has a `'` put before it. If several records sum the same
 group, as when each order shows its region's total, the rollup goes in a new table that has a record
 for each group, and is marked `groups`.
+
+A link that's `many`, or that leads to `groups`, matches as a sum does: the text "5" is the number 5,
+and a blank key is 0. Any other matches as a lookup does, and takes the first record. Both ignore case.
 
 ## How sure it is
 **Proved,** each for the function that decides it:

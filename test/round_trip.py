@@ -10,7 +10,8 @@ import subprocess
 import sys
 
 sys.dont_write_bytecode = True
-from table_tool import CellError, Tool, divide, read_csv, rounded, to_number, total
+from spreadsheet_rules import CellError, divide, identity, rounded, text_of, to_number, total
+from table_tool import Tool, read_csv
 
 Cell = collections.namedtuple("Cell", "value formula", defaults=[""])
 
@@ -100,10 +101,6 @@ def random_workbook(rng):
     return book
 
 
-def text_of(value):
-    return "" if value is None else str(value)
-
-
 def shown(value, places):
     return rounded(value, places) if isinstance(value, float) else text_of(value)
 
@@ -121,8 +118,9 @@ def convert(book, folder, places):
 def check(book, folder, places):
     """Checks the rules, and returns the columns that the tool calculates."""
     tool = Tool(folder)
+    tool.check_written()
     for sheet, rows in book.rows.items():
-        assert list(tool.records[sheet]) == [str(row) for row in rows], sheet
+        assert list(tool.written[sheet]) == [str(row) for row in rows], sheet
 
     calculated = {(sheet, field["column"]) for sheet in book.rows
                   for field in tool.fields[sheet].values()
@@ -138,7 +136,7 @@ def check(book, folder, places):
             value = error
         assert shown(value, places) == shown(cell.value, places), (place, value, cell)
         if not cell.formula:
-            assert text_of(value) == text_of(cell.value), (place, value, cell)
+            assert identity(value) == identity(cell.value), (place, value, cell)
         if place in book.exceptions if (sheet, column) in calculated else cell.formula:
             fixed.append((sheet, f"{column}{row}", text_of(cell.value)))
 

@@ -1,76 +1,52 @@
-"""A plain table tool, written from README.md. It loads the stored fields and the links from the
-program's folder, and calculates everything else by itself."""
+"""A plain table tool, written from README.md. It loads the stored fields from the program's folder,
+and works out everything else by itself, even which records each link leads to."""
 import csv
-import decimal
 import json
-import operator
 import re
 
+from spreadsheet_rules import (OPERATORS, CellError, caught, finite, identity, is_numeral,
+                               lookup_matches, meets, or_zero, power, raised, rounded, sum_matches,
+                               to_number, total)
 
-class CellError(Exception):
-    """An error value, such as #N/A."""
-
-
-def rounded(number, places):
-    exact = decimal.Decimal(f"{number:.15g}")
-    return float(exact.quantize(decimal.Decimal(1).scaleb(-places), decimal.ROUND_HALF_UP))
-
-
-def divide(a, b):
-    if b == 0:
-        raise CellError("#DIV/0!")
-    return a / b
-
-
-def to_number(value):
-    if isinstance(value, str):
-        raise CellError("#VALUE!")
-    return value or 0.0
-
-
-def total(values):
-    result = 0.0
-    for value in values:
-        if isinstance(value, float):
-            result += value
-    return result
+LEFT_BLANK = object()  # What BLANK() gives. Unlike a blank field, it doesn't show as 0.
 
 
 def read_value(text, holds):
     if text == "":
         return None
-    if holds == "boolean":
-        return text == "TRUE"
     if holds == "text":
         return text
+    if holds == "number":
+        return float(text)
+    if holds == "boolean" or text.upper() in ("TRUE", "FALSE"):
+        return {"TRUE": True, "FALSE": False}[text.upper()]
     if text.startswith("'"):
         return text[1:]
     if text.startswith("#"):
-        raise CellError(text)
-    return float(text) if re.fullmatch(r"-?[\d.]+(e[-+]?\d+)?", text) else text
+        return CellError(text)
+    return float(text) if is_numeral(text) else text
 
 
-OPERATORS = {"+": operator.add, "-": operator.sub, "*": operator.mul, "/": divide}
-COMPARISONS = {"=": operator.eq, "<>": operator.ne, ">": operator.gt, "<": operator.lt}
 FUNCTIONS = {
     "IF": lambda test, yes, no: yes() if test() else no(),
-    "ISBLANK": lambda value: value() is None,
-    "BLANK": lambda: None,
-    "ROUND": lambda value, places: rounded(to_number(value()), int(places())),
-    "POWER": lambda base, exponent: to_number(base()) ** to_number(exponent()),
+    "ISBLANK": lambda value: caught(value) is None,
+    "BLANK": lambda: LEFT_BLANK,
+    "ROUND": lambda value, places: rounded(to_number(value()), int(to_number(places()))),
+    "POWER": lambda base, exponent: finite(power(to_number(base()), to_number(exponent()))),
     "SUM": lambda *terms: total(term() for term in terms),
 }
+TOKEN = r'\{(?:[^}]|\}\})*\}|"(?:[^"]|"")*"|#[A-Z0/!?]+|[\d.]+(?:e[-+]?\d+)?|\w+|\S'
 
 
 def calculate(formula, field_value):
     # Each part is parsed to a function, so that IF only calculates the branch that it takes.
-    tokens = re.findall(r'\{[^}]*\}|"[^"]*"|[\d.]+|\w+|\S', formula) + [""]
+    tokens = re.findall(TOKEN, formula) + [""]
 
     def operand():
         token = tokens.pop(0)
         if token == "-":
             inner = operand()
-            return lambda: -to_number(inner())
+            return lambda: finite(-to_number(inner()))
         if token == "(":
             inner = expression()
             assert tokens.pop(0) == ")"
@@ -82,12 +58,14 @@ def calculate(formula, field_value):
                     arguments.append(expression())
             return lambda: FUNCTIONS[token](*arguments)
         if token[0] == "{":
-            return lambda: field_value(token[1:-1])
-        return lambda: token[1:-1] if token[0] == '"' else float(token)
+            return lambda: field_value(token[1:-1].replace("}}", "}"))
+        if token[0] == '"':
+            return lambda: token[1:-1].replace('""', '"')
+        return lambda: raised(read_value(token, "mixed"))
 
     def chain(symbols, part):
         def joined(apply, a, b):
-            return lambda: apply(to_number(a()), to_number(b()))
+            return lambda: finite(apply(to_number(a()), to_number(b())))
 
         left = part()
         while tokens[0] in symbols:
@@ -111,34 +89,85 @@ class Tool:
     def __init__(self, folder):
         with open(f"{folder}/schema.json", encoding="utf-8") as file:
             tables = json.load(file)["tables"]
-        self.fields, self.records = {}, {}
+        self.group_tables = {table["name"] for table in tables if "groups" in table}
+        self.fields, self.written, self.stored = {}, {}, {}
         for table in tables:
-            rows = read_csv(f"{folder}/{table['file']}")
-            ids = table["fields"][0]["name"]
-            self.fields[table["name"]] = {field["name"]: field for field in table["fields"]}
-            self.records[table["name"]] = {row[ids]: row for row in rows}
-            assert len(self.records[table["name"]]) == len(rows) == table["record_count"]
+            name, rows = table["name"], read_csv(f"{folder}/{table['file']}")
+            self.fields[name] = {field["name"]: field for field in table["fields"]}
+            self.written[name] = {row[table["fields"][0]["name"]]: row for row in rows}
+            assert len(self.written[name]) == len(rows) == table["record_count"]
+            self.stored[name] = {
+                record: {field["name"]: read_value(row[field["name"]], field["holds"])
+                         for field in table["fields"] if field["type"] == "stored"}
+                for record, row in self.written[name].items()}
+        self.known = {}  # The sheets' own columns, as far as they've been calculated.
 
     def value(self, table, record, name):
+        if "column" not in self.fields[table][name]:
+            return self.work_out(table, record, name)
+        if (table, record, name) not in self.known:
+            self.known[table, record, name] = caught(self.work_out, table, record, name)
+        return raised(self.known[table, record, name])
+
+    def evaluate(self, table, record, formula):
+        return calculate(formula, lambda name: self.value(table, record, name))
+
+    def work_out(self, table, record, name):
         field = self.fields[table][name]
         if field["type"] == "stored":
-            return read_value(self.records[table][record][name], field["holds"])
+            return raised(self.stored[table][record][name])
         if field["type"] == "formula":
-            return calculate(field["formula"], lambda other: self.value(table, record, other))
+            result = self.evaluate(table, record, field["formula"])
+            return None if result is LEFT_BLANK else or_zero(result)
 
         target = self.fields[table][field["link"]]["table"]
-        linked = self.records[table][record][field["link"]].split()
+        linked = self.linked(table, record, field["link"])
         if field["type"] == "lookup":
             if not linked:
                 raise CellError("#N/A")
             [one] = linked
-            return self.value(target, one, field["field"]) or 0.0
+            return or_zero(self.value(target, one, field["field"]))
 
         assert field["type"] == "rollup"
         kept = [each for each in linked
                 if all(self.passes(target, each, test) for test in field["filters"])]
         return total(self.value(target, each, field["field"]) for each in kept)
 
+    def linked(self, table, record, name):
+        link = self.fields[table][name]
+        target = link["table"]
+        if "record" in link:
+            return [str(link["record"])]
+
+        is_for_sum = link["many"] or target in self.group_tables
+        matches = sum_matches if is_for_sum else lookup_matches
+        wanted = [(each["field"], caught(self.evaluate, table, record, each["value"]))
+                  for each in link["matches"]]
+        found = [other for other in self.stored[target]
+                 if all(matches(key, caught(self.value, target, other, field)) for field, key in wanted)]
+        return found if is_for_sum else found[:1]
+
     def passes(self, table, record, test):
-        value = self.value(table, record, test["field"])
-        return COMPARISONS[test["operator"]](value, calculate(test["value"], None))
+        operand = caught(calculate, test["value"], None)
+        held = caught(self.value, table, record, test["field"])
+        return meets(test["operator"], None if operand is LEFT_BLANK else operand, held)
+
+    def check_written(self):
+        """Checks the ids, and the added fields' values, against what's been worked out here."""
+        for table, fields in self.fields.items():
+            for name, field in fields.items():
+                if "inverse" in field:
+                    assert self.fields[field["table"]][field["inverse"]]["inverse"] == name
+                    back = self.pairs(field["table"], field["inverse"])
+                    assert self.pairs(table, name) == {(b, a) for a, b in back}, (table, name)
+                for record, row in self.written[table].items():
+                    if field["type"] == "link":
+                        assert row[name].split() == self.linked(table, record, name), (table, record, name)
+                    elif field["type"] in ("lookup", "rollup") and "column" not in field:
+                        value = caught(self.value, table, record, name)
+                        assert identity(read_value(row[name], field["holds"])) == identity(value), (
+                            table, record, name)
+
+    def pairs(self, table, link):
+        return {(record, other) for record, row in self.written[table].items()
+                for other in row[link].split()}

@@ -1,0 +1,122 @@
+"""A spreadsheet's values and arithmetic, written from NOTES.md. A value is None, a float, a bool or a
+str, and an error is raised."""
+import decimal
+import math
+import operator
+import re
+
+decimal.getcontext().prec = 1000
+
+
+class CellError(Exception):
+    """An error value, such as #N/A."""
+
+
+def caught(calculate, *arguments):
+    """Returns an error as a value."""
+    try:
+        return calculate(*arguments)
+    except CellError as error:
+        return error
+
+
+def raised(value):
+    if isinstance(value, CellError):
+        raise CellError(str(value))
+    return value
+
+
+def text_of(value):
+    if isinstance(value, bool):
+        return str(value).upper()
+    return "" if value is None else str(value)
+
+
+def identity(value):
+    """Python takes True for 1.0, and no two errors for equal."""
+    return type(value), str(value) if isinstance(value, CellError) else value
+
+
+def or_zero(value):
+    return 0.0 if value is None else value
+
+
+def is_numeral(text):
+    return re.fullmatch(r"[-+]?(\d+\.?\d*|\.\d+)([eE][-+]?\d+)?", text)
+
+
+def to_number(value):
+    if isinstance(value, str) and not is_numeral(value.strip()):
+        raise CellError("#VALUE!")
+    return float(or_zero(value))
+
+
+def finite(number):
+    if not math.isfinite(number):
+        raise CellError("#NUM!")
+    return number + 0.0  # There's no negative zero.
+
+
+def rounded(number, places):
+    def round_at(exact, exponent):
+        return exact.quantize(decimal.Decimal(1).scaleb(exponent), decimal.ROUND_HALF_UP)
+
+    exact = decimal.Decimal(repr(number))
+    fifteenth = exact.adjusted() - 14
+    if fifteenth < -places:
+        exact = round_at(exact, fifteenth)
+    return finite(float(round_at(exact, -places)))
+
+
+def divide(a, b):
+    if b == 0:
+        raise CellError("#DIV/0!")
+    return a / b
+
+
+def power(a, b):
+    if a == 0 and b <= 0:
+        raise CellError("#NUM!" if b == 0 else "#DIV/0!")
+    try:
+        return math.pow(a, b)
+    except (OverflowError, ValueError):
+        raise CellError("#NUM!")
+
+
+OPERATORS = {"+": operator.add, "-": operator.sub, "*": operator.mul, "/": divide, "^": power}
+ORDERS = {">": operator.gt, "<": operator.lt, ">=": operator.ge, "<=": operator.le}
+
+
+def total(values):
+    result = 0.0
+    for value in values:
+        if isinstance(value, float):
+            result = finite(result + value)
+    return result
+
+
+def lookup_matches(wanted, held):
+    if wanted is None or isinstance(wanted, CellError):
+        return False
+    if isinstance(wanted, str) and isinstance(held, str):
+        return wanted.lower() == held.lower()
+    return identity(wanted) == identity(held)
+
+
+def sum_matches(wanted, held):
+    return meets("=", or_zero(wanted), held)
+
+
+def meets(comparison, operand, held):
+    def loosely(value):
+        if isinstance(value, str):
+            value = float(value) if is_numeral(value) else value.lower()
+        return identity(value)
+
+    if comparison in ORDERS:
+        return isinstance(held, float) and ORDERS[comparison](held, operand)
+    if comparison == "=":
+        return loosely(held) == loosely(operand)
+    if isinstance(operand, float):
+        return identity(held) != identity(operand)
+    return loosely(held) != loosely(operand)
