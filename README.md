@@ -71,6 +71,7 @@ for each group, and is marked `groups`.
 
 A link that's `many`, or that leads to `groups`, matches as a sum does: the text "5" is the number 5,
 and a blank key is 0. Any other matches as a lookup does, and takes the first record. Both ignore case.
+A table of groups has only the keys that were in use, so add a record there for each new one.
 
 ## How sure it is
 **Proved,** each for the function that decides it:

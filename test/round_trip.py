@@ -1,5 +1,6 @@
 #!/usr/bin/env python3
 """Converts random workbooks, loads the results into a plain table tool, and checks the rules."""
+import collections
 import csv
 import os
 import random
@@ -10,7 +11,7 @@ import sys
 sys.dont_write_bytecode = True
 from spreadsheet_rules import caught, identity, rounded, text_of
 from table_tool import Tool, read_csv
-from workbooks import random_workbook, shop_workbook
+from workbooks import NUMBERS, ODD_VALUES, WORDS, Cell, random_workbook, shop_workbook
 
 
 def shown(value, places):
@@ -58,6 +59,39 @@ def check(book, exported, folder, places):
     return tool, calculated
 
 
+def check_same(book, tool):
+    """Each cell has exactly the same value in both, and got it from the same records."""
+    for sheet, column, row in book.cells:
+        if row > 1:
+            value, visits = book.result((sheet, column, row))
+            found, followed = tool.result(sheet, str(row), f"Heading {column}")
+            assert identity(found) == identity(value), (sheet, column, row, found, value)
+            assert sorted(followed) == sorted(visits), (sheet, column, row, followed, visits)
+
+
+def edit_both(book, tool):
+    """Types a value in the workbook, or puts a formula back, and does the same in the tool."""
+    place = sheet, column, row = book.rng.choice([place for place in book.cells if place[2] > 1])
+    name, record = f"Heading {column}", str(row)
+    nearby = book.value(sheet, column, book.rng.choice(book.rows[sheet]))
+    value = book.rng.choice([nearby, book.rng.choice(NUMBERS + WORDS + ODD_VALUES), 123.25])
+    if place not in book.copies:
+        book.edit(place, Cell(value))
+        tool.edit(sheet, record, name, value)
+        return "typed"
+
+    fixed, blank = (f"{name} ({kind})" for kind in ["fixed", "blank"])
+    has_fixed, has_blank = (each in tool.fields[sheet] for each in [fixed, blank])
+    can_type = has_blank if value is None else has_fixed
+    is_typed = can_type and book.rng.random() < 0.5
+    book.edit(place, Cell(value) if is_typed else book.copies[place])
+    if has_fixed:
+        tool.edit(sheet, record, fixed, value if is_typed else None)
+    if has_blank:
+        tool.edit(sheet, record, blank, is_typed and value is None)
+    return "typed over" if is_typed else "put back"
+
+
 def try_workbook(make, seed):
     print(make.__name__, seed, flush=True)
     rng = random.Random(seed)
@@ -75,9 +109,19 @@ def try_workbook(make, seed):
         stale = {**exported, place: exported[place] + 1.01 * 10 ** -places}
         assert place[:2] not in check(book, stale, f"stale_{make.__name__}{seed}", places)[1]
 
+    # The new tables go on following the workbook as it's edited.
+    check_same(book, tool)
+    for _ in range(4):
+        seen.update(edit_both(book, tool) for _ in range(5))
+        check_same(book, tool)
+    seen["new group"] += tool.added_groups
+    seen["inverse"] += any("inverse" in field for fields in tool.fields.values() for field in fields.values())
 
+
+seen = collections.Counter()
 count = int(sys.argv[1]) if len(sys.argv) > 1 else 100
 for seed in range(count):
     try_workbook(shop_workbook, seed)
-for seed in range(3 * count):
+for seed in range(2 * count):
     try_workbook(random_workbook, seed)
+assert all(seen[case] for case in ["typed", "typed over", "put back", "new group", "inverse"]), seen

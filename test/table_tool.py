@@ -101,13 +101,26 @@ class Tool:
                          for field in table["fields"] if field["type"] == "stored"}
                 for record, row in self.written[name].items()}
         self.known = {}  # The sheets' own columns, as far as they've been calculated.
+        self.visits = []  # The records that the cell being calculated has looked up or summed.
+        self.added_groups = 0
+
+    def edit(self, table, record, name, value):
+        assert self.fields[table][name]["type"] == "stored"
+        self.stored[table][record][name] = value
+        self.known.clear()
+
+    def result(self, *place):
+        """Returns the value in one of a sheet's own columns, and the records that its links led to."""
+        if place not in self.known:
+            outer, self.visits = self.visits, []
+            self.known[place] = caught(self.work_out, *place), self.visits
+            self.visits = outer
+        return self.known[place]
 
     def value(self, table, record, name):
-        if "column" not in self.fields[table][name]:
-            return self.work_out(table, record, name)
-        if (table, record, name) not in self.known:
-            self.known[table, record, name] = caught(self.work_out, table, record, name)
-        return raised(self.known[table, record, name])
+        if "column" in self.fields[table][name]:
+            return raised(self.result(table, record, name)[0])
+        return self.work_out(table, record, name)
 
     def evaluate(self, table, record, formula):
         return calculate(formula, lambda name: self.value(table, record, name))
@@ -126,11 +139,14 @@ class Tool:
             if not linked:
                 raise CellError("#N/A")
             [one] = linked
+            if target not in self.group_tables:
+                self.visits.append((target, linked))
             return or_zero(self.value(target, one, field["field"]))
 
         assert field["type"] == "rollup"
         kept = [each for each in linked
                 if all(self.passes(target, each, test) for test in field["filters"])]
+        self.visits.append((target, kept))
         return total(self.value(target, each, field["field"]) for each in kept)
 
     def linked(self, table, record, name):
@@ -145,6 +161,10 @@ class Tool:
                   for each in link["matches"]]
         found = [other for other in self.stored[target]
                  if all(matches(key, caught(self.value, target, other, field)) for field, key in wanted)]
+        if not found and target in self.group_tables:
+            self.added_groups += 1
+            found = [str(len(self.stored[target]) + 1)]
+            self.stored[target][found[0]] = dict(wanted)
         return found if is_for_sum else found[:1]
 
     def passes(self, table, record, test):

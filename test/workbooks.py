@@ -15,7 +15,9 @@ class Workbook:
         self.rows = {}
         self.exceptions = set()  # The cells that aren't copies of their column's formula.
         self.formula_columns = set()
+        self.copies = {}  # What each cell of a formula column would be if it weren't an exception.
         self.known = {}
+        self.visits = []  # The rows that the cell being calculated has looked up or summed.
 
     def add_sheet(self, sheet, count):
         self.rows[sheet] = sorted(self.rng.sample(range(2, count + 5), count))
@@ -34,18 +36,27 @@ class Workbook:
         for row in rows:
             cell = Cell(None, formula.replace("@", str(row)),
                         lambda row=row: or_zero(calculate(lambda other: self.get(sheet, other, row))))
+            self.copies[sheet, column, row] = cell
             if row in spoiled:
                 self.exceptions.add((sheet, column, row))
                 cell = self.rng.choice([Cell(caught(cell.calculate)), Cell(0.0), Cell(-12.345), Cell(None),
                                         Cell("n/a"), Cell(None, "=40+2", lambda: 42.0)])
             self.cells[sheet, column, row] = cell
 
-    def value(self, sheet, column, row):
-        place = sheet, column, row
+    def edit(self, place, cell):
+        self.cells[place] = cell
+        self.known.clear()
+
+    def result(self, place):
+        """Returns a cell's value, and the rows that its lookups and sums matched."""
         if place not in self.known:
-            cell = self.cells[place]
-            self.known[place] = caught(cell.calculate) if cell.formula else cell.typed
+            cell, outer, self.visits = self.cells[place], self.visits, []
+            self.known[place] = caught(cell.calculate) if cell.formula else cell.typed, self.visits
+            self.visits = outer
         return self.known[place]
+
+    def value(self, *place):
+        return self.result(place)[0]
 
     def get(self, sheet, column, row):
         return raised(self.value(sheet, column, row))
@@ -57,6 +68,7 @@ class Workbook:
         raise CellError("#N/A")
 
     def anchored(self, sheet, column, row):
+        self.visits.append((sheet, [str(row)]))
         return or_zero(self.get(sheet, column, row))
 
     def sum_ifs(self, sheet, amounts, keys, conditions=()):
@@ -65,6 +77,7 @@ class Workbook:
                 if all(sum_matches(key, self.value(sheet, column, row)) for column, key in keys)
                 and all(meets(comparison, operand, self.value(sheet, column, row))
                         for column, comparison, operand in conditions)]
+        self.visits.append((sheet, [str(row) for row in rows]))
         return total(self.get(sheet, amounts, row) for row in rows)
 
 
