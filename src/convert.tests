@@ -46,6 +46,25 @@ test "a circle is broken at one column" {
     == "formula formula circular circular"
 }
 
+// The final check can't see a circle whose values happen to fit, as these zeros do.
+test "a circle is found whichever part of a formula it runs through" {
+  formula = each(
+    "=-C2",
+    "=A2+C2",
+    "=ROUND(A2,C2)",
+    "=SUM(A2,C2)",
+    "=$C$2",
+    "=XLOOKUP(C2,A:A,A:A)",
+    "=XLOOKUP(A2,C:C,A:A)",
+    "=XLOOKUP(A2,A:A,C:C)",
+    "=SUMIF(A:A,C2,A:A)",
+    "=SUMIF(C:C,A2,A:A)",
+    "=SUMIF(A:A,A2,C:C)",
+    "=SUMIF(C:C,0,A:A)",
+  )
+  expect verdicts("# S\nA | B | C\n0 | {formula} -> 0 | =B2 -> 0") == "stored formula circular"
+}
+
 test "the final check rejects tables that differ from the export" {
   workbook = workbook_of("# S\nN | Double\n1 | =A2*2 -> 2\n2 | 4\n3 | =A4*2 -> 6")
   var conversion = convert(workbook, 2)
