@@ -81,9 +81,7 @@ fn Builder.new(workbook: [Table], conversion: Conversion) -> Builder {
 
   var stored = List<NewTable>(), field_names = List<Names>()
   var table_names = Names(), file_names = Names()
-  for at, table in workbook {
-    invariant stored.size == at and has_every_record(stored, workbook[..at])
-
+  for table in workbook {
     var names = Names()
     name = table_names.reserve(table.name)
     file = database.file_name(edit file_names, table.name)

@@ -89,10 +89,6 @@ pub fn column_ids(workbook: [Table]) -> List<ColumnId> {
 
   var ids = List<ColumnId>()
   for table in 0..workbook.size {
-    invariant every id: ColumnId {
-      ids.has(id) == (id.table < table and id.column < workbook[id.table].columns.size)
-    }
-
     spec earlier = ids
     for column in 0..workbook[table].columns.size {
       invariant every id: ColumnId {

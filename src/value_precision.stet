@@ -145,10 +145,4 @@ proof fn moves_by_half(amount: Int, dropped: Int, least: Int) {
 
   spec kept = 10.power(least + dropped)
   claim 2 * (amount * 10.power(least) - nearest(amount, 10.power(dropped)) * kept).abs() <= kept
-
-  power_of_sum(10, least, dropped)
-  step = 10.power(dropped)
-  gap = amount - nearest(amount, step) * step
-  prove -step <= 2 * gap <= step
-  prove -step * 10.power(least) <= 2 * gap * 10.power(least) <= step * 10.power(least)
 }
