@@ -55,11 +55,18 @@ pub type SumKey = List<Value>
 pub data SumMatches { wanted: List<SumKey>, groups: Map<SumKey, List<Size>> }
 
 // A condition that comes from a blank cell looks for 0, and not for other blanks.
-pub fn all_matches(wanted: [SumKey], targets: [SumKey]) -> SumMatches {
-  SumMatches {
-    wanted: wanted.map(key => key.map(part => criteria.comparable(arithmetic.blank_as_zero(part)))),
-    groups: group_positions(targets.map(key => key.map(criteria.comparable))),
+pub fn all_matches(take wanted: List<SumKey>, take targets: List<SumKey>) -> SumMatches {
+  for edit key in wanted {
+    for edit part in key {
+      part = if part is :blank { arithmetic.zero() } else { criteria.comparable(part) }
+    }
   }
+
+  for edit key in targets {
+    for edit part in key { part = criteria.comparable(part) }
+  }
+
+  SumMatches { wanted, groups: group_positions(targets) }
 }
 
 fn group_positions(keys: [SumKey]) -> Map<SumKey, List<Size>> {

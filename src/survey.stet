@@ -95,7 +95,9 @@ fn role(cell: Cell, reading: Reading, prevailing: Formula?) -> Role {
 fn caveats_of(readings: [Reading], prevailing: Formula?) -> List<Caveat> {
   var caveats = Set<Caveat>()
   for reading in readings {
-    if reading is :translated(translation) and translation.formula == prevailing {
+    if reading is :translated(translation)
+        and not translation.caveats.is_empty()
+        and translation.formula == prevailing {
       caveats.extend(translation.caveats)
     }
   }
