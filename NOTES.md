@@ -10,6 +10,9 @@
 - **Does one typed number stop a column from becoming a formula?** No. The number moves to a field
   beside the column, and the column's formula uses it in that record. But if a cell has the
   prevailing formula and doesn't recalculate to its exported value, the whole column is fixed.
+- **Who adds a group for a new key?** The user, or their table tool. A sum whose key is repeated goes
+  through a table of groups, which has only the keys in the export. If a record later gets a new key,
+  its total is #N/A until that table has a record for it, where the workbook would just have summed.
 
 ## Rules that must always hold
 1. A column becomes a formula only if recalculating it gives every value that I exported, at the
@@ -36,7 +39,11 @@
   doesn't, and takes a blank key for 0.
 - A key that comes from a cell is matched as it stands, so `*` or `>5` there has no special meaning.
   A condition that's written in the formula may compare numbers, but can't have wildcards.
-- An anchored cell among the headings is copied into the formula, and the summary says so.
+- A lookup whose key is an error gives #N/A. If the workbook passed another error on, the column is
+  fixed.
+- An anchored cell or a lookup's result that's blank counts as 0, even as another lookup's key.
+- An anchored cell among the headings is copied into the formula, and the summary says so. If it
+  holds an error that isn't a standard one, the formula isn't converted.
 - A blank heading becomes the column's letters, and a name that's taken gets a number after it.
 - Sheet names ignore case. A cell that's listed twice makes the export invalid.
 - A `formula` that only repeats the value, with no `=`, means that the value was typed.

@@ -28,7 +28,8 @@ prints
   Otherwise they're in its first row, if more than half of that row's values are typed text.
 
 It exits with 0 if the tables were written, even with fixed cells, 1 for an invalid export, 2 for a
-wrong option or a file that can't be read as UTF-8, and 3 if the output couldn't be written.
+wrong option or a file that can't be read as UTF-8, and 3 if the output couldn't be written. If the
+tables fail the checks below, which would be a bug, it writes nothing and exits with 101.
 
 ## The export
 The export is a CSV with a line for each cell, in any order, as in
@@ -74,25 +75,51 @@ and a blank key is 0. Any other matches as a lookup does, and takes the first re
 A table of groups has only the keys that were in use, so add a record there for each new one.
 
 ## How sure it is
-**Proved,** each for the function that decides it:
-- Each row of a sheet, apart from the headings, becomes exactly one record, in order, with that
-  row's cells.
+**Proved,** from the sheets as they were read, up to the tables and the list just before they're
+turned into text:
+- Each row of a sheet, apart from the headings, becomes exactly one record, in order, with its row
+  number and its values as exported. Nothing that's added to a table afterward disturbs them.
+- The list has every exception in a formula column, every formula in any other column and every
+  formula in a heading, and nothing else. Each has its place, value, formula and a reason. The
+  reason's wording is only tested.
+- Two numbers agree exactly when the digits that they print as round to the same value at `--places`,
+  once digits past the fifteenth are dropped. They then differ by at most 1.1 in that last place. Any
+  other values have to be identical.
+- Nothing is saved unless those very files have passed the audit below, at the precision that was
+  asked for. The only way that the program writes is the library call that creates a whole folder.
+
+**Proved** only for the function that decides it:
+- A formula prevails only if its copies are more than half of the count that it's given, and then
+  one is always found. A cell follows it exactly if it translates to that formula, so a typed value
+  never does. Counting the records that aren't empty is only tested.
 - A column's recalculated values are accepted exactly when each copy of the formula agrees with its
-  exported value. The arithmetic, and the rounding by which numbers agree, are only tested.
-- A typed value is never taken for a copy of the formula, and recalculating leaves it alone. A typed
-  number goes into the `(fixed)` field digit for digit.
-- The cells picked for a column's fixed list are exactly its exceptions, or all of its formulas if
-  it gets no formula.
+  exported value, and the other cells are left alone.
+- A typed number goes into the `(fixed)` field digit for digit. A copy of the formula leaves that
+  field empty, and only a blank exception checks the `(blank)` box.
 - Given the keys, a lookup finds the first record with an equal key, and a sum finds each such record
   once. What counts as the same key, and the totals, are only tested.
 
-**Checked on every run:** before anything is written, each column formula is recalculated from the
-final values and compared with the export, and each other cell has to have its exported value.
+**Checked on every run,** before anything is written:
+- Each column formula is recalculated from the final values and compared with the export, and each
+  other cell has to have its exported value.
+- The audit then reads back the exact text of every file. Each row has to be one record, in order,
+  with its exported values. Each formula's text, followed through its lookups, rollups and links, has
+  to be the formula that was recalculated. The `(fixed)` and `(blank)` fields have to hold the
+  exceptions and nothing else, each link's ids have to be those that its `matches` or `record` picks,
+  and fixed-cells.csv has to have each fixed cell once.
 
-**Only tested:** reading the export, parsing and translating formulas, choosing the prevailing one,
-joining the steps above, and the files, including the formulas' text and the links' ids.
-test/round_trip.py converts random workbooks, and recalculates the written files in a separate table
-tool. Saving is tested under simulated kills, power cuts and disk faults. The spreadsheet's rules
-weren't compared with a real spreadsheet, nor the files loaded into a real table tool.
+These checks use the converter's own translation, arithmetic and matching, so they can't see a
+mistake there that still gives the exported values.
 
-The workbook is held in memory. A million rows, with six million cells, took 13 seconds and 2 GB.
+**Only tested:** reading the export and choosing its headings; parsing and translating formulas; the
+arithmetic; finding circles; the checks themselves; the summary; `inverse`; and the values written
+in the lookups and rollups that are added as extra fields. Saving is tested under simulated kills,
+power cuts and disk faults.
+
+test/round_trip.py converts workbooks with random formulas and keys of every kind, and loads the
+files into a separate table tool, which chooses the links by their `matches`. It then edits both
+sides alike, and each cell has to get the same value from the same records. That tool and its
+spreadsheet follow NOTES.md: the rules weren't compared with a real spreadsheet, nor the files loaded
+into a real table tool.
+
+The workbook is held in memory. A million rows, with six million cells, took 17 seconds and 1.8 GB.
