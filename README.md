@@ -111,10 +111,10 @@ turned into text:
 These checks use the converter's own translation, arithmetic and matching, so they can't see a
 mistake there that still gives the exported values.
 
-**Only tested:** reading the export and choosing its headings; parsing and translating formulas; the
-arithmetic; finding circles; the checks themselves; the summary; `inverse`; and the values written
-in the lookups and rollups that are added as extra fields. Saving is tested under simulated kills,
-power cuts and disk faults.
+**Only tested:** reading the export, choosing its headings and passing each sheet on; parsing and
+translating formulas; the arithmetic; finding circles; the checks themselves; the summary; `inverse`;
+and the values written in the lookups and rollups that are added as extra fields. Saving is tested
+under simulated kills, power cuts and disk faults.
 
 test/round_trip.py converts workbooks with random formulas and keys of every kind, and loads the
 files into a separate table tool, which chooses the links by their `matches`. It then edits both
