@@ -210,3 +210,31 @@ test "a lookup and a sum are two sides of a link only if they join the same reco
   expect inverse_of(built[0], "Costs") == if is_paired { "Teams" } else { none }
   expect inverse_of(built[1], "Teams") == if is_paired { "Costs" } else { none }
 }
+
+test "a lookup in this year's prices isn't linked to last year's, even if they're the same" {
+  orders = tables_of("""
+    # Orders
+    Item | Price
+    pen  | =VLOOKUP(A2,Items!$A$4:$B$4,2,FALSE) -> 3
+    # Items
+    Name | Price
+    pen  | 3
+    2027
+    pen  | 3
+    """)[0]
+  expect orders.to_csv() == "Row,Item,Price\n2,pen,3\n"
+}
+
+test "a sum of this year's costs isn't linked to next year's, even if they're still blank" {
+  teams = tables_of("""
+    # Teams
+    Team | Spent
+    red  | =SUMIF(Costs!$A$2:$A$2,A2,Costs!$B$2:$B$2) -> 4
+    # Costs
+    Team | Cost
+    red  | 4
+    2027
+    red
+    """)[0]
+  expect teams.to_csv() == "Row,Team,Spent\n2,red,4\n"
+}
