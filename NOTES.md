@@ -33,8 +33,9 @@
   or anchors its own values is such a circle.
 - Formulas are read in English, with commas. One that uses another function, a name, `&`, a
   comparison or another row is fixed, as is one over 8,192 characters or about 500 levels deep.
-- A link searches its whole table, even if the range stopped short, and the summary says so. A range
-  that's anchored at only one end, as in a running total, isn't converted.
+- A link searches its whole table, even if the range stopped short, and the summary says so. If it
+  would match a record that a cell's range leaves out, the column is fixed, whatever the values are.
+- A range that's anchored at only one end, as in a running total, isn't converted.
 - Lookups and sums ignore case. A lookup takes the first match, and tells 5 from the text "5". A sum
   doesn't, and takes a blank key for 0.
 - A key that comes from a cell is matched as it stands, so `*` or `>5` there has no special meaning.

@@ -46,9 +46,10 @@ it, the type is inferred, and codes such as 007 stay text.
 | `SUMIF` and `SUMIFS` | a link and a rollup |
 
 A column's prevailing formula is the one that more than half of its records have. If recalculating
-it misses even one exported value, the whole column keeps its values and gets no formula. Otherwise
-the column's other cells become exceptions: a typed value, or the value of a different formula,
-moves to a field named `… (fixed)`, and a blank is kept by a checkbox named `… (blank)`.
+it misses even one exported value, or matches a row outside a cell's range, the whole column keeps
+its values and gets no formula. Otherwise the column's other cells become exceptions: a typed value,
+or the value of a different formula, moves to a field named `… (fixed)`, and a blank is kept by a
+checkbox named `… (blank)`.
 
 ## What it writes
 - **fixed-cells.csv** has each fixed cell's address, value, old formula and reason. It's meant to be
@@ -112,9 +113,9 @@ These checks use the converter's own translation, arithmetic and matching, so th
 mistake there that still gives the exported values.
 
 **Only tested:** reading the export, choosing its headings and passing each sheet on; parsing and
-translating formulas; the arithmetic; finding circles; the checks themselves; the summary; `inverse`;
-and the values written in the lookups and rollups that are added as extra fields. Saving is tested
-under simulated kills, power cuts and disk faults.
+translating formulas; the arithmetic; finding circles; keeping links inside their ranges; the checks
+themselves; the summary; `inverse`; and the values written in the lookups and rollups that are added
+as extra fields. Saving is tested under simulated kills, power cuts and disk faults.
 
 test/round_trip.py converts workbooks with random formulas and keys of every kind, and loads the
 files into a separate table tool, which chooses the links by their `matches`. It then edits both

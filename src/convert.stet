@@ -1,19 +1,30 @@
 // Decides which columns become formulas.
 import ./export { Cell }
 import ./formula { Formula }
+import ./ranges { ShortRanges, Stray }
 import ./recalculate { Values }
 import ./survey { Role }
 import ./tables { ColumnId, Table }
 import ./translate { Caveat }
 import ./value { Places, Value, agrees }
 
-pub type Verdict = formula(Formula) | no_prevailing_formula | circular | differs(Mismatch)
+pub type Verdict =
+  | formula(Formula)
+  | no_prevailing_formula
+  | circular
+  | differs(Mismatch)
+  | strays(Stray)
 
 // The first record in which the prevailing formula doesn't give the exported value.
 pub data Mismatch { record: Size, recalculated: Value }
 
 // `roles` has a role for each record.
-pub data Decision { verdict: Verdict, roles: List<Role>, caveats: List<Caveat> }
+pub data Decision {
+  verdict: Verdict,
+  roles: List<Role>,
+  caveats: List<Caveat>,
+  short_ranges: ShortRanges,
+}
 
 // `decisions` has a list for each table, with a decision for each column.
 pub data Conversion { decisions: List<List<Decision>>, values: Values }
@@ -63,6 +74,7 @@ fn propose(workbook: [Table]) -> Conversion {
         },
         roles: found.roles,
         caveats: found.caveats,
+        short_ranges: found.short_ranges,
       }
     })
   })
@@ -118,12 +130,18 @@ fn Conversion.try_formula(
 ) {
   edit decision = @decisions[id.table][id.column]
   cells = workbook[id.table].columns[id.column].cells
-  @values.tables[id.table].columns[id.column] = settle(
-    cells, decision.roles, recalculated, places,
-  ) catch mismatch {
+  settled = settle(cells, decision.roles, recalculated, places) catch mismatch {
     decision.verdict = :differs(mismatch)
     return
   }
+
+  // The wrong record may have the right value today, but it won't after an edit.
+  if ranges.find_stray(workbook, @values, id.table, decision.short_ranges) is some(stray) {
+    decision.verdict = :strays(stray)
+    return
+  }
+
+  @values.tables[id.table].columns[id.column] = settled
 }
 
 // Returns a formula column's new values, or fails if the formula doesn't reproduce the export.

@@ -8,6 +8,7 @@ fn verdicts(grids: Str, places: Places = 2) -> Text {
       :no_prevailing_formula => "stored"
       :circular => "circular"
       :differs(mismatch) => "differs({mismatch.record}, {mismatch.recalculated})"
+      :strays(stray) => "strays({stray.record}, {stray.row})"
     })
     .join(" ")
 }
@@ -39,6 +40,18 @@ test "a formula sees the values that stayed fixed" {
     3 | =A4*2 -> 6  | =A4*3 -> 9   | =B4+C4 -> 15
     """)
     == "stored formula differs(0, 3) formula"
+}
+
+test "a short range is judged by the cells that follow the formula, each for itself" {
+  // C3 has another formula, and D3 searches rows 3 and 4 for a name that's in row 2 as well.
+  expect verdicts("""
+    # S
+    Name | N | Own                           | Below
+    a    | 0 | =SUMIF(A2:A3,A2,B2:B3) -> 0   | =VLOOKUP(A2,A2:B3,2,0) -> 0
+    a    | 0 | =SUMIF(A3:A4,A3,B3:B4)+0 -> 0 | =VLOOKUP(A3,A3:B4,2,0) -> 0
+    b    | 0 | =SUMIF(A4:A5,A4,B4:B5) -> 0   | =VLOOKUP(A4,A4:B5,2,0) -> 0
+    """)
+    == "stored stored formula strays(1, 2)"
 }
 
 test "a circle is broken at one column" {

@@ -140,6 +140,10 @@ pub fn column_reason(table: Table, column: Column, verdict: Verdict) -> Text {
       exported = column.cells[mismatch.record].text
       "recalculating {place} gives \"{mismatch.recalculated}\", but the export has \"{exported}\""
     }
+    :strays(stray) => {
+      place = Address { row: table.rows[stray.record], column: column.number }
+      "a link from {place} would lead to row {stray.row} of {stray.sheet}, outside its range"
+    }
   }
 }
 

@@ -39,6 +39,8 @@ test "every formula in a column that stays fixed is listed" {
     == ["S,A3,2,'=1+1,no supported formula is in more than half of the column"]
   expect listed("# S\nN\n=A2 -> 0")
     == ["S,A2,0,'=A2,the column's formula depends on the column itself"]
+  expect listed("# S\nN | Found\n1 | =XLOOKUP(A2,T!A3:A3,T!A3:A3) -> 1\n# T\nN\n1\n1")[0]
+    .ends_with("a link from B2 would lead to row 2 of T, outside its range")
 }
 
 test "a heading's formula is listed" {

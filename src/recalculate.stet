@@ -64,12 +64,36 @@ pub fn Values.evaluate(self, table: Size, formula: Formula) -> List<Value> {
 fn Values.total(self, rollup: Rollup, records: [Size]) -> Value {
   var total = arithmetic.zero()
   for record in records {
-    if rollup.filters.all(filter => filter.condition.accepts(@of(filter.column)[record])) {
+    if @passes_filters(rollup, record) {
       total = arithmetic.accumulate(total, @of(rollup.column)[record])
     }
   }
 
   total
+}
+
+fn Values.passes_filters(self, rollup: Rollup, record: Size) -> Bool {
+  rollup.filters.all(filter => filter.condition.accepts(@of(filter.column)[record]))
+}
+
+// Returns the table that a lookup or a sum searches, and for each of this table's records, the
+// first and the last record that it uses there.
+pub fn Values.outermost_matches(self, table: Size, search: Formula) -> (Size, List<[Size; 2]?>) {
+  match search {
+    :lookup(link, column) =>
+      (column.table, @linked_records(table, link).map(linked => linked.map(one => [one, one])))
+    :rollup(rollup) => {
+      matches = @summed_records(table, rollup.column.table, rollup.keys)
+      var ends = Map<SumKey, [Size; 2]>()
+      for key, records in matches.groups {
+        used = records.filter(record => @passes_filters(rollup, record))
+        if not used.is_empty() { ends[key] = [used[0], used[used.size - 1]] }
+      }
+
+      (rollup.column.table, matches.wanted.map(key => ends.get(key)))
+    }
+    else => panic("only lookups and sums have ranges to search")
+  }
 }
 
 // Returns the records that each of this table's records is linked to, before any filter.

@@ -1,6 +1,7 @@
 // Finds a column's prevailing formula, and how each cell stands to it.
 import ./export { Cell }
 import ./formula { Formula }
+import ./ranges { ShortRanges }
 import ./syntax { Unsupported }
 import ./tables { ColumnId, Table }
 import ./translate { Caveat, Translation, translate }
@@ -13,7 +14,12 @@ pub type Role =
   | unsupported(why: Text)
 
 // `roles` has a role for each record.
-pub data Survey { prevailing: Formula?, roles: List<Role>, caveats: List<Caveat> }
+pub data Survey {
+  prevailing: Formula?,
+  roles: List<Role>,
+  caveats: List<Caveat>,
+  short_ranges: ShortRanges,
+}
 
 type Reading = no_formula | translated(Translation) | unsupported(why: Text)
 
@@ -33,7 +39,12 @@ pub fn survey(workbook: [Table], id: ColumnId, voters: Size) -> Survey {
     List.filled_by(column.cells.size, at => read_cell(workbook, id.table, at, column.cells[at]))
   prevailing = majority(readings, voters)
   roles = List.filled_by(readings.size, at => role(column.cells[at], readings[at], prevailing))
-  Survey { prevailing, roles, caveats: caveats_of(readings, prevailing) }
+  Survey {
+    prevailing,
+    roles,
+    caveats: caveats_of(readings, prevailing),
+    short_ranges: short_ranges_of(readings, prevailing),
+  }
 }
 
 fn read_cell(workbook: [Table], table: Size, record: Size, cell: Cell) -> Reading {
@@ -103,6 +114,19 @@ fn caveats_of(readings: [Reading], prevailing: Formula?) -> List<Caveat> {
   }
 
   caveats.keys()
+}
+
+fn short_ranges_of(readings: [Reading], prevailing: Formula?) -> ShortRanges {
+  var short: ShortRanges = Map()
+  for record, reading in readings {
+    :translated(translation) = reading else continue
+    if translation.short_ranges.is_empty() or translation.formula != prevailing { continue }
+    for (search, span) in translation.short_ranges {
+      short.get_or_insert(search, []).push((record, span))
+    }
+  }
+
+  short
 }
 
 pub fn count_voters(table: Table) -> Size {

@@ -4,6 +4,7 @@ import ./address { Address, Row }
 import ./arithmetic
 import ./criteria
 import ./formula { Filter, Formula, Key, Rollup }
+import ./ranges { Span, span_of }
 import ./syntax { Expression, Range, Reference, Unsupported }
 import ./tables { ColumnId, Table }
 import ./value { Value }
@@ -11,16 +12,31 @@ import ./value { Value }
 // A way in which the column formula would answer a later edit differently from the cell's.
 pub type Caveat = widened_range(table: Size) | copied_heading(ColumnId)
 
-pub data Translation { formula: Formula, caveats: List<Caveat> }
+// `short_ranges` has each lookup or sum in the formula that searched only a part of its table.
+pub data Translation {
+  formula: Formula,
+  caveats: List<Caveat>,
+  short_ranges: List<(Formula, Span)>,
+}
 
 // `table` and `row` are where the formula stands.
-type Translator { workbook: [Table], table: Size, row: Row, caveats: List<Caveat> = [] }
+type Translator {
+  workbook: [Table],
+  table: Size,
+  row: Row,
+  caveats: List<Caveat> = [],
+  short_ranges: List<(Formula, Span)> = [],
+}
 
 // Fails with Unsupported if no column formula means the same.
 pub fn translate(workbook: [Table], table: Size, row: Row, cell_formula: Str) -> Translation {
   var translator = Translator { workbook, table, row }
   formula = translator.formula(syntax.parse(cell_formula))
-  Translation { formula, caveats: take translator.caveats }
+  Translation {
+    formula,
+    caveats: take translator.caveats,
+    short_ranges: take translator.short_ranges,
+  }
 }
 
 fn unsupported(why: Str) -> Unsupported { Unsupported { why } }
@@ -157,7 +173,9 @@ fn nth_column(range: Range, position: Expression) -> Range {
 fn Translator.lookup(edit self, wanted: Expression, keys: Range, results: Range) -> Formula {
   @check_side_by_side(keys, results)
   key = Key { wanted: @formula(wanted), column: @whole_column(keys) }
-  :lookup(:first_match(key), @whole_column(results))
+  lookup = Formula.lookup(:first_match(key), @whole_column(results))
+  @note_search(lookup, keys)
+  lookup
 }
 
 // `tests` has a range and then its condition, any number of times. A condition that's written out
@@ -169,11 +187,12 @@ fn Translator.conditional_sum(
   tests: [Expression],
 ) -> Formula {
   :range(amounts) = summed else fail bad_arguments(name)
-  var rollup = Rollup { column: @whole_column(amounts) }
+  var rollup = Rollup { column: @whole_column(amounts) }, searched = List<Range>()
   for pair in tests.chunks(2) {
     [:range(tested), condition] = pair else fail bad_arguments(name)
     @check_side_by_side(amounts, tested)
     column = @whole_column(tested)
+    searched.push(tested)
     if condition is :literal(literal) {
       rollup.filters.push(Filter { column, condition: criteria.parse(literal) })
     } else {
@@ -181,7 +200,16 @@ fn Translator.conditional_sum(
     }
   }
 
-  :rollup(rollup)
+  sum = Formula.rollup(rollup)
+  for range in searched { @note_search(sum, range) }
+  sum
+}
+
+fn Translator.note_search(edit self, search: Formula, range: Range) {
+  span = span_of(range)
+  if not span.covers(@workbook[@table_named(range.sheet)].rows) {
+    @short_ranges.push_unique((copy search, span))
+  }
 }
 
 // Two ranges describe the same records only if they start on the same row of the same sheet.
@@ -191,8 +219,8 @@ fn Translator.check_side_by_side(self, a: Range, b: Range) {
   }
 }
 
-// A link searches a whole table, even if the range stopped short. Recalculating then shows whether
-// that changes any value.
+// A link searches a whole table, even if the range stopped short. Trying the formula then shows
+// whether that changes any value or any match.
 fn Translator.whole_column(edit self, range: Range) -> ColumnId {
   if range.first_column != range.last_column {
     fail unsupported("has a range that isn't one column")
@@ -203,14 +231,11 @@ fn Translator.whole_column(edit self, range: Range) -> ColumnId {
   }
 
   table = @table_named(range.sheet)
-  if not covers(range, @workbook[table].rows) { @caveats.push_unique(:widened_range(table)) }
-  @column(table, range.first_column)
-}
+  if not span_of(range).covers(@workbook[table].rows) {
+    @caveats.push_unique(:widened_range(table))
+  }
 
-fn covers(range: Range, rows: [Row]) -> Bool {
-  rows.is_empty()
-    or (range.first_row <= rows[0]
-      and (range.last_row is not some(last) or rows[rows.size - 1] <= last))
+  @column(table, range.first_column)
 }
 
 fn Translator.table_named(self, sheet: Text?) -> Size {
