@@ -20,6 +20,41 @@ test "a value that's repeated as its own formula was typed" {
   expect sheets[0].cells.values().map(cell => cell.has_formula()) == [false, false, true, true]
 }
 
+fn has_formula(text: Str, formula: Str) -> Bool {
+  read_sheets(header + "S,A1,{text},{formula},\n")[0].cells.values()[0].has_formula()
+}
+
+type Digits = Int where 0 < it.abs() < 100_000_000_000_000_000
+type Exponent = Int where -30 <= it <= 30
+
+// The last has only the fifteen digits that a spreadsheet shows.
+fn spellings(digits: Digits, exponent: Exponent) -> List<Text> {
+  float = F64.from_decimal(digits, exponent)
+  hidden = max("{digits.abs()}".size - 15, 0)
+  shown = digits.mul_div(1, 10.pow(hidden), :half_up) else panic("the quotient is smaller")
+  ["{float}", float.without_exponent(), "{digits}.00E{exponent}", "{shown}e{exponent + hidden}"]
+}
+
+test "a repeated number was typed, however it's spelled" (digits: Digits, exponent: Exponent) {
+  for text in spellings(digits, exponent) {
+    for repeated in spellings(digits, exponent) {
+      expect not has_formula(text, repeated)
+
+      // These do more than repeat the value, so they have to be converted or listed.
+      expect has_formula(text, "={repeated}") and has_formula(text, "{repeated}+0")
+      expect has_formula("", repeated)
+    }
+
+    expect has_formula(text, "{F64.from_decimal(digits, exponent) * 1.000_000_000_001}")
+  }
+}
+
+test "a repeated boolean was typed, however it's spelled" {
+  text = each("TRUE", "True", "true")
+  expect not has_formula(text, each("TRUE", "True"))
+  expect has_formula(text, each("=TRUE", "FALSE"))
+}
+
 fn problem(text: Str) -> Text {
   _ = read_sheets(text) catch e { return "{e}" }
   "none"
