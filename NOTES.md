@@ -47,4 +47,5 @@
   holds an error that isn't a standard one, the formula isn't converted.
 - A blank heading becomes the column's letters, and a name that's taken gets a number after it.
 - Sheet names ignore case. A cell that's listed twice makes the export invalid.
-- A `formula` that only repeats the value, with no `=`, means that the value was typed.
+- A `formula` that only repeats the value, with no `=`, means that the value was typed. It may be
+  spelled differently, as 1 is for 1.0, or be rounded to fifteen digits.

@@ -65,15 +65,21 @@ fn read_cell(reader: csv.Reader) -> Cell {
   text = field(reader, "value")
   kind = reader.get("type") else ""
   formula = field(reader, "formula").trim()
-
-  // Some exporters repeat a typed value where its formula would be.
-  is_repeated = formula == text.trim() and not formula.starts_with("=")
   Cell {
     text,
     value: typed_value(text, kind)
       else fail problem_at(reader, "\"{text}\" can't be read as type \"{kind}\""),
-    formula: if is_repeated { "" } else { formula },
+    formula: if only_repeats(formula, text.trim()) { "" } else { formula },
   }
+}
+
+// Some exporters repeat a typed value where its formula would be. They may spell it another way
+// there, or give only the fifteen digits that a spreadsheet shows.
+fn only_repeats(formula: Str, text: Str) -> Bool {
+  if formula.starts_with("=") { return false }
+  if formula == text { return true }
+  if value.parse_boolean(formula) is some(boolean) { return value.parse_boolean(text) == boolean }
+  formula.to_float() is some(a) and text.to_float() is some(b) and (a - b).abs() <= a.abs() * 1e-14
 }
 
 fn typed_value(text: Str, kind: Str) -> Value? {
