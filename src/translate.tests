@@ -104,3 +104,26 @@ test "an error that no formula could spell isn't copied from a heading" {
     why: "uses the unknown error #1) + 2",
   }
 }
+
+// Returns a reference as it reads once its formula has been copied this many rows down.
+fn moved(column: Str, end: (Int, Bool), rows_down: Int) -> Text {
+  (row, is_anchored) = end
+  if is_anchored { "{column}${row}" } else { "{column}{row + rows_down}" }
+}
+
+// A new record gets the column's formula, where a new row would have got a copy of the cell's.
+test "a formula is accepted only if its copy in the next row is the same column formula" {
+  top = (each(1..=3), each(true, false))
+  bottom = (each(1..=3), each(true, false))
+  shape = each("=TOP", "=SUM(TOP:END)", "=VLOOKUP(A_,TOP:END,2,0)", "=SUMIF(TOP:LOW,A_)")
+  copies = [0, 1].map(
+    down => shape
+      .replace("TOP", moved("B", top, down))
+      .replace("LOW", moved("B", bottom, down))
+      .replace("END", moved("C", bottom, down))
+      .replace("_", "{2 + down}")
+  )
+
+  first = in_row(2, copies[0]) catch _ { return }
+  expect in_row(3, copies[1]) == first
+}
