@@ -28,9 +28,13 @@ pub data Range {
   first_column: ColumnNumber,
   last_column: ColumnNumber,
   first_row: Row,
-  last_row: Row?,       // This is none if the range runs to the bottom of the sheet.
-  is_stretching: Bool,  // Only one end is anchored, as in a running total.
+  last_row: Row?,  // This is none if the range runs to the bottom of the sheet.
+  when_copied: Movement,
 }
+
+// What a range does as its formula is copied down. It stretches if only one end is anchored, as in
+// a running total.
+pub type Movement = stays | slides | stretches
 
 // Says why a cell's formula can't be a column's. `why` follows the words "the formula".
 pub data Unsupported { why: Text }
@@ -199,7 +203,11 @@ fn parse_reference(take sheet: Text?, word: Str, edit input: Scanner) -> Express
     last_column: last.column,
     first_row,
     last_row: last.row,
-    is_stretching: first.is_anchored != last.is_anchored,
+    when_copied: match (first.is_anchored, last.is_anchored) {
+      (true, true) => :stays
+      (false, false) => :slides
+      else => :stretches
+    },
   })
 }
 

@@ -18,11 +18,11 @@ test "references keep their sheet and their anchor" {
     last_column: 3,
     first_row: 1,
     last_row: none,
-    is_stretching: false,
+    when_copied: :stays,
   })
 
   expect parse("=$B$2:B9")
-    is :range(Range { first_row: 2, last_row: some(9), is_stretching: true, .. })
+    is :range(Range { first_row: 2, last_row: some(9), when_copied: :stretches, .. })
 }
 
 test "a call has a name and arguments" {

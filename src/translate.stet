@@ -119,12 +119,14 @@ fn Translator.name_cell(self, table: Size, reference: Reference) -> Text {
   "{@workbook[table].name}!{Address { row: reference.row, column: reference.column }}"
 }
 
-// A range in SUM has to lie across the formula's own row.
+// A range in SUM has to lie across the formula's own row, and move down with it.
 fn Translator.sum_terms(edit self, argument: Expression) -> List<Formula> {
   :range(range) = argument else return [@formula(argument)]
   if @table_named(range.sheet) != @table or range.first_row != @row or range.last_row != @row {
     fail unsupported("adds up other rows")
   }
+
+  if range.when_copied is not :slides { fail unsupported("adds up an anchored range") }
 
   var terms = List<Formula>()
   for at, column in @workbook[@table].columns {
@@ -226,7 +228,7 @@ fn Translator.whole_column(edit self, range: Range) -> ColumnId {
     fail unsupported("has a range that isn't one column")
   }
 
-  if range.is_stretching {
+  if range.when_copied is :stretches {
     fail unsupported("has a range that changes size as it's copied")
   }
 
