@@ -20,3 +20,10 @@ test "the first row is taken for headings only if it's mostly typed text" {
   expect workbook_of("# S\nTax | 0.2\nFee | 5")[0].rows == [1, 2]
   expect workbook_of("# S\n=B9 -> x")[0].heading_row is none
 }
+
+// A row that was shaded from end to end is exported as empty cells, all the way to column XFD.
+test "empty cells to the right of a sheet don't become fields" {
+  var text = "sheet,cell,value,formula\nS,A1,Name,\nS,C2,5,\n"
+  for column in 2..=16_384 { text.add("S,{Address { row: 1, column }},,\n") }
+  expect tabulate(export.read_sheets(text)[0], 1).columns.size == 3
+}
