@@ -42,6 +42,11 @@ pub fn tabulate(sheet: Sheet, heading_row: Row?) -> Table {
     )
   }
 
+  // A table is no wider than what's in it.
+  claim every column in result.columns {
+    any at, cell in sheet.cells { at.column >= column.number and not cell.is_empty() }
+  }
+
   // The headings' row isn't lost either.
   claim result.name == sheet.name and result.heading_row == heading_row
   claim every column in result.columns {
