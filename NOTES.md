@@ -26,6 +26,8 @@
 ## Other rules
 - A sheet is one table. A row is a record if the export lists any cell in it, even an empty one, so
   titles and totals are records too. Rows that it doesn't list leave a gap in the ids.
+- Columns to the right of a sheet's last heading, value or formula get no field, even if the export
+  lists their empty cells. A formula that needs a column with no field is fixed.
 - Records with nothing in them don't count when the prevailing formula is chosen.
 - A formula is recalculated from the recalculated values of the columns that it uses, in binary
   floats. Rounding takes halves away from zero, after dropping noise past the fifteenth digit.

@@ -127,3 +127,11 @@ test "typed values stay data when the export repeats them in another spelling" w
     ]
   })
 }
+
+test "a sheet of nothing but empty cells still has its records" with scenarios {
+  with_export(orders, () => {
+    write_file("cells.csv", "sheet,cell,value,formula\nS,A1,,\nS,B3,,\n")
+    expect run_command(command).exit_code == 0
+    expect read_file("new/tables/S.csv") == "Row\n1\n3\n"
+  })
+}

@@ -34,8 +34,11 @@ pub fn tabulate(sheet: Sheet, heading_row: Row?) -> Table {
   // No row is a record twice, and the records are in the rows' order.
   claim every i in 1..result.rows.size { result.rows[i - 1] < result.rows[i] }
 
-  // No column is left out, and each record holds its own row's cells.
-  claim every at, _ in sheet.cells { result.columns.any(column => column.number == at.column) }
+  // No column with anything in it is left out, and each record holds its own row's cells.
+  claim every at, cell in sheet.cells {
+    cell.is_empty() or result.columns.any(column => column.number == at.column)
+  }
+
   claim every column in result.columns {
     column.cells == result.rows.map(
       row => sheet.cells.get(Address { row, column: column.number }) else Cell {}
@@ -57,13 +60,29 @@ pub fn tabulate(sheet: Sheet, heading_row: Row?) -> Table {
 
   places = sheet.cells.keys()
   rows = ascending(places.map(at => at.row).filter(row => row != heading_row))
-  columns = ascending(places.map(at => at.column)).map(number => Column {
+  width = last_used_column(sheet)
+  numbers = ascending(places.map(at => at.column)).filter(number => number <= width)
+  columns = numbers.map(number => Column {
     number,
     heading: if heading_row is some(row) { cell_at(sheet, row, number) } else { Cell {} },
     cells: rows.map(row => cell_at(sheet, row, number)),
   })
 
   Table { name: sheet.name, heading_row, rows, columns }
+}
+
+// Formatting can put empty cells in thousands of columns beyond this one. Returns 0 if none is
+// used.
+fn last_used_column(sheet: Sheet) -> Int {
+  claim every at, cell in sheet.cells { cell.is_empty() or at.column <= result }
+  claim result == 0 or any at, cell in sheet.cells { at.column == result and not cell.is_empty() }
+
+  var last = 0
+  for at, cell in sheet.cells {
+    if not cell.is_empty() and at.column > last { last = at.column }
+  }
+
+  last
 }
 
 fn cell_at(sheet: Sheet, row: Row, column: ColumnNumber) -> Cell {
