@@ -127,3 +127,8 @@ test "a formula is accepted only if its copy in the next row is the same column 
   first = in_row(2, copies[0]) catch _ { return }
   expect in_row(3, copies[1]) == first
 }
+
+// LibreOffice saves every FALSE this way.
+test "a lookup that ends in FALSE() is exact" {
+  expect in_row(2, "=VLOOKUP(A2,Items!A:B,2,FALSE())") == in_row(2, "=VLOOKUP(A2,Items!A:B,2,0)")
+}
