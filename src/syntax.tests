@@ -30,6 +30,13 @@ test "a call has a name and arguments" {
     == :call("F", [:literal(:text(`a "b"`)), :literal(:boolean(false))])
 }
 
+test "a boolean means the same with or without parentheses, wherever it stands" {
+  word = each("TRUE", "FALSE", "false")
+  shape = each("=_", "=-_*2", "=VLOOKUP(A2,A:B,2,_)", "=MATCH(A2,A:A,_)", "=SUMIF(A:A,_,B:B)")
+  expect parse(shape.replace("_", word + each("()", "( )"))) == parse(shape.replace("_", word))
+  expect parse("={word}(1)") is :call(_, _)
+}
+
 test "what can't be parsed is refused with a reason" {
   expect parse("=A1&B1") fails Unsupported { why: "has an unsupported &" }
   expect parse("=#REF!*2") fails Unsupported { why: "has an unsupported #" }
