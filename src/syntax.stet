@@ -117,7 +117,14 @@ fn parse_primary(edit input: Scanner) -> Expression {
 
   word = parse_word(edit input)
   if input.eat("(") {
-    return :call(word.upper_ascii().trim_prefix("_XLFN."), parse_arguments(edit input))
+    arguments = parse_arguments(edit input)
+
+    // TRUE() and FALSE() are only other spellings of the values.
+    if arguments.is_empty() and value.parse_boolean(word) is some(boolean) {
+      return :literal(:boolean(boolean))
+    }
+
+    return :call(word.upper_ascii().trim_prefix("_XLFN."), arguments)
   }
 
   if input.eat("!") {
