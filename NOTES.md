@@ -13,6 +13,16 @@
 - **Who adds a group for a new key?** The user, or their table tool. A sum whose key is repeated goes
   through a table of groups, which has only the keys in the export. If a record later gets a new key,
   its total is #N/A until that table has a record for it, where the workbook would just have summed.
+- **Should a wildcard in a key stop the conversion?** It doesn't, if the values come out the same. A
+  key cell with `P*` matches only that text, where the workbook's sum also matched `Pens`. So do
+  `>5` in a key cell, and `"P*"` written as a lookup's key. That's an exception to rule 5. The
+  alternative is to fix every such column, even where the `*` is just part of a name.
+- **Should the user have to say where the headings are?** They don't. In a sheet with no headings, a
+  first row such as `pen, Office, 3.50` becomes the field names and not a record, and only the
+  summary's "headings from row 1" shows it. The alternative is to require `--headings`.
+- **Should `--places` ever reach past the fifteenth digit?** It does. With 10 places, 1234567.1 * 3
+  gives 3703701.3000000003, which isn't the exported 3703701.3, so the column is fixed. Ignoring those
+  digits would convert it, but at less than the stated precision.
 
 ## Rules that must always hold
 1. A column becomes a formula only if recalculating it gives every value that I exported, at the
@@ -30,7 +40,8 @@
   lists their empty cells. A formula that needs a column with no field is fixed.
 - Records with nothing in them don't count when the prevailing formula is chosen.
 - A formula is recalculated from the recalculated values of the columns that it uses, in binary
-  floats. Rounding takes halves away from zero, after dropping noise past the fifteenth digit.
+  floats. Rounding takes halves away from zero, after dropping noise past the fifteenth digit if
+  that's beyond the places being kept.
 - If columns depend on each other in a circle, one of them stays fixed. A column that looks up, sums
   or anchors its own values is such a circle.
 - Formulas are read in English, with commas. One that uses another function, a name, `&`, a

@@ -83,16 +83,17 @@ turned into text:
 - The list has every exception in a formula column, every formula in any other column and every
   formula in a heading, and nothing else. Each has its place, value, formula and a reason. The
   reason's wording is only tested.
-- Two numbers agree exactly when the digits that they print as round to the same value at `--places`,
-  once digits past the fifteenth are dropped. They then differ by at most 1.1 in that last place. Any
-  other values have to be identical.
+- Two numbers agree exactly when the digits that they print as round to the same value at `--places`.
+  They then differ by at most 1.1 in that last place. Digits past the fifteenth are dropped first as
+  noise, unless `--places` reaches them. Any other values have to be identical.
 - Nothing is saved unless those very files have passed the audit below, at the precision that was
   asked for. The only way that the program writes is the library call that creates a whole folder.
 
 **Proved** only for the function that decides it:
 - A formula prevails only if its copies are more than half of the count that it's given, and then
   one is always found. A cell follows it exactly if it translates to that formula, so a typed value
-  never does. Counting the records that aren't empty is only tested.
+  never does. Telling which values were typed, and counting the records that aren't empty, are only
+  tested.
 - A column's recalculated values are accepted exactly when each copy of the formula agrees with its
   exported value, and the other cells are left alone.
 - A typed number goes into the `(fixed)` field digit for digit. A copy of the formula leaves that
@@ -123,4 +124,5 @@ sides alike, and each cell has to get the same value from the same records. That
 spreadsheet follow NOTES.md: the rules weren't compared with a real spreadsheet, nor the files loaded
 into a real table tool.
 
-The workbook is held in memory. A million rows, with six million cells, took 17 seconds and 1.8 GB.
+The workbook is held in memory, with a cell for each column of each record, even where it's empty. A
+million rows, with six million cells, took 17 seconds and 1.8 GB.
