@@ -14,9 +14,9 @@
   through a table of groups, which has only the keys in the export. If a record later gets a new key,
   its total is #N/A until that table has a record for it, where the workbook would just have summed.
 - **Should a wildcard in a key stop the conversion?** It doesn't, if the values come out the same. A
-  key cell with `P*` matches only that text, where the workbook's sum also matched `Pens`. So do
-  `>5` in a key cell, and `"P*"` written as a lookup's key. That's an exception to rule 5. The
-  alternative is to fix every such column, even where the `*` is just part of a name.
+  key cell with `P*` matches only that text, where the workbook's sum also matched `Pens`. The same
+  goes for `>5` in a key cell, and `"P*"` written as a lookup's key. That's an exception to rule 5. The
+  alternative is to keep every such column fixed, even where the `*` is just part of a name.
 - **Should the user have to say where the headings are?** They don't. In a sheet with no headings, a
   first row such as `pen, Office, 3.50` becomes the field names and not a record, and only the
   summary's "headings from row 1" shows it. The alternative is to require `--headings`.
