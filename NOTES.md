@@ -1,28 +1,10 @@
 # Notes
 
 ## Open questions about the spec
-- **Which export?** The spec names no format. The command reads a CSV with a line for each cell,
-  and doesn't open .xlsx files.
-- **Which table tool?** The spec names none. The command writes a CSV for each table, and a
-  schema.json that says what each field is.
-- **Who states the precision?** The user does, with `--places`. It has no default, since a guess
-  would decide which columns become formulas.
-- **Does one typed number stop a column from becoming a formula?** No. The number moves to a field
-  beside the column, and the column's formula uses it in that record. But if a cell has the
-  prevailing formula and doesn't recalculate to its exported value, the whole column is fixed.
-- **Who adds a group for a new key?** The user, or their table tool. A sum whose key is repeated goes
-  through a table of groups, which has only the keys in the export. If a record later gets a new key,
-  its total is #N/A until that table has a record for it, where the workbook would just have summed.
 - **Should a wildcard in a key stop the conversion?** It doesn't, if the values come out the same. A
   key cell with `P*` matches only that text, where the workbook's sum also matched `Pens`. The same
   goes for `>5` in a key cell, and `"P*"` written as a lookup's key. That's an exception to rule 5. The
   alternative is to keep every such column fixed, even where the `*` is just part of a name.
-- **Should the user have to say where the headings are?** They don't. In a sheet with no headings, a
-  first row such as `pen, Office, 3.50` becomes the field names and not a record, and only the
-  summary's "headings from row 1" shows it. The alternative is to require `--headings`.
-- **Should `--places` ever reach past the fifteenth digit?** It does. With 10 places, 1234567.1 * 3
-  gives 3703701.3000000003, which isn't the exported 3703701.3, so the column is fixed. Ignoring those
-  digits would convert it, but at less than the stated precision.
 
 ## Rules that must always hold
 1. A column becomes a formula only if recalculating it gives every value that I exported, at the
@@ -34,6 +16,9 @@
 6. The new tables are written whole or not at all, and never over something that I already have.
 
 ## Other rules
+- The export is always a CSV of cells, and never an .xlsx file. The output is for no one table tool.
+- `--places` is required, since a guess would decide which columns become formulas. It may reach past
+  the fifteenth digit: with 10 places, 1234567.1 * 3 isn't 3703701.3, and the column is fixed.
 - A sheet is one table. A row is a record if the export lists any cell in it, even an empty one, so
   titles and totals are records too. Rows that it doesn't list leave a gap in the ids.
 - Columns to the right of a sheet's last heading, value or formula get no field, even if the export

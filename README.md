@@ -27,6 +27,9 @@ prints
 - `--headings SHEET=ROW` or `SHEET=none` says where a sheet's headings are, and can be repeated.
   Otherwise they're in its first row, if more than half of that row's values are typed text.
 
+**A list with no headings can lose its first row to the field names,** as one that begins with
+`pen, Office, 3.50` would, unless you give `--headings SHEET=none`.
+
 It exits with 0 if the tables were written, even with fixed cells, 1 for an invalid export, 2 for a
 wrong option or a file that can't be read as UTF-8, and 3 if the output couldn't be written. If the
 tables fail the checks below, which would be a bug, it writes nothing and exits with 101.
