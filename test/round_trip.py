@@ -11,7 +11,7 @@ import sys
 sys.dont_write_bytecode = True
 from spreadsheet_rules import caught, identity, rounded, text_of
 from table_tool import Tool, read_csv
-from workbooks import NUMBERS, ODD_VALUES, WORDS, Cell, random_workbook, shop_workbook
+from workbooks import NUMBERS, ODD_VALUES, PATTERNS, WORDS, Cell, random_workbook, shop_workbook
 
 
 def shown(value, places):
@@ -59,10 +59,10 @@ def check(book, exported, folder, places):
     return tool, calculated
 
 
-def check_same(book, tool):
+def check_same(book, tool, fixed_columns=()):
     """Each cell has exactly the same value in both, and got it from the same records."""
     for sheet, column, row in book.cells:
-        if row > 1:
+        if row > 1 and (sheet, column) not in fixed_columns:
             value, visits = book.result((sheet, column, row))
             found, followed = tool.result(sheet, str(row), f"Heading {column}")
             assert identity(found) == identity(value), (sheet, column, row, found, value)
@@ -118,10 +118,25 @@ def try_workbook(make, seed):
     seen["inverse"] += any("inverse" in field for fields in tool.fields.values() for field in fields.values())
 
 
+def try_patterns(seed):
+    """With wildcards in the keys a column may stay fixed, but no link may lead anywhere else."""
+    print("patterns", seed, flush=True)
+    book = random_workbook(random.Random(seed), PATTERNS)
+    exported = {place: book.value(*place) for place in book.cells}
+    tool, calculated = check(book, exported, f"patterns{seed}", 2)
+    check_same(book, tool, book.formula_columns - calculated)
+    fixed = {(line["sheet"], line["cell"][0]) for line in read_csv(f"patterns{seed}/fixed-cells.csv")
+             if line["reason"].endswith("reads as a pattern")}
+    assert fixed == book.formula_columns - calculated, fixed
+    seen["pattern"] += len(fixed)
+
+
 seen = collections.Counter()
 count = int(sys.argv[1]) if len(sys.argv) > 1 else 100
 for seed in range(count):
     try_workbook(shop_workbook, seed)
 for seed in range(2 * count):
     try_workbook(random_workbook, seed)
-assert all(seen[case] for case in ["typed", "typed over", "put back", "new group", "inverse"]), seen
+for seed in range(count):
+    try_patterns(seed)
+assert all(seen[case] for case in ["typed", "typed over", "put back", "new group", "inverse", "pattern"]), seen

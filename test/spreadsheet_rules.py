@@ -107,6 +107,21 @@ def sum_matches(wanted, held):
     return meets("=", or_zero(wanted), held)
 
 
+def is_pattern(wanted):
+    return isinstance(wanted, str) and ("*" in wanted or "?" in wanted)
+
+
+def with_wildcards(matches):
+    """A workbook has wildcards, except in XLOOKUP. The new tables have none."""
+    def fits(wanted, held):
+        if not is_pattern(wanted):
+            return matches(wanted, held)
+        pattern = "".join({"*": ".*", "?": "."}.get(c, re.escape(c)) for c in wanted.lower())
+        return isinstance(held, str) and re.fullmatch(pattern, held.lower(), re.DOTALL)
+
+    return fits
+
+
 def meets(comparison, operand, held):
     def loosely(value):
         if isinstance(value, str):

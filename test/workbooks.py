@@ -2,7 +2,7 @@
 import collections
 
 from spreadsheet_rules import (OPERATORS, CellError, caught, divide, finite, lookup_matches, meets,
-                               or_zero, raised, rounded, sum_matches, to_number, total)
+                               or_zero, raised, rounded, sum_matches, to_number, total, with_wildcards)
 
 # A cell has a typed value, or a formula's text and a function that calculates it.
 Cell = collections.namedtuple("Cell", "typed formula calculate", defaults=["", None])
@@ -61,9 +61,10 @@ class Workbook:
     def get(self, sheet, column, row):
         return raised(self.value(sheet, column, row))
 
-    def lookup(self, key, sheet, keys, results):
+    def lookup(self, key, sheet, keys, results, is_xlookup=False):
+        matches = lookup_matches if is_xlookup else with_wildcards(lookup_matches)
         for row in self.rows[sheet]:
-            if lookup_matches(key, self.value(sheet, keys, row)):
+            if matches(key, self.value(sheet, keys, row)):
                 return self.anchored(sheet, results, row)
         raise CellError("#N/A")
 
@@ -73,8 +74,9 @@ class Workbook:
 
     def sum_ifs(self, sheet, amounts, keys, conditions=()):
         """`keys` has columns and their wanted values, and `conditions` has the written-out ones."""
+        matches = with_wildcards(sum_matches)
         rows = [row for row in self.rows[sheet]
-                if all(sum_matches(key, self.value(sheet, column, row)) for column, key in keys)
+                if all(matches(key, self.value(sheet, column, row)) for column, key in keys)
                 and all(meets(comparison, operand, self.value(sheet, column, row))
                         for column, comparison, operand in conditions)]
         self.visits.append((sheet, [str(row) for row in rows]))
@@ -117,6 +119,7 @@ def shop_workbook(rng):
 
 NUMBERS = [0.0, 1.0, 2.0, 5.0, 7.5, -2.0, 1.15, 0.1, None]
 WORDS = ["red", "RED", "blue", "Écru", "écru", 'a,"b"', "pink", "gold"]
+PATTERNS = ["red", "blue", "Écru", "R*", "r*", "?ed", "*u*", "é??u", "0?", "05", 0.0]  # None fits a heading.
 ODD_VALUES = [5.0, "5", "05", 0.0, None, 1.0, True, False, "true", "red", "'red", "#N/A", CellError("#N/A")]
 CONDITIONS = {  # As they're written, and what they mean.
     '">1"': (">", 1.0), '">=1"': (">=", 1.0), '"<5"': ("<", 5.0), '"<=-2"': ("<=", -2.0),
@@ -215,8 +218,9 @@ class FormulaMaker:
                  f"XLOOKUP({key.text},{prefix}${keys}$2:${keys}$99,{prefix}${results}$2:${results}$99)"]
         if keys <= results:
             forms.append(f"VLOOKUP({key.text},{prefix}{keys}:{results},{ord(results) - ord(keys) + 1},FALSE)")
-        return Part(self.rng.choice(forms),
-                    lambda at: self.book.lookup(caught(key.calculate, at), sheet, keys, results))
+        text = self.rng.choice(forms)
+        return Part(text, lambda at: self.book.lookup(caught(key.calculate, at), sheet, keys, results,
+                                                      is_xlookup=text.startswith("XLOOKUP")))
 
     def sum_ifs(self, depth):
         sheet, prefix = self.other_sheet()
@@ -234,10 +238,10 @@ class FormulaMaker:
                         [(column, *CONDITIONS[text]) for column, text in written]))
 
 
-def random_workbook(rng):
+def random_workbook(rng, keys=None):
     """The formulas are random too, and may use columns on either side and keys of any kind."""
     book, free = Workbook(rng), []
-    keys = rng.choice([WORDS, NUMBERS, ODD_VALUES])
+    keys = keys or rng.choice([WORDS, NUMBERS, ODD_VALUES])
     for sheet in ["One", "Two's", "Three}"]:
         book.add_sheet(sheet, rng.randint(3, 8))
         book.add_typed(sheet, "A", keys)
