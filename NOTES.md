@@ -1,10 +1,7 @@
 # Notes
 
 ## Open questions about the spec
-- **Should a wildcard in a key stop the conversion?** It doesn't, if the values come out the same. A
-  key cell with `P*` matches only that text, where the workbook's sum also matched `Pens`. The same
-  goes for `>5` in a key cell, and `"P*"` written as a lookup's key. That's an exception to rule 5. The
-  alternative is to keep every such column fixed, even where the `*` is just part of a name.
+None.
 
 ## Rules that must always hold
 1. A column becomes a formula only if recalculating it gives every value that I exported, at the
@@ -12,7 +9,8 @@
 2. A number that I typed over a formula is never lost, even if the formula gives the same number.
 3. Each of my rows becomes exactly one record, in its original order.
 4. Every cell that had to become a fixed value is on the list, with the reason.
-5. A link leads to the records that my lookup or my sum would have matched.
+5. A link leads to the records that my lookup or my sum would have matched, with no exception for
+   wildcards.
 6. The new tables are written whole or not at all, and never over something that I already have.
 
 ## Other rules
@@ -37,8 +35,13 @@
   of a range with an anchored row, even if that's the formula's own.
 - Lookups and sums ignore case. A lookup takes the first match, and tells 5 from the text "5". A sum
   doesn't, and takes a blank key for 0.
-- A key that comes from a cell is matched as it stands, so `*` or `>5` there has no special meaning.
-  A condition that's written in the formula may compare numbers, but can't have wildcards.
+- A condition that's written in a sum may compare numbers, but can't have wildcards.
+- A pattern has to fit the whole of a text, ignoring case, and fits no number, boolean, error or blank.
+  It's tried on the rows in its cell's own range. If a lookup's first match there is the heading, the
+  column is fixed. A sum takes no account of the heading, which isn't a record.
+- A pattern is given as the reason in place of a value that differs or a link that leaves its range,
+  but not of a circle. It names the first cell at fault, and that cell's first key that is, taking a
+  lookup that gives a key before the one that uses it.
 - A lookup whose key is an error gives #N/A. If the workbook passed another error on, the column is
   fixed.
 - An anchored cell or a lookup's result that's blank counts as 0, even as another lookup's key.

@@ -54,6 +54,12 @@ its values and gets no formula. Otherwise the column's other cells become except
 or the value of a different formula, moves to a field named `… (fixed)`, and a blank is kept by a
 checkbox named `… (blank)`.
 
+A link has no wildcards, but `VLOOKUP`, `MATCH`, `SUMIF` and `SUMIFS` read `*` in a text key as any run
+of characters, and `?` as any one. If that has even one copy of the formula match other records than
+its link would, the column is fixed, whatever its values are. So a lookup for `M6*20` still links,
+unless a name such as `M6x120` is listed above it. A key with a `~` always fixes the column, and so
+does a sum's key that begins with `<`, `>` or `=`. `XLOOKUP` takes every key as it stands.
+
 ## What it writes
 - **fixed-cells.csv** has each fixed cell's address, value, old formula and reason. It's meant to be
   opened in a spreadsheet, so formulas begin with `'`.
@@ -117,15 +123,17 @@ These checks use the converter's own translation, arithmetic and matching, so th
 mistake there that still gives the exported values.
 
 **Only tested:** reading the export, choosing its headings and passing each sheet on; parsing and
-translating formulas; the arithmetic; finding circles; keeping links inside their ranges; the checks
-themselves; the summary; `inverse`; and the values written in the lookups and rollups that are added
-as extra fields. Saving is tested under simulated kills, power cuts and disk faults.
+translating formulas; the arithmetic; finding circles; keeping links inside their ranges; finding
+keys that a spreadsheet reads as patterns; the checks themselves; the summary; `inverse`; and the
+values written in the lookups and rollups that are added as extra fields. Saving is tested under
+simulated kills, power cuts and disk faults.
 
 test/round_trip.py converts workbooks with random formulas and keys of every kind, and loads the
 files into a separate table tool, which chooses the links by their `matches`. It then edits both
-sides alike, and each cell has to get the same value from the same records. That tool and its
-spreadsheet follow NOTES.md: the rules weren't compared with a real spreadsheet, nor the files loaded
-into a real table tool.
+sides alike, and each cell has to get the same value from the same records. Workbooks with
+wildcards in their keys are compared only before any edit. That tool and its spreadsheet follow this
+page and NOTES.md: the rules weren't compared with a real spreadsheet, nor the files loaded into a real
+table tool.
 
 The workbook is held in memory, with a cell for each column of each record, even where it's empty. A
 million rows, with six million cells, took 17 seconds and 1.8 GB.

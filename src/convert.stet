@@ -1,6 +1,7 @@
 // Decides which columns become formulas.
 import ./export { Cell }
 import ./formula { Formula }
+import ./patterns { PatternKey, WildcardSearches }
 import ./ranges { ShortRanges, Stray }
 import ./recalculate { Values }
 import ./survey { Role }
@@ -12,6 +13,7 @@ pub type Verdict =
   | formula(Formula)
   | no_prevailing_formula
   | circular
+  | has_pattern(PatternKey)
   | differs(Mismatch)
   | strays(Stray)
 
@@ -24,6 +26,7 @@ pub data Decision {
   roles: List<Role>,
   caveats: List<Caveat>,
   short_ranges: ShortRanges,
+  wildcard_searches: WildcardSearches,
 }
 
 // `decisions` has a list for each table, with a decision for each column.
@@ -75,6 +78,7 @@ fn propose(workbook: [Table]) -> Conversion {
         roles: found.roles,
         caveats: found.caveats,
         short_ranges: found.short_ranges,
+        wildcard_searches: found.wildcard_searches,
       }
     })
   })
@@ -129,6 +133,13 @@ fn Conversion.try_formula(
   places: Places,
 ) {
   edit decision = @decisions[id.table][id.column]
+
+  // This comes first, since it would be the cause of a value that differs or a link that strays.
+  if patterns.find_pattern(workbook, @values, id.table, decision.wildcard_searches) is some(found) {
+    decision.verdict = :has_pattern(found)
+    return
+  }
+
   cells = workbook[id.table].columns[id.column].cells
   settled = settle(cells, decision.roles, recalculated, places) catch mismatch {
     decision.verdict = :differs(mismatch)

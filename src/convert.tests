@@ -7,6 +7,7 @@ fn verdicts(grids: Str, places: Places = 2) -> Text {
       :formula(_) => "formula"
       :no_prevailing_formula => "stored"
       :circular => "circular"
+      :has_pattern(found) => "pattern({found.record}, {found.key})"
       :differs(mismatch) => "differs({mismatch.record}, {mismatch.recalculated})"
       :strays(stray) => "strays({stray.record}, {stray.row})"
     })

@@ -135,6 +135,10 @@ pub fn column_reason(table: Table, column: Column, verdict: Verdict) -> Text {
     :formula(_) => "the column has a formula"
     :no_prevailing_formula => "no supported formula is in more than half of the column"
     :circular => "the column's formula depends on the column itself"
+    :has_pattern(found) => {
+      place = Address { row: table.rows[found.record], column: column.number }
+      "{place} searches for \"{found.key}\", which a spreadsheet reads as a pattern"
+    }
     :differs(mismatch) => {
       place = Address { row: table.rows[mismatch.record], column: column.number }
       exported = column.cells[mismatch.record].text

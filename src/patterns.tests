@@ -17,6 +17,134 @@ fn reason(cell: Str, key: Str) -> Text {
   "{cell} searches for \"{key}\", which a spreadsheet reads as a pattern"
 }
 
+const bolts = """
+  # Items
+  Item   | Price | Like
+  M6x120 | 3     | M6*20
+  M6*20  | 3     | Nut
+  Nut    | 3     | N~t
+  Other  | 7
+  other? | 3
+  """
+
+// Returns why a column is fixed that has these formulas, beside these keys, and 3 in every cell.
+fn why_orders_are_fixed(orders: [(Str, Str)]) -> Text? {
+  var grids = "# Orders\nItem | M6*20 | Price\n"
+  for at, (key, formula) in orders {
+    grids.add("{key} | | {formula.replace("@", "{at + 2}")} -> 3\n")
+  }
+
+  why_fixed(grids + bolts)
+}
+
+const by_vlookup = "=VLOOKUP(A@,Items!A:B,2,FALSE)"
+const by_xlookup = "=XLOOKUP(A@,Items!$A:$A,Items!$B:$B)"
+
+test "a name that merely has a wildcard in it still links" {
+  expect why_fixed("""
+    # Orders
+    Item   | Price
+    Other? | =INDEX(Items!$B:$B,MATCH(A2,Items!$A:$A,0)) -> 9
+    M6*20  | =INDEX(Items!$B:$B,MATCH(A3,Items!$A:$A,0)) -> 3
+    # Items
+    Item   | Price
+    Other  | 7
+    M6*20  | 3
+    M6x120 | 5
+    other? | 9
+    """)
+    is none
+}
+
+test "XLOOKUP has no wildcards, even in a column of VLOOKUPs" {
+  expect why_orders_are_fixed([("Nut", each(by_xlookup, by_vlookup)), ("M6*20", by_xlookup)])
+    is none
+  expect why_orders_are_fixed([("M6*20", by_xlookup), ("m6*20", by_vlookup)])
+    == reason("C3", "m6*20")
+}
+
+test "a key may be written in a lookup, or come from an anchored cell, a heading or a lookup" {
+  key = each(`"M6*20"`, "Items!$C$2", "$B$1", "XLOOKUP(A2,Items!A:A,Items!C:C)")
+  expect why_orders_are_fixed([("M6x120", "=0+VLOOKUP({key},Items!A:B,2,0)")])
+    == reason("C2", "M6*20")
+}
+
+test "a lookup inside another's key is named first, since it gives that key" {
+  // The link would lead to a record whose key has a ~, but the workbook never saw that key.
+  expect why_fixed("""
+    # Orders
+    Item | Price
+    ab   | =VLOOKUP(XLOOKUP(A2,Items!A:A,Items!B:B),Items!A:B,2,0) -> ab
+    a*   | =VLOOKUP(VLOOKUP(A3,Items!A:B,2,0),Items!A:B,2,0) -> ab
+    # Items
+    Item | Like
+    ab   | ab
+    a*   | a~b
+    """)
+    == reason("B3", "a*")
+}
+
+test "the first cell at fault is named, whichever of its lookups that is" {
+  both = "=VLOOKUP(A@,Items!A:B,2,0)+0*VLOOKUP(XLOOKUP(A@,Items!A:A,Items!C:C),Items!A:B,2,0)"
+  expect why_orders_are_fixed([("Nut", both), ("M6*20", both)]) == reason("C2", "N~t")
+}
+
+test "cells with the same key are each judged by their own range" {
+  below = "=VLOOKUP(A@,Items!$A$3:$B$6,2,FALSE)"
+  expect why_orders_are_fixed([("M6*20", below)]) is none
+  expect why_orders_are_fixed([("M6*20", below), ("M6*20", by_vlookup)]) == reason("C3", "M6*20")
+}
+
+test "a cell that isn't a copy of the column's formula doesn't fix the column" {
+  expect why_orders_are_fixed([
+    ("Nut", by_vlookup),
+    ("Nut", by_vlookup),
+    ("M6*20", "{by_vlookup}+0"),
+  ]) is none
+}
+
+test "a sum's key that begins with a comparison fixes the column" {
+  key = each(">5", "<5", "=5", "<>5")
+  expect why_fixed("""
+    # Sizes
+    Size  | Spent
+    2     | =SUMIF(Orders!$A:$A,A2,Orders!$B:$B) -> 4
+    {key} | =SUMIF(Orders!$A:$A,A3,Orders!$B:$B) -> 0
+    # Orders
+    Size | Cost
+    2    | 4
+    3    | 1
+    """)
+    == reason("B3", key)
+}
+
+test "a sum's pattern matters only in records that pass its other conditions" {
+  expect why_fixed("""
+    # Teams
+    Team   | P?ns
+    Design | =SUMIFS(Orders!$C:$C,Orders!$A:$A,A2,Orders!$B:$B,B$1) -> 0
+    Sales  | =SUMIFS(Orders!$C:$C,Orders!$A:$A,A3,Orders!$B:$B,B$1) -> 0
+    # Orders
+    Team   | Item | Cost
+    Design | Ink  | 4
+    Sales  | Pens | 0
+    Ops    | Pins | 5
+    """)
+    == reason("B3", "P?ns")
+}
+
+test "of a sum's two patterns, the one that matches another text is named" {
+  expect why_fixed("""
+    # Totals
+    Item  | Kind | Spent
+    M6*20 | P*   | =SUMIFS(Orders!C:C,Orders!A:A,A2,Orders!B:B,B2) -> 0
+    # Orders
+    Item  | Kind | Cost
+    M6*20 | Pins | 0
+    """)
+    == reason("C2", "P*")
+}
+
 // What follows is a slow spreadsheet, written from the rules and sharing no code with the program.
 table Word   | written: Str | is_text: Bool {
   plain      | "éb"         | true

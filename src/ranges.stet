@@ -10,7 +10,9 @@ pub data Span { first: Row, last: Row? }
 
 pub fn span_of(range: Range) -> Span { Span { first: range.first_row, last: range.last_row } }
 
-fn Span.has(self, row: Row) -> Bool { @first <= row and (@last is not some(last) or row <= last) }
+pub fn Span.has(self, row: Row) -> Bool {
+  @first <= row and (@last is not some(last) or row <= last)
+}
 
 // `rows` are in order.
 pub fn Span.covers(self, rows: [Row]) -> Bool {

@@ -72,7 +72,7 @@ fn Values.total(self, rollup: Rollup, records: [Size]) -> Value {
   total
 }
 
-fn Values.passes_filters(self, rollup: Rollup, record: Size) -> Bool {
+pub fn Values.passes_filters(self, rollup: Rollup, record: Size) -> Bool {
   rollup.filters.all(filter => filter.condition.accepts(@of(filter.column)[record]))
 }
 

@@ -73,7 +73,7 @@ fn remarks(workbook: [Table], conversion: Conversion, id: ColumnId) -> List<Text
       if count > 0 { lines.push(cells) }
       lines
     }
-    :no_prevailing_formula | :circular | :differs(_) | :strays(_) => {
+    :no_prevailing_formula | :circular | :has_pattern(_) | :differs(_) | :strays(_) => {
       if count == 0 { return [] }
       var lines: List<Text> = [
         "{cells}, as {fixed_cells.column_reason(table, column, decision.verdict)}",

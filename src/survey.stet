@@ -1,6 +1,7 @@
 // Finds a column's prevailing formula, and how each cell stands to it.
 import ./export { Cell }
 import ./formula { Formula }
+import ./patterns { WildcardSearches }
 import ./ranges { ShortRanges }
 import ./syntax { Unsupported }
 import ./tables { ColumnId, Table }
@@ -19,6 +20,7 @@ pub data Survey {
   roles: List<Role>,
   caveats: List<Caveat>,
   short_ranges: ShortRanges,
+  wildcard_searches: WildcardSearches,
 }
 
 type Reading = no_formula | translated(Translation) | unsupported(why: Text)
@@ -44,6 +46,7 @@ pub fn survey(workbook: [Table], id: ColumnId, voters: Size) -> Survey {
     roles,
     caveats: caveats_of(readings, prevailing),
     short_ranges: short_ranges_of(readings, prevailing),
+    wildcard_searches: wildcard_searches_of(readings, roles),
   }
 }
 
@@ -127,6 +130,21 @@ fn short_ranges_of(readings: [Reading], prevailing: Formula?) -> ShortRanges {
   }
 
   short
+}
+
+fn wildcard_searches_of(readings: [Reading], roles: [Role]) -> WildcardSearches {
+  var searches: WildcardSearches = Map()
+  for record, reading in readings {
+    :translated(translation) = reading else continue
+    if roles[record] is not :follows { continue }
+    for search in translation.searches {
+      // An XLOOKUP keeps its place in the order, since another copy may be a VLOOKUP.
+      edit copies = searches.get_or_insert(search.formula, [])
+      if search.has_wildcards { copies.push((record, search.span)) }
+    }
+  }
+
+  searches
 }
 
 pub fn count_voters(table: Table) -> Size {

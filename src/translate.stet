@@ -13,11 +13,16 @@ import ./value { Value }
 pub type Caveat = widened_range(table: Size) | copied_heading(ColumnId)
 
 // `short_ranges` has each lookup or sum in the formula that searched only a part of its table.
+// `searches` has them all, in the order that they're calculated.
 pub data Translation {
   formula: Formula,
   caveats: List<Caveat>,
   short_ranges: List<(Formula, Span)>,
+  searches: List<Search>,
 }
+
+// How one cell wrote a lookup or a sum. XLOOKUP has no wildcards, though it gives the same formula.
+pub data Search { formula: Formula, span: Span, has_wildcards: Bool }
 
 // `table` and `row` are where the formula stands.
 type Translator {
@@ -26,6 +31,7 @@ type Translator {
   row: Row,
   caveats: List<Caveat> = [],
   short_ranges: List<(Formula, Span)> = [],
+  searches: List<Search> = [],
 }
 
 // Fails with Unsupported if no column formula means the same.
@@ -36,6 +42,7 @@ pub fn translate(workbook: [Table], table: Size, row: Row, cell_formula: Str) ->
     formula,
     caveats: take translator.caveats,
     short_ranges: take translator.short_ranges,
+    searches: take translator.searches,
   }
 }
 
@@ -63,7 +70,7 @@ fn Translator.call(edit self, name: Str, arguments: [Expression]) -> Formula {
     "INDEX" => @index_match(arguments)
     "XLOOKUP" => {
       [wanted, :range(keys), :range(results)] = arguments else fail bad_arguments(name)
-      @lookup(wanted, keys, results)
+      @lookup(wanted, keys, results, has_wildcards: false)
     }
     "SUMIF" => match arguments {
       [tested, condition] => @conditional_sum(name, tested, [tested, condition])
@@ -172,11 +179,17 @@ fn nth_column(range: Range, position: Expression) -> Range {
   Range { ..range, first_column: column, last_column: column }
 }
 
-fn Translator.lookup(edit self, wanted: Expression, keys: Range, results: Range) -> Formula {
+fn Translator.lookup(
+  edit self,
+  wanted: Expression,
+  keys: Range,
+  results: Range,
+  has_wildcards: Bool = true,
+) -> Formula {
   @check_side_by_side(keys, results)
   key = Key { wanted: @formula(wanted), column: @whole_column(keys) }
   lookup = Formula.lookup(:first_match(key), @whole_column(results))
-  @note_search(lookup, keys)
+  @note_search(lookup, [keys], has_wildcards)
   lookup
 }
 
@@ -203,15 +216,25 @@ fn Translator.conditional_sum(
   }
 
   sum = Formula.rollup(rollup)
-  for range in searched { @note_search(sum, range) }
+  @note_search(sum, searched, has_wildcards: true)
   sum
 }
 
-fn Translator.note_search(edit self, search: Formula, range: Range) {
-  span = span_of(range)
-  if not span.covers(@workbook[@table_named(range.sheet)].rows) {
-    @short_ranges.push_unique((copy search, span))
+// `searched` has a range for each condition. They all start on the same row.
+fn Translator.note_search(edit self, search: Formula, searched: [Range], has_wildcards: Bool) {
+  for range in searched {
+    span = span_of(range)
+    if not span.covers(@workbook[@table_named(range.sheet)].rows) {
+      @short_ranges.push_unique((copy search, span))
+    }
   }
+
+  shortest = Span {
+    first: searched[0].first_row,
+    last: searched.filter_map(range => range.last_row).min(),
+  }
+
+  @searches.push(Search { formula: search, span: shortest, has_wildcards })
 }
 
 // Two ranges describe the same records only if they start on the same row of the same sheet.

@@ -1,0 +1,142 @@
+// A link matches its key as it stands. This finds where a spreadsheet would read the key as a
+// pattern, and so match other records.
+import ./address { Row }
+import ./arithmetic
+import ./criteria { Condition }
+import ./formula { Formula, Key }
+import ./ranges { Span }
+import ./recalculate { Values }
+import ./tables { Table }
+import ./value { Value }
+import ./wildcards { Pattern, TextIndex }
+
+// For each lookup or sum in a column's formula, the records whose copy of it has wildcards, as all
+// but XLOOKUP do, and the rows that each one searched. One that's in another's key comes first.
+pub type WildcardSearches = Map<Formula, List<(Size, Span)>>
+
+// `record` searches for `key`, which doesn't mean to a spreadsheet what it would to a link.
+pub data PatternKey { record: Size, key: Text }
+
+// Returns the first one in the column.
+pub fn find_pattern(
+  workbook: [Table],
+  values: Values,
+  table: Size,
+  searches: WildcardSearches,
+) -> PatternKey? {
+  searches
+    .filter_map((search, copies) => find_in_copies(workbook, values, table, search, copies))
+    .min_by(found => found.record)
+}
+
+// A ~ escapes a wildcard, and a sum takes a leading <, > or = for a comparison.
+fn is_never_linked(key: Str, search: Formula) -> Bool {
+  key.has('~') or (search is :rollup(_) and key.bytes is ['<' | '>' | '=', ..])
+}
+
+fn find_in_copies(
+  workbook: [Table],
+  values: Values,
+  table: Size,
+  search: Formula,
+  copies: [(Size, Span)],
+) -> PatternKey? {
+  keys: List<Key> = match search {
+    :lookup(:first_match(key), _) => [key]
+    :rollup(rollup) => rollup.keys
+    else => panic("only lookups and sums have keys")
+  }
+
+  wanted = keys.map(key => values.evaluate(table, key.wanted))
+  doubtful = copies.filter(
+    ((record, _)) => wanted.any(
+      column => column[record] is :text(key)
+        and (wildcards.has_any(key) or is_never_linked(key, search))
+    )
+  )
+  if doubtful.is_empty() { return none }
+
+  (target, linked) = values.outermost_matches(table, search)
+  var checker = Checker {
+    values,
+    search,
+    keys,
+    target: workbook[target],
+    indexes: keys.map(key => TextIndex.new(values.of(key.column))),
+  }
+
+  var checked = Set<(List<Value>, Span)>()
+  for (record, span) in doubtful {
+    own = wanted.map(column => column[record])
+    if checked.add((copy own, span))
+        and checker.key_at_fault(own, span, linked[record]) is some(key) {
+      return PatternKey { record, key }
+    }
+  }
+
+  none
+}
+
+// Compares the copies of one lookup or sum with their links. `indexes` has one for each key.
+type Checker {
+  values: read Values,
+  search: read Formula,
+  keys: [Key],
+  target: read Table,
+  indexes: List<TextIndex>,
+}
+
+// `wanted` has one cell's keys, and `linked` has the first and last records that its link would
+// use. A pattern always fits its own text, so the cell can only differ from the link by leaving out
+// those beyond its range, or by matching one with another text.
+fn Checker.key_at_fault(edit self, wanted: [Value], span: Span, linked: [Size; 2]?) -> Text? {
+  linked_rows = linked.map(ends => ends.map(end => @target.rows[end])) else List<Row>()
+  tests = wanted.map(test_for)
+  for at, each in wanted {
+    :text(key) = each else continue
+    if is_never_linked(key, @search) { return key }
+    :fits(pattern) = tests[at] else continue
+    if not span.covers(linked_rows) { return key }
+
+    others = @indexes[at].others_that_fit(pattern)
+    matches_another = if @search is :rollup(rollup) {
+      others.any(
+        record => span.has(@target.rows[record])
+          and @passes(tests, record)
+          and @values.passes_filters(rollup, record)
+      )
+    } else {
+      // A lookup stops at its first match, even if that's the heading.
+      var rows = others.map(record => @target.rows[record])
+      heading = @target.columns[@keys[at].column.column].heading.value
+      if @target.heading_row is some(row) and pattern.fits(heading) { rows.push(row) }
+      rows.any(row => span.has(row) and linked_rows.all(own => row < own))
+    }
+
+    if matches_another { return key }
+  }
+
+  none
+}
+
+// What a spreadsheet's sum makes of one key.
+type Test = fits(Pattern) | meets(Condition)
+
+fn test_for(wanted: Value) -> Test {
+  if wanted is :text(key) and wildcards.has_any(key) { return :fits(Pattern.new(key)) }
+  :meets(Condition { comparison: :equal, operand: arithmetic.blank_as_zero(wanted) })
+}
+
+fn Checker.passes(self, tests: [Test], record: Size) -> Bool {
+  for at, key in @keys {
+    held = @values.of(key.column)[record]
+    is_match = match tests[at] {
+      :fits(pattern) => pattern.fits(held)
+      :meets(condition) => condition.accepts(held)
+    }
+
+    if not is_match { return false }
+  }
+
+  true
+}
