@@ -82,7 +82,8 @@ for each group, and is marked `groups`.
 
 A link that's `many`, or that leads to `groups`, matches as a sum does: the text "5" is the number 5,
 and a blank key is 0. Any other matches as a lookup does, and takes the first record. Both ignore case.
-A table of groups has only the keys that were in use, so add a record there for each new one.
+A table of groups has only the keys that were in use, so add a record there for each new one, or its
+total will be #N/A. The summary says so under each such table.
 
 ## How sure it is
 **Proved,** from the sheets as they were read, up to the tables and the list just before they're

@@ -15,7 +15,11 @@ pub fn summary(workbook: [Table], conversion: Conversion, built: Database) -> Te
       if describe(field.definition.value) is some(text) { lines.push("  {field.name} {text}") }
     }
 
-    if table.groups is not none { continue }
+    if table.groups is not none {
+      lines.push("  Add a record here for each new key, or its total will be #N/A.")
+      continue
+    }
+
     for column in 0..workbook[at].columns.size {
       id = ColumnId { table: at, column }
       name = layout.field_for(built.tables, id).name

@@ -40,6 +40,25 @@ test "a heading that's copied into a formula is pointed out" {
   ]
 }
 
+test "a table of groups ends by saying that it needs upkeep" {
+  expect summary_of("""
+    # Orders
+    Team   | Cost | Team total
+    Design | 4    | =SUMIF($A:$A,A2,$B:$B) -> 10
+    Sales  | 5    | =SUMIF($A:$A,A3,$B:$B) -> 5
+    Design | 6    | =SUMIF($A:$A,A4,$B:$B) -> 10
+    """)
+    == [
+      "Orders: 3 records, headings from row 1",
+      "  Team total looks up Sum of Cost (from Orders) through Orders by Team",
+      `  Orders by Team links to Orders by Team where Team is {Team}`,
+      "Orders by Team: 2 records, new, to group Orders",
+      `  Orders links to Orders where Team is {Team}`,
+      "  Sum of Cost (from Orders) totals Cost over Orders",
+      "  Add a record here for each new key, or its total will be #N/A.",
+    ]
+}
+
 test "a sheet's name can't send codes to the terminal" {
   expect not summary_of("# a\u{1b}[2J\n1")[0].contains("\u{1b}")
 }
