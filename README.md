@@ -62,7 +62,7 @@ does a sum's key that begins with `<`, `>` or `=`. `XLOOKUP` takes every key as 
 
 ## What it writes
 - **fixed-cells.csv** has each fixed cell's address, value, old formula and reason. It's meant to be
-  opened in a spreadsheet, so formulas begin with `'`.
+  opened in a spreadsheet, so formulas begin with `'`, and it alone starts with a UTF-8 byte-order mark.
 - **tables/\*.csv** have the records. The sheet's own columns hold their values just as exported.
 - **schema.json** lists the tables and their fields. A field from the sheet has its `column`.
 

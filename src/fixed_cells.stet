@@ -159,5 +159,6 @@ pub fn to_csv(fixed: [FixedCell]) -> Text {
     writer.write_row([each.sheet, "{each.address}", each.cell.text, each.cell.formula, each.reason])
   }
 
-  writer.take_text()
+  // Excel needs the byte-order mark to show accented letters.
+  "\u{feff}{writer.take_text()}"
 }

@@ -30,6 +30,10 @@ def convert(book, exported, folder, places):
     return Tool(folder)
 
 
+def fixed_cells(folder):
+    return read_csv(f"{folder}/fixed-cells.csv", encoding="utf-8-sig")
+
+
 def check(book, exported, folder, places):
     """Converts the workbook and checks the rules. Returns the tool, and the columns that it calculates."""
     tool = convert(book, exported, folder, places)
@@ -54,7 +58,7 @@ def check(book, exported, folder, places):
 
     # The list has a ' before whatever a spreadsheet might run.
     listed = [(line["sheet"], line["cell"], re.sub(r"^'(?=[-+=@])", "", line["value"]))
-              for line in read_csv(f"{folder}/fixed-cells.csv")]
+              for line in fixed_cells(folder)]
     assert sorted(listed) == sorted(fixed), (listed, fixed)
     return tool, calculated
 
@@ -125,7 +129,7 @@ def try_patterns(seed):
     exported = {place: book.value(*place) for place in book.cells}
     tool, calculated = check(book, exported, f"patterns{seed}", 2)
     check_same(book, tool, book.formula_columns - calculated)
-    fixed = {(line["sheet"], line["cell"][0]) for line in read_csv(f"patterns{seed}/fixed-cells.csv")
+    fixed = {(line["sheet"], line["cell"][0]) for line in fixed_cells(f"patterns{seed}")
              if line["reason"].endswith("reads as a pattern")}
     assert fixed == book.formula_columns - calculated, fixed
     seen["pattern"] += len(fixed)

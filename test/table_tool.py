@@ -80,8 +80,8 @@ def calculate(formula, field_value):
     return whole()
 
 
-def read_csv(path):
-    with open(path, newline="", encoding="utf-8") as file:
+def read_csv(path, encoding="utf-8"):
+    with open(path, newline="", encoding=encoding) as file:
         return list(csv.DictReader(file))
 
 
