@@ -12,6 +12,9 @@ None.
 5. A link leads to the records that my lookup or my sum would have matched, with no exception for
    wildcards.
 6. The new tables are written whole or not at all, and never over something that I already have.
+7. No fallback hides a missing record: the summary counts each record whose lookup finds no match,
+   and no other.
+8. The written formula keeps every branch, even one that no record takes today.
 
 ## Other rules
 - The export is always a CSV of cells, and never an .xlsx file. The output is for no one table tool.
@@ -27,8 +30,15 @@ None.
   that's beyond the places being kept.
 - If columns depend on each other in a circle, one of them stays fixed. A column that looks up, sums
   or anchors its own values is such a circle.
-- Formulas are read in English, with commas. One that uses another function, a name, `&`, a
-  comparison or another row is fixed, as is one over 8,192 characters or about 500 levels deep.
+- Formulas are read in English, with commas. One that uses another function, a name, `&` or
+  another row is fixed, as is one over 8,192 characters or about 500 levels deep.
+- Beyond the brief's limits, comparisons, `IF`, `IFERROR`, `IFNA`, `AND`, `OR`, `NOT`, `ISBLANK`, `ISNA`,
+  `ISERROR` and `XLOOKUP`'s fourth argument convert. Only the branch that's taken gives the value, but
+  the rules on circles, ranges and patterns apply in every branch.
+- `""` is text. It reproduces an empty exported value, and never a 0. A fixed cell whose value is empty
+  is a blank, even to the formulas that use it.
+- A record with no match is counted once for each column and table. Exceptions, branches that aren't
+  taken, sums, and keys that are blank, `""` or an error are left out.
 - A link searches its whole table, even if the range stopped short, and the summary says so. If it
   would match a record that a cell's range leaves out, the column is fixed, whatever the values are.
 - A range that's anchored at only one end, as in a running total, isn't converted. Nor is a `SUM`
@@ -44,7 +54,8 @@ None.
   lookup that gives a key before the one that uses it.
 - A lookup whose key is an error gives #N/A. If the workbook passed another error on, the column is
   fixed.
-- An anchored cell or a lookup's result that's blank counts as 0, even as another lookup's key.
+- An anchored cell or a lookup's result that's blank stays blank inside a formula, even as a key. A
+  column whose whole result is such a blank shows 0.
 - An anchored cell among the headings is copied into the formula, and the summary says so. If it
   holds an error that isn't a standard one, the formula isn't converted.
 - A blank heading becomes the column's letters, and a name that's taken gets a number after it.
