@@ -16,7 +16,11 @@ pub fn summary(workbook: [Table], conversion: Conversion, built: Database) -> Te
     }
 
     if table.groups is not none {
-      lines.push("  Add a record here for each new key, or its total will be #N/A.")
+      // Its keys are all that it stores. With none, its one record serves for good.
+      if table.fields.any(field => field.definition.value is :stored) {
+        lines.push("  Add a record here for each new key, or its total will be #N/A.")
+      }
+
       continue
     }
 

@@ -59,6 +59,21 @@ test "a table of groups ends by saying that it needs upkeep" {
     ]
 }
 
+test "a table of groups with no key needs no upkeep" {
+  expect summary_of("""
+    # Costs
+    Cost | Share
+    1    | =A2/SUMIF(A:A,">0") -> 0.25
+    3    | =A3/SUMIF(A:A,">0") -> 0.75
+    """)
+      .last_items(3)
+    == [
+      "All Costs: 1 record, new, to group Costs",
+      "  Costs links to Costs",
+      "  Sum of Cost (from Costs) totals Cost over Costs where Cost > 0",
+    ]
+}
+
 test "a sheet's name can't send codes to the terminal" {
   expect not summary_of("# a\u{1b}[2J\n1")[0].contains("\u{1b}")
 }
