@@ -231,6 +231,7 @@ test "the deepest formulas that a spreadsheet allows pass" {
     "=1" + "^1".repeat(4095) + " -> 1",
     "=1" + "*1".repeat(4095) + " -> 1",
     "=" + "-".repeat(8190) + "1 -> 1",
+    "=1" + "=1".repeat(4095) + " -> FALSE",
     "=1" + "%".repeat(8190) + " -> 0",
   )
   workbook = workbook_of("# S\nName | Deep\nAnn | {cell}")

@@ -67,6 +67,7 @@ test "a circle is found whichever part of a formula it runs through" {
     "=A2+C2",
     "=ROUND(A2,C2)",
     "=SUM(A2,C2)",
+    "=--(A2<C2)",
     "=$C$2",
     "=XLOOKUP(C2,A:A,A:A)",
     "=XLOOKUP(A2,C:C,A:A)",

@@ -1,17 +1,7 @@
 // The conditions in a conditional sum.
 import ./export { fold_case }
-import ./syntax { Unsupported }
+import ./syntax { Comparison, Unsupported }
 import ./value { Value }
-
-// A symbol comes before any that it starts with.
-pub table Comparison | symbol: Str {
-  not_equal          | "<>"
-  at_most            | "<="
-  at_least           | ">="
-  less               | "<"
-  greater            | ">"
-  equal              | "="
-}
 
 pub data Condition { comparison: Comparison, operand: Value }
 

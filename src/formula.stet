@@ -1,6 +1,6 @@
 // A column's formula. It names no cell by its address, so copies of a cell formula come out equal.
 import ./criteria { Condition }
-import ./syntax { Operator }
+import ./syntax { Comparison, Operator }
 import ./tables { ColumnId }
 import ./value { Value }
 
@@ -11,6 +11,7 @@ pub type Formula =
   | binary(Operator, Formula, Formula)
   | round(number: Formula, places: Formula)
   | sum(List<Formula>)
+  | compare(Comparison, Formula, Formula)
   | lookup(link: Link, column: ColumnId)
   | rollup(Rollup)
 
@@ -35,7 +36,8 @@ pub fn Formula.inputs(self) -> List<ColumnId> {
     :constant(_) => []
     :field(column) => [column]
     :negate(operand) => operand.inputs()
-    :binary(_, left, right) | :round(left, right) => left.inputs() + right.inputs()
+    :binary(_, left, right) | :round(left, right) | :compare(_, left, right) =>
+      left.inputs() + right.inputs()
     :sum(terms) => terms.flat_map(term => term.inputs())
     :lookup(:first_match(key), column) => key.inputs() + [column]
     :lookup(:record(_), column) => [column]

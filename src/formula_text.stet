@@ -1,7 +1,7 @@
 // Parses a formula as schema.json has it, with field names in braces.
 import scan { Scanner }
 import ./read_back { Flaw, flaw }
-import ./syntax { Operator }
+import ./syntax { Comparison, Operator }
 import ./value { Value }
 
 pub type Term =
@@ -9,6 +9,7 @@ pub type Term =
   | field(Text)
   | negate(Term)
   | binary(Operator, Term, Term)
+  | compare(Comparison, Term, Term)
   | call(name: Text, arguments: List<Term>)
 
 const capitals = ascii_set_where(c => c is 'A'..='Z')
@@ -17,13 +18,22 @@ const error_chars = ascii_set_where(c => c is 'A'..='Z' | '0' | '#' | '/' | '!' 
 
 pub fn parse(text: Str) -> Term {
   var input = scan.new(text)
-  term = parse_sum(edit input)
+  term = parse_comparison(edit input)
   if input.skip_to_token() is not none { fail unreadable(input) }
   term
 }
 
 fn unreadable(input: Scanner) -> Flaw {
   flaw("a formula can't be read after {input.text_since(0)}")
+}
+
+fn parse_comparison(edit input: Scanner) -> Term {
+  var left = parse_sum(edit input)
+  while syntax.eat_comparison(edit input) is some(comparison) {
+    left = :compare(comparison, left, parse_sum(edit input))
+  }
+
+  left
 }
 
 fn parse_sum(edit input: Scanner) -> Term {
@@ -54,7 +64,7 @@ fn parse_operand(edit input: Scanner) -> Term {
   if input.eat("\{") { return :field(parse_until(edit input, "}")) }
   if input.eat("\"") { return :constant(:text(parse_until(edit input, "\""))) }
   if input.eat("(") {
-    inner = parse_sum(edit input)
+    inner = parse_comparison(edit input)
     if not input.eat_token(")") { fail unreadable(input) }
     return inner
   }
@@ -92,7 +102,7 @@ fn parse_word(edit input: Scanner) -> Term {
   var arguments = List<Term>()
   while not input.eat_token(")") {
     if not arguments.is_empty() and not input.eat(",") { fail unreadable(input) }
-    arguments.push(parse_sum(edit input))
+    arguments.push(parse_comparison(edit input))
   }
 
   :call(word, arguments)

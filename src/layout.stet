@@ -14,6 +14,7 @@ import ./formula { Formula, Key, Link, Rollup }
 import ./matching { SumKey, SumMatches }
 import ./names { Names }
 import ./survey { Role }
+import ./syntax { comparison_precedence }
 import ./tables { Column, ColumnId, Table }
 import ./value { Places, Value }
 
@@ -277,6 +278,12 @@ fn Builder.render(edit self, table: Size, formula: Formula, precedence: Int = 0)
       second = @render(table, right, operator.precedence + 1)
       text = "{first} {operator.symbol} {second}"
       if operator.precedence < precedence { "({text})" } else { text }
+    }
+    :compare(comparison, left, right) => {
+      first = @render(table, left, comparison_precedence)
+      second = @render(table, right, comparison_precedence + 1)
+      text = "{first} {comparison.symbol} {second}"
+      if comparison_precedence < precedence { "({text})" } else { text }
     }
     :round(number, places) => "ROUND({@render(table, number)}, {@render(table, places)})"
     :sum(terms) => "SUM({terms.map(term => @render(table, term)).join(", ")})"

@@ -51,6 +51,13 @@ test "a formula is written with field names, and the parentheses that it needs" 
   expect rendered(`="a""b" -> a"b`) == `"a""b"`
 }
 
+test "a comparison is written with spaces, and in parentheses inside arithmetic" {
+  expect rendered("=(A2+1)>=(A2*2) -> FALSE") == `{N} + 1 >= {N} * 2`
+  expect rendered("=(A2<100)*5+(A2=2) -> 6") == `({N} < 100) * 5 + ({N} = 2)`
+  expect rendered("=--(A2<>1) -> 1") == `--({N} <> 1)`
+  expect rendered("=(A2>1)=(A2<=1) -> FALSE") == `{N} > 1 = ({N} <= 1)`
+}
+
 test "a heading that's copied into a formula is written as the value that it gave" {
   table = tables_of("""
     # S

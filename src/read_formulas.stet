@@ -1,10 +1,11 @@
 // Works out which column formula a field of the written tables amounts to, by following its names.
 import ./arithmetic
-import ./criteria { Comparison, Condition }
+import ./criteria { Condition }
 import ./database { Database, Definition, Field, FieldFilter, LinkField, Match, RollupField }
 import ./formula { Filter, Formula, Key, Link, Rollup }
 import ./formula_text { Term }
 import ./read_back { flaw }
+import ./syntax { Comparison }
 import ./tables { ColumnId }
 
 // The written tables, and the position of each name in them.
@@ -84,6 +85,8 @@ fn Schema.formula(self, table: Size, term: Term) -> Formula {
     :negate(operand) => :negate(@formula(table, operand))
     :binary(operator, left, right) =>
       :binary(operator, @formula(table, left), @formula(table, right))
+    :compare(comparison, left, right) =>
+      :compare(comparison, @formula(table, left), @formula(table, right))
     :call("SUM", terms) => :sum(terms.map(each => @formula(table, each)))
     :call(name, arguments) => match (name[..], arguments[..]) {
       ("POWER", [base, power]) => :binary(:power, @formula(table, base), @formula(table, power))

@@ -1,6 +1,7 @@
 // Calculates a column formula for each record of a table.
 import ./arithmetic
 import ./formula { Formula, Key, Link, Rollup }
+import ./logic
 import ./matching { SumKey, SumMatches }
 import ./tables { ColumnId, Table }
 import ./value { Value }
@@ -48,6 +49,11 @@ pub fn Values.evaluate(self, table: Size, formula: Formula) -> List<Value> {
 
       totals
     }
+    :compare(comparison, left, right) => pairwise(
+      @evaluate(table, left),
+      @evaluate(table, right),
+      (a, b) => logic.compare(comparison, a, b),
+    )
     :lookup(link, column) => @linked_records(table, link).map(linked => {
       record = linked else return Value.error("#N/A")
       arithmetic.blank_as_zero(@of(column)[record])

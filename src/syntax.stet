@@ -9,6 +9,7 @@ pub type Expression =
   | range(Range)
   | negate(Expression)
   | binary(Operator, Expression, Expression)
+  | compare(Comparison, Expression, Expression)
   | call(name: Text, arguments: List<Expression>)
 
 // They all group from the left, even ^.
@@ -19,6 +20,19 @@ pub table Operator | symbol: Str | precedence: Int {
   divide           | "/"         | 2
   power            | "^"         | 3
 }
+
+// A symbol comes before any that it starts with.
+pub table Comparison | symbol: Str {
+  not_equal          | "<>"
+  at_most            | "<="
+  at_least           | ">="
+  less               | "<"
+  greater            | ">"
+  equal              | "="
+}
+
+// Comparisons group from the left too, and bind more loosely than any arithmetic.
+pub const comparison_precedence = 0
 
 // A row is anchored by a $, and then stays the same when the formula is copied down.
 pub data Reference { sheet: Text?, column: ColumnNumber, row: Row, is_anchored: Bool }
@@ -50,7 +64,7 @@ pub fn parse(formula: Str) -> Expression {
   }
 
   var input = scan.new(formula.trim_prefix("="))
-  expression = parse_operators(edit input, 1) catch TooDeep(_) {
+  expression = parse_operators(edit input) catch TooDeep(_) {
     fail Unsupported { why: "is nested too deeply" }
   }
 
@@ -63,7 +77,7 @@ fn unexpected(input: Scanner) -> Unsupported {
   Unsupported { why: "has an unsupported {next}" }
 }
 
-fn parse_operators(edit input: Scanner, min_precedence: Int) -> Expression {
+fn parse_operators(edit input: Scanner, min_precedence: Int = comparison_precedence) -> Expression {
   max_depth 512
 
   var left = parse_operand(edit input)
@@ -71,7 +85,19 @@ fn parse_operators(edit input: Scanner, min_precedence: Int) -> Expression {
     left = :binary(operator, left, parse_operators(edit input, operator.precedence + 1))
   }
 
+  while min_precedence <= comparison_precedence and eat_comparison(edit input) is some(comparison) {
+    left = :compare(comparison, left, parse_operators(edit input, comparison_precedence + 1))
+  }
+
   left
+}
+
+pub fn eat_comparison(edit input: Scanner) -> Comparison? {
+  for comparison in Comparison.all {
+    if input.eat_token(comparison.symbol) { return comparison }
+  }
+
+  none
 }
 
 fn eat_operator(edit input: Scanner, min_precedence: Int) -> Operator? {
@@ -102,7 +128,7 @@ fn parse_operand(edit input: Scanner) -> Expression {
 
 fn parse_primary(edit input: Scanner) -> Expression {
   if input.eat_token("(") {
-    inner = parse_operators(edit input, 1)
+    inner = parse_operators(edit input)
     if not input.eat_token(")") { fail unexpected(input) }
     return inner
   }
@@ -139,7 +165,7 @@ fn parse_arguments(edit input: Scanner) -> List<Expression> {
   var arguments = List<Expression>()
   while not input.eat_token(")") {
     if not arguments.is_empty() and not input.eat(",") { fail unexpected(input) }
-    arguments.push(parse_operators(edit input, 1))
+    arguments.push(parse_operators(edit input))
   }
 
   arguments

@@ -8,6 +8,14 @@ test "operators group as a spreadsheet's do" {
   expect parse("=+ 1.50 * .5e+1 ") == parse("=1.5*5")
 }
 
+test "a comparison binds more loosely than arithmetic, and groups from the left" {
+  symbol = each(Comparison.all).symbol
+  expect parse("=1+2{symbol}-3*4") == parse("=(1+2) {symbol} (-3*4)")
+  expect parse("=1=2{symbol}3") == parse("=(1=2){symbol}3")
+  expect parse("=1{symbol}2") is :compare(comparison, _, _) and comparison.symbol == symbol
+  expect parse("=1=>2") fails Unsupported { why: "has an unsupported >" }
+}
+
 test "references keep their sheet and their anchor" {
   expect parse("=$b2") == :cell(Reference { sheet: none, column: 2, row: 2, is_anchored: false })
   expect parse("='Bob''s list'!AA$7")

@@ -55,6 +55,7 @@ fn Translator.formula(edit self, expression: Expression) -> Formula {
     :range(_) => fail unsupported("uses a range as a value")
     :negate(operand) => :negate(@formula(operand))
     :binary(operator, left, right) => :binary(operator, @formula(left), @formula(right))
+    :compare(comparison, left, right) => :compare(comparison, @formula(left), @formula(right))
     :call(name, arguments) => @call(name, arguments)
   }
 }

@@ -36,6 +36,13 @@ pub fn rounded(float: F64, places: Int) -> F64 {
   F64.from_decimal(shown.digits, shown.exponent)
 }
 
+// Rounds to fifteen significant digits, which are all that a comparison looks at.
+pub fn Number.without_noise(self) -> F64 {
+  exact = @decimal()
+  kept = exact.rounded_at(exact.exponent + exact.noise())
+  F64.from_decimal(kept.digits, kept.exponent)
+}
+
 // The number digits * 10^exponent.
 data Scaled { digits: Digits, exponent: Exponent }
 
@@ -79,13 +86,17 @@ fn Scaled.shown(self, places: Exponent) -> Scaled {
   claim result.exponent >= -places
   claim result.digits * 10.power(result.exponent + places) == units_shown(self, places)
 
-  // Digits past the fifteenth are binary noise, which would put 1.15 * 0.5 just below 0.575.
-  noise = [10.pow(15), 10.pow(16)].count(least => @digits.abs() >= least)
+  noise = @noise()
   if @exponent + noise < -places {
     @rounded_at(@exponent + noise).rounded_at(-places)
   } else {
     @rounded_at(-places)
   }
+}
+
+// Digits past the fifteenth are binary noise, which would put 1.15 * 0.5 just below 0.575.
+fn Scaled.noise(self) -> Int {
+  [10.pow(15), 10.pow(16)].count(least => @digits.abs() >= least)
 }
 
 fn Scaled.rounded_at(self, exponent: Exponent) -> Scaled {
