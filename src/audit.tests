@@ -27,9 +27,9 @@ const shop = """
   wrap | 3
   """
 
-// Makes one slip in one of the shop's files, and returns what the audit says about it.
-fn verdict_on(path: Str, right: Str, wrong: Str) -> Text {
-  workbook = workbook_of(shop)
+// Makes one slip in one of a workbook's files, and returns what the audit says about it.
+fn verdict_on(path: Str, right: Str, wrong: Str, grids: Str = shop) -> Text {
+  workbook = workbook_of(grids)
   conversion = convert.convert(workbook, 2)
   var files = files_for(workbook, conversion)
   edit file = files.first_where(each => each.path == path) else panic("there's no {path}")
@@ -83,6 +83,18 @@ test "a slip in a formula is caught, even if today's values would be the same" {
     (`"type": "lookup"`, `"type": "stored"`, "C of Orders"),
   )
   expect verdict_on(schema, right, wrong) == "column {column} has another formula"
+}
+
+test "a slip in a branch that no record takes is caught" {
+  grids = "# S\nN | Capped\n1 | =IF(OR(A2<9,ISNA(A2)),A2,9) -> 1"
+  (right, wrong) = each(
+    (`IF(OR({N} < 9, ISNA({N})), {N}, 9)`, `{N}`),
+    (", 9)", ", FALSE)"),
+    ("<", "<="),
+    ("OR", "AND"),
+    ("ISNA", "ISERROR"),
+  )
+  expect verdict_on(schema, right, wrong, grids) == "column B of S has another formula"
 }
 
 test "a formula that can't be followed is caught" {

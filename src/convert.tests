@@ -68,6 +68,11 @@ test "a circle is found whichever part of a formula it runs through" {
     "=ROUND(A2,C2)",
     "=SUM(A2,C2)",
     "=--(A2<C2)",
+    "=IF(C2,0,0)",
+    "=IF(FALSE,C2,0)",
+    "=IF(TRUE,0,C2)",
+    "=--ISNA(C2)",
+    "=--AND(0,C2)",
     "=$C$2",
     "=XLOOKUP(C2,A:A,A:A)",
     "=XLOOKUP(A2,C:C,A:A)",

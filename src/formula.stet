@@ -1,5 +1,6 @@
 // A column's formula. It names no cell by its address, so copies of a cell formula come out equal.
 import ./criteria { Condition }
+import ./logic { Junction, Test }
 import ./syntax { Comparison, Operator }
 import ./tables { ColumnId }
 import ./value { Value }
@@ -12,6 +13,9 @@ pub type Formula =
   | round(number: Formula, places: Formula)
   | sum(List<Formula>)
   | compare(Comparison, Formula, Formula)
+  | choice(condition: Formula, if_true: Formula, if_false: Formula)
+  | test(Test, Formula)
+  | junction(Junction, List<Formula>)
   | lookup(link: Link, column: ColumnId)
   | rollup(Rollup)
 
@@ -35,10 +39,12 @@ pub fn Formula.inputs(self) -> List<ColumnId> {
   match self {
     :constant(_) => []
     :field(column) => [column]
-    :negate(operand) => operand.inputs()
+    :negate(operand) | :test(_, operand) => operand.inputs()
     :binary(_, left, right) | :round(left, right) | :compare(_, left, right) =>
       left.inputs() + right.inputs()
-    :sum(terms) => terms.flat_map(term => term.inputs())
+    :choice(condition, if_true, if_false) =>
+      condition.inputs() + if_true.inputs() + if_false.inputs()
+    :sum(terms) | :junction(_, terms) => terms.flat_map(term => term.inputs())
     :lookup(:first_match(key), column) => key.inputs() + [column]
     :lookup(:record(_), column) => [column]
     :rollup(rollup) => [rollup.column]

@@ -286,7 +286,11 @@ fn Builder.render(edit self, table: Size, formula: Formula, precedence: Int = 0)
       if comparison_precedence < precedence { "({text})" } else { text }
     }
     :round(number, places) => "ROUND({@render(table, number)}, {@render(table, places)})"
-    :sum(terms) => "SUM({terms.map(term => @render(table, term)).join(", ")})"
+    :sum(terms) => @render_call(table, "SUM", terms)
+    :choice(condition, if_true, if_false) =>
+      "IF({@render(table, condition)}, {@render(table, if_true)}, {@render(table, if_false)})"
+    :test(test, operand) => "{test.function}({@render(table, operand)})"
+    :junction(junction, terms) => @render_call(table, junction.function, terms)
     :lookup(link, column) => {
       name = "{@name_of(column)} (from {@tables[column.table].name})"
       braced(@helper_field(table, formula, name, @lookup(table, link, column)))
@@ -294,6 +298,10 @@ fn Builder.render(edit self, table: Size, formula: Formula, precedence: Int = 0)
     :rollup(rollup) =>
       braced(@helper_field(table, formula, @rollup_name(rollup), @rollup(table, rollup)))
   }
+}
+
+fn Builder.render_call(edit self, table: Size, function: Str, arguments: [Formula]) -> Text {
+  "{function}({arguments.map(argument => @render(table, argument)).join(", ")})"
 }
 
 fn render_constant(constant: Value) -> Text {

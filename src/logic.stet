@@ -4,6 +4,63 @@ import ./export { fold_case }
 import ./syntax { Comparison }
 import ./value { Value }
 
+// The functions that test one value.
+pub table Test | function: Str {
+  is_false     | "NOT"
+  is_blank     | "ISBLANK"
+  is_na        | "ISNA"
+  is_error     | "ISERROR"
+}
+
+// The functions that join any number of conditions.
+pub table Junction | function: Str {
+  all_of           | "AND"
+  any_of           | "OR"
+}
+
+// Returns TRUE, FALSE or an error.
+pub fn as_condition(held: Value) -> Value {
+  match held {
+    :blank => :boolean(false)
+    :number(_) => :boolean(held != arithmetic.zero())
+    :text(_) => :error("#VALUE!")
+    :boolean(_) | :error(_) => held
+  }
+}
+
+pub fn choose(condition: Value, if_true: Value, if_false: Value) -> Value {
+  match as_condition(condition) {
+    :boolean(is_true) => if is_true { if_true } else { if_false }
+    error => error
+  }
+}
+
+pub fn Test.apply(self, held: Value) -> Value {
+  match self {
+    :is_false => choose(held, :boolean(false), :boolean(true))
+    :is_blank => :boolean(held is :blank)
+    :is_na => :boolean(held is :error("#N/A"))
+    :is_error => :boolean(held is :error(_))
+  }
+}
+
+// Takes in one more argument. `so_far` is blank until there's been one that isn't skipped.
+pub fn Junction.accumulate(self, so_far: Value, term: Value) -> Value {
+  if so_far is :error(_) or term is :blank | :text(_) { return so_far }
+
+  next = as_condition(term)
+  if so_far is :boolean(a) and next is :boolean(b) {
+    return :boolean(if self is :all_of { a and b } else { a or b })
+  }
+
+  next
+}
+
+// Returns what AND or OR gives once it has taken in every argument.
+pub fn conclude(joined: Value) -> Value {
+  if joined is :blank { :error("#VALUE!") } else { joined }
+}
+
 type Order = before | same | after
 
 pub fn compare(comparison: Comparison, left: Value, right: Value) -> Value {

@@ -223,3 +223,48 @@ test "the list has the mark even if it's empty" with scenarios {
     expect read_file("new/fixed-cells.csv") == "\u{feff}sheet,cell,value,formula,reason\n"
   })
 }
+
+test "comparisons and conditions convert" with scenarios {
+  grids = """
+    # Orders
+    Kind   | Net    | Discount                                | Postage          | Flag
+    Trade  | 100    | =IF(AND(A2="trade",B2>=100),10,0) -> 10 | =(B2<100)*5 -> 0 | =if(OR(B2+0.2=0.3,NOT(A2<>"T*")),"check") -> FALSE
+    Trade  | 99.999 | =IF(AND(A3="trade",B3>=100),10,0) -> 0  | =(B3<100)*5 -> 5 | =if(OR(B3+0.2=0.3,NOT(A3<>"T*")),"check") -> FALSE
+    Retail | 0.1    | =IF(AND(A4="trade",B4>=100),10,0) -> 0  | =(B4<100)*5 -> 5 | =if(OR(B4+0.2=0.3,NOT(A4<>"T*")),"check") -> check
+    TRADE  | tbc    | =IF(AND(A5="trade",B5>=100),10,0) -> 10 | =(B5<100)*5 -> 0 | =if(OR(B5+0.2=0.3,NOT(A5<>"T*")),"check") -> #VALUE!
+    t*     |        | =IF(AND(A6="trade",B6>=100),10,0) -> 0  | =(B6<100)*5 -> 5 | =if(OR(B6+0.2=0.3,NOT(A6<>"T*")),"check") -> check
+    """
+  with_export(grids, () => {
+    expect summary_lines() == [
+      "Orders: 5 records, headings from row 1",
+      `  Discount = IF(AND({Kind} = "trade", {Net} >= 100), 10, 0)`,
+      `  Postage = ({Net} < 100) * 5`,
+      `  Flag = IF(OR({Net} + 0.2 = 0.3, NOT({Kind} <> "T*")), "check", FALSE)`,
+      "0 fixed cells are listed in fixed-cells.csv.",
+    ]
+  })
+}
+
+test "a workbook's own IF(ISBLANK(…)) isn't taken for a column's exceptions" with scenarios {
+  grids = """
+    # Costs
+    Planned | Actual | Cost                         | Share
+    10      |        | =IF(ISBLANK(B2),A2,B2) -> 10 | =IF(C2=0,0,C2/SUMIF($C:$C,">0")) -> 0.1
+    20      | 30     | =IF(ISBLANK(B3),A3,B3) -> 30 | =IF(C3=0,0,C3/SUMIF($C:$C,">0")) -> 0.3
+    50      |        | 60                           | =IF(C4=0,0,C4/SUMIF($C:$C,">0")) -> 0.6
+    """
+  with_export(grids, () => {
+    expect summary_lines() == [
+      "Costs: 3 records, headings from row 1",
+      `  Cost = IF(ISBLANK({Cost (fixed)}), IF(ISBLANK({Actual}), {Planned}, {Actual}), {Cost (fixed)})`,
+      `  Share = IF({Cost} = 0, 0, {Cost} / {Sum of Cost (from Costs)})`,
+      "  All Costs links to All Costs",
+      "  Sum of Cost (from Costs) looks up Sum of Cost (from Costs) through All Costs",
+      "  Cost: 1 fixed cell",
+      "All Costs: 1 record, new, to group Costs",
+      "  Costs links to Costs",
+      "  Sum of Cost (from Costs) totals Cost over Costs where Cost > 0",
+      "1 fixed cell is listed in fixed-cells.csv.",
+    ]
+  })
+}

@@ -4,6 +4,7 @@ import ./criteria { Condition }
 import ./database { Database, Definition, Field, FieldFilter, LinkField, Match, RollupField }
 import ./formula { Filter, Formula, Key, Link, Rollup }
 import ./formula_text { Term }
+import ./logic { Junction, Test }
 import ./read_back { flaw }
 import ./syntax { Comparison }
 import ./tables { ColumnId }
@@ -62,19 +63,34 @@ pub fn Schema.column_formula(self, id: ColumnId) -> ColumnFormula? {
   }
 }
 
+// The workbook's own IF may have the same shape as one for exceptions, so the field tells them
+// apart.
 fn Schema.with_exceptions(self, table: Size, term: Term) -> ColumnFormula {
-  :call("IF", arguments) = term else return ColumnFormula { formula: @formula(table, term) }
-  if arguments[..] is [:field(box), :call("BLANK", nothing), rest] and nothing.is_empty() {
-    inner = @with_exceptions(table, rest)
-    if inner.blank is none { return ColumnFormula { ..inner, blank: box } }
+  if term is :call("IF", arguments) {
+    if arguments[..] is [:field(box), :call("BLANK", nothing), rest]
+        and nothing.is_empty()
+        and @is_for_exceptions(table, box) {
+      inner = @with_exceptions(table, rest)
+      if inner.blank is none { return ColumnFormula { ..inner, blank: box } }
+    }
+
+    if arguments[..] is [:call("ISBLANK", tested), rest, kept]
+        and tested[..] is [:field(fixed)]
+        and @is_for_exceptions(table, fixed) {
+      if kept != tested[0] {
+        fail flaw("a formula has an IF that isn't for its exceptions")
+      }
+
+      return ColumnFormula { formula: @formula(table, rest), fixed }
+    }
   }
 
-  if arguments[..] is [:call("ISBLANK", tested), rest, :field(fixed)]
-      and tested == [Term.field(fixed)] {
-    return ColumnFormula { formula: @formula(table, rest), fixed }
-  }
+  ColumnFormula { formula: @formula(table, term) }
+}
 
-  fail flaw("a formula has an IF that isn't for its exceptions")
+fn Schema.is_for_exceptions(self, table: Size, name: Str) -> Bool {
+  field = @field(table, name)
+  field.column is none and field.definition.value is :stored
 }
 
 fn Schema.formula(self, table: Size, term: Term) -> Formula {
@@ -87,12 +103,26 @@ fn Schema.formula(self, table: Size, term: Term) -> Formula {
       :binary(operator, @formula(table, left), @formula(table, right))
     :compare(comparison, left, right) =>
       :compare(comparison, @formula(table, left), @formula(table, right))
-    :call("SUM", terms) => :sum(terms.map(each => @formula(table, each)))
-    :call(name, arguments) => match (name[..], arguments[..]) {
-      ("POWER", [base, power]) => :binary(:power, @formula(table, base), @formula(table, power))
-      ("ROUND", [number, places]) => :round(@formula(table, number), @formula(table, places))
-      else => fail flaw("a formula misuses {name}")
-    }
+    :call(name, arguments) => @call(table, name, arguments)
+  }
+}
+
+fn Schema.call(self, table: Size, name: Str, arguments: [Term]) -> Formula {
+  if Test.all.first_where(each => each.function == name) is some(test) and arguments is [operand] {
+    return :test(test, @formula(table, operand))
+  }
+
+  if Junction.all.first_where(each => each.function == name) is some(junction) {
+    return :junction(junction, arguments.map(each => @formula(table, each)))
+  }
+
+  match (name, arguments) {
+    ("SUM", _) => :sum(arguments.map(each => @formula(table, each)))
+    ("POWER", [base, power]) => :binary(:power, @formula(table, base), @formula(table, power))
+    ("ROUND", [number, places]) => :round(@formula(table, number), @formula(table, places))
+    ("IF", [condition, if_true, if_false]) =>
+      :choice(@formula(table, condition), @formula(table, if_true), @formula(table, if_false))
+    else => fail flaw("a formula misuses {name}")
   }
 }
 

@@ -54,6 +54,23 @@ pub fn Values.evaluate(self, table: Size, formula: Formula) -> List<Value> {
       @evaluate(table, right),
       (a, b) => logic.compare(comparison, a, b),
     )
+    // A column at a time, both branches are calculated. Each record keeps only the one that it
+    // takes.
+    :choice(condition, if_true, if_false) => {
+      falses = @evaluate(table, if_false)
+      trues = @evaluate(table, if_true)
+      conditions = @evaluate(table, condition)
+      List.filled_by(record_count, at => logic.choose(conditions[at], trues[at], falses[at]))
+    }
+    :test(test, operand) => @evaluate(table, operand).map(each => test.apply(each))
+    :junction(junction, terms) => {
+      var joined = List.filled(record_count, Value.blank)
+      for term in terms {
+        joined = pairwise(joined, @evaluate(table, term), (a, b) => junction.accumulate(a, b))
+      }
+
+      joined.map(logic.conclude)
+    }
     :lookup(link, column) => @linked_records(table, link).map(linked => {
       record = linked else return Value.error("#N/A")
       arithmetic.blank_as_zero(@of(column)[record])

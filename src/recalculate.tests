@@ -30,6 +30,44 @@ test "a sum skips text and booleans, but not errors" {
   expect copied_down(operands, "=SUM(A2:B2)") == "9 7 0 1 #N/A"
 }
 
+const conditions = """
+  # S
+  Id | Held
+  1  | -2
+  2  | 0
+  3  |
+  4  | TRUE
+  5  | 01
+  6  | #N/A
+  7  | #REF!
+  """
+
+test "a condition is a number, a boolean or a blank" {
+  expect copied_down(conditions, "=IF(B2,1,2)") == "1 2 2 1 #VALUE! #N/A #REF!"
+  expect copied_down(conditions, "=NOT(B2)") == "FALSE TRUE TRUE FALSE #VALUE! #N/A #REF!"
+  expect calculated(`=IF("TRUE",1,2)`) == "#VALUE!"
+}
+
+test "an error in the branch that isn't taken does no harm" {
+  expect calculated(each("=IF(1,5,1/0)", "=IF(0,1/0,5)")) == "5"
+}
+
+test "the IS functions give no errors" {
+  expect copied_down(conditions, "=ISBLANK(B2)") == "FALSE FALSE TRUE FALSE FALSE FALSE FALSE"
+  expect copied_down(conditions, "=ISNA(B2)") == "FALSE FALSE FALSE FALSE FALSE TRUE FALSE"
+  expect copied_down(conditions, "=ISERROR(B2)") == "FALSE FALSE FALSE FALSE FALSE TRUE TRUE"
+}
+
+test "AND and OR calculate every argument, and skip blanks and text" {
+  expect copied_down(conditions, each("=AND(B2)", "=OR(B2,B2)"))
+    == "TRUE FALSE #VALUE! TRUE #VALUE! #N/A #REF!"
+  expect copied_down(conditions, "=AND(B2,1)") == "TRUE FALSE TRUE TRUE TRUE #N/A #REF!"
+  expect copied_down(conditions, "=AND(0,B2)") == "FALSE FALSE FALSE FALSE FALSE #N/A #REF!"
+  expect copied_down(conditions, "=OR(B2,0)") == "TRUE FALSE FALSE TRUE FALSE #N/A #REF!"
+  expect copied_down(conditions, "=OR(1,B2)") == "TRUE TRUE TRUE TRUE TRUE #N/A #REF!"
+  expect calculated("=OR(1,1/0,0^0)") == "#DIV/0!"
+}
+
 fn calculated(cell_formula: Str) -> Text { copied_down("# S\nName\nAnn", cell_formula) }
 
 test "results that aren't numbers are errors" {

@@ -4,6 +4,7 @@ import ./address { Address, Row }
 import ./arithmetic
 import ./criteria
 import ./formula { Filter, Formula, Key, Rollup }
+import ./logic { Junction, Test }
 import ./ranges { Span, span_of }
 import ./syntax { Expression, Range, Reference, Unsupported }
 import ./tables { ColumnId, Table }
@@ -61,7 +62,22 @@ fn Translator.formula(edit self, expression: Expression) -> Formula {
 }
 
 fn Translator.call(edit self, name: Str, arguments: [Expression]) -> Formula {
+  if Test.all.first_where(each => each.function == name) is some(test) {
+    [operand] = arguments else fail bad_arguments(name)
+    return :test(test, @formula(operand))
+  }
+
+  if Junction.all.first_where(each => each.function == name) is some(junction) {
+    if arguments.is_empty() { fail bad_arguments(name) }
+    return :junction(junction, arguments.map(argument => @formula(argument)))
+  }
+
   match name {
+    "IF" => {
+      if arguments.size is not 2 | 3 { fail bad_arguments(name) }
+      if_false = arguments.get(2) else Expression.literal(:boolean(false))
+      :choice(@formula(arguments[0]), @formula(arguments[1]), @formula(if_false))
+    }
     "ROUND" => {
       [number, places] = arguments else fail bad_arguments(name)
       :round(@formula(number), @formula(places))

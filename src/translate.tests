@@ -42,8 +42,21 @@ test "a formula that reaches outside its record is refused" {
   expect refusal("=B2:C2") == "uses a range as a value"
   expect refusal("=D2") == "refers to column D of Orders, which is empty"
   expect refusal("=Gone!A2") == "refers to the sheet Gone, which isn't in the export"
-  expect refusal("=if(B2,1,2)") == "uses the function IF"
+  expect refusal("=ifs(B2,1)") == "uses the function IFS"
   expect refusal("=ROUND(B2)") == "gives ROUND unsupported arguments"
+}
+
+test "an IF with two arguments gets FALSE as its third" {
+  expect in_row(2, "=if(B2,C2)") == :choice(orders(1), orders(2), :constant(:boolean(false)))
+}
+
+test "a condition with too few or too many arguments is refused" {
+  call = each("IF(B2)", "IF(B2,1,2,3)", "AND()", "OR()", "NOT(B2,C2)", "ISBLANK()")
+  expect refusal("={call}") == "gives {call.cut('(').0} unsupported arguments"
+}
+
+test "a branch that's never taken has to convert too" {
+  expect refusal("=IF(TRUE,1,NOW())") == "uses the function NOW"
 }
 
 test "each way to write an exact lookup gives the same link" {
