@@ -55,6 +55,13 @@ test "a short range is judged by the cells that follow the formula, each for its
     == "stored stored formula strays(1, 2)"
 }
 
+test "a short range counts in a branch that isn't taken" {
+  search = each("VLOOKUP(A2,T!A3:B3,2,0)", "SUMIF(T!A3:A3,A2,T!B3:B3)")
+  formula = each("=IF(TRUE,0,{search})", "=IFERROR(0,{search})")
+  expect verdicts("# S\nName | Found\na | {formula} -> 0\n# T\nName | N\na | 1\na | 1")
+    == "stored strays(0, 2)"
+}
+
 test "a circle is broken at one column" {
   expect verdicts("# S\nA | B | C | D\n=B2 -> 1 | =C2 -> 1 | =B2 -> 1 | =D2 -> 1")
     == "formula formula circular circular"
@@ -71,6 +78,8 @@ test "a circle is found whichever part of a formula it runs through" {
     "=IF(C2,0,0)",
     "=IF(FALSE,C2,0)",
     "=IF(TRUE,0,C2)",
+    "=IFERROR(C2,0)",
+    "=IFNA(0,C2)",
     "=--ISNA(C2)",
     "=--AND(0,C2)",
     "=$C$2",

@@ -1,6 +1,6 @@
 // A column's formula. It names no cell by its address, so copies of a cell formula come out equal.
 import ./criteria { Condition }
-import ./logic { Junction, Test }
+import ./logic { Guard, Junction, Test }
 import ./syntax { Comparison, Operator }
 import ./tables { ColumnId }
 import ./value { Value }
@@ -14,6 +14,7 @@ pub type Formula =
   | sum(List<Formula>)
   | compare(Comparison, Formula, Formula)
   | choice(condition: Formula, if_true: Formula, if_false: Formula)
+  | guarded(guard: Guard, tried: Formula, fallback: Formula)
   | test(Test, Formula)
   | junction(Junction, List<Formula>)
   | lookup(link: Link, column: ColumnId)
@@ -44,6 +45,7 @@ pub fn Formula.inputs(self) -> List<ColumnId> {
       left.inputs() + right.inputs()
     :choice(condition, if_true, if_false) =>
       condition.inputs() + if_true.inputs() + if_false.inputs()
+    :guarded(_, tried, fallback) => tried.inputs() + fallback.inputs()
     :sum(terms) | :junction(_, terms) => terms.flat_map(term => term.inputs())
     :lookup(:first_match(key), column) => key.inputs() + [column]
     :lookup(:record(_), column) => [column]

@@ -289,6 +289,8 @@ fn Builder.render(edit self, table: Size, formula: Formula, precedence: Int = 0)
     :sum(terms) => @render_call(table, "SUM", terms)
     :choice(condition, if_true, if_false) =>
       "IF({@render(table, condition)}, {@render(table, if_true)}, {@render(table, if_false)})"
+    :guarded(guard, tried, fallback) =>
+      "{guard.function}({@render(table, tried)}, {@render(table, fallback)})"
     :test(test, operand) => "{test.function}({@render(table, operand)})"
     :junction(junction, terms) => @render_call(table, junction.function, terms)
     :lookup(link, column) => {

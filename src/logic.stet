@@ -18,6 +18,19 @@ pub table Junction | function: Str {
   any_of           | "OR"
 }
 
+// The functions that fall back on their second argument.
+pub table Guard | function: Str {
+  if_error      | "IFERROR"
+  if_na         | "IFNA"
+}
+
+pub fn Guard.catches(self, tried: Value) -> Bool {
+  match self {
+    :if_error => tried is :error(_)
+    :if_na => tried is :error("#N/A")
+  }
+}
+
 // Returns TRUE, FALSE or an error.
 pub fn as_condition(held: Value) -> Value {
   match held {

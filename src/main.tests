@@ -268,3 +268,33 @@ test "a workbook's own IF(ISBLANK(…)) isn't taken for a column's exceptions" w
     ]
   })
 }
+
+test "a guard doesn't excuse a short range or a pattern" with scenarios {
+  grids = """
+    # Orders
+    Item   | Price
+    Nut    | =IFERROR(VLOOKUP(A2,Items!$A$2:$B$4,2,FALSE),0) -> 1
+    Sample | =IFERROR(VLOOKUP(A3,Items!$A$2:$B$4,2,FALSE),0) -> 0
+    # Quotes
+    Item  | Free | Price
+    Nut   | no   | =IF(B2="yes",0,VLOOKUP(A2,Items!$A:$B,2,FALSE)) -> 1
+    M6*20 | yes  | =IF(B3="yes",0,VLOOKUP(A3,Items!$A:$B,2,FALSE)) -> 0
+    # Items
+    Item   | Price
+    Nut    | 1
+    M6x120 | 3
+    M6*20  | 3
+    Sample | 0
+    """
+  with_export(grids, () => {
+    expect summary_lines() == [
+      "Orders: 2 records, headings from row 1",
+      "  Price: 2 fixed cells, as a link from B3 would lead to row 5 of Items, outside its range",
+      "  Price: a range leaves out rows of Items, which a link would search",
+      "Quotes: 2 records, headings from row 1",
+      `  Price: 2 fixed cells, as C3 searches for "M6*20", which a spreadsheet reads as a pattern`,
+      "Items: 4 records, headings from row 1",
+      "4 fixed cells are listed in fixed-cells.csv.",
+    ]
+  })
+}

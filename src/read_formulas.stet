@@ -4,7 +4,7 @@ import ./criteria { Condition }
 import ./database { Database, Definition, Field, FieldFilter, LinkField, Match, RollupField }
 import ./formula { Filter, Formula, Key, Link, Rollup }
 import ./formula_text { Term }
-import ./logic { Junction, Test }
+import ./logic { Guard, Junction, Test }
 import ./read_back { flaw }
 import ./syntax { Comparison }
 import ./tables { ColumnId }
@@ -108,6 +108,11 @@ fn Schema.formula(self, table: Size, term: Term) -> Formula {
 }
 
 fn Schema.call(self, table: Size, name: Str, arguments: [Term]) -> Formula {
+  if Guard.all.first_where(each => each.function == name) is some(guard)
+      and arguments is [tried, fallback] {
+    return :guarded(guard, @formula(table, tried), @formula(table, fallback))
+  }
+
   if Test.all.first_where(each => each.function == name) is some(test) and arguments is [operand] {
     return :test(test, @formula(table, operand))
   }

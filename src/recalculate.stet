@@ -62,6 +62,11 @@ pub fn Values.evaluate(self, table: Size, formula: Formula) -> List<Value> {
       conditions = @evaluate(table, condition)
       List.filled_by(record_count, at => logic.choose(conditions[at], trues[at], falses[at]))
     }
+    :guarded(guard, tried, fallback) => pairwise(
+      @evaluate(table, tried),
+      @evaluate(table, fallback),
+      (a, b) => if guard.catches(a) { b } else { a },
+    )
     :test(test, operand) => @evaluate(table, operand).map(each => test.apply(each))
     :junction(junction, terms) => {
       var joined = List.filled(record_count, Value.blank)

@@ -52,6 +52,12 @@ test "an error in the branch that isn't taken does no harm" {
   expect calculated(each("=IF(1,5,1/0)", "=IF(0,1/0,5)")) == "5"
 }
 
+test "IFERROR catches every error, and IFNA only #N/A" {
+  expect copied_down(conditions, "=IFERROR(B2,9)") == "-2 0 0 TRUE 01 9 9"
+  expect copied_down(conditions, "=_xlfn.IFNA(B2,9)") == "-2 0 0 TRUE 01 9 #REF!"
+  expect copied_down(conditions, "=IFNA(B2,1/0)") == "-2 0 0 TRUE 01 #DIV/0! #REF!"
+}
+
 test "the IS functions give no errors" {
   expect copied_down(conditions, "=ISBLANK(B2)") == "FALSE FALSE TRUE FALSE FALSE FALSE FALSE"
   expect copied_down(conditions, "=ISNA(B2)") == "FALSE FALSE FALSE FALSE FALSE TRUE FALSE"

@@ -4,7 +4,7 @@ import ./address { Address, Row }
 import ./arithmetic
 import ./criteria
 import ./formula { Filter, Formula, Key, Rollup }
-import ./logic { Junction, Test }
+import ./logic { Guard, Junction, Test }
 import ./ranges { Span, span_of }
 import ./syntax { Expression, Range, Reference, Unsupported }
 import ./tables { ColumnId, Table }
@@ -62,6 +62,11 @@ fn Translator.formula(edit self, expression: Expression) -> Formula {
 }
 
 fn Translator.call(edit self, name: Str, arguments: [Expression]) -> Formula {
+  if Guard.all.first_where(each => each.function == name) is some(guard) {
+    [tried, fallback] = arguments else fail bad_arguments(name)
+    return :guarded(guard, @formula(tried), @formula(fallback))
+  }
+
   if Test.all.first_where(each => each.function == name) is some(test) {
     [operand] = arguments else fail bad_arguments(name)
     return :test(test, @formula(operand))

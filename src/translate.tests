@@ -51,7 +51,7 @@ test "an IF with two arguments gets FALSE as its third" {
 }
 
 test "a condition with too few or too many arguments is refused" {
-  call = each("IF(B2)", "IF(B2,1,2,3)", "AND()", "OR()", "NOT(B2,C2)", "ISBLANK()")
+  call = each("IF(B2)", "IF(B2,1,2,3)", "AND()", "OR()", "NOT(B2,C2)", "ISBLANK()", "IFNA(B2)")
   expect refusal("={call}") == "gives {call.cut('(').0} unsupported arguments"
 }
 
