@@ -43,6 +43,17 @@ test "a formula sees the values that stayed fixed" {
     == "stored formula differs(0, 3) formula"
 }
 
+test "an empty value is text only while its formula converts" {
+  expect verdicts("""
+    # S
+    N | Kept      | Stale    | Kept is blank         | Stale is blank
+    1 | ="" ->    | ="" ->   | =ISBLANK(B2) -> FALSE | =ISBLANK(C2) -> TRUE
+    2 | ="" ->    | ="" -> 0 | =ISBLANK(B3) -> FALSE | =ISBLANK(C3) -> FALSE
+    3 | =T(A4) -> | ="" ->   | =ISBLANK(B4) -> TRUE  | =ISBLANK(C4) -> TRUE
+    """)
+    == "stored formula differs(1, ) formula formula"
+}
+
 test "a short range is judged by the cells that follow the formula, each for itself" {
   // C3 has another formula, and D3 searches rows 3 and 4 for a name that's in row 2 as well.
   expect verdicts("""

@@ -251,7 +251,10 @@ fn Builder.helper_field(
   wanted_name: Str,
   take definition: Definition,
 ) -> Text {
+  // "" is written as it is in the sheet's own columns, where it has no part in what the field
+  // holds.
   values = @conversion.values.evaluate(table, part)
+    .map(each => if each is :text("") { Value.blank } else { each })
   @add_helper(table, part, calculated_field(wanted_name, definition, values))
 }
 

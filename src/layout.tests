@@ -101,6 +101,17 @@ test "lookups with the same key share a link" {
   ]
 }
 
+test "a lookup that finds empty text leaves its extra field empty" {
+  table = tables_of("""
+    # S
+    N | Net                 | Found
+    1 | =IF(A2=1,"",5) ->   | =IFNA(VLOOKUP(A2,A:B,2,0),0) ->
+    2 | =IF(A3=1,"",5) -> 5 | =IFNA(VLOOKUP(A3,A:B,2,0),0) -> 5
+    """)[0]
+  expect table.to_csv() == "Row,N,Net,Found,S,Net (from S)\n2,1,,,2,\n3,2,5,5,3,5\n"
+  expect table.fields[5].holds == database.Kind.number
+}
+
 test "a number typed over a lookup is kept" {
   table = tables_of("""
     # S

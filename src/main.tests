@@ -298,3 +298,24 @@ test "a guard doesn't excuse a short range or a pattern" with scenarios {
     ]
   })
 }
+
+test "empty text is text in other columns too, and never reproduces a 0" with scenarios {
+  grids = """
+    # Orders
+    Count | Price | Net                      | Double                        | Both             | Empty                 | Stale
+    2     | 3     | =IF(A2="","",A2*B2) -> 6 | =IFERROR(C2*2,"none") -> 12   | =SUM(B2:C2) -> 9 | =ISBLANK(C2) -> FALSE | =IF(A2="","",A2*B2) -> 6
+          | 4     | =IF(A3="","",A3*B3) ->   | =IFERROR(C3*2,"none") -> none | =SUM(B3:C3) -> 4 | =ISBLANK(C3) -> FALSE | =IF(A3="","",A3*B3) -> 0
+    0     | 5     | =IF(A4="","",A4*B4) -> 0 | =IFERROR(C4*2,"none") -> 0    | =SUM(B4:C4) -> 5 | =ISBLANK(C4) -> FALSE | =IF(A4="","",A4*B4) -> 0
+    """
+  with_export(grids, () => {
+    expect summary_lines() == [
+      "Orders: 3 records, headings from row 1",
+      `  Net = IF({Count} = "", "", {Count} * {Price})`,
+      `  Double = IFERROR({Net} * 2, "none")`,
+      `  Both = SUM({Price}, {Net})`,
+      `  Empty = ISBLANK({Net})`,
+      `  Stale: 3 fixed cells, as recalculating G3 gives "", but the export has "0"`,
+      "3 fixed cells are listed in fixed-cells.csv.",
+    ]
+  })
+}

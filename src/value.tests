@@ -36,6 +36,12 @@ test "numbers agree only if they show the same" {
   expect not agrees(infer("5"), :text("5"), 2)
 }
 
+test "empty text reproduces an empty value, and nothing else does" {
+  expect agrees(:text(""), :blank, 2)
+  expect not agrees(:text(""), infer(each("0", "FALSE", " ")), 2)
+  expect not agrees(infer(each("0", "FALSE", " ")), :blank, 2)
+}
+
 test "thousandths agree when whole-number rounding says so" (thousandths: i32, gap: i8) {
   a = Int(thousandths)
   b = a + gap

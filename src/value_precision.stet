@@ -2,11 +2,14 @@
 part of value
 
 // Says whether a recalculated value reproduces an exported one. Numbers have to show the same with
-// this many places, and anything else has to be exactly the same.
+// this many places, and anything else has to be exactly the same, except that "" is exported as a
+// blank.
 pub fn agrees(recalculated: Value, exported: Value, places: Places) -> Bool {
   claim if recalculated == exported { result }
   claim if recalculated is not :number(_) or exported is not :number(_) {
-    result == (recalculated == exported)
+    result
+      == (recalculated == exported
+        or (recalculated is :text(text) and text.is_empty() and exported is :blank))
   }
 
   claim if recalculated is :number(a) and exported is :number(b) {
@@ -23,7 +26,7 @@ pub fn agrees(recalculated: Value, exported: Value, places: Places) -> Bool {
     proof stays_near(b.decimal(), places)
     a == b or are_equal(a.decimal().shown(places), b.decimal().shown(places), places)
   } else {
-    recalculated == exported
+    recalculated == exported or (recalculated is :text("") and exported is :blank)
   }
 }
 
