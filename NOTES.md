@@ -45,6 +45,8 @@ None.
   of a range with an anchored row, even if that's the formula's own.
 - Lookups and sums ignore case. A lookup takes the first match, and tells 5 from the text "5". A sum
   doesn't, and takes a blank key for 0.
+- A sum's key or written condition of `""` matches both `""` and blanks, while `"="` matches only
+  blanks, and `"<>"` all else. A lookup's key of `""` matches only `""`.
 - A condition that's written in a sum may compare numbers, but can't have wildcards.
 - A pattern has to fit the whole of a text, ignoring case, and fits no number, boolean, error or blank.
   It's tried on the rows in its cell's own range. If a lookup's first match there is the heading, the

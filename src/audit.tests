@@ -238,6 +238,17 @@ test "any names and values pass" (words: [Word; 6], extra: Text, typing: Typing)
   expect audit_of([table]) == "passed"
 }
 
+test "a group whose key is empty text passes" {
+  expect audit_of(workbook_of("""
+    # Costs
+    Cost | Team                  | Team total
+    1    | =IF(A2=1,"","a") ->   | =SUMIF(B:B,B2,A:A) -> 2
+    1    | =IF(A3=1,"","a") ->   | =SUMIF(B:B,B3,A:A) -> 2
+    5    | =IF(A4=1,"","a") -> a | =SUMIF(B:B,B4,A:A) -> 5
+    """))
+    == "passed"
+}
+
 test "the deepest formulas that a spreadsheet allows pass" {
   cell = each(
     "=1" + "^1".repeat(4095) + " -> 1",

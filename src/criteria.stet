@@ -6,7 +6,12 @@ import ./value { Value }
 pub data Condition { comparison: Comparison, operand: Value }
 
 // Reads a condition that's written out in the formula, such as "Paid", ">=10" or 5.
-pub fn parse(literal: Value) -> Condition {
+pub fn parse(literal: Value, may_meet_empty_text: Bool = false) -> Condition {
+  // "" finds blanks and "", while "=" finds only blanks. Among typed values they mean the same.
+  if literal is :text("") and may_meet_empty_text {
+    return Condition { comparison: :equal, operand: literal }
+  }
+
   :text(text) = literal else return Condition { comparison: :equal, operand: literal }
   if text.has('*') or text.has('?') or text.has('~') {
     fail Unsupported { why: "has a wildcard in a condition" }
@@ -31,6 +36,7 @@ pub fn comparable(held: Value) -> Value {
 
 pub fn Condition.accepts(self, held: Value) -> Bool {
   match @comparison {
+    :equal if @operand is :text("") => held is :blank | :text("")
     :equal => comparable(held) == comparable(@operand)
     // Spreadsheets convert text to a number for = but not for <>.
     :not_equal if @operand is :number(_) => held != @operand

@@ -90,6 +90,7 @@ fn common_kind(values: [(Value, Text)]) -> Kind {
     kind: Kind = match held {
       :blank => continue
       :number(_) => :number
+      :text("") => :mixed  // Only a mark can tell it from a blank.
       :text(_) => :text
       :boolean(_) => :boolean
       :error(_) => :mixed
@@ -104,7 +105,7 @@ fn common_kind(values: [(Value, Text)]) -> Kind {
 
 // Says whether text could be taken for another kind of value in a field that has several.
 fn is_mistakable(text: Str) -> Bool {
-  text.bytes is ['\'' | '#', ..]
+  text.bytes is [] | ['\'' | '#', ..]
     or text.to_float() is not none
     or value.parse_boolean(text) is not none
 }

@@ -194,6 +194,42 @@ test "records that sum the same ones are linked through a table of groups" {
     == ["Id,Team,Costs,Sum of Cost (from Costs)", "1,red,2 4,5", "2,blue,3,2"]
 }
 
+// Every cost is 0, so no value shows which records a sum used.
+test "a sum's key of empty text finds blanks and not zeros, and has a group of its own" {
+  built = tables_of("""
+    # Costs
+    Cost | Team                | Team total
+    0    | =IF(A2=0,"","a") -> | =SUMIF(B:B,B2,A:A) -> 0
+    0    | =IF(A3=0,"","a") -> | =SUMIF(B:B,B3,A:A) -> 0
+    0    | =IF(A4=0,"","a") -> | =SUMIF(B:B,B4,A:A) -> 0
+    0    |                     | =SUMIF(B:B,B5,A:A) -> 0
+    0    | 0                   | =SUMIF(B:B,B6,A:A) -> 0
+    """)
+  expect built[1].to_csv().lines()
+    == ["Id,Team,Costs,Sum of Cost (from Costs)", "1,',2 3 4 5,0", "2,0,6,0"]
+}
+
+test "a sum's written condition tells empty text from a blank" {
+  (tested, total, written) = each(
+    (`Costs!B:B,""`, 5, `= ""`),
+    (`Costs!B:B,"="`, 4, "= BLANK()"),
+    (`Costs!B:B,"<>"`, 3, "<> BLANK()"),
+    (`Costs!C:C,""`, 6, "= BLANK()"),
+  )
+  totals = tables_of("""
+    # Totals
+    Total
+    =SUMIF({tested},Costs!A:A) -> {total}
+    # Costs
+    Cost | Team                  | Typed
+    1    | =IF(A2=1,"","a") ->   | a
+    2    | =IF(A3=1,"","a") -> a
+    4
+    """)[0]
+  expect definition_of(totals, "Total") is some(:rollup(rollup))
+    and rollup.filters.map(filter => "{filter.operator} {filter.value}") == [written]
+}
+
 test "a sum with no key is one group" {
   built = tables_of("""
     # Costs

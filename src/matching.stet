@@ -54,7 +54,8 @@ pub type SumKey = List<Value>
 // `wanted` has a key for each record that sums, and `groups` has the records to be summed, by key.
 pub data SumMatches { wanted: List<SumKey>, groups: Map<SumKey, List<Size>> }
 
-// A condition that comes from a blank cell looks for 0, and not for other blanks.
+// A condition that comes from a blank cell looks for 0, and not for other blanks. It's "" that
+// finds those, along with other "".
 pub fn all_matches(take wanted: List<SumKey>, take targets: List<SumKey>) -> SumMatches {
   for edit key in wanted {
     for edit part in key {
@@ -63,7 +64,9 @@ pub fn all_matches(take wanted: List<SumKey>, take targets: List<SumKey>) -> Sum
   }
 
   for edit key in targets {
-    for edit part in key { part = criteria.comparable(part) }
+    for edit part in key {
+      part = if part is :blank { Value.text("") } else { criteria.comparable(part) }
+    }
   }
 
   SumMatches { wanted, groups: group_positions(targets) }

@@ -3,7 +3,7 @@ import ./address { Address, ColumnNumber, Row }
 import ./export { Cell, Sheet }
 
 // `cells` has a cell for each record.
-pub data Column { number: ColumnNumber, heading: Cell, cells: List<Cell> }
+pub data Column { number: ColumnNumber, heading: Cell, cells: List<Cell>, has_formulas: Bool }
 
 // `rows` has the source row of each record.
 pub data Table { name: Text, heading_row: Row?, rows: List<Row>, columns: List<Column> }
@@ -62,10 +62,11 @@ pub fn tabulate(sheet: Sheet, heading_row: Row?) -> Table {
   rows = ascending(places.map(at => at.row).filter(row => row != heading_row))
   width = last_used_column(sheet)
   numbers = ascending(places.map(at => at.column)).filter(number => number <= width)
-  columns = numbers.map(number => Column {
-    number,
-    heading: if heading_row is some(row) { cell_at(sheet, row, number) } else { Cell {} },
-    cells: rows.map(row => cell_at(sheet, row, number)),
+  columns = numbers.map(number => {
+    heading = if heading_row is some(row) { cell_at(sheet, row, number) } else { Cell {} }
+    cells = rows.map(row => cell_at(sheet, row, number))
+    has_formulas = cells.any(cell => cell.has_formula())
+    Column { number, heading, cells, has_formulas }
   })
 
   Table { name: sheet.name, heading_row, rows, columns }

@@ -231,7 +231,8 @@ fn Translator.conditional_sum(
     column = @whole_column(tested)
     searched.push(tested)
     if condition is :literal(literal) {
-      rollup.filters.push(Filter { column, condition: criteria.parse(literal) })
+      has_formulas = @workbook[column.table].columns[column.column].has_formulas
+      rollup.filters.push(Filter { column, condition: criteria.parse(literal, has_formulas) })
     } else {
       rollup.keys.push(Key { wanted: @formula(condition), column })
     }
