@@ -214,6 +214,8 @@ test "any names and values pass" (words: [Word; 6], extra: Text, typing: Typing)
       "=$A$1",
       "={quoted}",
       "=B{row}",
+      "=IF($A$1<B{row},$A$1,{quoted})",
+      "=SUMIF(B:B,IFNA({quoted},0),A:A)",
     ] {
       writer.write_row([name, "{Address { row, column: column + 3 }}", "", formula, ""])
     }

@@ -68,6 +68,15 @@ test "a heading that's copied into a formula is written as the value that it gav
   expect formula_of(table, "Less") == `{N} - -5`
 }
 
+test "a blank heading is written as BLANK() only where it can't become the result" {
+  table = tables_of("""
+    # S
+    N | Either                       | Note |
+    1 | =IF(ISBLANK($D$1),$D$1) -> 0 |      | x
+    """)[0]
+  expect formula_of(table, "Either") == "IF(ISBLANK(BLANK()), 0, FALSE)"
+}
+
 fn definition_of(table: NewTable, name: Str) -> Definition? {
   table.fields.first_where(field => field.name == name)?.definition.value
 }
@@ -99,6 +108,11 @@ test "lookups with the same key share a link" {
     "3,pen,a,6,2,3",
     "4,pad,#N/A,#N/A,,#N/A",
   ]
+}
+
+test "a lookup that finds a blank leaves its extra field empty" {
+  table = tables_of("# S\nN | Net | Found\n1 | | =IFNA(VLOOKUP(A2,A:B,2,0),9) -> 0")[0]
+  expect table.to_csv() == "Row,N,Net,Found,S,Net (from S)\n2,1,,0,2,\n"
 }
 
 test "a lookup that finds empty text leaves its extra field empty" {

@@ -319,3 +319,29 @@ test "empty text is text in other columns too, and never reproduces a 0" with sc
     ]
   })
 }
+
+test "a lookup that finds a blank can be told from one that finds 0" with scenarios {
+  grids = """
+    # Orders
+    Item   | Price                                 | Quote
+    Pen    | =VLOOKUP(A2,Items!$A:$B,2,FALSE) -> 3 | =IF(VLOOKUP(A2,Items!$A:$B,2,FALSE)="","ask",VLOOKUP(A2,Items!$A:$B,2,FALSE)) -> 3
+    Desk   | =VLOOKUP(A3,Items!$A:$B,2,FALSE) -> 0 | =IF(VLOOKUP(A3,Items!$A:$B,2,FALSE)="","ask",VLOOKUP(A3,Items!$A:$B,2,FALSE)) -> ask
+    Sample | =VLOOKUP(A4,Items!$A:$B,2,FALSE) -> 0 | =IF(VLOOKUP(A4,Items!$A:$B,2,FALSE)="","ask",VLOOKUP(A4,Items!$A:$B,2,FALSE)) -> 0
+    # Items
+    Item   | Price
+    Pen    | 3
+    Desk   |
+    Sample | 0
+    """
+  with_export(grids, () => {
+    expect summary_lines() == [
+      "Orders: 3 records, headings from row 1",
+      "  Price looks up Price through Items",
+      `  Quote = IF({Price (from Items)} = "", "ask", {Price (from Items)})`,
+      `  Items links to Items where Item is {Item}`,
+      "  Price (from Items) looks up Price through Items",
+      "Items: 3 records, headings from row 1",
+      "0 fixed cells are listed in fixed-cells.csv.",
+    ]
+  })
+}

@@ -122,6 +122,7 @@ fn Schema.call(self, table: Size, name: Str, arguments: [Term]) -> Formula {
   }
 
   match (name, arguments) {
+    ("BLANK", []) => :constant(:blank)
     ("SUM", _) => :sum(arguments.map(each => @formula(table, each)))
     ("POWER", [base, power]) => :binary(:power, @formula(table, base), @formula(table, power))
     ("ROUND", [number, places]) => :round(@formula(table, number), @formula(table, places))

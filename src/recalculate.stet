@@ -78,7 +78,7 @@ pub fn Values.evaluate(self, table: Size, formula: Formula) -> List<Value> {
     }
     :lookup(link, column) => @linked_records(table, link).map(linked => {
       record = linked else return Value.error("#N/A")
-      arithmetic.blank_as_zero(@of(column)[record])
+      @of(column)[record]
     })
     :rollup(rollup) => {
       matches = @summed_records(table, rollup.column.table, rollup.keys)

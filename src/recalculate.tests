@@ -106,6 +106,21 @@ test "a lookup gives the first match's value, and can use another lookup" {
   expect copied_down(grids, "=VLOOKUP(VLOOKUP(B2,A:B,2,0),A:B,2,0)") == "Dee #N/A #N/A #N/A"
 }
 
+test "a blank that's looked up or anchored stays blank, until it's the whole result" {
+  grids = """
+    # S
+    Name | Room | Zero |   | Note
+    Ann  |      | 0    | x
+    """
+  found = each("B2", "$B$2", "$D$1", "VLOOKUP(A2,A:B,2,0)")
+  blank = each("_", "IF(1,_)", "IF(0,1,_)", "IFNA(_,1)", "IFERROR(1/0,_)").replace("_", found)
+  expect copied_down(grids, "={blank}") == "0"
+  expect copied_down(grids, "={blank}+1") == "1"
+  expect copied_down(grids, "=ISBLANK({blank})") == "TRUE"
+  expect copied_down(grids, "=AND({blank}=\"\",FALSE={blank},{blank})") == "TRUE"
+  expect copied_down(grids, "=XLOOKUP({blank},C:C,A:A)") == "#N/A"
+}
+
 test "a conditional sum adds the numbers in the records that match" {
   grids = """
     # Teams

@@ -49,39 +49,45 @@ pub fn translate(workbook: [Table], table: Size, row: Row, cell_formula: Str) ->
 
 fn unsupported(why: Str) -> Unsupported { Unsupported { why } }
 
-fn Translator.formula(edit self, expression: Expression) -> Formula {
+// `keeps_blank` says whether the value goes to something that can tell a blank from 0.
+fn Translator.formula(edit self, expression: Expression, keeps_blank: Bool = false) -> Formula {
   match expression {
     :literal(constant) => :constant(constant)
-    :cell(reference) => @cell(reference)
+    :cell(reference) => @cell(reference, keeps_blank)
     :range(_) => fail unsupported("uses a range as a value")
     :negate(operand) => :negate(@formula(operand))
     :binary(operator, left, right) => :binary(operator, @formula(left), @formula(right))
-    :compare(comparison, left, right) => :compare(comparison, @formula(left), @formula(right))
-    :call(name, arguments) => @call(name, arguments)
+    :compare(comparison, left, right) =>
+      :compare(comparison, @formula(left, keeps_blank: true), @formula(right, keeps_blank: true))
+    :call(name, arguments) => @call(name, arguments, keeps_blank)
   }
 }
 
-fn Translator.call(edit self, name: Str, arguments: [Expression]) -> Formula {
+fn Translator.call(edit self, name: Str, arguments: [Expression], keeps_blank: Bool) -> Formula {
   if Guard.all.first_where(each => each.function == name) is some(guard) {
     [tried, fallback] = arguments else fail bad_arguments(name)
-    return :guarded(guard, @formula(tried), @formula(fallback))
+    return :guarded(guard, @formula(tried, keeps_blank), @formula(fallback, keeps_blank))
   }
 
   if Test.all.first_where(each => each.function == name) is some(test) {
     [operand] = arguments else fail bad_arguments(name)
-    return :test(test, @formula(operand))
+    return :test(test, @formula(operand, keeps_blank: true))
   }
 
   if Junction.all.first_where(each => each.function == name) is some(junction) {
     if arguments.is_empty() { fail bad_arguments(name) }
-    return :junction(junction, arguments.map(argument => @formula(argument)))
+    return :junction(junction, arguments.map(argument => @formula(argument, keeps_blank: true)))
   }
 
   match name {
     "IF" => {
       if arguments.size is not 2 | 3 { fail bad_arguments(name) }
       if_false = arguments.get(2) else Expression.literal(:boolean(false))
-      :choice(@formula(arguments[0]), @formula(arguments[1]), @formula(if_false))
+      :choice(
+        @formula(arguments[0]),
+        @formula(arguments[1], keeps_blank),
+        @formula(if_false, keeps_blank),
+      )
     }
     "ROUND" => {
       [number, places] = arguments else fail bad_arguments(name)
@@ -109,7 +115,7 @@ fn Translator.call(edit self, name: Str, arguments: [Expression]) -> Formula {
 
 fn bad_arguments(name: Str) -> Unsupported { unsupported("gives {name} unsupported arguments") }
 
-fn Translator.cell(edit self, reference: Reference) -> Formula {
+fn Translator.cell(edit self, reference: Reference, keeps_blank: Bool) -> Formula {
   table = @table_named(reference.sheet)
   if not reference.is_anchored {
     if table != @table or reference.row != @row {
@@ -130,14 +136,14 @@ fn Translator.cell(edit self, reference: Reference) -> Formula {
 
   // A heading becomes a field's name, which no link can lead to.
   @caveats.push_unique(:copied_heading(column))
-  constant_for(@workbook[table].columns[column.column].heading.value)
+  constant_for(@workbook[table].columns[column.column].heading.value, keeps_blank)
 }
 
 // Returns what a formula would have if this value were written into it.
-fn constant_for(held: Value) -> Formula {
+fn constant_for(held: Value, keeps_blank: Bool) -> Formula {
   match held {
     // A blank cell gives 0. In the new tables, BLANK() would leave the column blank.
-    :blank => :constant(arithmetic.zero())
+    :blank if not keeps_blank => :constant(arithmetic.zero())
     :number(number) if number.float() < 0.0 => :negate(:constant(arithmetic.negate(held)))
     :error(name) if value.infer(name) != held => fail unsupported("uses the unknown error {name}")
     else => :constant(held)
@@ -209,7 +215,7 @@ fn Translator.lookup(
   has_wildcards: Bool = true,
 ) -> Formula {
   @check_side_by_side(keys, results)
-  key = Key { wanted: @formula(wanted), column: @whole_column(keys) }
+  key = Key { wanted: @formula(wanted, keeps_blank: true), column: @whole_column(keys) }
   lookup = Formula.lookup(:first_match(key), @whole_column(results))
   @note_search(lookup, [keys], has_wildcards)
   lookup

@@ -141,7 +141,8 @@ class Tool:
             [one] = linked
             if target not in self.group_tables:
                 self.visits.append((target, linked))
-            return or_zero(self.value(target, one, field["field"]))
+            found = self.value(target, one, field["field"])
+            return or_zero(found) if "column" in field else found
 
         assert field["type"] == "rollup"
         kept = [each for each in linked

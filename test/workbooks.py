@@ -70,7 +70,7 @@ class Workbook:
 
     def anchored(self, sheet, column, row):
         self.visits.append((sheet, [str(row)]))
-        return or_zero(self.get(sheet, column, row))
+        return self.get(sheet, column, row)
 
     def sum_ifs(self, sheet, amounts, keys, conditions=()):
         """`keys` has columns and their wanted values, and `conditions` has the written-out ones."""
