@@ -54,12 +54,13 @@ None.
 - A pattern is given as the reason in place of a value that differs or a link that leaves its range,
   but not of a circle. It names the first cell at fault, and that cell's first key that is, taking a
   lookup that gives a key before the one that uses it.
-- A lookup whose key is an error gives #N/A. If the workbook passed another error on, the column is
-  fixed.
+- A lookup whose key is an error gives #N/A, or `XLOOKUP`'s fourth argument, since its link is empty. If
+  the workbook passed the error on instead, the column is fixed.
 - An anchored cell or a lookup's result that's blank stays blank inside a formula, even as a key. A
   column whose whole result is such a blank shows 0.
 - An anchored cell among the headings is copied into the formula, and the summary says so. If it
-  holds an error that isn't a standard one, the formula isn't converted.
+  holds an error that isn't a standard one, the formula isn't converted. A blank one is written as
+  `BLANK()` where it's compared, tested or looked up, and otherwise as 0.
 - A blank heading becomes the column's letters, and a name that's taken gets a number after it.
 - Sheet names ignore case. A cell that's listed twice makes the export invalid.
 - A `formula` that only repeats the value, with no `=`, means that the value was typed. It may be

@@ -97,6 +97,12 @@ test "a slip in a branch that no record takes is caught" {
   expect verdict_on(schema, right, wrong, grids) == "column B of S has another formula"
 }
 
+test "a fallback that tests another link is caught" {
+  grids = "# S\nN | Found\n1 | =XLOOKUP(A2,A:A,A:A,$A$2) -> 1"
+  expect verdict_on(schema, `ISBLANK({S})`, `ISBLANK({S 2})`, grids)
+    == "a formula uses a field that it shouldn't"
+}
+
 test "a formula that can't be followed is caught" {
   expect verdict_on(schema, `{Count} *`, `{Cost} *`) == "Orders has no field Cost"
   expect verdict_on(schema, `{Count} *`, `{Row} *`) == "a formula uses a field that it shouldn't"
@@ -257,6 +263,8 @@ test "the deepest formulas that a spreadsheet allows pass" {
     "=1" + "*1".repeat(4095) + " -> 1",
     "=" + "-".repeat(8190) + "1 -> 1",
     "=1" + "=1".repeat(4095) + " -> FALSE",
+    "=" + "IF(0,0,".repeat(500) + "1" + ")".repeat(500) + " -> 1",
+    "=" + "XLOOKUP(".repeat(100) + "A2" + ",A:A,A:A,0)".repeat(100) + " -> Ann",
     "=1" + "%".repeat(8190) + " -> 0",
   )
   workbook = workbook_of("# S\nName | Deep\nAnn | {cell}")

@@ -67,7 +67,8 @@ test "a short range is judged by the cells that follow the formula, each for its
 }
 
 test "a short range counts in a branch that isn't taken" {
-  search = each("VLOOKUP(A2,T!A3:B3,2,0)", "SUMIF(T!A3:A3,A2,T!B3:B3)")
+  search =
+    each("VLOOKUP(A2,T!A3:B3,2,0)", "XLOOKUP(A2,T!A3:A3,T!B3:B3,0)", "SUMIF(T!A3:A3,A2,T!B3:B3)")
   formula = each("=IF(TRUE,0,{search})", "=IFERROR(0,{search})")
   expect verdicts("# S\nName | Found\na | {formula} -> 0\n# T\nName | N\na | 1\na | 1")
     == "stored strays(0, 2)"
@@ -97,6 +98,10 @@ test "a circle is found whichever part of a formula it runs through" {
     "=XLOOKUP(C2,A:A,A:A)",
     "=XLOOKUP(A2,C:C,A:A)",
     "=XLOOKUP(A2,A:A,C:C)",
+    "=XLOOKUP(C2,A:A,A:A,0)",
+    "=XLOOKUP(A2,C:C,A:A,0)",
+    "=XLOOKUP(A2,A:A,C:C,0)",
+    "=XLOOKUP(A2,A:A,A:A,C2)",
     "=SUMIF(A:A,C2,A:A)",
     "=SUMIF(C:C,A2,A:A)",
     "=SUMIF(A:A,A2,C:C)",

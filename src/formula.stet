@@ -18,6 +18,7 @@ pub type Formula =
   | test(Test, Formula)
   | junction(Junction, List<Formula>)
   | lookup(link: Link, column: ColumnId)
+  | lookup_or(key: Key, column: ColumnId, fallback: Formula)  // It falls back if nothing matches.
   | rollup(Rollup)
 
 // How each record finds the one record that it's linked to.
@@ -49,6 +50,7 @@ pub fn Formula.inputs(self) -> List<ColumnId> {
     :sum(terms) | :junction(_, terms) => terms.flat_map(term => term.inputs())
     :lookup(:first_match(key), column) => key.inputs() + [column]
     :lookup(:record(_), column) => [column]
+    :lookup_or(key, column, fallback) => key.inputs() + [column] + fallback.inputs()
     :rollup(rollup) => [rollup.column]
       + rollup.keys.flat_map(key => key.inputs())
       + rollup.filters.map(filter => filter.column)

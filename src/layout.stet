@@ -300,6 +300,12 @@ fn Builder.render(edit self, table: Size, formula: Formula, precedence: Int = 0)
       name = "{@name_of(column)} (from {@tables[column.table].name})"
       braced(@helper_field(table, formula, name, @lookup(table, link, column)))
     }
+    // IFNA would also catch an #N/A in the record that's found.
+    :lookup_or(key, column, fallback) => {
+      link = braced(@link_field(table, :first_match(key), column.table))
+      found = Formula.lookup(:first_match(key), column)
+      "IF(ISBLANK({link}), {@render(table, fallback)}, {@render(table, found)})"
+    }
     :rollup(rollup) =>
       braced(@helper_field(table, formula, @rollup_name(rollup), @rollup(table, rollup)))
   }

@@ -126,6 +126,11 @@ test "a lookup that finds empty text leaves its extra field empty" {
   expect table.fields[5].holds == database.Kind.number
 }
 
+test "XLOOKUP's fallback is written as a test of the link" {
+  table = tables_of("# S\nN | Net | Found\n1 | 5 | =2*XLOOKUP(A2,A:A,B:B,A2+1) -> 10")[0]
+  expect formula_of(table, "Found") == `2 * IF(ISBLANK({S}), {N} + 1, {Net (from S)})`
+}
+
 test "a number typed over a lookup is kept" {
   table = tables_of("""
     # S

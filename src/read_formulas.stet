@@ -126,10 +126,23 @@ fn Schema.call(self, table: Size, name: Str, arguments: [Term]) -> Formula {
     ("SUM", _) => :sum(arguments.map(each => @formula(table, each)))
     ("POWER", [base, power]) => :binary(:power, @formula(table, base), @formula(table, power))
     ("ROUND", [number, places]) => :round(@formula(table, number), @formula(table, places))
+    ("IF", [:call("ISBLANK", tested), fallback, :field(found)])
+      if tested[..] is [:field(link)] and @looks_up_through(table, found, link) =>
+        @lookup_or(table, found, fallback)
     ("IF", [condition, if_true, if_false]) =>
       :choice(@formula(table, condition), @formula(table, if_true), @formula(table, if_false))
     else => fail flaw("a formula misuses {name}")
   }
+}
+
+fn Schema.looks_up_through(self, table: Size, name: Str, link: Str) -> Bool {
+  @field(table, name).definition.value is :lookup(lookup) and lookup.link == link
+}
+
+fn Schema.lookup_or(self, table: Size, found: Str, fallback: Term) -> Formula {
+  :lookup(:first_match(key), column) =
+    @formula(table, :field(found)) else fail flaw("{found} can't have a fallback")
+  :lookup_or(key, column, @formula(table, fallback))
 }
 
 fn Schema.through_link(self, table: Size, definition: Definition) -> Formula {

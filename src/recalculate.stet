@@ -80,6 +80,14 @@ pub fn Values.evaluate(self, table: Size, formula: Formula) -> List<Value> {
       record = linked else return Value.error("#N/A")
       @of(column)[record]
     })
+    :lookup_or(key, column, fallback) => {
+      var results = @evaluate(table, fallback)
+      for at, linked in @linked_records(table, :first_match(key)) {
+        if linked is some(record) { results[at] = @of(column)[record] }
+      }
+
+      results
+    }
     :rollup(rollup) => {
       matches = @summed_records(table, rollup.column.table, rollup.keys)
       var totals = Map<SumKey, Value>()

@@ -58,6 +58,11 @@ test "IFERROR catches every error, and IFNA only #N/A" {
   expect copied_down(conditions, "=IFNA(B2,1/0)") == "-2 0 0 TRUE 01 #DIV/0! #REF!"
 }
 
+test "XLOOKUP falls back only if no record matches" {
+  expect copied_down(conditions, "=XLOOKUP(A2+1,A:A,B:B,-A2)") == "0 0 TRUE 01 #N/A #REF! -7"
+  expect copied_down(conditions, "=XLOOKUP(1,A:A,A:A,1/0)") == "1 1 1 1 1 1 1"
+}
+
 test "the IS functions give no errors" {
   expect copied_down(conditions, "=ISBLANK(B2)") == "FALSE FALSE TRUE FALSE FALSE FALSE FALSE"
   expect copied_down(conditions, "=ISNA(B2)") == "FALSE FALSE FALSE FALSE FALSE TRUE FALSE"

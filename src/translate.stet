@@ -96,10 +96,7 @@ fn Translator.call(edit self, name: Str, arguments: [Expression], keeps_blank: B
     "SUM" => :sum(arguments.flat_map(argument => @sum_terms(argument)))
     "VLOOKUP" => @vlookup(arguments)
     "INDEX" => @index_match(arguments)
-    "XLOOKUP" => {
-      [wanted, :range(keys), :range(results)] = arguments else fail bad_arguments(name)
-      @lookup(wanted, keys, results, has_wildcards: false)
-    }
+    "XLOOKUP" => @xlookup(arguments, keeps_blank)
     "SUMIF" => match arguments {
       [tested, condition] => @conditional_sum(name, tested, [tested, condition])
       [_, _, summed] => @conditional_sum(name, summed, arguments[..2])
@@ -191,6 +188,15 @@ fn Translator.index_match(edit self, arguments: [Expression]) -> Formula {
     keys,
     if arguments.get(2) is some(position) { nth_column(range, position) } else { range },
   )
+}
+
+fn Translator.xlookup(edit self, arguments: [Expression], keeps_blank: Bool) -> Formula {
+  [wanted, :range(keys), :range(results), ..] = arguments else fail bad_arguments("XLOOKUP")
+  if arguments.size > 4 { fail bad_arguments("XLOOKUP") }
+  lookup = @lookup(wanted, keys, results, has_wildcards: false)
+  fallback = arguments.get(3) else return lookup
+  :lookup(:first_match(key), column) = lookup else panic("a lookup has a key")
+  :lookup_or(key, column, @formula(fallback, keeps_blank))
 }
 
 fn is_exact(mode: Expression) -> Bool {

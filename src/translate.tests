@@ -87,7 +87,7 @@ test "a lookup that no link could do is refused" {
   expect refusal("=XLOOKUP(A2,Items!A:A,{each("B:B", "Items!B2:B9")})")
     == "has ranges that don't line up"
   expect refusal("=XLOOKUP(A2,Items!A:A,Items!B:C)") == "has a range that isn't one column"
-  expect refusal("=XLOOKUP(A2,Items!A:A,Items!B:B,0)") == "gives XLOOKUP unsupported arguments"
+  expect refusal("=XLOOKUP(A2,Items!A:A,Items!B:B,0,1)") == "gives XLOOKUP unsupported arguments"
   expect refusal("=VLOOKUP(A2,$A$1:B2,2,0)") == "has a range that changes size as it's copied"
 }
 
