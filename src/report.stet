@@ -1,9 +1,11 @@
 // Tells the user what became of each sheet and column.
 import printf
+import ./address { Address }
 import ./convert { Conversion }
 import ./database { Database, Definition, LinkField, NewTable }
 import ./fixed_cells
 import ./layout
+import ./misses
 import ./tables { ColumnId, Table }
 import ./translate { Caveat }
 
@@ -76,9 +78,15 @@ fn remarks(workbook: [Table], conversion: Conversion, id: ColumnId) -> List<Text
   count = fixed_cells.fixed_records(column, decision).size
   cells = count.with_noun("fixed cell", "fixed cells")
   match decision.verdict {
-    :formula(_) => {
+    :formula(formula) => {
       var lines = decision.caveats.map(caveat => describe_caveat(workbook, caveat))
       if count > 0 { lines.push(cells) }
+      for found in misses.find(conversion.values, id.table, formula, decision.roles) {
+        records = found.count.with_noun("record", "records")
+        first = Address { row: table.rows[found.first], column: column.number }
+        lines.push("{records} with no match in {workbook[found.table].name}, first {first}")
+      }
+
       lines
     }
     :no_prevailing_formula | :circular | :has_pattern(_) | :differs(_) | :strays(_) => {

@@ -32,6 +32,28 @@ test "a range that stops short is pointed out, whether or not it changes a value
     ]
 }
 
+test "a column's remarks end with its records that find no match, even with no guard" {
+  expect summary_of("""
+    # Orders
+    Item | Price
+    gift | =VLOOKUP(A2,Items!A$2:B$2,2,0)+0 -> #N/A
+    pen  | =VLOOKUP(A3,Items!A$2:B$2,2,0) -> 3
+
+    pne  | =VLOOKUP(A5,Items!A$2:B$2,2,0) -> #N/A
+    # Items
+    Item | Price
+    pen  | 3
+    ink  | 5
+    """)
+      .last_items(4)
+    == [
+      "  Price: a range leaves out rows of Items, which a link would search",
+      "  Price: 1 fixed cell",
+      "  Price: 1 record with no match in Items, first B5",
+      "Items: 2 records, headings from row 1",
+    ]
+}
+
 test "a heading that's copied into a formula is pointed out" {
   expect summary_of("# S\nNet | Tax | 0.2\n5 | =A2*$C$1 -> 1") == [
     "S: 1 record, headings from row 1",
