@@ -9,13 +9,14 @@ import subprocess
 import sys
 
 sys.dont_write_bytecode = True
-from spreadsheet_rules import caught, identity, rounded, text_of
+from spreadsheet_rules import as_exported, caught, identity, rounded, text_of
 from table_tool import Tool, read_csv
-from workbooks import NUMBERS, ODD_VALUES, PATTERNS, WORDS, Cell, random_workbook, shop_workbook
+from workbooks import (NUMBERS, ODD_VALUES, PATTERNS, WORDS, Cell, FormulaMaker, GuardMaker,
+                       guarded_workbook, random_workbook, shop_workbook)
 
 
 def shown(value, places):
-    return identity(rounded(value, places) if isinstance(value, float) else value)
+    return identity(rounded(value, places) if isinstance(value, float) else as_exported(value))
 
 
 def convert(book, exported, folder, places):
@@ -26,7 +27,8 @@ def convert(book, exported, folder, places):
     with open("cells.csv", "w", newline="", encoding="utf-8") as file:
         csv.writer(file).writerows([["sheet", "cell", "value", "formula", "type"]] + lines)
     command = [os.environ["PROGRAM"], "cells.csv", "--out", folder, "--places", str(places)]
-    subprocess.run(command, check=True, stdout=subprocess.DEVNULL)
+    with open("summary.txt", "w") as summary:
+        subprocess.run(command, check=True, stdout=summary)
     return Tool(folder)
 
 
@@ -63,6 +65,21 @@ def check(book, exported, folder, places):
     return tool, calculated
 
 
+def check_misses(book, tool):
+    """The summary counts just the cells in which the workbook's own lookups found no match."""
+    rows, order = collections.defaultdict(list), list(tool.fields)
+    for (sheet, column, row), searched in book.misses:
+        if (sheet, column, row) not in book.exceptions:
+            rows[order.index(sheet), column, order.index(searched)].append(row)
+    expected = [f"  Heading {column}: {len(found)} record{'s' * (len(found) > 1)} "
+                f"with no match in {order[searched]}, first {column}{min(found)}\n"
+                for (_, column, searched), found in sorted(rows.items())]
+    with open("summary.txt", encoding="utf-8") as summary:
+        lines = [line for line in summary if "with no match" in line]
+    assert lines == expected, (lines, expected)
+    seen["no match"] += len(lines)
+
+
 def check_same(book, tool, fixed_columns=()):
     """Each cell has exactly the same value in both, and got it from the same records."""
     for sheet, column, row in book.cells:
@@ -77,7 +94,7 @@ def edit_both(book, tool):
     """Types a value in the workbook, or puts a formula back, and does the same in the tool."""
     place = sheet, column, row = book.rng.choice([place for place in book.cells if place[2] > 1])
     name, record = f"Heading {column}", str(row)
-    nearby = book.value(sheet, column, book.rng.choice(book.rows[sheet]))
+    nearby = as_exported(book.value(sheet, column, book.rng.choice(book.rows[sheet])))
     value = book.rng.choice([nearby, book.rng.choice(NUMBERS + WORDS + ODD_VALUES), 123.25])
     if place not in book.copies:
         book.edit(place, Cell(value))
@@ -103,6 +120,7 @@ def try_workbook(make, seed):
     exported = {place: book.value(*place) for place in book.cells}
     tool, calculated = check(book, exported, f"{make.__name__}{seed}", places)
     assert calculated == book.formula_columns, book.formula_columns - calculated
+    check_misses(book, tool)
 
     # One value goes stale, by the least that's sure to show.
     numbers = [place for place, cell in book.cells.items()
@@ -122,14 +140,15 @@ def try_workbook(make, seed):
     seen["inverse"] += any("inverse" in field for fields in tool.fields.values() for field in fields.values())
 
 
-def try_patterns(seed):
+def try_patterns(maker, seed):
     """With wildcards in the keys a column may stay fixed, but no link may lead anywhere else."""
-    print("patterns", seed, flush=True)
-    book = random_workbook(random.Random(seed), PATTERNS)
+    folder = f"patterns_{maker.__name__}{seed}"
+    print(folder, flush=True)
+    book = random_workbook(random.Random(seed), PATTERNS, maker)
     exported = {place: book.value(*place) for place in book.cells}
-    tool, calculated = check(book, exported, f"patterns{seed}", 2)
+    tool, calculated = check(book, exported, folder, 2)
     check_same(book, tool, book.formula_columns - calculated)
-    fixed = {(line["sheet"], line["cell"][0]) for line in fixed_cells(f"patterns{seed}")
+    fixed = {(line["sheet"], line["cell"][0]) for line in fixed_cells(folder)
              if line["reason"].endswith("reads as a pattern")}
     assert fixed == book.formula_columns - calculated, fixed
     seen["pattern"] += len(fixed)
@@ -142,5 +161,8 @@ for seed in range(count):
 for seed in range(2 * count):
     try_workbook(random_workbook, seed)
 for seed in range(count):
-    try_patterns(seed)
-assert all(seen[case] for case in ["typed", "typed over", "put back", "new group", "inverse", "pattern"]), seen
+    try_workbook(guarded_workbook, seed)
+    try_patterns(FormulaMaker, seed)
+    try_patterns(GuardMaker, seed)
+assert all(seen[case] for case in
+           ["typed", "typed over", "put back", "new group", "inverse", "pattern", "no match"]), seen

@@ -41,6 +41,10 @@ def or_zero(value):
     return 0.0 if value is None else value
 
 
+def as_exported(value):
+    return None if value == "" else value
+
+
 def is_numeral(text):
     return re.fullmatch(r"[-+]?(\d+\.?\d*|\.\d+)([eE][-+]?\d+)?", text)
 
@@ -85,6 +89,59 @@ def power(a, b):
 
 OPERATORS = {"+": operator.add, "-": operator.sub, "*": operator.mul, "/": divide, "^": power}
 ORDERS = {">": operator.gt, "<": operator.lt, ">=": operator.ge, "<=": operator.le}
+COMPARISONS = {**ORDERS, "=": operator.eq, "<>": operator.ne}
+
+
+def compare(symbol, a, b):
+    def rank(value, other):
+        if value is None:
+            value = 0.0 if other is None else type(other)()
+        if isinstance(value, float):
+            return 0, decimal.Context(15, decimal.ROUND_HALF_UP).create_decimal(repr(value))
+        return (1, value.lower()) if isinstance(value, str) else (2, value)
+
+    return COMPARISONS[symbol](rank(a, b), rank(b, a))
+
+
+def is_true(value):
+    if isinstance(value, str):
+        raise CellError("#VALUE!")
+    return bool(value)
+
+
+def truths(arguments):
+    values = [caught(argument) for argument in arguments]
+    kept = [bool(value) for value in map(raised, values) if isinstance(value, (float, bool))]
+    if not kept:
+        raise CellError("#VALUE!")
+    return kept
+
+
+def is_error(value):
+    return isinstance(value, CellError)
+
+
+def is_na(value):
+    return is_error(value) and str(value) == "#N/A"
+
+
+def guarded(catches, tried, fallback):
+    value = caught(tried)
+    return fallback() if catches(value) else raised(value)
+
+
+# Each argument is a function, so that a branch is calculated only if it's taken.
+LOGIC = {
+    "IF": lambda test, yes, no=lambda: False: yes() if is_true(test()) else no(),
+    "IFERROR": lambda tried, fallback: guarded(is_error, tried, fallback),
+    "IFNA": lambda tried, fallback: guarded(is_na, tried, fallback),
+    "AND": lambda *arguments: all(truths(arguments)),
+    "OR": lambda *arguments: any(truths(arguments)),
+    "NOT": lambda test: not is_true(test()),
+    "ISBLANK": lambda value: caught(value) is None,
+    "ISNA": lambda value: is_na(caught(value)),
+    "ISERROR": lambda value: is_error(caught(value)),
+}
 
 
 def total(values):
@@ -131,7 +188,7 @@ def meets(comparison, operand, held):
     if comparison in ORDERS:
         return isinstance(held, float) and ORDERS[comparison](held, operand)
     if comparison == "=":
-        return loosely(held) == loosely(operand)
+        return loosely(held) == loosely(operand) or (operand == "" and held is None)
     if isinstance(operand, float):
         return identity(held) != identity(operand)
     return loosely(held) != loosely(operand)

@@ -4,9 +4,9 @@ import csv
 import json
 import re
 
-from spreadsheet_rules import (OPERATORS, CellError, caught, finite, identity, is_numeral,
-                               lookup_matches, meets, or_zero, power, raised, rounded, sum_matches,
-                               to_number, total)
+from spreadsheet_rules import (COMPARISONS, LOGIC, OPERATORS, CellError, as_exported, caught, compare,
+                               finite, identity, is_numeral, lookup_matches, meets, or_zero, power,
+                               raised, rounded, sum_matches, to_number, total)
 
 LEFT_BLANK = object()  # What BLANK() gives. Unlike a blank field, it doesn't show as 0.
 
@@ -28,14 +28,13 @@ def read_value(text, holds):
 
 
 FUNCTIONS = {
-    "IF": lambda test, yes, no: yes() if test() else no(),
-    "ISBLANK": lambda value: caught(value) is None,
+    **LOGIC,
     "BLANK": lambda: LEFT_BLANK,
     "ROUND": lambda value, places: rounded(to_number(value()), int(to_number(places()))),
     "POWER": lambda base, exponent: finite(power(to_number(base()), to_number(exponent()))),
     "SUM": lambda *terms: total(term() for term in terms),
 }
-TOKEN = r'\{(?:[^}]|\}\})*\}|"(?:[^"]|"")*"|#[A-Z0/!?]+|[\d.]+(?:e[-+]?\d+)?|\w+|\S'
+TOKEN = r'\{(?:[^}]|\}\})*\}|"(?:[^"]|"")*"|#[A-Z0/!?]+|[\d.]+(?:e[-+]?\d+)?|\w+|[<>]=|<>|\S'
 
 
 def calculate(formula, field_value):
@@ -64,16 +63,18 @@ def calculate(formula, field_value):
         return lambda: raised(read_value(token, "mixed"))
 
     def chain(symbols, part):
-        def joined(apply, a, b):
-            return lambda: finite(apply(to_number(a()), to_number(b())))
+        def joined(symbol, a, b):
+            if symbol in COMPARISONS:
+                return lambda: compare(symbol, a(), b())
+            return lambda: finite(OPERATORS[symbol](to_number(a()), to_number(b())))
 
         left = part()
         while tokens[0] in symbols:
-            left = joined(OPERATORS[tokens.pop(0)], left, part())
+            left = joined(tokens.pop(0), left, part())
         return left
 
     def expression():
-        return chain(("+", "-"), lambda: chain(("*", "/"), operand))
+        return chain(COMPARISONS, lambda: chain(("+", "-"), lambda: chain(("*", "/"), operand)))
 
     whole = expression()
     assert tokens == [""], formula
@@ -132,6 +133,12 @@ class Tool:
         if field["type"] == "formula":
             result = self.evaluate(table, record, field["formula"])
             return None if result is LEFT_BLANK else or_zero(result)
+        if field["type"] == "link":
+            before = len(self.visits)
+            linked = self.linked(table, record, name)
+            if linked:  # The lookup that comes next works out the same key again.
+                del self.visits[before:]
+            return linked or None
 
         target = self.fields[table][field["link"]]["table"]
         linked = self.linked(table, record, field["link"])
@@ -185,7 +192,7 @@ class Tool:
                     if field["type"] == "link":
                         assert row[name].split() == self.linked(table, record, name), (table, record, name)
                     elif field["type"] in ("lookup", "rollup") and "column" not in field:
-                        value = caught(self.value, table, record, name)
+                        value = as_exported(caught(self.value, table, record, name))
                         assert identity(read_value(row[name], field["holds"])) == identity(value), (
                             table, record, name)
 

@@ -1,8 +1,9 @@
 """Random workbooks, which are calculated a cell at a time, and damaged as people damage them."""
 import collections
 
-from spreadsheet_rules import (OPERATORS, CellError, caught, divide, finite, lookup_matches, meets,
-                               or_zero, raised, rounded, sum_matches, to_number, total, with_wildcards)
+from spreadsheet_rules import (COMPARISONS, LOGIC, OPERATORS, CellError, as_exported, caught, compare,
+                               divide, finite, is_error, lookup_matches, meets, or_zero, raised, rounded,
+                               sum_matches, to_number, total, with_wildcards)
 
 # A cell has a typed value, or a formula's text and a function that calculates it.
 Cell = collections.namedtuple("Cell", "typed formula calculate", defaults=["", None])
@@ -18,6 +19,8 @@ class Workbook:
         self.copies = {}  # What each cell of a formula column would be if it weren't an exception.
         self.known = {}
         self.visits = []  # The rows that the cell being calculated has looked up or summed.
+        self.place = None  # The cell being calculated.
+        self.misses = set()  # Each cell whose lookup has found no match, with the sheet that it searched.
 
     def add_sheet(self, sheet, count):
         self.rows[sheet] = sorted(self.rng.sample(range(2, count + 5), count))
@@ -39,8 +42,8 @@ class Workbook:
             self.copies[sheet, column, row] = cell
             if row in spoiled:
                 self.exceptions.add((sheet, column, row))
-                cell = self.rng.choice([Cell(caught(cell.calculate)), Cell(0.0), Cell(-12.345), Cell(None),
-                                        Cell("n/a"), Cell(None, "=40+2", lambda: 42.0)])
+                cell = self.rng.choice([Cell(as_exported(caught(cell.calculate))), Cell(0.0), Cell(-12.345),
+                                        Cell(None), Cell("n/a"), Cell(None, "=40+2", lambda: 42.0)])
             self.cells[sheet, column, row] = cell
 
     def edit(self, place, cell):
@@ -50,9 +53,10 @@ class Workbook:
     def result(self, place):
         """Returns a cell's value, and the rows that its lookups and sums matched."""
         if place not in self.known:
-            cell, outer, self.visits = self.cells[place], self.visits, []
+            cell, outer = self.cells[place], (self.place, self.visits)
+            self.place, self.visits = place, []
             self.known[place] = caught(cell.calculate) if cell.formula else cell.typed, self.visits
-            self.visits = outer
+            self.place, self.visits = outer
         return self.known[place]
 
     def value(self, *place):
@@ -61,11 +65,26 @@ class Workbook:
     def get(self, sheet, column, row):
         return raised(self.value(sheet, column, row))
 
-    def lookup(self, key, sheet, keys, results, is_xlookup=False):
+    def in_turn(self, terms, at):
+        """Calculates every term, even after an error, but visits only for those that are asked for."""
+        outer, results = self.visits, []
+        for term in terms:
+            self.visits = []
+            results.append((caught(term, at), self.visits))
+        self.visits = outer
+        for value, visits in results:
+            self.visits += visits
+            yield raised(value)
+
+    def lookup(self, key, sheet, keys, results, is_xlookup=False, fallback=None):
         matches = lookup_matches if is_xlookup else with_wildcards(lookup_matches)
         for row in self.rows[sheet]:
             if matches(key, self.value(sheet, keys, row)):
                 return self.anchored(sheet, results, row)
+        if self.place and key not in (None, "") and not is_error(key):
+            self.misses.add((self.place, sheet))
+        if fallback:
+            return fallback()
         raise CellError("#N/A")
 
     def anchored(self, sheet, column, row):
@@ -181,8 +200,8 @@ class FormulaMaker:
             exponent = self.rng.choice([0, 1, 2])
             right = Part(str(exponent), lambda at: float(exponent))
         return Part(f"{inside(left, precedence)}{symbol}{inside(right, precedence + 1)}",
-                    lambda at: finite(OPERATORS[symbol](to_number(left.calculate(at)),
-                                                        to_number(right.calculate(at)))), precedence)
+                    lambda at: finite(OPERATORS[symbol](
+                        *map(to_number, self.book.in_turn([left.calculate, right.calculate], at)))), precedence)
 
     def unary(self, depth):
         operand = self.part(depth)
@@ -202,13 +221,13 @@ class FormulaMaker:
             run.append(chr(ord(run[-1]) + 1))
         extra = self.binary(depth)
         terms = [lambda at, column=column: at(column) for column in run] + [extra.calculate]
-        return Part(f"SUM({run[0]}@:{run[-1]}@,{extra.text})", lambda at: total(term(at) for term in terms))
+        return Part(f"SUM({run[0]}@:{run[-1]}@,{extra.text})", lambda at: total(self.book.in_turn(terms, at)))
 
     def key(self, depth):
         if self.rng.random() < 0.7:
             return self.field(depth, self.key_column(self.sheet))
         part = self.part(depth)
-        return self.key(depth) if part.text in LITERALS else part
+        return self.key(depth) if part.text in [*LITERALS, '""'] else part
 
     def lookup(self, depth):
         sheet, prefix = self.other_sheet()
@@ -238,7 +257,58 @@ class FormulaMaker:
                         [(column, *CONDITIONS[text]) for column, text in written]))
 
 
-def random_workbook(rng, keys=None):
+class GuardMaker(FormulaMaker):
+    """Puts conditions and fallbacks anywhere in a formula."""
+
+    def part(self, depth):
+        if depth == 0 or self.rng.random() < 0.4:
+            return super().part(depth)
+        return self.rng.choice([self.condition, self.choice, self.choice, self.guard, self.lookup_or])(depth - 1)
+
+    def branch(self, depth):
+        return self.rng.choice([self.part, self.lookup])(depth)
+
+    def call(self, name, *parts):
+        return Part(f"{name}({','.join(part.text for part in parts)})",
+                    lambda at: LOGIC[name](*[lambda part=part: part.calculate(at) for part in parts]))
+
+    def condition(self, depth):
+        name = self.rng.choice([*COMPARISONS, "AND", "OR", "NOT", "ISBLANK", "ISNA", "ISERROR"])
+        if name in LOGIC:
+            count = self.rng.randint(1, 3) if name in ("AND", "OR") else 1
+            return self.call(name, *[self.branch(depth) for _ in range(count)])
+        left, right = self.part(depth), self.branch(depth)
+        return Part(f"{left.text}{name}{inside(right, 1)}",
+                    lambda at: compare(name, *self.book.in_turn([left.calculate, right.calculate], at)), 0)
+
+    def choice(self, depth):
+        test = self.rng.choice([self.condition, self.condition, self.part])(depth)
+        return self.call("IF", test, *[self.branch(depth) for _ in range(self.rng.choice([1, 2, 2]))])
+
+    def guard(self, depth):
+        return self.call(self.rng.choice(["IFERROR", "IFNA"]), self.branch(depth), self.branch(depth))
+
+    def lookup_or(self, depth):
+        sheet, prefix = self.other_sheet()
+        key, fallback = self.key(depth), self.branch(depth)
+        keys, results = self.key_column(sheet), self.rng.choice(self.columns(sheet))
+        return Part(f"XLOOKUP({key.text},{prefix}{keys}:{keys},{prefix}{results}:{results},{fallback.text})",
+                    lambda at: self.book.lookup(caught(key.calculate, at), sheet, keys, results,
+                                                is_xlookup=True, fallback=lambda: fallback.calculate(at)))
+
+
+class EmptyTextMaker(GuardMaker):
+    """Has branches that give "", which other columns then use as operands and keys."""
+
+    def branch(self, depth):
+        return Part('""', lambda at: "") if self.rng.random() < 0.25 else super().branch(depth)
+
+
+def guarded_workbook(rng):
+    return random_workbook(rng, maker=EmptyTextMaker)
+
+
+def random_workbook(rng, keys=None, maker=FormulaMaker):
     """The formulas are random too, and may use columns on either side and keys of any kind."""
     book, free = Workbook(rng), []
     keys = keys or rng.choice([WORDS, NUMBERS, ODD_VALUES])
@@ -251,6 +321,6 @@ def random_workbook(rng, keys=None):
         free += [(sheet, column) for column in others]
 
     for sheet, column in rng.sample(free, len(free)):
-        formula = FormulaMaker(book, sheet).part(rng.choice([1, 1, 2, 3]))
+        formula = maker(book, sheet).part(rng.choice([1, 1, 2, 3]))
         book.add_formula(sheet, column, f"={formula.text}", formula.calculate)
     return book
