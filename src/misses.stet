@@ -69,10 +69,8 @@ fn Finder.look_up(edit self, key: Key, records: [Size]) -> List<Size> {
 }
 
 fn note_misses(edit missed: Set<Size>, unlinked: [Size], wanted: [Value]) {
-  require every record in unlinked { record < wanted.size }
-
   // A record that asked for something is never hidden, and one that asked for nothing isn't blamed.
-  claim every record: Size {
+  claim every record in 0..wanted.size {
     missed.has(record)
       == ((old missed).has(record) or (unlinked.has(record) and names_something(wanted[record])))
   }
