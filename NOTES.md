@@ -42,7 +42,7 @@ None.
 - A link searches its whole table, even if the range stopped short, and the summary says so. If it
   would match a record that a cell's range leaves out, the column is fixed, whatever the values are.
 - A range that's anchored at only one end, as in a running total, isn't converted. Nor is a `SUM`
-  of a range with an anchored row, even if that's the formula's own.
+  of a range with an anchored row, even if that's the formula's own, or an `AND` or `OR` of any range.
 - Lookups and sums ignore case. A lookup takes the first match, and tells 5 from the text "5". A sum
   doesn't, and takes a blank key for 0.
 - A sum's key or written condition of `""` matches both `""` and blanks, while `"="` matches only

@@ -44,7 +44,9 @@ it, the type is inferred, and codes such as 007 stay text.
 | Formulas may use | Which becomes |
 |-|-|
 | `+ - * / ^ %`, `ROUND`, and `SUM` across the row, on cells in the same row | a formula |
+| `= <> < <= > >=`, `IF`, `IFERROR`, `IFNA`, `AND`, `OR`, `NOT`, `ISBLANK`, `ISNA` and `ISERROR` | a formula, with every branch |
 | `VLOOKUP(…, FALSE)`, `INDEX(…, MATCH(…, 0))`, and `XLOOKUP` with three arguments | a link and a lookup |
+| `XLOOKUP`'s fourth argument | a test of the link: `IF(ISBLANK({Items}), 0, {Price (from Items)})` |
 | an anchored cell, such as `Rates!$B$2` | a link to that record, and a lookup |
 | `SUMIF` and `SUMIFS` | a link and a rollup |
 
@@ -60,6 +62,28 @@ its link would, the column is fixed, whatever its values are. So a lookup for `M
 unless a name such as `M6x120` is listed above it. A key with a `~` always fixes the column, and so
 does a sum's key that begins with `<`, `>` or `=`. `XLOOKUP` takes every key as it stands.
 
+## Conditions and fallbacks
+- Only the branch that's taken gives the value. But a circle, a short range or a pattern in any
+  branch fixes the column, since an edit may take it tomorrow.
+- `IFERROR` and `ISERROR` catch every error, and `IFNA` and `ISNA` only #N/A. An error isn't blank.
+  Other tests pass on their first error.
+- As a condition, 0 and a blank are false, other numbers are true, and text is #VALUE!. `AND` and `OR`
+  calculate every argument, skip blanks and text, and give #VALUE! if nothing is left.
+- Numbers are compared to fifteen significant digits, whatever `--places` is. Text ignores case, and
+  has no wildcards. A blank counts as 0, `""` or FALSE, to suit the other side. Otherwise numbers come
+  before text, and text before FALSE and TRUE.
+- **Texts go in order of their characters' codes,** taken in lower case, so `é` comes after `z`. Where
+  your spreadsheet's order gave another value, the column is fixed.
+- `""` is text: arithmetic on it gives #VALUE!, and sums skip it.
+
+A fallback can hide a misspelled item, which arrives as an empty link. So the summary has a line for
+each converted column and each table in which its lookups miss:
+
+    Price: 2 records with no match in Items, first C3
+
+That leaves out exceptions, sums, lookups in a branch that the record doesn't take, and keys that are
+blank, `""` or an error. These records aren't fixed cells.
+
 ## What it writes
 - **fixed-cells.csv** has each fixed cell's address, value, old formula and reason. It's meant to be
   opened in a spreadsheet, so formulas begin with `'`, and it alone starts with a UTF-8 byte-order mark.
@@ -72,7 +96,7 @@ does a sum's key that begins with `<`, `>` or `=`. `XLOOKUP` takes every key as 
 | `stored` | Data. |
 | `formula` | `formula` names fields in braces, and doubles any `}` in a name. It calculates as a spreadsheet does, so a result that's a blank field is 0, and only `BLANK()` leaves it blank. |
 | `link` | Ids in `table`, with spaces between them if it's `many`. `matches` or `record` says how they were chosen. `inverse` names the same link from the other side. |
-| `lookup` | `field` of the record that `link` leads to. It's #N/A if there's none, and 0 if that's blank. |
+| `lookup` | `field` of the record that `link` leads to. It's #N/A if there's none, and if that's blank, it's 0 in a sheet's own column and blank in an extra field. |
 | `rollup` | The total of `field`, over the records in `link` that pass all `filters`. |
 
 `holds` says whether a field's values are `number`, `text`, `boolean` or `mixed`. In a mixed field,
@@ -81,9 +105,10 @@ group, as when each order shows its region's total, the rollup goes in a new tab
 for each group, and is marked `groups`.
 
 A link that's `many`, or that leads to `groups`, matches as a sum does: the text "5" is the number 5,
-and a blank key is 0. Any other matches as a lookup does, and takes the first record. Both ignore case.
+a blank key is 0, and the key `""` matches blanks too. Any other matches as a lookup does, and takes
+the first record. Both ignore case. A group's key of `""` is written as a lone `'`.
 A table of groups has only the keys that were in use, so add a record there for each new one, or its
-total will be #N/A. The summary says so under each such table.
+total will be #N/A. The summary says so under each such table, unless it has no key.
 
 ## How sure it is
 **Proved,** from the sheets as they were read, up to the tables and the list just before they're
@@ -95,7 +120,8 @@ turned into text:
   reason's wording is only tested.
 - Two numbers agree exactly when the digits that they print as round to the same value at `--places`.
   They then differ by at most 1.1 in that last place. Digits past the fifteenth are dropped first as
-  noise, unless `--places` reaches them. Any other values have to be identical.
+  noise, unless `--places` reaches them. Any other values have to be identical, except that a
+  recalculated `""` agrees with an empty exported value.
 - Nothing is saved unless those very files have passed the audit below, at the precision that was
   asked for. The only way that the program writes is the library call that creates a whole folder.
 
@@ -110,31 +136,35 @@ turned into text:
   field empty, and only a blank exception checks the `(blank)` box.
 - Given the keys, a lookup finds the first record with an equal key, and a sum finds each such record
   once. What counts as the same key, and the totals, are only tested.
+- Given the records that come to a lookup and get no link, just those whose key isn't blank, `""` or an
+  error are noted as having no match. Following the branches, and counting them up, are only tested.
 
 **Checked on every run,** before anything is written:
 - Each column formula is recalculated from the final values and compared with the export, and each
   other cell has to have its exported value.
 - The audit then reads back the exact text of every file. Each row has to be one record, in order,
   with its exported values. Each formula's text, followed through its lookups, rollups and links, has
-  to be the formula that was recalculated. The `(fixed)` and `(blank)` fields have to hold the
-  exceptions and nothing else, each link's ids have to be those that its `matches` or `record` picks,
-  and fixed-cells.csv has to have each fixed cell once.
+  to be the formula that was recalculated, in every branch. The `(fixed)` and `(blank)` fields have to
+  hold the exceptions and nothing else, each link's ids have to be those that its `matches` or `record`
+  picks, and fixed-cells.csv has to have each fixed cell once.
 
 These checks use the converter's own translation, arithmetic and matching, so they can't see a
 mistake there that still gives the exported values.
 
 **Only tested:** reading the export, choosing its headings and passing each sheet on; parsing and
-translating formulas; the arithmetic; finding circles; keeping links inside their ranges; finding
-keys that a spreadsheet reads as patterns; the checks themselves; the summary; `inverse`; and the
-values written in the lookups and rollups that are added as extra fields. Saving is tested under
-simulated kills, power cuts and disk faults.
+translating formulas; the arithmetic, comparisons and conditions; finding circles; keeping links
+inside their ranges; finding keys that a spreadsheet reads as patterns; the checks themselves; the
+summary; `inverse`; and the values written in the lookups and rollups that are added as extra fields.
+Saving is tested under simulated kills, power cuts and disk faults.
 
 test/round_trip.py converts workbooks with random formulas and keys of every kind, and loads the
 files into a separate table tool, which chooses the links by their `matches`. It then edits both
-sides alike, and each cell has to get the same value from the same records. Workbooks with
+sides alike, and each cell has to get the same value from the same records. The summary's counts of
+records with no match have to be those of a spreadsheet that works a cell at a time. Workbooks with
 wildcards in their keys are compared only before any edit. That tool and its spreadsheet follow this
 page and NOTES.md: the rules weren't compared with a real spreadsheet, nor the files loaded into a real
 table tool.
 
 The workbook is held in memory, with a cell for each column of each record, even where it's empty. A
-million rows, with six million cells, took 17 seconds and 1.8 GB.
+million rows, with six million cells, took 11 seconds and 1.8 GB, and 300,000 rows with two guarded
+columns took 2 seconds and 0.4 GB.
