@@ -1,7 +1,9 @@
 # Notes
 
 ## Open questions about the spec
-None.
+- Two spellings of a formula can differ in a record, as `SUM` skips text that `+` refuses, and floats
+  round by their order. Where the written spelling would break rule 1, 5 or 7 for a cell that has
+  another, that cell stays an exception, so that its column keeps the formula. Is that what you want?
 
 ## Rules that must always hold
 1. A column becomes a formula only if recalculating it gives every value that I exported, at the
@@ -15,6 +17,10 @@ None.
 7. No fallback hides a missing record: the summary counts each record whose lookup finds no match,
    and no other.
 8. The written formula keeps every branch, even one that no record takes today.
+9. Formulas are spellings of one only if they differ just in the order or grouping of what's added or
+   multiplied, or in `SUM` of two or more terms for `+`. No others are, even where their values agree.
+10. Respelling a cell in these ways never costs its column the formula.
+11. The written formula is one that I wrote in that column, with its terms in my order.
 
 ## Other rules
 - The export is always a CSV of cells, and never an .xlsx file. The output is for no one table tool.
@@ -25,6 +31,10 @@ None.
 - Columns to the right of a sheet's last heading, value or formula get no field, even if the export
   lists their empty cells. A formula that needs a column with no field is fixed.
 - Records with nothing in them don't count when the prevailing formula is chosen.
+- A difference or a quotient is one term, so `B2+(C2-D2)` is `C2-D2+B2`, but not `B2+C2-D2`. `5%` is
+  the quotient `5/100`. A range in a `SUM` has a term for each column that has a field.
+- A cell whose spelling makes it an exception still counts toward the majority and the choice of
+  spelling, and the rules on ranges and patterns still apply to it.
 - A formula is recalculated from the recalculated values of the columns that it uses, in binary
   floats. Rounding takes halves away from zero, after dropping noise past the fifteenth digit if
   that's beyond the places being kept.
