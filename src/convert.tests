@@ -131,3 +131,17 @@ test "a ledger with one entry doesn't lose its running total" {
   expect verdicts("# S\nAmount | Balance | Share\n5 | =SUM($A$2:A2) -> 5 | =A2/SUM($A$2:$A$2) -> 1")
     == "stored stored stored"
 }
+
+test "a short range counts in any spelling" {
+  expect verdicts("""
+    # S
+    N | Found
+    1 | =VLOOKUP(A2+1,T!A:B,2,0) -> 5
+    1 | =VLOOKUP(1+A3,T!A3:B3,2,0) -> 5
+    # T
+    N | Price
+    2 | 5
+    2 | 5
+    """)
+    == "stored strays(1, 2)"
+}

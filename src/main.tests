@@ -438,3 +438,128 @@ test "misses are counted for each table, in the branches that are taken" with sc
     ]
   })
 }
+
+test "two spellings with half of the column each are written as the first" with scenarios {
+  grids = """
+    # Orders
+    Count | Price | Net
+    2     | 5     | =B2*A2 -> 10
+    3     | 4     | =A3*B3 -> 12
+    1     | 7     | =A4*B4 -> 7
+    6     | 2     | =B5*A5 -> 12
+    """
+  with_export(grids, () => {
+    expect summary_lines() == [
+      "Orders: 4 records, headings from row 1",
+      `  Net = {Price} * {Count}`,
+      "0 fixed cells are listed in fixed-cells.csv.",
+    ]
+  })
+}
+
+test "SUM and + are one formula, written in its commonest spelling" with scenarios {
+  grids = """
+    # Costs
+    Team | Jan | Feb | Mar | Quarter
+    a    | 1   | 2   | 3   | =B2+C2+D2 -> 6
+    b    | 4   | 5   | 6   | =D3+(B3+C3) -> 15
+    c    | 7   | 8   | 9   | =SUM(B4:D4) -> 24
+    d    | 2   | 2   | 5   | =SUM(B5,C5,D5) -> 9
+    e    | 10  | 20  | 30  | =SUM(C6:D6)+B6 -> 60
+    """
+  with_export(grids, () => {
+    expect summary_lines() == [
+      "Costs: 5 records, headings from row 1",
+      `  Quarter = SUM({Jan}, {Feb}, {Mar})`,
+      "0 fixed cells are listed in fixed-cells.csv.",
+    ]
+  })
+}
+
+test "a respelling deep in a formula isn't fixed, but a typed value is" with scenarios {
+  grids = """
+    # Pay
+    Hours | Extra | Rate | Due
+    8     | 2     | 20   | =ROUND(C2*(B2+A2),2) -> 200
+    7     | 0     | 10   | =ROUND((A3+B3)*C3,2) -> 70
+    5     | 1     | 30   | 180
+    6     | 3     | 10   | =ROUND((A5+B5)*C5,2) -> 90
+    4     | 4     | 15   | =ROUND(C6*SUM(A6:B6),2) -> 120
+    """
+  with_export(grids, () => {
+    expect summary_lines() == [
+      "Pay: 5 records, headings from row 1",
+      `  Due = IF(ISBLANK({Due (fixed)}), ROUND(({Hours} + {Extra}) * {Rate}, 2), {Due (fixed)})`,
+      "  Due: 1 fixed cell",
+      "1 fixed cell is listed in fixed-cells.csv.",
+    ]
+  })
+}
+
+test "misses are counted in every spelling" with scenarios {
+  grids = """
+    # Orders
+    Item | Count | Net
+    pen  | 3     | =IFERROR(B2*VLOOKUP(A2,Items!$A:$B,2,FALSE),0) -> 6
+    pne  | 1     | =IFERROR(XLOOKUP(A3,Items!$A:$A,Items!$B:$B)*B3,0) -> 0
+    ink  | 2     | =IFERROR(XLOOKUP(A4,Items!$A:$A,Items!$B:$B)*B4,0) -> 10
+    inc  | 4     | =IFERROR(B5*VLOOKUP(A5,Items!$A:$B,2,FALSE),0) -> 0
+    # Items
+    Item | Price
+    pen  | 2
+    ink  | 5
+    """
+  with_export(grids, () => {
+    expect summary_lines() == [
+      "Orders: 4 records, headings from row 1",
+      `  Net = IFERROR({Count} * {Price (from Items)}, 0)`,
+      `  Items links to Items where Item is {Item}`,
+      "  Price (from Items) looks up Price through Items",
+      "  Net: 2 records with no match in Items, first C3",
+      "Items: 2 records, headings from row 1",
+      "0 fixed cells are listed in fixed-cells.csv.",
+    ]
+  })
+}
+
+test "formulas that differ in other ways are fixed, though their values agree" with scenarios {
+  grids = """
+    # Stock
+    Had | In | Out | Left            | Part            | Twice       | Both
+    8   | 4  | 2   | =A2+B2-C2 -> 10 | =A2*B2/C2 -> 16 | =A2*2 -> 16 | =A2+B2 -> 12
+    6   | 2  | 4   | =B3+A3-C3 -> 4  | =B3*A3/C3 -> 3  | =2*A3 -> 12 | =B3+A3 -> 8
+    4   | 0  | 2   | =A4-C4+B4 -> 2  | =A4/C4*B4 -> 0  | =A4+A4 -> 8 | =A4+B4+B4 -> 4
+    """
+  with_export(grids, () => {
+    expect summary_lines() == [
+      "Stock: 3 records, headings from row 1",
+      `  Left = IF(ISBLANK({Left (fixed)}), {Had} + {In} - {Out}, {Left (fixed)})`,
+      `  Part = IF(ISBLANK({Part (fixed)}), {Had} * {In} / {Out}, {Part (fixed)})`,
+      `  Twice = IF(ISBLANK({Twice (fixed)}), {Had} * 2, {Twice (fixed)})`,
+      `  Both = IF(ISBLANK({Both (fixed)}), {Had} + {In}, {Both (fixed)})`,
+      "  Left: 1 fixed cell",
+      "  Part: 1 fixed cell",
+      "  Twice: 1 fixed cell",
+      "  Both: 1 fixed cell",
+      "4 fixed cells are listed in fixed-cells.csv.",
+    ]
+  })
+}
+
+test "spellings need more than half of the records between them" with scenarios {
+  grids = """
+    # Orders
+    Count | Price | Net
+    2     | 5     | =A2*B2 -> 10
+    3     | 4     | =B3*A3 -> 12
+    2     | 2     | =A4+B4 -> 4
+    6     | 2     | 12
+    """
+  with_export(grids, () => {
+    expect summary_lines() == [
+      "Orders: 4 records, headings from row 1",
+      "  Net: 3 fixed cells, as no supported formula is in more than half of the column",
+      "3 fixed cells are listed in fixed-cells.csv.",
+    ]
+  })
+}

@@ -3,12 +3,13 @@ import ./export { Cell }
 import ./formula { Formula }
 import ./patterns { WildcardSearches }
 import ./ranges { ShortRanges }
+import ./shapes { ShapeId, Shapes }
 import ./syntax { Unsupported }
 import ./tables { ColumnId, Table }
 import ./translate { Caveat, Translation, translate }
 
 pub type Role =
-  | follows  // The cell has the prevailing formula.
+  | follows  // The cell has the prevailing formula, in some spelling.
   | typed
   | blank
   | other_formula
@@ -23,7 +24,7 @@ pub data Survey {
   wildcard_searches: WildcardSearches,
 }
 
-type Reading = no_formula | translated(Translation) | unsupported(why: Text)
+type Reading = no_formula | translated(Translation, ShapeId) | unsupported(why: Text)
 
 // `voters` is how many of the table's records aren't wholly empty.
 pub fn survey(workbook: [Table], id: ColumnId, voters: Size) -> Survey {
@@ -37,20 +38,29 @@ pub fn survey(workbook: [Table], id: ColumnId, voters: Size) -> Survey {
   }
 
   column = workbook[id.table].columns[id.column]
-  readings =
-    List.filled_by(column.cells.size, at => read_cell(workbook, id.table, at, column.cells[at]))
+  var shapes = Shapes()
+  readings = List.filled_by(
+    column.cells.size,
+    at => read_cell(workbook, id.table, at, column.cells[at], edit shapes),
+  )
   prevailing = majority(readings, voters)
   roles = List.filled_by(readings.size, at => role(column.cells[at], readings[at], prevailing))
   Survey {
-    prevailing,
+    prevailing: prevailing.map(shape => commonest_spelling(readings, shape)),
     roles,
-    caveats: caveats_of(readings, prevailing),
-    short_ranges: short_ranges_of(readings, prevailing),
+    caveats: caveats_of(readings, roles),
+    short_ranges: short_ranges_of(readings, roles),
     wildcard_searches: wildcard_searches_of(readings, roles),
   }
 }
 
-fn read_cell(workbook: [Table], table: Size, record: Size, cell: Cell) -> Reading {
+fn read_cell(
+  workbook: [Table],
+  table: Size,
+  record: Size,
+  cell: Cell,
+  edit shapes: Shapes,
+) -> Reading {
   claim (result is :no_formula) == not cell.has_formula()
 
   if not cell.has_formula() { return :no_formula }
@@ -59,71 +69,83 @@ fn read_cell(workbook: [Table], table: Size, record: Size, cell: Cell) -> Readin
     return :unsupported(e.why)
   }
 
-  :translated(translation)
+  shape = shapes.id_of(translation.formula)
+  :translated(translation, shape)
 }
 
-// Returns the formula that more than half of the voters have.
-fn majority(readings: [Reading], voters: Size) -> Formula? {
-  claim if result is some(formula) { copies_of(formula, readings) * 2 > voters }
+// Returns the formula that more than half of the voters have, in one spelling or another.
+fn majority(readings: [Reading], voters: Size) -> ShapeId? {
+  claim if result is some(shape) { copies_of(shape, readings) * 2 > voters }
   claim if result is none {
-    every formula: Formula { copies_of(formula, readings) * 2 <= voters }
+    every shape: ShapeId { copies_of(shape, readings) * 2 <= voters }
   }
 
-  var counts = Map<Formula, Int>()
+  var counts = Map<ShapeId, Int>()
   for at, reading in readings {
-    invariant every formula: Formula {
-      (counts.get(formula) else 0) == copies_of(formula, readings[..at])
+    invariant every shape: ShapeId {
+      (counts.get(shape) else 0) == copies_of(shape, readings[..at])
     }
 
-    :translated(translation) = reading else continue
-    counts.increment(translation.formula)
+    :translated(_, shape) = reading else continue
+    counts.increment(shape)
   }
 
-  for formula, count in counts {
-    if count * 2 > voters { return formula }
+  for shape, count in counts {
+    if count * 2 > voters { return shape }
   }
 
   none
 }
 
-spec fn copies_of(formula: Formula, readings: [Reading]) -> Int {
-  readings.count(reading => reading is :translated(translation) and translation.formula == formula)
+spec fn copies_of(shape: ShapeId, readings: [Reading]) -> Int {
+  readings.count(reading => reading is :translated(_, own) and own == shape)
 }
 
-fn role(cell: Cell, reading: Reading, prevailing: Formula?) -> Role {
-  // Each copy of the prevailing formula is calculated, and no other formula is replaced by it.
-  claim (result is :follows)
-    == (reading is :translated(translation) and prevailing == translation.formula)
+// Returns the spelling in which a formula is written for its column.
+fn commonest_spelling(readings: [Reading], shape: ShapeId) -> Formula {
+  var counts = Map<Formula, Int>(), most = 0
+  for reading in readings {
+    :translated(translation, own) = reading else continue
+    if own != shape { continue }
+    edit count = counts.get_or_insert(translation.formula, 0)
+    count += 1
+    most = max(most, count)
+  }
+
+  for reading in readings {
+    :translated(translation, own) = reading else continue
+    if own == shape and counts.get(translation.formula) == most { return translation.formula }
+  }
+
+  panic("a prevailing formula has a copy")
+}
+
+fn role(cell: Cell, reading: Reading, prevailing: ShapeId?) -> Role {
+  // Each copy of the prevailing formula follows it, and no other formula is replaced by it.
+  claim (result is :follows) == (reading is :translated(_, shape) and prevailing == shape)
 
   match reading {
     :no_formula => if cell.value is :blank { :blank } else { :typed }
-    :translated(translation) => if translation.formula == prevailing {
-      :follows
-    } else {
-      :other_formula
-    }
+    :translated(_, shape) => if shape == prevailing { :follows } else { :other_formula }
     :unsupported(why) => :unsupported(why)
   }
 }
 
-fn caveats_of(readings: [Reading], prevailing: Formula?) -> List<Caveat> {
+fn caveats_of(readings: [Reading], roles: [Role]) -> List<Caveat> {
   var caveats = Set<Caveat>()
-  for reading in readings {
-    if reading is :translated(translation)
-        and not translation.caveats.is_empty()
-        and translation.formula == prevailing {
-      caveats.extend(translation.caveats)
-    }
+  for record, reading in readings {
+    :translated(translation, _) = reading else continue
+    if roles[record] is :follows { caveats.extend(translation.caveats) }
   }
 
   caveats.keys()
 }
 
-fn short_ranges_of(readings: [Reading], prevailing: Formula?) -> ShortRanges {
+fn short_ranges_of(readings: [Reading], roles: [Role]) -> ShortRanges {
   var short: ShortRanges = Map()
   for record, reading in readings {
-    :translated(translation) = reading else continue
-    if translation.short_ranges.is_empty() or translation.formula != prevailing { continue }
+    :translated(translation, _) = reading else continue
+    if roles[record] is not :follows { continue }
     for (search, span) in translation.short_ranges {
       short.get_or_insert(search, []).push((record, span))
     }
@@ -135,7 +157,7 @@ fn short_ranges_of(readings: [Reading], prevailing: Formula?) -> ShortRanges {
 fn wildcard_searches_of(readings: [Reading], roles: [Role]) -> WildcardSearches {
   var searches: WildcardSearches = Map()
   for record, reading in readings {
-    :translated(translation) = reading else continue
+    :translated(translation, _) = reading else continue
     if roles[record] is not :follows { continue }
     for search in translation.searches {
       // An XLOOKUP keeps its place in the order, since another copy may be a VLOOKUP.

@@ -43,3 +43,25 @@ test "rows with nothing in them don't vote" {
   sheets = export.read_sheets("sheet,cell,value,formula\nS,A1,1,\nS,B1,2,=A1*2\nS,A2,,\nS,A3,,\n")
   expect second_column([tables.tabulate(sheets[0], none)]).roles == [:follows, :blank, :blank]
 }
+
+test "spellings vote together, and the commonest is chosen, or the first on a tie" {
+  texts: List<Text> = ["=A@*2", "=2*A@", "=(2*$A@)", "=A@+A@"]
+  picks = [each(0..4), each(0..4), each(0..4), each(0..4)]
+  var grid = "# S\nN | Double"
+  for at, pick in picks {
+    grid.add("\n1 | {texts[pick].replace("@", "{at + 2}")} -> 2")
+  }
+
+  workbook = workbook_of(grid)
+
+  forward = picks.count(pick => pick == 0)
+  backward = picks.count(pick => pick is 1 | 2)
+  chosen = picks.find_where(pick => match pick {
+    0 => forward + backward > 2 and forward >= backward
+    1 | 2 => forward + backward > 2 and backward >= forward
+    else => forward + backward < 2
+  })
+
+  expect second_column(workbook).prevailing
+    == chosen.map(at => translate(workbook, 0, 2, texts[picks[at]].replace("@", "2")).formula)
+}
