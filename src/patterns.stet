@@ -10,9 +10,13 @@ import ./tables { Table }
 import ./value { Value }
 import ./wildcards { Pattern, TextIndex }
 
-// For each lookup or sum in a column's formula, the records whose copy of it has wildcards, as all
-// but XLOOKUP do, and the rows that each one searched. One that's in another's key comes first.
-pub type WildcardSearches = Map<Formula, List<(Size, Span)>>
+// For each spelling of each lookup or sum in a column's formula, the copies of it that have
+// wildcards, as all but XLOOKUP do.
+pub type WildcardSearches = Map<Formula, List<WildcardCopy>>
+
+// `span` has the rows that `record` searched. `position` is where this search comes among its
+// cell's, with one that's in another's key first.
+pub data WildcardCopy { record: Size, span: Span, position: Size }
 
 // `record` searches for `key`, which doesn't mean to a spreadsheet what it would to a link.
 pub data PatternKey { record: Size, key: Text }
@@ -24,9 +28,10 @@ pub fn find_pattern(
   table: Size,
   searches: WildcardSearches,
 ) -> PatternKey? {
-  searches
-    .filter_map((search, copies) => find_in_copies(workbook, values, table, search, copies))
-    .min_by(found => found.record)
+  faults =
+    searches.filter_map((search, copies) => find_in_copies(workbook, values, table, search, copies))
+  (first, key) = try faults.min_by(((found, _)) => (found.record, found.position))
+  PatternKey { record: first.record, key }
 }
 
 // A ~ escapes a wildcard, and a sum takes a leading <, > or = for a comparison.
@@ -39,8 +44,8 @@ fn find_in_copies(
   values: Values,
   table: Size,
   search: Formula,
-  copies: [(Size, Span)],
-) -> PatternKey? {
+  copies: [WildcardCopy],
+) -> (WildcardCopy, Text)? {
   keys: List<Key> = match search {
     :lookup(:first_match(key), _) => [key]
     :rollup(rollup) => rollup.keys
@@ -49,8 +54,8 @@ fn find_in_copies(
 
   wanted = keys.map(key => values.evaluate(table, key.wanted))
   doubtful = copies.filter(
-    ((record, _)) => wanted.any(
-      column => column[record] is :text(key)
+    each => wanted.any(
+      column => column[each.record] is :text(key)
         and (wildcards.has_any(key) or is_never_linked(key, search))
     )
   )
@@ -66,11 +71,11 @@ fn find_in_copies(
   }
 
   var checked = Set<(List<Value>, Span)>()
-  for (record, span) in doubtful {
-    own = wanted.map(column => column[record])
-    if checked.add((copy own, span))
-        and checker.key_at_fault(own, span, linked[record]) is some(key) {
-      return PatternKey { record, key }
+  for each in doubtful {
+    own = wanted.map(column => column[each.record])
+    if checked.add((copy own, each.span))
+        and checker.key_at_fault(own, each.span, linked[each.record]) is some(key) {
+      return (each, key)
     }
   }
 

@@ -89,6 +89,14 @@ test "the first cell at fault is named, whichever of its lookups that is" {
   expect why_orders_are_fixed([("Nut", both), ("M6*20", both)]) == reason("C2", "N~t")
 }
 
+test "a cell's first key at fault is the first in its own spelling" {
+  (own, escaped) = ("VLOOKUP(A@,Items!A:B,2,0)", `VLOOKUP(IF(A@="Nut",A@,"N~t"),Items!A:B,2,0)`)
+  usual = "={own}*{escaped}"
+  expect why_orders_are_fixed([("Nut", usual), ("M6*20", usual)]) == reason("C3", "M6*20")
+  expect why_orders_are_fixed([("Nut", usual), ("M6*20", "={escaped}*{own}")])
+    == reason("C3", "N~t")
+}
+
 test "cells with the same key are each judged by their own range" {
   below = "=VLOOKUP(A@,Items!$A$3:$B$6,2,FALSE)"
   expect why_orders_are_fixed([("M6*20", below)]) is none

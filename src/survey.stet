@@ -1,7 +1,7 @@
 // Finds a column's prevailing formula, and how each cell stands to it.
 import ./export { Cell }
 import ./formula { Formula }
-import ./patterns { WildcardSearches }
+import ./patterns { WildcardCopy, WildcardSearches }
 import ./ranges { ShortRanges }
 import ./shapes { ShapeId, Shapes }
 import ./syntax { Unsupported }
@@ -159,10 +159,11 @@ fn wildcard_searches_of(readings: [Reading], roles: [Role]) -> WildcardSearches 
   for record, reading in readings {
     :translated(translation, _) = reading else continue
     if roles[record] is not :follows { continue }
-    for search in translation.searches {
-      // An XLOOKUP keeps its place in the order, since another copy may be a VLOOKUP.
+    for at, search in translation.searches {
       edit copies = searches.get_or_insert(search.formula, [])
-      if search.has_wildcards { copies.push((record, search.span)) }
+      if not search.has_wildcards { continue }
+      earlier = translation.searches[..at].find_where(other => other.formula == search.formula)
+      copies.push(WildcardCopy { record, span: search.span, position: earlier else at })
     }
   }
 
