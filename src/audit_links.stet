@@ -24,11 +24,11 @@ fn has_right_ids(
 
   ids = schema.loaded.tables[target].fields[0].cells
   if link.many {
-    found = values.summed_records(table, target, schema.keys(table, link))
+    found = values.summed_records(values.records_of(table), target, schema.keys(table, link))
     return every record, key in found.wanted { links_to_all(cells[record], found, key, ids) }
   }
 
-  linked = values.linked_records(table, schema.to_one(table, link))
+  linked = values.linked_records(values.records_of(table), schema.to_one(table, link))
   every record, other in linked {
     cells[record] == if other is some(at) { ids[at] } else { "" }
   }
@@ -55,7 +55,11 @@ fn has_right_groups(
   if groups.fields.count(field => field.definition.value is :link(_)) > 1 { return false }
 
   target = schema.table_named(outward.table)
-  found = values.summed_records(table, target, schema.keys_through_groups(table, inward, outward))
+  found = values.summed_records(
+    values.records_of(table),
+    target,
+    schema.keys_through_groups(table, inward, outward),
+  )
   group_ids = groups.fields[0].cells
   var id_by_key = Map<SumKey, Text>()
   for group, key in keys_of_groups(schema, inward) {

@@ -135,7 +135,7 @@ fn Conversion.try_formula(
   edit decision = @decisions[id.table][id.column]
 
   // This comes first, since it would be the cause of a value that differs or a link that strays.
-  if patterns.find_pattern(workbook, @values, id.table, decision.wildcard_searches) is some(found) {
+  if patterns.find_pattern(workbook, @values, decision.wildcard_searches) is some(found) {
     decision.verdict = :has_pattern(found)
     return
   }
@@ -147,7 +147,7 @@ fn Conversion.try_formula(
   }
 
   // The wrong record may have the right value today, but it won't after an edit.
-  if ranges.find_stray(workbook, @values, id.table, decision.short_ranges) is some(stray) {
+  if ranges.find_stray(workbook, @values, decision.short_ranges) is some(stray) {
     decision.verdict = :strays(stray)
     return
   }

@@ -208,6 +208,8 @@ fn Builder.add_field(edit self, table: Size, take field: Field) -> Text {
 
 fn Builder.name_of(self, id: ColumnId) -> Text { field_for(@tables, id).name }
 
+fn Builder.records_of(self, table: Size) -> List<Size> { @conversion.values.records_of(table) }
+
 fn Builder.lookup(edit self, table: Size, link: Link, column: ColumnId) -> Definition {
   :lookup(LookupField { link: @link_field(table, link, column.table), field: @name_of(column) })
 }
@@ -222,7 +224,7 @@ fn Builder.link_field(edit self, table: Size, link: Link, target: Size) -> Text 
     :record(record) => field.record = @workbook[target].rows[record]
   }
 
-  cells = @conversion.values.linked_records(table, link).map(linked => {
+  cells = @conversion.values.linked_records(@records_of(table), link).map(linked => {
     if linked is some(record) { "{@workbook[target].rows[record]}" } else { "" }
   })
 
@@ -253,7 +255,7 @@ fn Builder.helper_field(
 ) -> Text {
   // "" is written as it is in the sheet's own columns, where it has no part in what the field
   // holds.
-  values = @conversion.values.evaluate(table, part)
+  values = @conversion.values.evaluate(@records_of(table), part)
     .map(each => if each is :text("") { Value.blank } else { each })
   @add_helper(table, part, calculated_field(wanted_name, definition, values))
 }

@@ -20,7 +20,7 @@ fn Builder.rollup(edit self, table: Size, rollup: Rollup) -> Definition {
   groups = link.groups else return @rollup_over(link.name, rollup)
 
   part = Formula.rollup(rollup)
-  totals = @conversion.values.evaluate(table, part)
+  totals = @conversion.values.evaluate(@records_of(table), part)
   field = calculated_field(
     @rollup_name(rollup),
     @rollup_over(groups.link, rollup),
@@ -44,7 +44,7 @@ fn Builder.sum_link(edit self, table: Size, rollup: Rollup) -> SumLink {
   id = SumLinkId { table, target: rollup.column.table, keys: rollup.keys }
   if @sum_links.get(id) is some(link) { return link }
 
-  found = @conversion.values.summed_records(table, id.target, id.keys)
+  found = @conversion.values.summed_records(@records_of(table), id.target, id.keys)
   matches = rollup.keys.map(key => @describe_key(table, key))
   link = if shares_records(found) {
     @link_through_groups(id, found, matches)
@@ -145,7 +145,7 @@ fn Builder.pair_links(edit self) {
 
     // Lookups and sums match by slightly different rules, so the records have to be compared.
     var members = List.filled(@tables[id.table].record_count, List<Text>())
-    for record, linked in @conversion.values.linked_records(id.target, back) {
+    for record, linked in @conversion.values.linked_records(@records_of(id.target), back) {
       if linked is some(owner) { members[owner].push("{@workbook[id.target].rows[record]}") }
     }
 

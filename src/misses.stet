@@ -39,13 +39,13 @@ fn Finder.follow(edit self, formula: Formula, records: [Size]) {
     :sum(terms) | :junction(_, terms) => for term in terms { @follow(term, records) }
     :choice(condition, if_true, if_false) => {
       @follow(condition, records)
-      truths = @values.evaluate(@table, condition).map(logic.as_condition)
+      truths = @values.evaluate(@values.records_of(@table), condition).map(logic.as_condition)
       @follow(if_true, records.filter(record => truths[record] is :boolean(true)))
       @follow(if_false, records.filter(record => truths[record] is :boolean(false)))
     }
     :guarded(guard, tried, fallback) => {
       @follow(tried, records)
-      results = @values.evaluate(@table, tried)
+      results = @values.evaluate(@values.records_of(@table), tried)
       @follow(fallback, records.filter(record => guard.catches(results[record])))
     }
     :lookup(:first_match(key), _) => _ = @look_up(key, records)
@@ -61,7 +61,7 @@ fn Finder.follow(edit self, formula: Formula, records: [Size]) {
 // Notes the records that miss. Returns all whose link is empty, even for want of a key.
 fn Finder.look_up(edit self, key: Key, records: [Size]) -> List<Size> {
   @follow(key.wanted, records)
-  wanted = @values.evaluate(@table, key.wanted)
+  wanted = @values.evaluate(@values.records_of(@table), key.wanted)
   linked = matching.first_matches(wanted, @values.of(key.column))
   unlinked = records.filter(record => linked[record] is none)
   note_misses(edit @missed[key.column.table], unlinked, wanted)

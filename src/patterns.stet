@@ -22,14 +22,8 @@ pub data WildcardCopy { record: Size, span: Span, position: Size }
 pub data PatternKey { record: Size, key: Text }
 
 // Returns the first one in the column.
-pub fn find_pattern(
-  workbook: [Table],
-  values: Values,
-  table: Size,
-  searches: WildcardSearches,
-) -> PatternKey? {
-  faults =
-    searches.filter_map((search, copies) => find_in_copies(workbook, values, table, search, copies))
+pub fn find_pattern(workbook: [Table], values: Values, searches: WildcardSearches) -> PatternKey? {
+  faults = searches.filter_map((search, copies) => find_in_copies(workbook, values, search, copies))
   (first, key) = try faults.min_by(((found, _)) => (found.record, found.position))
   PatternKey { record: first.record, key }
 }
@@ -42,7 +36,6 @@ fn is_never_linked(key: Str, search: Formula) -> Bool {
 fn find_in_copies(
   workbook: [Table],
   values: Values,
-  table: Size,
   search: Formula,
   copies: [WildcardCopy],
 ) -> (WildcardCopy, Text)? {
@@ -52,16 +45,19 @@ fn find_in_copies(
     else => panic("only lookups and sums have keys")
   }
 
-  wanted = keys.map(key => values.evaluate(table, key.wanted))
-  doubtful = copies.filter(
-    each => wanted.any(
-      column => column[each.record] is :text(key)
-        and (wildcards.has_any(key) or is_never_linked(key, search))
+  records = copies.map(each => each.record)
+  wanted = keys.map(key => values.evaluate(records, key.wanted))
+  doubtful = List
+    .filled_by(copies.size, at => at)
+    .filter(
+      at => wanted.any(
+        column => column[at] is :text(key)
+          and (wildcards.has_any(key) or is_never_linked(key, search))
+      )
     )
-  )
   if doubtful.is_empty() { return none }
 
-  (target, linked) = values.outermost_matches(table, search)
+  (target, linked) = values.outermost_matches(records, search)
   var checker = Checker {
     values,
     search,
@@ -71,10 +67,11 @@ fn find_in_copies(
   }
 
   var checked = Set<(List<Value>, Span)>()
-  for each in doubtful {
-    own = wanted.map(column => column[each.record])
+  for at in doubtful {
+    each = copies[at]
+    own = wanted.map(column => column[at])
     if checked.add((copy own, each.span))
-        and checker.key_at_fault(own, each.span, linked[each.record]) is some(key) {
+        and checker.key_at_fault(own, each.span, linked[at]) is some(key) {
       return (each, key)
     }
   }

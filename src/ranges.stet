@@ -26,11 +26,11 @@ pub type ShortRanges = Map<Formula, List<(Size, Span)>>
 // `record` would be linked to `row` of `sheet`, which its cell's range leaves out.
 pub data Stray { record: Size, sheet: Text, row: Row }
 
-pub fn find_stray(workbook: [Table], values: Values, table: Size, short: ShortRanges) -> Stray? {
+pub fn find_stray(workbook: [Table], values: Values, short: ShortRanges) -> Stray? {
   for search, spans in short {
-    (target, matched) = values.outermost_matches(table, search)
-    for (record, span) in spans {
-      ends = matched[record] else continue
+    (target, matched) = values.outermost_matches(spans.map(((record, _)) => record), search)
+    for at, (record, span) in spans {
+      ends = matched[at] else continue
       for end in ends {
         row = workbook[target].rows[end]
         if not span.has(row) { return Stray { record, sheet: workbook[target].name, row } }

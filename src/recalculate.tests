@@ -150,3 +150,12 @@ test "a conditional sum adds the numbers in the records that match" {
   expect copied_down(grids, `=SUMIFS(Costs!C:C,Costs!A:A,A2,Costs!B:B,"<2")`) == "1 0 0 16 0"
   expect copied_down(grids, `=SUMIF(Costs!C:C,">4")`) == "24 24 24 24 24"
 }
+
+test "some of the records get the values that they would among all" {
+  workbook = workbook_of(operands)
+  written = each("=A2+B2", "=XLOOKUP(A2,A:A,B:B,B2)", "=IF(B2,SUMIF(A:A,A2,B:B),$B$2)")
+  formula = translate(workbook, 0, 2, written).formula
+  values = exported_values(workbook)
+  all = values.evaluate(values.records_of(0), formula)
+  expect values.evaluate([1, 3, 4], formula) == [all[1], all[3], all[4]]
+}
