@@ -4,6 +4,7 @@ import ./formula { Formula }
 import ./patterns { PatternKey, WildcardSearches }
 import ./ranges { ShortRanges, Stray }
 import ./recalculate { Values }
+import ./respellings { Respellings }
 import ./survey { Role }
 import ./tables { ColumnId, Table }
 import ./translate { Caveat }
@@ -24,6 +25,7 @@ pub data Mismatch { record: Size, recalculated: Value }
 pub data Decision {
   verdict: Verdict,
   roles: List<Role>,
+  respellings: Respellings,
   caveats: List<Caveat>,
   short_ranges: ShortRanges,
   wildcard_searches: WildcardSearches,
@@ -76,6 +78,7 @@ fn propose(workbook: [Table]) -> Conversion {
           :no_prevailing_formula
         },
         roles: found.roles,
+        respellings: found.respellings,
         caveats: found.caveats,
         short_ranges: found.short_ranges,
         wildcard_searches: found.wildcard_searches,
@@ -141,6 +144,14 @@ fn Conversion.try_formula(
   }
 
   cells = workbook[id.table].columns[id.column].cells
+
+  // These cells stay exceptions, so that their spelling doesn't cost the column its formula.
+  for record in respellings.with_own_value(
+    @values, decision.respellings, cells, recalculated, places,
+  ) {
+    decision.roles[record] = :other_formula
+  }
+
   settled = settle(cells, decision.roles, recalculated, places) catch mismatch {
     decision.verdict = :differs(mismatch)
     return

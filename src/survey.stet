@@ -3,6 +3,7 @@ import ./export { Cell }
 import ./formula { Formula }
 import ./patterns { WildcardCopy, WildcardSearches }
 import ./ranges { ShortRanges }
+import ./respellings { Respellings }
 import ./shapes { ShapeId, Shapes }
 import ./syntax { Unsupported }
 import ./tables { ColumnId, Table }
@@ -19,6 +20,7 @@ pub type Role =
 pub data Survey {
   prevailing: Formula?,
   roles: List<Role>,
+  respellings: Respellings,
   caveats: List<Caveat>,
   short_ranges: ShortRanges,
   wildcard_searches: WildcardSearches,
@@ -45,9 +47,11 @@ pub fn survey(workbook: [Table], id: ColumnId, voters: Size) -> Survey {
   )
   prevailing = majority(readings, voters)
   roles = List.filled_by(readings.size, at => role(column.cells[at], readings[at], prevailing))
+  written = prevailing.map(shape => commonest_spelling(readings, shape))
   Survey {
-    prevailing: prevailing.map(shape => commonest_spelling(readings, shape)),
+    prevailing: written,
     roles,
+    respellings: respellings_of(readings, roles, written),
     caveats: caveats_of(readings, roles),
     short_ranges: short_ranges_of(readings, roles),
     wildcard_searches: wildcard_searches_of(readings, roles),
@@ -129,6 +133,18 @@ fn role(cell: Cell, reading: Reading, prevailing: ShapeId?) -> Role {
     :translated(_, shape) => if shape == prevailing { :follows } else { :other_formula }
     :unsupported(why) => :unsupported(why)
   }
+}
+
+fn respellings_of(readings: [Reading], roles: [Role], written: Formula?) -> Respellings {
+  var others: Respellings = Map()
+  for record, reading in readings {
+    :translated(translation, _) = reading else continue
+    if roles[record] is :follows and translation.formula != written {
+      others.get_or_insert(translation.formula, []).push(record)
+    }
+  }
+
+  others
 }
 
 fn caveats_of(readings: [Reading], roles: [Role]) -> List<Caveat> {

@@ -1,0 +1,66 @@
+import ./convert
+import ./fixed_cells
+import ./fixtures { workbook_of }
+
+// Returns each fixed cell's address and reason.
+fn fixed_in(grids: Str) -> List<Text> {
+  workbook = workbook_of(grids)
+  fixed_cells.list(workbook, convert.convert(workbook, 2))
+    .map(each => "{each.address}: {each.reason}")
+}
+
+const sizes = """
+  # Sizes
+  Size | Price
+  6    | 0
+  4    | 0
+  0.6  | 0
+  """
+
+// Rows 2 and 3 have 1, 2 and 3 beside the `usual` cell, and row 4 has `inputs` beside the `other`.
+fn fixed_beside(usual: Str, inputs: Str, other: Str) -> List<Text> {
+  fixed_in("""
+    # S
+    A | B | C | D
+    1 | 2 | 3 | {usual.replace("@", "2")}
+    1 | 2 | 3 | {usual.replace("@", "3")}
+    {inputs}  | {other.replace("@", "4")}
+    {sizes}
+    """)
+}
+
+const only_the_other: List<Text> = ["D4: the formula differs from the column's"]
+
+test "a cell whose spelling gives another value is an exception, and the column keeps its formula" {
+  (plus, sum) = ("=A@+B@+C@", "=SUM(A@:C@)")
+  (odd, added) = each(("n/a", "#VALUE!"), ("TRUE", "5"), ("007", "11"))
+  expect fixed_beside("{plus} -> 6", "1 | {odd} | 3", "{sum} -> 4") == only_the_other
+  expect fixed_beside("{sum} -> 6", "1 | {odd} | 3", "{plus} -> {added}") == only_the_other
+}
+
+test "the order of terms can choose an error, or lose a small number" {
+  expect fixed_beside("=A@*B@ -> 2", "#N/A | #REF! | 3", "=B@*A@ -> #REF!") == only_the_other
+  expect fixed_beside("=A@+B@+C@ -> 6", "1e20 | 1 | -1e20", "=A@+C@+B@ -> 1") == only_the_other
+}
+
+test "a difference that doesn't show makes no exception" {
+  expect fixed_beside("=A@+B@+C@ -> 6", "0.1 | 0.2 | 0.3", "=C@+B@+A@ -> 0.6") == []
+  expect fixed_beside(`=IF(B@="x",0,A@+B@) -> 3`, "1 | x | 3", `=IF(B@="x",0,SUM(A@:B@)) -> 0`)
+    == []
+}
+
+test "a stale value fixes the column in any spelling" {
+  reason = `recalculating D4 gives "3", but the export has "9"`
+  expect fixed_beside("=A@+B@ -> 3", "1 | 2 | 3", "={each("A@+B@", "B@+A@", "SUM(A@:B@)")} -> 9")
+    == ["D2: {reason}", "D3: {reason}", "D4: {reason}"]
+}
+
+test "a cell that its spelling makes an exception still votes" {
+  expect fixed_in("""
+    # S
+    A | B | C | D
+    1 | 2 | 3 | =A2+B2 -> 3
+    1 | x | 3 | =SUM(A3:B3) -> 1
+    """)
+    == ["D3: the formula differs from the column's"]
+}
