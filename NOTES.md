@@ -35,6 +35,8 @@
   the quotient `5/100`. A range in a `SUM` has a term for each column that has a field.
 - A cell whose spelling makes it an exception still counts toward the majority and the choice of
   spelling, and the rules on ranges and patterns still apply to it.
+- A cell is such an exception if, in any branch, its spelling changes the records that a lookup or a sum
+  matches, whether a lookup has a key to miss with, or a condition that leads to a lookup or a sum.
 - A formula is recalculated from the recalculated values of the columns that it uses, in binary
   floats. Rounding takes halves away from zero, after dropping noise past the fifteenth digit if
   that's beyond the places being kept.

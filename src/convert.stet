@@ -114,12 +114,7 @@ fn try_with_inputs(
         path.push(input)
         continue
       } else {
-        conversion.try_formula(
-          workbook,
-          id,
-          conversion.values.recalculate(id.table, formula),
-          places,
-        )
+        conversion.try_formula(workbook, id, formula, places)
       }
     }
 
@@ -132,7 +127,7 @@ fn Conversion.try_formula(
   edit self,
   workbook: [Table],
   id: ColumnId,
-  recalculated: [Value],
+  formula: Formula,
   places: Places,
 ) {
   edit decision = @decisions[id.table][id.column]
@@ -144,13 +139,13 @@ fn Conversion.try_formula(
   }
 
   cells = workbook[id.table].columns[id.column].cells
+  recalculated = @values.recalculate(id.table, formula)
 
   // These cells stay exceptions, so that their spelling doesn't cost the column its formula.
-  for record in respellings.with_own_value(
+  exceptions = respellings.with_own_value(
     @values, decision.respellings, cells, recalculated, places,
-  ) {
-    decision.roles[record] = :other_formula
-  }
+  ) + respellings.with_own_links(@values, decision.respellings, formula)
+  for record in exceptions { decision.roles[record] = :other_formula }
 
   settled = settle(cells, decision.roles, recalculated, places) catch mismatch {
     decision.verdict = :differs(mismatch)

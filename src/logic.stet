@@ -19,9 +19,9 @@ pub table Junction | function: Str {
 }
 
 // The functions that fall back on their second argument.
-pub table Guard | function: Str {
-  if_error      | "IFERROR"
-  if_na         | "IFNA"
+pub table Guard | function: Str | test: Test {
+  if_error      | "IFERROR"     | :is_error
+  if_na         | "IFNA"        | :is_na
 }
 
 pub fn Guard.catches(self, tried: Value) -> Bool {

@@ -75,8 +75,10 @@ fn note_misses(edit missed: Set<Size>, unlinked: [Size], wanted: [Value]) {
       == ((old missed).has(record) or (unlinked.has(record) and names_something(wanted[record])))
   }
 
-  missed.extend(unlinked.filter(record => wanted[record] is not :blank | :text("") | :error(_)))
+  missed.extend(unlinked.filter(record => can_miss(wanted[record])))
 }
+
+pub fn can_miss(key: Value) -> Bool { key is not :blank | :text("") | :error(_) }
 
 spec fn names_something(key: Value) -> Bool {
   key is :number(_) | :boolean(_) or (key is :text(text) and text.size > 0)

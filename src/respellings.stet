@@ -3,7 +3,10 @@
 import ./arithmetic
 import ./export { Cell }
 import ./formula { Formula }
+import ./logic
+import ./misses
 import ./recalculate { Values }
+import ./shapes { Fork, Shapes }
 import ./value { Places, Value, agrees }
 
 // Each spelling of a column's formula but the written one, and the records that have it.
@@ -30,4 +33,51 @@ pub fn with_own_value(
   }
 
   found
+}
+
+// Returns the records whose own spelling would find or miss other records than the written one.
+// The values needn't show it, as when a fallback gives 0 either way.
+pub fn with_own_links(values: Values, respellings: Respellings, written: Formula) -> List<Size> {
+  var shapes = Shapes(), respelled = Map<(Size, Fork), List<Size>>()
+  written_forks = shapes.forks_of(written)
+  for spelling, records in respellings {
+    for at, fork in shapes.forks_of(spelling) {
+      if fork != written_forks[at] { respelled.get_or_insert((at, copy fork), []).extend(records) }
+    }
+  }
+
+  var found = List<Size>()
+  for (position, fork), records in respelled {
+    own = outcomes(values, records, fork)
+    others = outcomes(values, records, written_forks[position])
+    for at, record in records {
+      if own[at] != others[at] { found.push(record) }
+    }
+  }
+
+  found
+}
+
+// The first and the last record that a search uses tell its matches from those of any other key.
+type Outcome = matches([Size; 2]) | misses | takes(Bool) | nothing
+
+fn outcomes(values: Values, records: [Size], fork: Fork) -> List<Outcome> {
+  match fork {
+    :condition(condition) => values.evaluate(records, condition).map(held => {
+      if logic.as_condition(held) is :boolean(branch) { Outcome.takes(branch) } else { :nothing }
+    })
+    :search(search) => {
+      (_, matched) = values.outermost_matches(records, search)
+      can_miss = if search is :lookup(:first_match(key), _) {
+        values.evaluate(records, key.wanted).map(misses.can_miss)
+      } else {
+        List.filled(records.size, false)
+      }
+
+      List.filled_by(records.size, at => match matched[at] {
+        some(ends) => Outcome.matches(ends)
+        none => if can_miss[at] { :misses } else { :nothing }
+      })
+    }
+  }
 }

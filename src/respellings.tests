@@ -64,3 +64,45 @@ test "a cell that its spelling makes an exception still votes" {
     """)
     == ["D3: the formula differs from the column's"]
 }
+
+// Every price is 0, so no value shows which record was used.
+test "a cell whose key leads elsewhere in its own spelling is an exception" {
+  around = each(
+    "=IFERROR(VLOOKUP(KEY,Sizes!A:B,2,0),0) -> 0",
+    "=XLOOKUP(KEY,Sizes!A:A,Sizes!B:B,0) -> 0",
+    "=SUMIF(Sizes!A:A,KEY,Sizes!B:B) -> 0",
+    "=IF(TRUE,0,VLOOKUP(KEY,Sizes!A:B,2,0)) -> 0",
+  )
+  (usual, other) = (around.replace("KEY", "A@+B@+C@"), around.replace("KEY", "SUM(C@,B@,A@)"))
+  expect fixed_beside(usual, each("1 | x | 3", "0.1 | 0.2 | 0.3"), other) == only_the_other
+  expect fixed_beside(usual, each("1 | | 3", "0.1 | 0.1 | 1"), other) == []
+}
+
+test "the written spelling neither hides a miss nor makes one up" {
+  around = each(
+    "=IFERROR(VLOOKUP(KEY,Sizes!A:B,2,0),0) -> 0",
+    "=IFERROR(IF(KEY,VLOOKUP(C@,Sizes!A:B,2,0),0),0) -> 0",
+    "=IFNA(IFERROR(0*(KEY),VLOOKUP(C@,Sizes!A:B,2,0)),0) -> 0",
+  )
+  (plus, sum) = (around.replace("KEY", "A@+B@"), around.replace("KEY", "SUM(A@:B@)"))
+  expect fixed_beside(plus, "1 | x | 3", sum) == only_the_other
+  expect fixed_beside(sum, "1 | x | 3", plus) == only_the_other
+  expect fixed_beside(plus, "1 | 8 | 3", sum) == []
+}
+
+test "each search is compared with its counterpart, wherever that has moved" {
+  expect fixed_beside(
+    "=VLOOKUP(A@+C@,Sizes!A:B,2,0)+VLOOKUP(B@*C@,Sizes!A:B,2,0) -> 0",
+    "1 | 2 | 3",
+    "=SUM(VLOOKUP(C@*B@,Sizes!A:B,2,0),VLOOKUP(C@+A@,Sizes!A:B,2,0)) -> 0",
+  ) == []
+}
+
+test "a condition that leads to no search matters only for the value" {
+  around = each("=IFERROR(0*(KEY),0) -> 0", "=IF(ISERROR(KEY),0,0) -> 0")
+  expect fixed_beside(
+    around.replace("KEY", "A@+B@"),
+    "1 | x | 3",
+    around.replace("KEY", "SUM(A@:B@)"),
+  ) == []
+}

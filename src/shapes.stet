@@ -21,34 +21,65 @@ type Shape =
   | test(Test, ShapeId)
   | junction(Junction, List<ShapeId>)
   | lookup(KeyShape, ColumnId)
-  | lookup_or(KeyShape, ColumnId, ShapeId)
+  | lookup_or(ShapeId, ShapeId)
   | rollup(ColumnId, List<KeyShape>, List<Filter>)
 
 data KeyShape { wanted: ShapeId, column: ColumnId }
 
-pub type Shapes { ids: Map<Shape, ShapeId> }
+// A part of a formula, as it's spelled, that decides which records a cell finds or misses. A
+// condition counts only if there's a search in what it chooses between.
+pub type Fork = search(Formula) | condition(Formula)
+
+// `forks` has those that have been met so far in the formula that's being visited.
+pub type Shapes { ids: Map<Shape, ShapeId>, forks: List<Fork> = [] }
 
 pub fn Shapes.new() -> Shapes { Shapes { ids: Map() } }
 
 pub fn Shapes.id_of(edit self, formula: Formula) -> ShapeId {
+  @forks.clear()
+  @visit(formula)
+}
+
+// Spellings of one formula list their forks in the same order, so that they can be paired.
+pub fn Shapes.forks_of(edit self, formula: Formula) -> List<Fork> {
+  _ = @id_of(formula)
+  @forks
+}
+
+fn Shapes.visit(edit self, formula: Formula) -> ShapeId {
   shape: Shape = match formula {
     :constant(_) | :field(_) | :lookup(:record(_), _) => :leaf(formula)
-    :negate(operand) => :negate(@id_of(operand))
+    :negate(operand) => :negate(@visit(operand))
     :binary(operator, _, _) if operator is :add | :multiply => @chain(operator, formula)
-    :binary(operator, left, right) => :binary(operator, @id_of(left), @id_of(right))
-    :round(number, places) => :round(@id_of(number), @id_of(places))
+    :binary(operator, left, right) => :binary(operator, @visit(left), @visit(right))
+    :round(number, places) => :round(@visit(number), @visit(places))
     :sum(terms) if stands_for_plus(terms) => @chain(:add, formula)
-    :sum(terms) => :short_sum(terms.map(term => @id_of(term)))
-    :compare(comparison, left, right) => :compare(comparison, @id_of(left), @id_of(right))
-    :choice(condition, if_true, if_false) =>
-      :choice(@id_of(condition), @id_of(if_true), @id_of(if_false))
-    :guarded(guard, tried, fallback) => :guarded(guard, @id_of(tried), @id_of(fallback))
-    :test(test, operand) => :test(test, @id_of(operand))
-    :junction(junction, terms) => :junction(junction, terms.map(term => @id_of(term)))
-    :lookup(:first_match(key), column) => :lookup(@key_shape(key), column)
-    :lookup_or(key, column, fallback) => :lookup_or(@key_shape(key), column, @id_of(fallback))
-    :rollup(rollup) =>
+    :sum(terms) => :short_sum(terms.map(term => @visit(term)))
+    :compare(comparison, left, right) => :compare(comparison, @visit(left), @visit(right))
+    :choice(condition, if_true, if_false) => {
+      known = @forks.size
+      (first, second) = (@visit(if_true), @visit(if_false))
+      if @forks.size > known { @forks.push(:condition(condition)) }
+      :choice(@visit(condition), first, second)
+    }
+    :guarded(guard, tried, fallback) => {
+      known = @forks.size
+      second = @visit(fallback)
+      if @forks.size > known { @forks.push(:condition(:test(guard.test, tried))) }
+      :guarded(guard, @visit(tried), second)
+    }
+    :test(test, operand) => :test(test, @visit(operand))
+    :junction(junction, terms) => :junction(junction, terms.map(term => @visit(term)))
+    :lookup(:first_match(key), column) => {
+      @forks.push(:search(formula))
+      :lookup(@key_shape(key), column)
+    }
+    :lookup_or(key, column, fallback) =>
+      :lookup_or(@visit(:lookup(:first_match(copy key), column)), @visit(fallback))
+    :rollup(rollup) => {
+      @forks.push(:search(formula))
       :rollup(rollup.column, rollup.keys.map(key => @key_shape(key)), rollup.filters)
+    }
   }
 
   next = @ids.size
@@ -58,18 +89,22 @@ pub fn Shapes.id_of(edit self, formula: Formula) -> ShapeId {
 fn stands_for_plus(summed: [Formula]) -> Bool { summed.size >= 2 }
 
 fn Shapes.key_shape(edit self, key: Key) -> KeyShape {
-  KeyShape { wanted: @id_of(key.wanted), column: key.column }
+  KeyShape { wanted: @visit(key.wanted), column: key.column }
 }
 
+data Term { id: ShapeId, forks: List<Fork> }
+
 fn Shapes.chain(edit self, operator: Operator, formula: Formula) -> Shape {
-  var terms = List<ShapeId>()
+  var terms = List<Term>()
   @gather(operator, formula, edit terms)
-  terms.sort()
-  :chain(operator, terms)
+  terms.sort_by(term => term.id)
+  ids = terms.map(term => term.id)
+  for term in take terms { @forks.append(take term.forks) }
+  :chain(operator, ids)
 }
 
 // Collects all that `operator` joins, however it's grouped.
-fn Shapes.gather(edit self, operator: Operator, formula: Formula, edit terms: List<ShapeId>) {
+fn Shapes.gather(edit self, operator: Operator, formula: Formula, edit terms: List<Term>) {
   match formula {
     :binary(own, left, right) if own == operator => {
       @gather(operator, left, edit terms)
@@ -78,6 +113,10 @@ fn Shapes.gather(edit self, operator: Operator, formula: Formula, edit terms: Li
     :sum(summed) if operator is :add and stands_for_plus(summed) => for term in summed {
       @gather(operator, term, edit terms)
     }
-    else => terms.push(@id_of(formula))
+    else => {
+      known = @forks.size
+      id = @visit(formula)
+      terms.push(Term { id, forks: @forks.split_off(known) })
+    }
   }
 }
