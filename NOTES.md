@@ -4,6 +4,10 @@
 - Two spellings of a formula can differ in a record, as `SUM` skips text that `+` refuses, and floats
   round by their order. Where the written spelling would break rule 1, 5 or 7 for a cell that has
   another, that cell stays an exception, so that its column keeps the formula. Is that what you want?
+- Other columns see the written spelling's value, which may differ from a cell's own by less than
+  `--places` shows. One that magnifies that is fixed. But a key or a condition that's calculated from
+  such a value isn't compared with the workbook's, so if no value shows it, a link or a miss could
+  differ. Ruling that out would fix cells for noise alone, wherever a total feeds a lookup. Should it?
 
 ## Rules that must always hold
 1. A column becomes a formula only if recalculating it gives every value that I exported, at the
@@ -37,6 +41,8 @@
   spelling, and the rules on ranges and patterns still apply to it.
 - A cell is such an exception if, in any branch, its spelling changes the records that a lookup or a sum
   matches, whether a lookup has a key to miss with, or a condition that leads to a lookup or a sum.
+- In a column that's itself a key of some link, a cell is also an exception if only its own spelling
+  gives its exported value to the last digit, whatever `--places` is.
 - A formula is recalculated from the recalculated values of the columns that it uses, in binary
   floats. Rounding takes halves away from zero, after dropping noise past the fifteenth digit if
   that's beyond the places being kept.

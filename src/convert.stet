@@ -4,7 +4,7 @@ import ./formula { Formula }
 import ./patterns { PatternKey, WildcardSearches }
 import ./ranges { ShortRanges, Stray }
 import ./recalculate { Values }
-import ./respellings { Respellings }
+import ./respellings { Respellings, with_own_links, with_own_value }
 import ./survey { Role }
 import ./tables { ColumnId, Table }
 import ./translate { Caveat }
@@ -130,6 +130,7 @@ fn Conversion.try_formula(
   formula: Formula,
   places: Places,
 ) {
+  is_respelled_key = not @decision(id).respellings.is_empty() and @is_key(id)
   edit decision = @decisions[id.table][id.column]
 
   // This comes first, since it would be the cause of a value that differs or a link that strays.
@@ -142,9 +143,15 @@ fn Conversion.try_formula(
   recalculated = @values.recalculate(id.table, formula)
 
   // These cells stay exceptions, so that their spelling doesn't cost the column its formula.
-  exceptions = respellings.with_own_value(
-    @values, decision.respellings, cells, recalculated, places,
-  ) + respellings.with_own_links(@values, decision.respellings, formula)
+  others = decision.respellings
+  var exceptions = with_own_links(@values, others, formula)
+  exceptions += with_own_value(@values, others, cells, recalculated, (a, b) => agrees(a, b, places))
+
+  // A key is matched exactly, so even a difference that's too small to show could move a link.
+  if is_respelled_key {
+    exceptions += with_own_value(@values, others, cells, recalculated, (a, b) => a == b)
+  }
+
   for record in exceptions { decision.roles[record] = :other_formula }
 
   settled = settle(cells, decision.roles, recalculated, places) catch mismatch {
@@ -159,6 +166,17 @@ fn Conversion.try_formula(
   }
 
   @values.tables[id.table].columns[id.column] = settled
+}
+
+// Says whether some column's lookup or sum searches this column, or searches for its values.
+fn Conversion.is_key(self, id: ColumnId) -> Bool {
+  @decisions.any(
+    columns => columns.any(
+      decision => decision.wildcard_searches.any(
+        (search, _) => search.keys().any(key => key.column == id or key.wanted == :field(id))
+      )
+    )
+  )
 }
 
 // Returns a formula column's new values, or fails if the formula doesn't reproduce the export.

@@ -34,6 +34,14 @@ pub data Rollup { column: ColumnId, keys: List<Key> = [], filters: List<Filter> 
 
 pub data Filter { column: ColumnId, condition: Condition }
 
+pub fn Formula.keys(self) -> List<Key> {
+  match self {
+    :lookup(:first_match(key), _) => [key]
+    :rollup(rollup) => rollup.keys
+    else => panic("only lookups and sums have keys")
+  }
+}
+
 fn Key.inputs(self) -> List<ColumnId> { @wanted.inputs() + [@column] }
 
 // Returns the columns that have to be calculated before this formula can be.

@@ -11,7 +11,7 @@ import ./value { Value }
 import ./wildcards { Pattern, TextIndex }
 
 // For each spelling of each lookup or sum in a column's formula, the copies of it that have
-// wildcards, as all but XLOOKUP do.
+// wildcards, as all but XLOOKUP do. A search with no such copy still has an entry.
 pub type WildcardSearches = Map<Formula, List<WildcardCopy>>
 
 // `span` has the rows that `record` searched. `position` is where this search comes among its
@@ -39,12 +39,7 @@ fn find_in_copies(
   search: Formula,
   copies: [WildcardCopy],
 ) -> (WildcardCopy, Text)? {
-  keys: List<Key> = match search {
-    :lookup(:first_match(key), _) => [key]
-    :rollup(rollup) => rollup.keys
-    else => panic("only lookups and sums have keys")
-  }
-
+  keys = search.keys()
   records = copies.map(each => each.record)
   wanted = keys.map(key => values.evaluate(records, key.wanted))
   doubtful = List

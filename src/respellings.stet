@@ -7,7 +7,7 @@ import ./logic
 import ./misses
 import ./recalculate { Values }
 import ./shapes { Fork, Shapes }
-import ./value { Places, Value, agrees }
+import ./value { Value }
 
 // Each spelling of a column's formula but the written one, and the records that have it.
 pub type Respellings = Map<Formula, List<Size>>
@@ -19,16 +19,16 @@ pub fn with_own_value(
   respellings: Respellings,
   cells: [Cell],
   written: [Value],
-  places: Places,
+  gives: fn(Value, Value) -> Bool,
 ) -> List<Size> {
   var found = List<Size>()
   for spelling, records in respellings {
-    doubtful = records.filter(record => not agrees(written[record], cells[record].value, places))
+    doubtful = records.filter(record => not gives(written[record], cells[record].value))
     if doubtful.is_empty() { continue }
 
     own = values.evaluate(doubtful, spelling).map(arithmetic.blank_as_zero)
     for at, record in doubtful {
-      if agrees(own[at], cells[record].value, places) { found.push(record) }
+      if gives(own[at], cells[record].value) { found.push(record) }
     }
   }
 

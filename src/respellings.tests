@@ -106,3 +106,21 @@ test "a condition that leads to no search matters only for the value" {
     around.replace("KEY", "SUM(A@:B@)"),
   ) == []
 }
+
+test "a respelled key keeps its exact value, so that another column's link stays where it was" {
+  (user, expected) = each(
+    ("=XLOOKUP(D@,Sizes!A:A,Sizes!B:B,0)", only_the_other),
+    ("=0*SUMIF(D:D,Sizes!$A$4,A:A)", only_the_other),
+    ("=XLOOKUP(ROUND(D@,1),Sizes!A:A,Sizes!B:B,0)", List<Text>()),
+    ("=0*SUMIF(A:A,A@,D:D)", List<Text>()),
+  )
+  expect fixed_in("""
+    # S
+    A   | B   | C   | D                | E
+    1   | 2   | 3   | =A2+B2+C2 -> 6   | {user.replace("@", "2")} -> 0
+    1   | 2   | 3   | =B3+A3+C3 -> 6   | {user.replace("@", "3")} -> 0
+    0.1 | 0.2 | 0.3 | =C4+B4+A4 -> 0.6 | {user.replace("@", "4")} -> 0
+    {sizes}
+    """)
+    == expected
+}
