@@ -9,10 +9,10 @@ import subprocess
 import sys
 
 sys.dont_write_bytecode = True
-from spreadsheet_rules import as_exported, caught, identity, rounded, text_of
+from spreadsheet_rules import as_exported, caught, identity, is_error, rounded, text_of
 from table_tool import Tool, read_csv
 from workbooks import (NUMBERS, ODD_VALUES, PATTERNS, WORDS, Cell, FormulaMaker, GuardMaker,
-                       guarded_workbook, random_workbook, shop_workbook)
+                       SpellingMaker, guarded_workbook, random_workbook, shop_workbook)
 
 
 def shown(value, places):
@@ -154,6 +154,42 @@ def try_patterns(maker, seed):
     seen["pattern"] += len(fixed)
 
 
+def try_spellings(seed):
+    """A column converts however its cells are spelled, and none is fixed for its spelling alone."""
+    folder = f"spellings{seed}"
+    print(folder, flush=True)
+    book = random_workbook(random.Random(seed))
+    choices = [SpellingMaker(book, "One", seed) for _ in range(3)]
+    makers = {row: book.rng.choice(choices) for row in book.rows["One"]}
+    counts = collections.Counter(maker.whole.text for maker in makers.values())
+    written = max(makers.values(), key=lambda maker: counts[maker.whole.text])
+    book.cells["One", "H", 1] = Cell("Heading H")
+    book.cells.update({("One", "H", row): maker.cell(row) for row, maker in makers.items()})
+    exported = {place: book.value(*place) for place in book.cells}
+
+    convert(book, exported, f"first_{folder}", 2)
+    fixed = [int(line["cell"][1:]) for line in fixed_cells(f"first_{folder}") if line["cell"][0] == "H"]
+    for row in fixed:
+        own, other = ([identity(value) for value in maker.chain_values(row)] for maker in [makers[row], written])
+        assert own != other, row
+        book.exceptions.add(("One", "H", row))
+        seen["spelling matters"] += 1
+
+    tool, calculated = check(book, exported, folder, 2)
+    assert calculated == book.formula_columns | {("One", "H")}, calculated
+    check_misses(book, tool)
+    for row in makers.keys() - fixed:
+        # Which terms are visited before an error depends on their order.
+        if not any(map(is_error, makers[row].chain_values(row) + written.chain_values(row))):
+            visits, followed = book.result(("One", "H", row))[1], tool.result("One", str(row), "Heading H")[1]
+            assert sorted(followed) == sorted(visits), (row, followed, visits)
+        book.edit(("One", "H", row), written.cell(row))
+        seen["respelled"] += makers[row].whole.text != written.whole.text
+    for row in fixed:
+        book.edit(("One", "H", row), Cell(as_exported(exported["One", "H", row])))
+    check_same(book, tool)
+
+
 seen = collections.Counter()
 count = int(sys.argv[1]) if len(sys.argv) > 1 else 100
 for seed in range(count):
@@ -164,5 +200,7 @@ for seed in range(count):
     try_workbook(guarded_workbook, seed)
     try_patterns(FormulaMaker, seed)
     try_patterns(GuardMaker, seed)
+    try_spellings(seed)
 assert all(seen[case] for case in
-           ["typed", "typed over", "put back", "new group", "inverse", "pattern", "no match"]), seen
+           ["typed", "typed over", "put back", "new group", "inverse", "pattern", "no match",
+            "respelled", "spelling matters"]), seen

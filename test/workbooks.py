@@ -1,5 +1,6 @@
 """Random workbooks, which are calculated a cell at a time, and damaged as people damage them."""
 import collections
+import random
 
 from spreadsheet_rules import (COMPARISONS, LOGIC, OPERATORS, CellError, as_exported, caught, compare,
                                divide, finite, is_error, lookup_matches, meets, or_zero, raised, rounded,
@@ -195,10 +196,14 @@ class FormulaMaker:
 
     def binary(self, depth):
         symbol = self.rng.choice("++--**//^")
-        left, right, precedence = self.part(depth), self.part(depth), PRECEDENCE[symbol]
+        left, right = self.part(depth), self.part(depth)
         if symbol == "^":  # Libraries differ in the last digit of other powers.
             exponent = self.rng.choice([0, 1, 2])
             right = Part(str(exponent), lambda at: float(exponent))
+        return self.joined(left, symbol, right)
+
+    def joined(self, left, symbol, right):
+        precedence = PRECEDENCE[symbol]
         return Part(f"{inside(left, precedence)}{symbol}{inside(right, precedence + 1)}",
                     lambda at: finite(OPERATORS[symbol](
                         *map(to_number, self.book.in_turn([left.calculate, right.calculate], at)))), precedence)
@@ -302,6 +307,47 @@ class EmptyTextMaker(GuardMaker):
 
     def branch(self, depth):
         return Part('""', lambda at: "") if self.rng.random() < 0.25 else super().branch(depth)
+
+
+class SpellingMaker(GuardMaker):
+    """Makes the same formula for the same seed, but spells it anew each time."""
+
+    def __init__(self, book, sheet, seed):
+        super().__init__(book, sheet)
+        self.rng = random.Random(seed)
+        self.chains = []  # The sums and products that are respelled, in the same order each time.
+        self.whole = self.part(self.rng.choice([1, 2, 3]))
+
+    def part(self, depth):
+        return self.chain(depth - 1) if depth and self.rng.random() < 0.5 else super().part(depth)
+
+    def key(self, depth):
+        return self.chain(0) if self.rng.random() < 0.5 else super().key(depth)
+
+    def chain(self, depth):
+        symbol, spelling = self.rng.choice("++*"), self.book.rng
+        terms = [self.part(depth) for _ in range(self.rng.randint(2, 3))]
+        while len(terms) > 1:
+            spelling.shuffle(terms)
+            if symbol == "+" and spelling.random() < 0.4:
+                count = spelling.randint(2, len(terms))
+                terms[:count] = [self.summed(terms[:count])]
+            else:
+                terms[:2] = [self.joined(terms[0], symbol, terms[1])]
+        self.chains.append(terms[0])
+        return terms[0]
+
+    def summed(self, terms):
+        return Part(f"SUM({','.join(term.text for term in terms)})",
+                    lambda at: total(self.book.in_turn([term.calculate for term in terms], at)))
+
+    def cell(self, row, part=None):
+        part = part or self.whole
+        return Cell(None, "=" + part.text.replace("@", str(row)),
+                    lambda: or_zero(part.calculate(lambda column: self.book.get(self.sheet, column, row))))
+
+    def chain_values(self, row):
+        return [caught(self.cell(row, chain).calculate) for chain in self.chains]
 
 
 def guarded_workbook(rng):
