@@ -30,14 +30,21 @@ data KeyShape { wanted: ShapeId, column: ColumnId }
 // condition counts only if there's a search in what it chooses between.
 pub type Fork = search(Formula) | condition(Formula)
 
-// `forks` has those that have been met so far in the formula that's being visited.
-pub type Shapes { ids: Map<Shape, ShapeId>, forks: List<Fork> = [] }
+pub type Shapes {
+  ids: Map<Shape, ShapeId>,
+  last: (Formula, ShapeId)? = none,  // Most cells repeat the one above.
+  forks: List<Fork> = [],            // Those that have been met in the last formula.
+}
 
 pub fn Shapes.new() -> Shapes { Shapes { ids: Map() } }
 
 pub fn Shapes.id_of(edit self, formula: Formula) -> ShapeId {
+  if @last is some((known, id)) and known == formula { return id }
+
   @forks.clear()
-  @visit(formula)
+  id = @visit(formula)
+  @last = (copy formula, id)
+  id
 }
 
 // Spellings of one formula list their forks in the same order, so that they can be paired.
