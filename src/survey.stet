@@ -40,11 +40,7 @@ pub fn survey(workbook: [Table], id: ColumnId, voters: Size) -> Survey {
   }
 
   column = workbook[id.table].columns[id.column]
-  var shapes = Shapes()
-  readings = List.filled_by(
-    column.cells.size,
-    at => read_cell(workbook, id.table, at, column.cells[at], edit shapes),
-  )
+  readings = read_cells(workbook, id.table, column.cells)
   prevailing = majority(readings, voters)
   roles = List.filled_by(readings.size, at => role(column.cells[at], readings[at], prevailing))
   written = prevailing.map(shape => commonest_spelling(readings, shape))
@@ -56,6 +52,19 @@ pub fn survey(workbook: [Table], id: ColumnId, voters: Size) -> Survey {
     short_ranges: short_ranges_of(readings, roles),
     wildcard_searches: wildcard_searches_of(readings, roles),
   }
+}
+
+fn read_cells(workbook: [Table], table: Size, cells: [Cell]) -> List<Reading> {
+  claim result.size == cells.size
+    and every at, cell in cells { (result[at] is :no_formula) == not cell.has_formula() }
+
+  var shapes = Shapes(), readings = List<Reading>()
+  readings.reserve(cells.size)
+  for record, cell in cells {
+    readings.push(read_cell(workbook, table, record, cell, edit shapes))
+  }
+
+  readings
 }
 
 fn read_cell(
@@ -107,8 +116,27 @@ spec fn copies_of(shape: ShapeId, readings: [Reading]) -> Int {
 
 // Returns the spelling in which a formula is written for its column.
 fn commonest_spelling(readings: [Reading], shape: ShapeId) -> Formula {
+  // No spelling is commoner.
+  claim every other: Formula {
+    uses_of(other, shape, readings) <= uses_of(result, shape, readings)
+  }
+
+  // Some cell has exactly this spelling, and no cell above it has one that's as common.
+  claim any first, reading in readings {
+    reading.spells(result, shape) and every above in readings[..first] {
+      if above is :translated(other, own) and own == shape {
+        uses_of(other.formula, shape, readings) < uses_of(result, shape, readings)
+      }
+    }
+  }
+
   var counts = Map<Formula, Int>(), most = 0
-  for reading in readings {
+  for at, reading in readings {
+    invariant every spelling: Formula {
+      (counts.get(spelling) else 0) == uses_of(spelling, shape, readings[..at])
+        and (counts.get(spelling) else 0) <= most
+    }
+
     :translated(translation, own) = reading else continue
     if own != shape { continue }
     edit count = counts.get_or_insert(translation.formula, 0)
@@ -122,6 +150,14 @@ fn commonest_spelling(readings: [Reading], shape: ShapeId) -> Formula {
   }
 
   panic("a prevailing formula has a copy")
+}
+
+spec fn Reading.spells(self, spelling: Formula, shape: ShapeId) -> Bool {
+  self is :translated(translation, own) and own == shape and translation.formula == spelling
+}
+
+spec fn uses_of(spelling: Formula, shape: ShapeId, readings: [Reading]) -> Int {
+  readings.count(reading => reading.spells(spelling, shape))
 }
 
 fn role(cell: Cell, reading: Reading, prevailing: ShapeId?) -> Role {
