@@ -8,6 +8,8 @@
   `--places` shows. One that magnifies that is fixed. But a key or a condition that's calculated from
   such a value isn't compared with the workbook's, so if no value shows it, a link or a miss could
   differ. Ruling that out would fix cells for noise alone, wherever a total feeds a lookup. Should it?
+- A spelling that doesn't convert by itself gets no vote, as before: `B2+C2+D2` where C has no field, or
+  `SUM($B$2:$C$2)` for `$B$2+$C$2`. Should rule 10 reach those too?
 
 ## Rules that must always hold
 1. A column becomes a formula only if recalculating it gives every value that I exported, at the

@@ -50,17 +50,28 @@ it, the type is inferred, and codes such as 007 stay text.
 | an anchored cell, such as `Rates!$B$2` | a link to that record, and a lookup |
 | `SUMIF` and `SUMIFS` | a link and a rollup |
 
-A column's prevailing formula is the one that more than half of its records have. If recalculating
-it misses even one exported value, or matches a row outside a cell's range, the whole column keeps
-its values and gets no formula. Otherwise the column's other cells become exceptions: a typed value,
-or the value of a different formula, moves to a field named `… (fixed)`, and a blank is kept by a
-checkbox named `… (blank)`.
+A column's prevailing formula is the one that more than half of its records have, in any of its
+[spellings](#spellings). If recalculating it misses even one exported value, or matches a row outside
+a cell's range, the whole column keeps its values and gets no formula. Otherwise the column's other
+cells become exceptions: a typed value, or the value of a different formula, moves to a field named
+`… (fixed)`, and a blank is kept by a checkbox named `… (blank)`.
 
 A link has no wildcards, but `VLOOKUP`, `MATCH`, `SUMIF` and `SUMIFS` read `*` in a text key as any run
 of characters, and `?` as any one. If that has even one copy of the formula match other records than
 its link would, the column is fixed, whatever its values are. So a lookup for `M6*20` still links,
 unless a name such as `M6x120` is listed above it. A key with a `~` always fixes the column, and so
 does a sum's key that begins with `<`, `>` or `=`. `XLOOKUP` takes every key as it stands.
+
+## Spellings
+Formulas count as one if they differ, at any depth, only in the order or grouping of what's added or
+multiplied, or in having `SUM` of two or more terms for `+`. So `(B2+C2)*D2` is `D2*SUM(B2:C2)`.
+Nothing else is rearranged: `B2+C2-D2` is `C2+B2-D2` but not `B2-D2+C2`, and `B2*2` isn't `B2+B2`.
+The column is written in the spelling that most of those cells have, or the first of any that tie.
+
+Spellings can still differ in a record, as `SUM` skips text that `+` refuses. A cell becomes an
+exception if only its own spelling gives its exported value, or if the written one would look up or
+sum other records. It's listed as a formula that differs, and the column keeps its formula. A value
+that neither spelling gives fixes the whole column.
 
 ## Conditions and fallbacks
 - Only the branch that's taken gives the value. But a circle, a short range or a pattern in any
@@ -126,10 +137,12 @@ turned into text:
   asked for. The only way that the program writes is the library call that creates a whole folder.
 
 **Proved** only for the function that decides it:
-- A formula prevails only if its copies are more than half of the count that it's given, and then
-  one is always found. A cell follows it exactly if it translates to that formula, so a typed value
-  never does. Telling which values were typed, and counting the records that aren't empty, are only
-  tested.
+- Given which formulas are spellings of one, a formula prevails only if its copies are more than half
+  of the count that it's given, and then one is always found. Just the cells with one of its spellings
+  are taken for copies, so a typed value never is. The spelling that's chosen is one of theirs, none is
+  commoner, and none that's as common comes first. Telling which formulas are spellings of one, which
+  values were typed and which copies become exceptions for their spelling, and counting the records
+  that aren't empty, are only tested.
 - A column's recalculated values are accepted exactly when each copy of the formula agrees with its
   exported value, and the other cells are left alone.
 - A typed number goes into the `(fixed)` field digit for digit. A copy of the formula leaves that
@@ -164,6 +177,10 @@ records with no match have to be those of a spreadsheet that works a cell at a t
 wildcards in their keys are compared only before any edit. That tool and its spreadsheet follow this
 page and NOTES.md: the rules weren't compared with a real spreadsheet, nor the files loaded into a real
 table tool.
+
+Columns with random spellings go through that round trip too, without the edits. Which formulas count
+as one is also compared with respelling a step at a time, for all formulas of `+`, `-`, `*` and a
+two-term `SUM` that use two fields up to four times in all.
 
 The workbook is held in memory, with a cell for each column of each record, even where it's empty. A
 million rows, with six million cells, took 11 seconds and 1.8 GB, and 300,000 rows with two guarded
