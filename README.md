@@ -122,35 +122,34 @@ A table of groups has only the keys that were in use, so add a record there for 
 total will be #N/A. The summary says so under each such table, unless it has no key.
 
 ## How sure it is
-**Proved,** from the sheets as they were read, up to the tables and the list just before they're
-turned into text:
+**Proved,** starting from the sheets as they were read, and stopping short of the files' text:
 - Each row of a sheet, apart from the headings, becomes exactly one record, in order, with its row
-  number and its values as exported. Nothing that's added to a table afterward disturbs them.
-- The list has every exception in a formula column, every formula in any other column and every
-  formula in a heading, and nothing else. Each has its place, value, formula and a reason. The
-  reason's wording is only tested.
-- Two numbers agree exactly when the digits that they print as round to the same value at `--places`.
-  They then differ by at most 1.1 in that last place. Digits past the fifteenth are dropped first as
-  noise, unless `--places` reaches them. Any other values have to be identical, except that a
-  recalculated `""` agrees with an empty exported value.
-- Nothing is saved unless those very files have passed the audit below, at the precision that was
-  asked for. The only way that the program writes is the library call that creates a whole folder.
+  number and its values as exported. Only text may have a `'` put before it.
+- The list of fixed cells has every exception in a formula column, every formula in any other column
+  and every formula in a heading, and nothing else. Each has its place, value, formula and a reason.
+  That it's the right reason is only tested.
+- A recalculated number reproduces an exported one exactly when both round to the same value at
+  `--places`. Digits past the fifteenth are dropped first as noise, unless `--places` reaches them. So
+  with two places, they differ by at most 0.011. Other values have to be identical, except that `""`
+  reproduces an empty value.
+- No file is saved until it has passed the audit below, at the precision that you asked for.
+- Files are written only by one library call, which creates a whole folder. That it never replaces a
+  folder of yours is only tested.
 
-**Proved** only for the function that decides it:
-- Given which formulas are spellings of one, a formula prevails only if its copies are more than half
-  of the count that it's given, and then one is always found. Just the cells with one of its spellings
-  are taken for copies, so a typed value never is. The spelling that's chosen is one of theirs, none is
-  commoner, and none that's as common comes first. Telling which formulas are spellings of one, which
-  values were typed and which copies become exceptions for their spelling, and counting the records
-  that aren't empty, are only tested.
-- A column's recalculated values are accepted exactly when each copy of the formula agrees with its
-  exported value, and the other cells are left alone.
-- A typed number goes into the `(fixed)` field digit for digit. A copy of the formula leaves that
+**Proved for one step alone.** What each step is given, and what's done with its answer, aren't proved.
+- A formula prevails exactly when more than half of the records have it, in any spelling. Just those
+  cells are taken for its copies, so a typed value never is. Telling which formulas are spellings of
+  one, which values were typed and which records are empty is only tested.
+- The spelling that's chosen is the commonest among those copies, or the first of any that tie.
+- A column passes the comparison with the export exactly when each of its cells, apart from the
+  exceptions, reproduces its exported value. Exceptions keep their values. Which copies become
+  exceptions for their spelling, and so whether respelling can cost a column its formula, is only tested.
+- A typed number goes into the `(fixed)` field digit for digit. A cell that's calculated leaves that
   field empty, and only a blank exception checks the `(blank)` box.
-- Given the keys, a lookup finds the first record with an equal key, and a sum finds each such record
-  once. What counts as the same key, and the totals, are only tested.
-- Given the records that come to a lookup and get no link, just those whose key isn't blank, `""` or an
-  error are noted as having no match. Following the branches, and counting them up, are only tested.
+- A lookup finds the first record with an equal key, and a sum finds each such record once. Calculating
+  the keys, what counts as equal, and the totals are only tested.
+- A lookup that gets no link is noted as having no match, unless its key is blank, `""` or an error.
+  Finding which records reach that lookup, and counting them, are only tested.
 
 **Checked on every run,** before anything is written:
 - Each column formula is recalculated from the final values and compared with the export, and each
@@ -162,7 +161,8 @@ turned into text:
   picks, and fixed-cells.csv has to have each fixed cell once.
 
 These checks use the converter's own translation, arithmetic and matching, so they can't see a
-mistake there that still gives the exported values.
+mistake there that still gives the exported values, such as a link to the wrong record with the right
+price.
 
 **Only tested:** reading the export, choosing its headings and passing each sheet on; parsing and
 translating formulas; the arithmetic, comparisons and conditions; finding circles; keeping links
