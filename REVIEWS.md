@@ -65,3 +65,73 @@ unlikely workbook, so it isn't counted as a bug. 58,320 such as `Panel 1200*600*
 - The example cut short at each byte, given twice over, piped in and reached through a link, and
   fixed-cells.csv as an export. None panicked. An `--out` that's a full folder, an empty one or a
   dangling link is refused.
+
+## 2027-01-07, at 931e0d7
+Three more bugs. The code hasn't changed since the review above, so its bug is still open too. As
+there, each case has headings in row 1 and `--places 2`, and Excel's rules are as the reviewer knows them.
+
+### Bug 1: a sum's condition such as `"5%"` is taken for text, so its rollup misses those records
+A spreadsheet reads the condition `"5%"` as the number 0.05. Sales has the headings `Customer, Rate, Net`,
+and the records `Ann, 0.2, 100` and `Bob, 0.2, 50`. Another sheet has `Ann` in A2, and B2 is
+`=SUMIFS(Sales!$C:$C,Sales!$A:$A,A2,Sales!$B:$B,"5%")`, with the value 0.
+- Right: a rollup `where Rate = 0.05`, as there is for `"0.05"`. Failing that, a fixed cell.
+- Seen: no fixed cell and no warning, and a rollup `where Rate = "5%"`, which no number passes. So the
+  total will stay 0 after the first sale at that rate, which the workbook would have summed (rule 5).
+  With `Ann, 0.05, 30` added to the export, the program itself recalculates B2 as 0, and not 30.
+
+`"<>0%"` likewise becomes a filter that every number passes, and the date `"2027-01-31"` one that no
+serial number does. Where the values show it, the column is fixed for a misleading reason: `"20%"` gets
+`recalculating C2 gives "0", but the export has "100"`, and `">10%"` "has a condition that puts text in order".
+
+### Bug 2: a budget with a sheet for each cost centre takes minutes
+Ledger has 100,000 random rows of `Centre, Account, Month, Amount`. Each centre's sheet has its name in
+A1, the months in B1:M1 and 20 accounts in A2:A21. B2 is copied across and down:
+
+    =SUMIFS(Ledger!$D$2:$D$100001,Ledger!$A$2:$A$100001,$A$1,Ledger!$B$2:$B$100001,$A2,Ledger!$C$2:$C$100001,B$1)
+
+| Centres | Export | Time |
+|-|-|-|
+| 1 | 8.8 MB | 2 s |
+| 10 | 9.1 MB | 14 s |
+| 100 | 12.1 MB | 234 s |
+
+- Right: seconds. There are 24,000 totals, and each row of the ledger belongs to just one. README.md
+  gives 11 seconds for a workbook with fourteen times as many cells.
+- Seen: the times above, with every column converted. One sheet with a column for each of 365 days,
+  over 100,000 rows, took 47 s.
+
+### Bug 3: a link may lead outside `INDEX`'s range, and the column still converts
+Items has `pen, 1`, `ink, 2` and `pad, 9`. S has `pen, 1` and `pad, 0` in columns A and B. Column C has
+`=IF(B2>0,INDEX(Items!$B$2:$B$3,MATCH(A2,Items!$A$2:$A$4,0)),0)` copied down, with the values 1 and 0.
+So `pad` is in `MATCH`'s range but beyond `INDEX`'s, where the workbook would give #REF!.
+- Right: the column is fixed. NOTES.md says so of a link that "would match a record that a cell's range
+  leaves out", "whatever the values are", and README.md of a short range "in any branch". With the two
+  ranges' ends swapped, it is: `a link from C3 would lead to row 4 of Items, outside its range`.
+- Seen: no fixed cells, and row 3 links to row 4 of Items. The summary has only the line that any short
+  range gets. It's the same under `IFERROR(…,0)`, when the price that's left out is 0.
+
+### For the owner to decide
+- **Empty formatted rows can swamp the result.** NOTES.md makes a record of any row that's listed. With
+  200 rows of 20 columns, 5 of them formulas, and column A's empty cells listed to the sheet's bottom,
+  there were 1,048,575 records and 5,241,875 fixed cells. It took 15 s and 5.2 GB.
+- **A lookup that stops at the heading is linked to a record.** Items is headed `Service, Price`, and has
+  the record `Service, 40`. `IF(ISNA(VLOOKUP(A2,Items!$A:$B,2,FALSE)),"new","known")` on `Service` links
+  to that record, with no warning. That's likely what was meant, but rule 5 says otherwise, and a
+  pattern that stops at the heading fixes its column.
+- **A copied heading can change what `SUM` means.** `SUM(A2,C$1)` under the heading `Rate` is written
+  `SUM({a}, "Rate")`. A spreadsheet skips the text in the first, but gives #VALUE! for the second.
+  Whoever mends the `SUM` bug above should keep this column converting.
+- **Web addresses as keys are slow,** since `?` is a wildcard. Looking up 50,000 such as
+  `https://example.com/item?id=100000` took 2 s, and 200,000 took 27 s, against 1.4 s with no `?`.
+
+### Tried, and found nothing
+- 12,000 random workbooks of four sheets that search one another, with anchored cells and headings, sums
+  through groups, short ranges, extreme numbers, errors, and names that clash with the added fields and
+  tables. Every run passed its audit and exited with 0. Their values weren't checked any other way.
+- 300,000 rows each of group totals, lookups in the same sheet, sliding ranges, running totals and
+  formulas that all differ (under 3 s each), and 3,000 sheets.
+- Sheets named `Maße` and `Masse`, `CON`, `..` or a space, or with only headings or empty cells. Keys such
+  as `Nan`, `inf` and `12E456`. Exports with a byte-order mark, blank lines, bare CRs, UTF-16, a repeated
+  column or a stray quote were read, or refused with a clear message.
+- Four runs at once to one `--out`, a limit on file size, kills during a run, and emptying the export
+  during one. Each left a whole folder or none.
