@@ -563,3 +563,80 @@ test "spellings need more than half of the records between them" with scenarios 
     ]
   })
 }
+
+test "a percentage in a sum's condition is the number that it names" with scenarios {
+  grids = """
+    # Sales
+    Customer | Rate  | Net
+    Ann      | 0.2   | 100
+    Bob      | 0.2   | 50
+    Ann      | 0.082 | 30
+    Bob      | 0     | 7
+    # Customers
+    Name | Reduced                                                   | State                                                        | High                                                          | Taxed
+    Ann  | =SUMIFS(Sales!$C:$C,Sales!$A:$A,A2,Sales!$B:$B,"5%") -> 0 | =SUMIFS(Sales!$C:$C,Sales!$A:$A,A2,Sales!$B:$B,"8.2%") -> 30 | =SUMIFS(Sales!$C:$C,Sales!$A:$A,A2,Sales!$B:$B,">10%") -> 100 | =SUMIFS(Sales!$C:$C,Sales!$A:$A,A2,Sales!$B:$B,"<>0%") -> 130
+    Bob  | =SUMIFS(Sales!$C:$C,Sales!$A:$A,A3,Sales!$B:$B,"5%") -> 0 | =SUMIFS(Sales!$C:$C,Sales!$A:$A,A3,Sales!$B:$B,"8.2%") -> 0  | =SUMIFS(Sales!$C:$C,Sales!$A:$A,A3,Sales!$B:$B,">10%") -> 50  | =SUMIFS(Sales!$C:$C,Sales!$A:$A,A3,Sales!$B:$B,"<>0%") -> 50
+    """
+  with_export(grids, () => {
+    expect summary_lines() == [
+      "Sales: 4 records, headings from row 1",
+      "Customers: 2 records, headings from row 1",
+      "  Reduced totals Net over Sales where Rate = 0.05",
+      "  State totals Net over Sales where Rate = 0.082",
+      "  High totals Net over Sales where Rate > 0.1",
+      "  Taxed totals Net over Sales where Rate <> 0",
+      `  Sales links to Sales where Customer is {Name}`,
+      "0 fixed cells are listed in fixed-cells.csv.",
+    ]
+  })
+}
+
+test "a percentage is that number in a sum's key too, and in the column that it tests"
+    with scenarios {
+  grids = """
+    # Sales
+    Rate | Net
+    0.05 | 30
+    5%   | 12
+    0.2  | 100
+    # Rates
+    Rate | Sold
+    0.05 | =SUMIF(Sales!$A:$A,A2,Sales!$B:$B) -> 42
+    20%  | =SUMIF(Sales!$A:$A,A3,Sales!$B:$B) -> 100
+    """
+  with_export(grids, () => {
+    expect summary_lines() == [
+      "Sales: 3 records, headings from row 1",
+      "Rates: 2 records, headings from row 1",
+      "  Sold totals Net over Sales",
+      `  Sales links to Sales where Rate is {Rate}`,
+      "0 fixed cells are listed in fixed-cells.csv.",
+    ]
+  })
+}
+
+test "a condition that may be a date fixes its column, but a code that's in use doesn't"
+    with scenarios {
+  grids = """
+    # Sales
+    Customer | Day   | Net | Account
+    Ann      | 46400 | 100 | 4000-10
+    Bob      | 46401 | 50  | 4100
+    Bob      | n/a   | 9   | 4000-10
+    # Customers
+    Name | Month end                                                         | Fees                                                             | Dated
+    Ann  | =SUMIFS(Sales!$C:$C,Sales!$A:$A,A2,Sales!$B:$B,"2027-01-31") -> 0 | =SUMIFS(Sales!$C:$C,Sales!$A:$A,A2,Sales!$D:$D,"4000-10") -> 100 | =SUMIFS(Sales!$C:$C,Sales!$A:$A,A2,Sales!$B:$B,"<>n/a") -> 100
+    Bob  | =SUMIFS(Sales!$C:$C,Sales!$A:$A,A3,Sales!$B:$B,"2027-01-31") -> 0 | =SUMIFS(Sales!$C:$C,Sales!$A:$A,A3,Sales!$D:$D,"4000-10") -> 9   | =SUMIFS(Sales!$C:$C,Sales!$A:$A,A3,Sales!$B:$B,"<>n/a") -> 50
+    """
+  with_export(grids, () => {
+    expect summary_lines() == [
+      "Sales: 3 records, headings from row 1",
+      "Customers: 2 records, headings from row 1",
+      `  Fees totals Net over Sales where Account = "4000-10"`,
+      `  Dated totals Net over Sales where Day <> "n/a"`,
+      `  Sales links to Sales where Customer is {Name}`,
+      `  Month end: 2 fixed cells, as B2 has the condition "2027-01-31", which a spreadsheet may read as a number`,
+      "2 fixed cells are listed in fixed-cells.csv.",
+    ]
+  })
+}
