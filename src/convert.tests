@@ -1,3 +1,4 @@
+import ./fixed_cells
 import ./fixtures { workbook_of }
 
 // Returns a word for each column of the first sheet.
@@ -144,4 +145,41 @@ test "a short range counts in any spelling" {
     2 | 5
     """)
     == "stored strays(1, 2)"
+}
+
+// Returns why the first sheet's last column is fixed, or none if it becomes a formula.
+fn why_fixed(grids: Str) -> Text? {
+  workbook = workbook_of(grids)
+  id = ColumnId { table: 0, column: workbook[0].columns.size - 1 }
+  verdict = convert(workbook, 2).decision(id).verdict
+  if verdict is :formula(_) { return none }
+  fixed_cells.column_reason(workbook[0], workbook[0].columns[id.column], verdict)
+}
+
+fn may_be_number(cell: Str, condition: Str) -> Text {
+  "{cell} has the condition \"{condition}\", which a spreadsheet may read as a number"
+}
+
+type Held = number | same_text | other_text | blank
+
+// Every amount is 0, so no value shows which records were summed.
+test "no rollup takes for text what a spreadsheet may take for a number" (column: [Held; 3]) {
+  for text in [
+    "2027-01-31", "1 Jan", "$5", "1,5", "12:30", "(5)", "5 %", "5%%", "５", "q1", "paid",
+  ] {
+    for condition in [text, "={text}", "<>{text}"] {
+      var grids = "# S\nName | Sum\na | =SUMIF(T!A:A,\"{condition}\",T!B:B) -> 0\n# T\nHeld | N"
+      for held in column {
+        grids.add(match held {
+          :number => "\n46400 | 0"
+          :same_text => "\n{text.upper_ascii()} | 0"
+          :other_text => "\n{text}x | 0"
+          :blank => "\n | 0"
+        })
+      }
+
+      is_doubtful = text != "paid" and column.has(:number) and not column.has(:same_text)
+      expect why_fixed(grids) == if is_doubtful { may_be_number("B2", condition) } else { none }
+    }
+  }
 }

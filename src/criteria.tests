@@ -22,3 +22,21 @@ test "patterns and the order of text aren't supported" {
   expect accepted(each("P*", "?aid", "~x")) == "has a wildcard in a condition"
   expect accepted(">M") == "has a condition that puts text in order"
 }
+
+type Millionths = Int where -9_999_999_999 <= it <= 9_999_999_999
+
+// Writes a whole number's digits with this many of them after the point.
+fn with_point(digits: Int, places: Int) -> Text {
+  sign = if digits < 0 { "-" } else { "" }
+  "{sign}{digits.abs() / 10.pow(places)}.{(digits.abs() % 10.pow(places)).zero_pad(places)}"
+}
+
+test "a percentage means just what the same number does in plain digits" (number: Millionths) {
+  plain = with_point(number, 6)
+  for percentage in ["{with_point(number, 4)}%", "{number}e-4%", "{number}0E-5%"] {
+    expect comparable(:text(percentage)) == value.infer(plain)
+    for symbol in ["", "=", "<>", "<", "<=", ">", ">="] {
+      expect parse(:text(symbol + percentage)) == parse(:text(symbol + plain))
+    }
+  }
+}

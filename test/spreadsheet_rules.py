@@ -181,7 +181,9 @@ def with_wildcards(matches):
 
 def meets(comparison, operand, held):
     def loosely(value):
-        if isinstance(value, str):
+        if isinstance(value, str) and value.endswith("%") and is_numeral(value[:-1]):
+            value = float(decimal.Decimal(value[:-1]) / 100)
+        elif isinstance(value, str):
             value = float(value) if is_numeral(value) else value.lower()
         return identity(value)
 

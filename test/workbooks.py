@@ -140,11 +140,13 @@ def shop_workbook(rng):
 NUMBERS = [0.0, 1.0, 2.0, 5.0, 7.5, -2.0, 1.15, 0.1, None]
 WORDS = ["red", "RED", "blue", "Écru", "écru", 'a,"b"', "pink", "gold"]
 PATTERNS = ["red", "blue", "Écru", "R*", "r*", "?ed", "*u*", "é??u", "0?", "05", 0.0]  # None fits a heading.
-ODD_VALUES = [5.0, "5", "05", 0.0, None, 1.0, True, False, "true", "red", "'red", "#N/A", CellError("#N/A")]
+ODD_VALUES = [5.0, "5", "05", "500%", 0.0, None, 1.0, True, False, "true", "red", "'red", "#N/A",
+              CellError("#N/A")]
 CONDITIONS = {  # As they're written, and what they mean.
     '">1"': (">", 1.0), '">=1"': (">=", 1.0), '"<5"': ("<", 5.0), '"<=-2"': ("<=", -2.0),
     '"<>5"': ("<>", 5.0), '"<>red"': ("<>", "red"), '"<>"': ("<>", None), '"<>#N/A"': ("<>", CellError("#N/A")),
     '"Red"': ("=", "red"), '"=5"': ("=", 5.0), "5": ("=", 5.0), "TRUE": ("=", True), '"="': ("=", None),
+    '"115%"': ("=", 1.15), '">10%"': (">", 0.1), '"<>0%"': ("<>", 0.0),
 }
 LITERALS = {"2": 2.0, "0.5": 0.5, "5": 5.0, "1E3": 1000.0, "0": 0.0, '"red"': "red", '"5"': "5", "TRUE": True}
 PRECEDENCE = {"+": 1, "-": 1, "*": 2, "/": 2, "^": 3}
