@@ -68,6 +68,9 @@
 - A sum's key or written condition of `""` matches both `""` and blanks, while `"="` matches only
   blanks, and `"<>"` all else. A lookup's key of `""` matches only `""`.
 - A condition that's written in a sum may compare numbers, but can't have wildcards.
+- A condition that may be a number has a digit of any script. An error such as `"<>#DIV/0!"` isn't one.
+  The whole of the tested column counts, without its heading, and case is ignored. It's given as the
+  reason after a circle or a pattern, and names the formula's first copy, and the condition as written.
 - A pattern has to fit the whole of a text, ignoring case, and fits no number, boolean, error or blank.
   It's tried on the rows in its cell's own range. If a lookup's first match there is the heading, the
   column is fixed. A sum takes no account of the heading, which isn't a record.

@@ -62,6 +62,13 @@ its link would, the column is fixed, whatever its values are. So a lookup for `M
 unless a name such as `M6x120` is listed above it. A key with a `~` always fixes the column, and so
 does a sum's key that begins with `<`, `>` or `=`. `XLOOKUP` takes every key as it stands.
 
+A sum takes the text "5" for 5 and "8.2%" for 0.082, in a key, in the column that it tests, and in a
+condition such as `">10%"`. **It reads no dates or amounts of money,** since what `"2027-01-31"` or `"$5"`
+means depends on the spreadsheet's settings. So any other text with a digit that's written as a
+condition fixes the column, whatever its values are, if the column that it tests holds a number and
+lacks that text. Write the plain number to have it convert. Such text in a key, which comes from a cell
+or a calculation, is matched only as text. A condition that puts text in order is never converted.
+
 ## Spellings
 Formulas count as one if they differ, at any depth, only in the order or grouping of what's added or
 multiplied, or in having `SUM` of two or more terms for `+`. So `(B2+C2)*D2` is `D2*SUM(B2:C2)`.
@@ -116,8 +123,8 @@ group, as when each order shows its region's total, the rollup goes in a new tab
 for each group, and is marked `groups`.
 
 A link that's `many`, or that leads to `groups`, matches as a sum does: the text "5" is the number 5,
-a blank key is 0, and the key `""` matches blanks too. Any other matches as a lookup does, and takes
-the first record. Both ignore case. A group's key of `""` is written as a lone `'`.
+"5%" is 0.05, a blank key is 0, and the key `""` matches blanks too. Any other matches as a lookup does,
+and takes the first record. Both ignore case. A group's key of `""` is written as a lone `'`.
 A table of groups has only the keys that were in use, so add a record there for each new one, or its
 total will be #N/A. The summary says so under each such table, unless it has no key.
 
@@ -166,9 +173,9 @@ price.
 
 **Only tested:** reading the export, choosing its headings and passing each sheet on; parsing and
 translating formulas; the arithmetic, comparisons and conditions; finding circles; keeping links
-inside their ranges; finding keys that a spreadsheet reads as patterns; the checks themselves; the
-summary; `inverse`; and the values written in the lookups and rollups that are added as extra fields.
-Saving is tested under simulated kills, power cuts and disk faults.
+inside their ranges; finding keys that a spreadsheet reads as patterns, and conditions that it may read
+as numbers; the checks themselves; the summary; `inverse`; and the values written in the lookups and
+rollups that are added as extra fields. Saving is tested under simulated kills, power cuts and disk faults.
 
 test/round_trip.py converts workbooks with random formulas and keys of every kind, and loads the
 files into a separate table tool, which chooses the links by their `matches`. It then edits both

@@ -1,4 +1,5 @@
 // Decides which columns become formulas.
+import ./doubts { Doubt }
 import ./export { Cell }
 import ./formula { Formula }
 import ./patterns { PatternKey, WildcardSearches }
@@ -15,6 +16,7 @@ pub type Verdict =
   | no_prevailing_formula
   | circular
   | has_pattern(PatternKey)
+  | may_be_number(record: Size, condition: Text)
   | differs(Mismatch)
   | strays(Stray)
 
@@ -29,6 +31,7 @@ pub data Decision {
   caveats: List<Caveat>,
   short_ranges: ShortRanges,
   wildcard_searches: WildcardSearches,
+  doubts: List<(Size, Doubt)>,
 }
 
 // `decisions` has a list for each table, with a decision for each column.
@@ -82,6 +85,7 @@ fn propose(workbook: [Table]) -> Conversion {
         caveats: found.caveats,
         short_ranges: found.short_ranges,
         wildcard_searches: found.wildcard_searches,
+        doubts: found.doubts,
       }
     })
   })
@@ -133,9 +137,14 @@ fn Conversion.try_formula(
   is_respelled_key = not @decision(id).respellings.is_empty() and @is_key(id)
   edit decision = @decisions[id.table][id.column]
 
-  // This comes first, since it would be the cause of a value that differs or a link that strays.
+  // These come first, as either would be the cause of a value that differs or a link that strays.
   if patterns.find_pattern(workbook, @values, decision.wildcard_searches) is some(found) {
     decision.verdict = :has_pattern(found)
+    return
+  }
+
+  if decision.doubts.first_where(((_, doubt)) => doubt.matters(@values)) is some((record, doubt)) {
+    decision.verdict = :may_be_number(record, doubt.written)
     return
   }
 

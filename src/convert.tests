@@ -9,6 +9,7 @@ fn verdicts(grids: Str, places: Places = 2) -> Text {
       :no_prevailing_formula => "stored"
       :circular => "circular"
       :has_pattern(found) => "pattern({found.record}, {found.key})"
+      :may_be_number(record, condition) => "may_be_number({record}, {condition})"
       :differs(mismatch) => "differs({mismatch.record}, {mismatch.recalculated})"
       :strays(stray) => "strays({stray.record}, {stray.row})"
     })
@@ -182,4 +183,22 @@ test "no rollup takes for text what a spreadsheet may take for a number" (column
       expect why_fixed(grids) == if is_doubtful { may_be_number("B2", condition) } else { none }
     }
   }
+}
+
+test "such a condition counts in any branch and whatever the values, from the formula's first copy" {
+  sum = `SUMIFS(T!A:A,T!A:A,">0",T!A:A,"$5")`
+  formula = each("={sum}", "=IF(TRUE,0,{sum})", "=IFERROR(VLOOKUP({sum},T!A:A,1,0),0)")
+  expect why_fixed("# S\nN | Sum\n1 | 5\n2 | {formula} -> 5\n3 | {formula} -> 5\n# T\nN\n5")
+    == may_be_number("B3", "$5")
+}
+
+test "an error's name isn't such a condition, and nor is one in a cell that's an exception" {
+  expect why_fixed("""
+    # S
+    N | Sum
+    1 | =SUMIF(A:A,"$5") -> 0
+    2 | =SUMIF(A:A,"<>#DIV/0!") -> 6
+    3 | =SUMIF(A:A,"<>#DIV/0!") -> 6
+    """)
+    is none
 }

@@ -20,7 +20,7 @@ pub fn parse(literal: Value, may_meet_empty_text: Bool = false) -> Condition {
   written = Comparison.all.first_where(each => text.starts_with(each.symbol))
   comparison: Comparison = written else :equal
   rest = text.trim_prefix(comparison.symbol)
-  operand = if rest.to_float() is some(float) { value.of_float(float) } else { value.infer(rest) }
+  operand = if number_in(rest) is some(float) { value.of_float(float) } else { value.infer(rest) }
   if comparison is not :equal | :not_equal and operand is not :number(_) {
     fail Unsupported { why: "has a condition that puts text in order" }
   }
@@ -28,10 +28,21 @@ pub fn parse(literal: Value, may_meet_empty_text: Bool = false) -> Condition {
   Condition { comparison, operand }
 }
 
+// Returns the number that a sum takes a text for, as in "5" or "5%".
+fn number_in(text: Str) -> F64? {
+  percent = text.strip_suffix("%") else return text.to_float()
+
+  // Dividing by 100 would round twice, and 8.2 / 100 isn't 0.082.
+  lower = percent.lower_ascii()
+  (digits, exponent) = lower.cut('e')
+  power = try (exponent else "0").to_int()
+  "{digits}e{try power.checked_sub(2)}".to_float()
+}
+
 // A condition ignores case, and unlike a lookup it takes the text "5" for the number 5.
 pub fn comparable(held: Value) -> Value {
   :text(text) = held else return held
-  if text.to_float() is some(float) { value.of_float(float) } else { :text(fold_case(text)) }
+  if number_in(text) is some(float) { value.of_float(float) } else { :text(fold_case(text)) }
 }
 
 pub fn Condition.accepts(self, held: Value) -> Bool {

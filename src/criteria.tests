@@ -20,7 +20,8 @@ test "a condition compares as a spreadsheet's does" {
 
 test "patterns and the order of text aren't supported" {
   expect accepted(each("P*", "?aid", "~x")) == "has a wildcard in a condition"
-  expect accepted(">M") == "has a condition that puts text in order"
+  expect accepted(each(">M", ">=2027-01-31", "<$5", ">%", ">5e%", ">5e-9223372036854775808%"))
+    == "has a condition that puts text in order"
 }
 
 type Millionths = Int where -9_999_999_999 <= it <= 9_999_999_999

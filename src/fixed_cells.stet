@@ -139,6 +139,10 @@ pub fn column_reason(table: Table, column: Column, verdict: Verdict) -> Text {
       place = Address { row: table.rows[found.record], column: column.number }
       "{place} searches for \"{found.key}\", which a spreadsheet reads as a pattern"
     }
+    :may_be_number(record, condition) => {
+      place = Address { row: table.rows[record], column: column.number }
+      "{place} has the condition \"{condition}\", which a spreadsheet may read as a number"
+    }
     :differs(mismatch) => {
       place = Address { row: table.rows[mismatch.record], column: column.number }
       exported = column.cells[mismatch.record].text

@@ -1,4 +1,5 @@
 // Finds a column's prevailing formula, and how each cell stands to it.
+import ./doubts { Doubt }
 import ./export { Cell }
 import ./formula { Formula }
 import ./patterns { WildcardCopy, WildcardSearches }
@@ -24,6 +25,7 @@ pub data Survey {
   caveats: List<Caveat>,
   short_ranges: ShortRanges,
   wildcard_searches: WildcardSearches,
+  doubts: List<(Size, Doubt)>,
 }
 
 type Reading = no_formula | translated(Translation, ShapeId) | unsupported(why: Text)
@@ -51,6 +53,7 @@ pub fn survey(workbook: [Table], id: ColumnId, voters: Size) -> Survey {
     caveats: caveats_of(readings, roles),
     short_ranges: short_ranges_of(readings, roles),
     wildcard_searches: wildcard_searches_of(readings, roles),
+    doubts: doubts_of(readings, roles),
   }
 }
 
@@ -220,6 +223,16 @@ fn wildcard_searches_of(readings: [Reading], roles: [Role]) -> WildcardSearches 
   }
 
   searches
+}
+
+// Every copy of a formula has the same filters, so the first record with one speaks for them all.
+fn doubts_of(readings: [Reading], roles: [Role]) -> List<(Size, Doubt)> {
+  for record, reading in readings {
+    :translated(translation, _) = reading else continue
+    if roles[record] is :follows { return translation.doubts.map(doubt => (record, doubt)) }
+  }
+
+  []
 }
 
 pub fn count_voters(table: Table) -> Size {

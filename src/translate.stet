@@ -3,6 +3,7 @@ import unicode
 import ./address { Address, Row }
 import ./arithmetic
 import ./criteria
+import ./doubts { Doubt, is_doubtful }
 import ./formula { Filter, Formula, Key, Rollup }
 import ./logic { Guard, Junction, Test }
 import ./ranges { Span, span_of }
@@ -20,6 +21,7 @@ pub data Translation {
   caveats: List<Caveat>,
   short_ranges: List<(Formula, Span)>,
   searches: List<Search>,
+  doubts: List<Doubt>,
 }
 
 // How one cell wrote a lookup or a sum. XLOOKUP has no wildcards, though it gives the same formula.
@@ -33,6 +35,7 @@ type Translator {
   caveats: List<Caveat> = [],
   short_ranges: List<(Formula, Span)> = [],
   searches: List<Search> = [],
+  doubts: List<Doubt> = [],
 }
 
 // Fails with Unsupported if no column formula means the same.
@@ -44,6 +47,7 @@ pub fn translate(workbook: [Table], table: Size, row: Row, cell_formula: Str) ->
     caveats: take translator.caveats,
     short_ranges: take translator.short_ranges,
     searches: take translator.searches,
+    doubts: take translator.doubts,
   }
 }
 
@@ -244,7 +248,9 @@ fn Translator.conditional_sum(
     searched.push(tested)
     if condition is :literal(literal) {
       has_formulas = @workbook[column.table].columns[column.column].has_formulas
-      rollup.filters.push(Filter { column, condition: criteria.parse(literal, has_formulas) })
+      filter = Filter { column, condition: criteria.parse(literal, has_formulas) }
+      if is_doubtful(filter.condition) { @doubts.push(Doubt { filter, written: "{literal}" }) }
+      rollup.filters.push(filter)
     } else {
       rollup.keys.push(Key { wanted: @formula(condition), column })
     }
