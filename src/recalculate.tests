@@ -159,3 +159,45 @@ test "some of the records get the values that they would among all" {
   all = values.evaluate(values.records_of(0), formula)
   expect values.evaluate([1, 3, 4], formula) == [all[1], all[3], all[4]]
 }
+
+// Where a term of SUM gets its value, and what it goes through on the way.
+type Source = written | calculated | cell | anchored | heading | lookup
+type Wrapper = if_true | if_false | tried | fallback | not_found | inner_sum
+
+const samples: List<Text> = ["TRUE", "FALSE", "05", "x", "7", "#REF!"]
+
+test "SUM adds what + would of a value that's written or calculated, and only a cell's numbers" (
+  source: Source,
+  wrappers: List<Wrapper>,
+) {
+  for at, held in samples {
+    var term: Text = match source {
+      :written => ["TRUE", "FALSE", `"05"`, `"x"`, "7", "-B2"][at]
+      :calculated => ["A2>0", "NOT(A2)", "OR(A2)*5", `IF(A2,"x")`, "A2+6", "B2*1"][at]
+      :cell => "B2"
+      :anchored => "T!$B$2"
+      :heading => "T!$B$1"
+      :lookup => "XLOOKUP(A2,A:A,B:B,TRUE)"
+    }
+
+    for wrapper in wrappers {
+      term = match wrapper {
+        :if_true => "IF(A2,{term},TRUE)"
+        :if_false => "IF(A2=0,A2,{term})"
+        :tried => "IFNA({term},TRUE)"
+        :fallback => "IFERROR(1/0,{term})"
+        :not_found => "XLOOKUP(0,A:A,B:B,{term})"
+        :inner_sum => "SUM({term})"
+      }
+    }
+
+    totals = if source is :written | :calculated {
+      ["2", "1", "6", "1", "8", "#REF!"]
+    } else {
+      ["1", "1", "1", "1", "8", "#REF!"]
+    }
+
+    grids = "# S\nOne | Held\n1 | {held}\n# T\nA | {held} | C\n1 | {held}"
+    expect copied_down(grids, "=SUM(A2,{term})") == totals[at]
+  }
+}

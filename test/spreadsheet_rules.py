@@ -144,6 +144,16 @@ LOGIC = {
 }
 
 
+# The first argument that may be each function's result. So may any after it.
+FIRST_BRANCH = {"IF": 1, "IFERROR": 0, "IFNA": 0}
+
+
+def counted(value):
+    """What SUM makes of a term that's written out or calculated."""
+    is_number = isinstance(value, bool) or isinstance(value, str) and is_numeral(value.strip())
+    return to_number(value) if is_number else value
+
+
 def total(values):
     result = 0.0
     for value in values:

@@ -4,9 +4,9 @@ import csv
 import json
 import re
 
-from spreadsheet_rules import (COMPARISONS, LOGIC, OPERATORS, CellError, as_exported, caught, compare,
-                               finite, identity, is_numeral, lookup_matches, meets, or_zero, power,
-                               raised, rounded, sum_matches, to_number, total)
+from spreadsheet_rules import (COMPARISONS, FIRST_BRANCH, LOGIC, OPERATORS, CellError, as_exported, caught,
+                               compare, counted, finite, identity, is_numeral, lookup_matches, meets, or_zero,
+                               power, raised, rounded, sum_matches, to_number, total)
 
 LEFT_BLANK = object()  # What BLANK() gives. Unlike a blank field, it doesn't show as 0.
 
@@ -27,12 +27,22 @@ def read_value(text, holds):
     return float(text) if is_numeral(text) else text
 
 
+def as_term(part):
+    """If a part's value may come from a field, its `in_sum` calculates it as a term of SUM."""
+    return getattr(part, "in_sum", lambda: counted(part()))
+
+
+def with_term(part, in_sum):
+    part.in_sum = in_sum
+    return part
+
+
 FUNCTIONS = {
     **LOGIC,
     "BLANK": lambda: LEFT_BLANK,
     "ROUND": lambda value, places: rounded(to_number(value()), int(to_number(places()))),
     "POWER": lambda base, exponent: finite(power(to_number(base()), to_number(exponent()))),
-    "SUM": lambda *terms: total(term() for term in terms),
+    "SUM": lambda *terms: total(as_term(term)() for term in terms),
 }
 TOKEN = r'\{(?:[^}]|\}\})*\}|"(?:[^"]|"")*"|#[A-Z0/!?]+|[\d.]+(?:e[-+]?\d+)?|\w+|[<>]=|<>|\S'
 
@@ -55,9 +65,14 @@ def calculate(formula, field_value):
             while tokens.pop(0) != ")":
                 if tokens[0] != ")":
                     arguments.append(expression())
-            return lambda: FUNCTIONS[token](*arguments)
+            call = lambda: FUNCTIONS[token](*arguments)
+            if token not in FIRST_BRANCH:
+                return call
+            first = FIRST_BRANCH[token]
+            return with_term(call, lambda: FUNCTIONS[token](*arguments[:first], *map(as_term, arguments[first:])))
         if token[0] == "{":
-            return lambda: field_value(token[1:-1].replace("}}", "}"))
+            field = lambda: field_value(token[1:-1].replace("}}", "}"))
+            return with_term(field, field)
         if token[0] == '"':
             return lambda: token[1:-1].replace('""', '"')
         return lambda: raised(read_value(token, "mixed"))

@@ -2,9 +2,9 @@
 import collections
 import random
 
-from spreadsheet_rules import (COMPARISONS, LOGIC, OPERATORS, CellError, as_exported, caught, compare,
-                               divide, finite, is_error, lookup_matches, meets, or_zero, raised, rounded,
-                               sum_matches, to_number, total, with_wildcards)
+from spreadsheet_rules import (COMPARISONS, FIRST_BRANCH, LOGIC, OPERATORS, CellError, as_exported, caught,
+                               compare, counted, divide, finite, is_error, lookup_matches, meets, or_zero,
+                               raised, rounded, sum_matches, to_number, total, with_wildcards)
 
 # A cell has a typed value, or a formula's text and a function that calculates it.
 Cell = collections.namedtuple("Cell", "typed formula calculate", defaults=["", None])
@@ -152,7 +152,16 @@ LITERALS = {"2": 2.0, "0.5": 0.5, "5": 5.0, "1E3": 1000.0, "0": 0.0, '"red"': "r
 PRECEDENCE = {"+": 1, "-": 1, "*": 2, "/": 2, "^": 3}
 
 # A formula or a part of one. `calculate` is given a function that reads the cells in its own row.
-Part = collections.namedtuple("Part", "text calculate precedence", defaults=[9])
+# If its value may come from a cell, `in_sum` calculates it as a term of SUM.
+Part = collections.namedtuple("Part", "text calculate precedence in_sum", defaults=[9, None])
+
+
+def from_cell(text, calculate):
+    return Part(text, calculate, in_sum=calculate)
+
+
+def as_term(part):
+    return part.in_sum or (lambda at: counted(part.calculate(at)))
 
 
 def inside(part, precedence):
@@ -185,7 +194,7 @@ class FormulaMaker:
 
     def field(self, _depth, column=None):
         column = column or self.rng.choice(self.columns(self.sheet))
-        return Part(f"{self.rng.choice(['', '$'])}{column}@", lambda at: at(column))
+        return from_cell(f"{self.rng.choice(['', '$'])}{column}@", lambda at: at(column))
 
     def literal(self, _depth):
         text = self.rng.choice(list(LITERALS))
@@ -194,7 +203,7 @@ class FormulaMaker:
     def anchored(self, _depth):
         sheet, prefix = self.other_sheet()
         column, row = self.rng.choice(self.columns(sheet)), self.rng.choice(self.book.rows[sheet][:2])
-        return Part(f"{prefix}${column}${row}", lambda at: self.book.anchored(sheet, column, row))
+        return from_cell(f"{prefix}${column}${row}", lambda at: self.book.anchored(sheet, column, row))
 
     def binary(self, depth):
         symbol = self.rng.choice("++--**//^")
@@ -226,8 +235,8 @@ class FormulaMaker:
         run = [self.rng.choice(have)]
         while chr(ord(run[-1]) + 1) in have:
             run.append(chr(ord(run[-1]) + 1))
-        extra = self.binary(depth)
-        terms = [lambda at, column=column: at(column) for column in run] + [extra.calculate]
+        extra = self.part(depth)
+        terms = [lambda at, column=column: at(column) for column in run] + [as_term(extra)]
         return Part(f"SUM({run[0]}@:{run[-1]}@,{extra.text})", lambda at: total(self.book.in_turn(terms, at)))
 
     def key(self, depth):
@@ -245,8 +254,8 @@ class FormulaMaker:
         if keys <= results:
             forms.append(f"VLOOKUP({key.text},{prefix}{keys}:{results},{ord(results) - ord(keys) + 1},FALSE)")
         text = self.rng.choice(forms)
-        return Part(text, lambda at: self.book.lookup(caught(key.calculate, at), sheet, keys, results,
-                                                      is_xlookup=text.startswith("XLOOKUP")))
+        return from_cell(text, lambda at: self.book.lookup(caught(key.calculate, at), sheet, keys, results,
+                                                           is_xlookup=text.startswith("XLOOKUP")))
 
     def sum_ifs(self, depth):
         sheet, prefix = self.other_sheet()
@@ -276,8 +285,13 @@ class GuardMaker(FormulaMaker):
         return self.rng.choice([self.part, self.lookup])(depth)
 
     def call(self, name, *parts):
-        return Part(f"{name}({','.join(part.text for part in parts)})",
-                    lambda at: LOGIC[name](*[lambda part=part: part.calculate(at) for part in parts]))
+        def of(arguments):
+            return lambda at: LOGIC[name](*[lambda each=each: each(at) for each in arguments])
+
+        plain, first = [part.calculate for part in parts], FIRST_BRANCH.get(name, len(parts))
+        summed = of(plain[:first] + [as_term(part) for part in parts[first:]])
+        return Part(f"{name}({','.join(part.text for part in parts)})", of(plain),
+                    in_sum=summed if name in FIRST_BRANCH else None)
 
     def condition(self, depth):
         name = self.rng.choice([*COMPARISONS, "AND", "OR", "NOT", "ISBLANK", "ISNA", "ISERROR"])
@@ -299,9 +313,13 @@ class GuardMaker(FormulaMaker):
         sheet, prefix = self.other_sheet()
         key, fallback = self.key(depth), self.branch(depth)
         keys, results = self.key_column(sheet), self.rng.choice(self.columns(sheet))
+
+        def or_else(other):
+            return lambda at: self.book.lookup(caught(key.calculate, at), sheet, keys, results,
+                                               is_xlookup=True, fallback=lambda: other(at))
+
         return Part(f"XLOOKUP({key.text},{prefix}{keys}:{keys},{prefix}{results}:{results},{fallback.text})",
-                    lambda at: self.book.lookup(caught(key.calculate, at), sheet, keys, results,
-                                                is_xlookup=True, fallback=lambda: fallback.calculate(at)))
+                    or_else(fallback.calculate), in_sum=or_else(as_term(fallback)))
 
 
 class EmptyTextMaker(GuardMaker):
@@ -341,7 +359,7 @@ class SpellingMaker(GuardMaker):
 
     def summed(self, terms):
         return Part(f"SUM({','.join(term.text for term in terms)})",
-                    lambda at: total(self.book.in_turn([term.calculate for term in terms], at)))
+                    lambda at: total(self.book.in_turn([as_term(term) for term in terms], at)))
 
     def cell(self, row, part=None):
         part = part or self.whole
