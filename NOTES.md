@@ -83,7 +83,8 @@
   column whose whole result is such a blank shows 0.
 - An anchored cell among the headings is copied into the formula, and the summary says so. If it
   holds an error that isn't a standard one, the formula isn't converted. A blank one is written as
-  `BLANK()` where it's compared, tested or looked up, and otherwise as 0.
+  `BLANK()` where it's compared, tested or looked up, and otherwise as 0. One such as TRUE or "5" is
+  written as 0 where it's a term of `SUM`, which would count that constant.
 - A blank heading becomes the column's letters, and a name that's taken gets a number after it.
 - Sheet names ignore case. A cell that's listed twice makes the export invalid.
 - A `formula` that only repeats the value, with no `=`, means that the value was typed. It may be

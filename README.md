@@ -92,6 +92,9 @@ that neither spelling gives fixes the whole column.
   before text, and text before FALSE and TRUE.
 - **Texts go in order of their characters' codes,** taken in lower case, so `é` comes after `z`. Where
   your spreadsheet's order gave another value, the column is fixed.
+- `SUM` counts TRUE as 1 and "5" as 5 where a term is written out or calculated, as in `SUM(A2>0,B2>0)`,
+  and skips other text. It skips all text and booleans that come from a cell, a lookup or a heading,
+  even through `IF` or a fallback. In the new tables, those are the ones that come from a field.
 - `""` is text: arithmetic on it gives #VALUE!, and sums skip it.
 
 A fallback can hide a misspelled item, which arrives as an empty link. So the summary has a line for

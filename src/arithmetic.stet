@@ -46,6 +46,15 @@ pub fn accumulate(total: Value, term: Value) -> Value {
   if term is :number(_) | :error(_) { apply(:add, total, term) } else { total }
 }
 
+// SUM counts TRUE as 1 and "5" as 5, so long as they don't come from a cell.
+pub fn as_term(held: Value) -> Value {
+  if held is :boolean(_) | :text(_) {
+    of_float(to_float(held)) catch _ { held }
+  } else {
+    held
+  }
+}
+
 pub fn zero() -> Value { of_float(0.0) }
 
 // A formula that lands on a blank cell gives 0.

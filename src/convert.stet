@@ -10,6 +10,7 @@ import ./survey { Role }
 import ./tables { ColumnId, Table }
 import ./translate { Caveat }
 import ./value { Places, Value, agrees }
+import ./writing
 
 pub type Verdict =
   | formula(Formula)
@@ -131,7 +132,7 @@ fn Conversion.try_formula(
   edit self,
   workbook: [Table],
   id: ColumnId,
-  formula: Formula,
+  spelling: Formula,
   places: Places,
 ) {
   is_respelled_key = not @decision(id).respellings.is_empty() and @is_key(id)
@@ -149,11 +150,12 @@ fn Conversion.try_formula(
   }
 
   cells = workbook[id.table].columns[id.column].cells
+  formula = writing.written(spelling)
   recalculated = @values.recalculate(id.table, formula)
 
   // These cells stay exceptions, so that their spelling doesn't cost the column its formula.
   others = decision.respellings
-  var exceptions = with_own_links(@values, others, formula)
+  var exceptions = with_own_links(@values, others, spelling)
   exceptions += with_own_value(@values, others, cells, recalculated, (a, b) => agrees(a, b, places))
 
   // A key is matched exactly, so even a difference that's too small to show could move a link.
@@ -174,6 +176,7 @@ fn Conversion.try_formula(
     return
   }
 
+  decision.verdict = :formula(formula)
   @values.tables[id.table].columns[id.column] = settled
 }
 

@@ -692,3 +692,22 @@ test "SUM counts a TRUE that's written or calculated, but not one from a cell" w
     ]
   })
 }
+
+test "a heading that SUM skips is written so that it still does" with scenarios {
+  grids = """
+    # S
+    N | TRUE | 05 | Sum                        | Plus             | Either
+    1 |      |    | =SUM(A2,A$1,B$1,C$1) -> 1  | =A2+B$1+C$1 -> 7 | =SUM(A2,B$1) -> 1
+    2 |      |    | =SUM(A3,A$1,B$1,C$1) -> 2  | =A3+B$1+C$1 -> 8 | =A3+B$1 -> 3
+    """
+  with_export(grids, () => {
+    expect summary_lines().filter(line => not line.contains("a copy of the heading")) == [
+      "S: 2 records, headings from row 1",
+      `  Sum = SUM({N}, "N", 0, 0)`,
+      `  Plus = {N} + TRUE + "05"`,
+      `  Either = IF(ISBLANK({Either (fixed)}), SUM({N}, 0), {Either (fixed)})`,
+      "  Either: 1 fixed cell",
+      "1 fixed cell is listed in fixed-cells.csv.",
+    ]
+  })
+}

@@ -32,10 +32,20 @@ pub fn Values.recalculate(self, table: Size, formula: Formula) -> List<Value> {
 }
 
 // Returns the value of a formula, or a part of one, in each of these records of its table.
-pub fn Values.evaluate(self, records: [Size], formula: Formula) -> List<Value> {
+// `is_term` says that it goes straight into SUM, to which it matters where a value comes from.
+pub fn Values.evaluate(
+  self,
+  records: [Size],
+  formula: Formula,
+  is_term: Bool = false,
+) -> List<Value> {
+  if is_term and formula is :constant(_) | :compare(_, _, _) | :test(_, _) | :junction(_, _) {
+    return @evaluate(records, formula).map(arithmetic.as_term)
+  }
+
   record_count = records.size
   match formula {
-    :constant(constant) => List.filled(record_count, constant)
+    :constant(constant) | :heading(constant) => List.filled(record_count, constant)
     :field(column) => records.map(record => @of(column)[record])
     :negate(operand) => @evaluate(records, operand).map(each => arithmetic.negate(each))
     :binary(operator, left, right) => pairwise(
@@ -48,7 +58,7 @@ pub fn Values.evaluate(self, records: [Size], formula: Formula) -> List<Value> {
     :sum(terms) => {
       var totals = List.filled(record_count, arithmetic.zero())
       for term in terms {
-        totals = pairwise(totals, @evaluate(records, term), arithmetic.accumulate)
+        totals = pairwise(totals, @evaluate(records, term, is_term: true), arithmetic.accumulate)
       }
 
       totals
@@ -61,14 +71,14 @@ pub fn Values.evaluate(self, records: [Size], formula: Formula) -> List<Value> {
     // A column at a time, both branches are calculated. Each record keeps only the one that it
     // takes.
     :choice(condition, if_true, if_false) => {
-      falses = @evaluate(records, if_false)
-      trues = @evaluate(records, if_true)
+      falses = @evaluate(records, if_false, is_term)
+      trues = @evaluate(records, if_true, is_term)
       conditions = @evaluate(records, condition)
       List.filled_by(record_count, at => logic.choose(conditions[at], trues[at], falses[at]))
     }
     :guarded(guard, tried, fallback) => pairwise(
-      @evaluate(records, tried),
-      @evaluate(records, fallback),
+      @evaluate(records, tried, is_term),
+      @evaluate(records, fallback, is_term),
       (a, b) => if guard.catches(a) { b } else { a },
     )
     :test(test, operand) => @evaluate(records, operand).map(each => test.apply(each))
@@ -85,8 +95,8 @@ pub fn Values.evaluate(self, records: [Size], formula: Formula) -> List<Value> {
       @of(column)[record]
     })
     :lookup_or(key, column, fallback) => {
-      var results = @evaluate(records, fallback)
-      for at, linked in @linked_records(records, :first_match(key)) {
+      var results = @evaluate(records, fallback, is_term)
+      for at, linked in @linked_records(records, :first_match(copy key)) {
         if linked is some(record) { results[at] = @of(column)[record] }
       }
 

@@ -1,11 +1,15 @@
 import ./fixtures { workbook_of }
 import ./translate { translate }
+import ./writing
 
 // Copies a formula down the first sheet from row 2, and returns its values.
 fn copied_down(grids: Str, cell_formula: Str) -> Text {
   workbook = workbook_of(grids)
   formula = translate(workbook, 0, 2, cell_formula).formula catch e { panic("{e.why}") }
-  exported_values(workbook).recalculate(0, formula).map(result => "{result}").join(" ")
+  values = exported_values(workbook)
+  results = values.recalculate(0, formula)
+  expect values.recalculate(0, writing.written(formula)) == results
+  results.map(result => "{result}").join(" ")
 }
 
 const operands = """
@@ -163,12 +167,13 @@ test "some of the records get the values that they would among all" {
 // Where a term of SUM gets its value, and what it goes through on the way.
 type Source = written | calculated | cell | anchored | heading | lookup
 type Wrapper = if_true | if_false | tried | fallback | not_found | inner_sum
+type Wrappers = List<Wrapper> where it.size <= 12
 
 const samples: List<Text> = ["TRUE", "FALSE", "05", "x", "7", "#REF!"]
 
 test "SUM adds what + would of a value that's written or calculated, and only a cell's numbers" (
   source: Source,
-  wrappers: List<Wrapper>,
+  wrappers: Wrappers,
 ) {
   for at, held in samples {
     var term: Text = match source {

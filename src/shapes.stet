@@ -56,6 +56,7 @@ pub fn Shapes.forks_of(edit self, formula: Formula) -> List<Fork> {
 fn Shapes.visit(edit self, formula: Formula) -> ShapeId {
   shape: Shape = match formula {
     :constant(_) | :field(_) | :lookup(:record(_), _) => :leaf(formula)
+    :heading(held) => :leaf(:constant(held))
     :negate(operand) => :negate(@visit(operand))
     :binary(operator, _, _) if operator is :add | :multiply => @chain(operator, formula)
     :binary(operator, left, right) => :binary(operator, @visit(left), @visit(right))

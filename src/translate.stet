@@ -137,17 +137,17 @@ fn Translator.cell(edit self, reference: Reference, keeps_blank: Bool) -> Formul
 
   // A heading becomes a field's name, which no link can lead to.
   @caveats.push_unique(:copied_heading(column))
-  constant_for(@workbook[table].columns[column.column].heading.value, keeps_blank)
+  copy_of_heading(@workbook[table].columns[column.column].heading.value, keeps_blank)
 }
 
-// Returns what a formula would have if this value were written into it.
-fn constant_for(held: Value, keeps_blank: Bool) -> Formula {
+// Returns what stands for a heading's value in a formula.
+fn copy_of_heading(held: Value, keeps_blank: Bool) -> Formula {
   match held {
     // A blank cell gives 0. In the new tables, BLANK() would leave the column blank.
     :blank if not keeps_blank => :constant(arithmetic.zero())
     :number(number) if number.float() < 0.0 => :negate(:constant(arithmetic.negate(held)))
     :error(name) if value.infer(name) != held => fail unsupported("uses the unknown error {name}")
-    else => :constant(held)
+    else => if arithmetic.as_term(held) == held { :constant(held) } else { :heading(held) }
   }
 }
 
