@@ -711,3 +711,26 @@ test "a heading that SUM skips is written so that it still does" with scenarios 
     ]
   })
 }
+
+test "a link doesn't leave the range of INDEX" with scenarios {
+  grids = """
+    # Items
+    Item | Price
+    pen  | 1
+    ink  | 2
+    pad  | 9
+    # Orders
+    Item | Count | Price
+    pen  | 1     | =IF(B2>0,INDEX(Items!$B$2:$B$3,MATCH(A2,Items!$A$2:$A$4,0)),0) -> 1
+    pad  | 0     | =IF(B3>0,INDEX(Items!$B$2:$B$3,MATCH(A3,Items!$A$2:$A$4,0)),0) -> 0
+    """
+  with_export(grids, () => {
+    expect summary_lines() == [
+      "Items: 3 records, headings from row 1",
+      "Orders: 2 records, headings from row 1",
+      "  Price: 2 fixed cells, as a link from C3 would lead to row 4 of Items, outside its range",
+      "  Price: a range leaves out rows of Items, which a link would search",
+      "2 fixed cells are listed in fixed-cells.csv.",
+    ]
+  })
+}
