@@ -202,3 +202,26 @@ test "an error's name isn't such a condition, and nor is one in a cell that's an
     """)
     is none
 }
+
+// T has a record in each of the rows 2 to 4, and no value shows which was used.
+test "no link leads beyond any of its search's ranges" {
+  (keys, others, results) = (each(2..=5), each(2..=5), each(2..=5))
+  (a, b, c) = ("T!$A$2:$A${keys}", "T!$B$2:$B${others}", "T!$C$2:$C${results}")
+  for (search, last_row) in [
+    ("VLOOKUP(A2,T!$A$2:$C${keys},3,0)", keys),
+    ("INDEX({c},MATCH(A2,{a},0))", min(keys, results)),
+    ("INDEX(T!$A$2:$C${results},MATCH(A2,{a},0),3)", min(keys, results)),
+    ("XLOOKUP(A2,{a},{c})", min(keys, results)),
+    ("XLOOKUP(A2,{a},{c},0)", min(keys, results)),
+    ("SUMIFS({c},{a},A2,{b},0)", min(min(keys, others), results)),
+    // A spreadsheet gives SUMIF's amounts the size of the range that it tests.
+    ("SUMIF({a},A2,{c})", keys),
+  ] {
+    for row in 2..=4 {
+      grids = "# S\nRow | Found\n{row} | =IF(TRUE,0,{search}) -> 0\n"
+        + "# T\nRow | Kind | N\n2 | 0 | 0\n3 | 0 | 0\n4 | 0 | 0"
+      expect verdicts(grids)
+        == if row <= last_row { "stored formula" } else { "stored strays(0, {row})" }
+    }
+  }
+}
