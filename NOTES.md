@@ -61,6 +61,7 @@
   taken, sums, and keys that are blank, `""` or an error are left out.
 - A link searches its whole table, even if the range stopped short, and the summary says so. If it
   would match a record that a cell's range leaves out, the column is fixed, whatever the values are.
+  That goes for a range of results or amounts too, except `SUMIF`'s, which a spreadsheet stretches to fit.
 - A range that's anchored at only one end, as in a running total, isn't converted. Nor is a `SUM`
   of a range with an anchored row, even if that's the formula's own, or an `AND` or `OR` of any range.
 - Lookups and sums ignore case. A lookup takes the first match, and tells 5 from the text "5". A sum

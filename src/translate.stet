@@ -228,6 +228,7 @@ fn Translator.lookup(
   key = Key { wanted: @formula(wanted, keeps_blank: true), column: @whole_column(keys) }
   lookup = Formula.lookup(:first_match(key), @whole_column(results))
   @note_search(lookup, [keys], has_wildcards)
+  if results.last_row != keys.last_row { @note_range(lookup, results) }
   lookup
 }
 
@@ -258,17 +259,16 @@ fn Translator.conditional_sum(
 
   sum = Formula.rollup(rollup)
   @note_search(sum, searched, has_wildcards: true)
+
+  // A spreadsheet gives SUMIF's amounts the size of the range that it tests, however they're
+  // written.
+  if name == "SUMIFS" { @note_range(sum, amounts) }
   sum
 }
 
 // `searched` has a range for each condition. They all start on the same row.
 fn Translator.note_search(edit self, search: Formula, searched: [Range], has_wildcards: Bool) {
-  for range in searched {
-    span = span_of(range)
-    if not span.covers(@workbook[@table_named(range.sheet)].rows) {
-      @short_ranges.push_unique((copy search, span))
-    }
-  }
+  for range in searched { @note_range(search, range) }
 
   shortest = Span {
     first: searched[0].first_row,
@@ -276,6 +276,14 @@ fn Translator.note_search(edit self, search: Formula, searched: [Range], has_wil
   }
 
   @searches.push(Search { formula: search, span: shortest, has_wildcards })
+}
+
+// The search's link mustn't lead beyond this range.
+fn Translator.note_range(edit self, search: Formula, range: Range) {
+  span = span_of(range)
+  if not span.covers(@workbook[@table_named(range.sheet)].rows) {
+    @short_ranges.push_unique((copy search, span))
+  }
 }
 
 // Two ranges describe the same records only if they start on the same row of the same sheet.
