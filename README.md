@@ -157,7 +157,8 @@ total will be #N/A. The summary says so under each such table, unless it has no 
 - A typed number goes into the `(fixed)` field digit for digit. A cell that's calculated leaves that
   field empty, and only a blank exception checks the `(blank)` box.
 - A lookup finds the first record with an equal key, and a sum finds each such record once. Calculating
-  the keys, what counts as equal, and the totals are only tested.
+  the keys, what counts as equal, the totals, and that an index is dropped when its column changes are
+  only tested.
 - A lookup that gets no link is noted as having no match, unless its key is blank, `""` or an error.
   Finding which records reach that lookup, and counting them, are only tested.
 
@@ -194,4 +195,5 @@ two-term `SUM` that use two fields up to four times in all.
 
 The workbook is held in memory, with a cell for each column of each record, even where it's empty. A
 million rows, with six million cells, took 11 seconds and 1.8 GB, and 300,000 rows with two guarded
-columns took 2 seconds and 0.4 GB.
+columns took 2 seconds and 0.4 GB. A budget of 100 sheets, with 1,200 columns of sums over a ledger of
+100,000 rows, took a second.

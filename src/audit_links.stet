@@ -89,5 +89,5 @@ fn keys_of_groups(schema: Schema, inward: LinkField) -> List<SumKey> {
     group => matches.map(each => stored_in(schema.field(groups, each.field), group).0),
   )
 
-  matching.all_matches(stored, []).wanted
+  matching.wanted_keys(stored)
 }

@@ -2,7 +2,7 @@
 import ./doubts { Doubt }
 import ./export { Cell }
 import ./formula { Formula }
-import ./patterns { PatternKey, WildcardSearches }
+import ./patterns { PatternKey, TextIndexes, WildcardSearches }
 import ./ranges { ShortRanges, Stray }
 import ./recalculate { Values }
 import ./respellings { Respellings, with_own_links, with_own_value }
@@ -58,8 +58,9 @@ pub fn convert(workbook: [Table], places: Places) -> Conversion {
 
   var conversion = propose(workbook)
   var states = conversion.decisions.map(columns => List.filled(columns.size, State.waiting))
+  var texts: TextIndexes = Map()
   for id in tables.column_ids(workbook) {
-    try_with_inputs(edit conversion, edit states, workbook, id, places)
+    try_with_inputs(edit conversion, edit states, edit texts, workbook, id, places)
   }
 
   if not is_faithful(workbook, conversion, places) {
@@ -101,6 +102,7 @@ type State = waiting | open | done
 fn try_with_inputs(
   edit conversion: Conversion,
   edit states: List<List<State>>,
+  edit texts: TextIndexes,
   workbook: [Table],
   start: ColumnId,
   places: Places,
@@ -119,7 +121,7 @@ fn try_with_inputs(
         path.push(input)
         continue
       } else {
-        conversion.try_formula(workbook, id, formula, places)
+        conversion.try_formula(edit texts, workbook, id, formula, places)
       }
     }
 
@@ -130,6 +132,7 @@ fn try_with_inputs(
 
 fn Conversion.try_formula(
   edit self,
+  edit texts: TextIndexes,
   workbook: [Table],
   id: ColumnId,
   spelling: Formula,
@@ -137,9 +140,11 @@ fn Conversion.try_formula(
 ) {
   is_respelled_key = not @decision(id).respellings.is_empty() and @is_key(id)
   edit decision = @decisions[id.table][id.column]
+  for search, _ in decision.wildcard_searches { @values.keep_index(search) }
 
   // These come first, as either would be the cause of a value that differs or a link that strays.
-  if patterns.find_pattern(workbook, @values, decision.wildcard_searches) is some(found) {
+  if patterns.find_pattern(workbook, @values, decision.wildcard_searches, edit texts)
+      is some(found) {
     decision.verdict = :has_pattern(found)
     return
   }
@@ -177,7 +182,7 @@ fn Conversion.try_formula(
   }
 
   decision.verdict = :formula(formula)
-  @values.tables[id.table].columns[id.column] = settled
+  @values.set(id, settled)
 }
 
 // Says whether some column's lookup or sum searches this column, or searches for its values.

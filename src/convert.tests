@@ -112,17 +112,25 @@ test "a circle is found whichever part of a formula it runs through" {
   expect verdicts("# S\nA | B | C\n0 | {formula} -> 0 | =B2 -> 0") == "stored formula circular"
 }
 
+// Changes a record's value in the second column.
+fn Conversion.tamper(edit self, record: Size, number: F64) {
+  id = ColumnId { table: 0, column: 1 }
+  var column = copy @values.of(id)
+  column[record] = value.of_float(number)
+  @values.set(id, column)
+}
+
 test "the final check rejects tables that differ from the export" {
   workbook = workbook_of("# S\nN | Double\n1 | =A2*2 -> 2\n2 | 4\n3 | =A4*2 -> 6")
   var conversion = convert(workbook, 2)
   match each(0..5) {
     0 => conversion.decisions[0][1].roles[1] = :follows
-    1 => conversion.values.tables[0].columns[1][1] = value.of_float(4.001)
-    2 => conversion.values.tables[0].columns[1][0] = value.of_float(2.001)
+    1 => conversion.tamper(1, 4.001)
+    2 => conversion.tamper(0, 2.001)
     3 => conversion.decisions[0][1].verdict = :formula(:constant(value.of_float(2.0)))
     else => {
       conversion.decisions[0][1].verdict = :formula(:constant(value.of_float(2.0)))
-      conversion.values.tables[0].columns[1][2] = value.of_float(2.0)
+      conversion.tamper(2, 2.0)
     }
   }
 

@@ -14,15 +14,21 @@ fn lookup_key(held: Value) -> Value? {
   }
 }
 
+// The first record that has each of a column's keys.
+pub type FirstRecords = Map<Value?, Size>
+
+pub fn first_records(targets: [Value]) -> FirstRecords { index_positions(targets.map(lookup_key)) }
+
 // Returns, for each wanted value, the first record that has it.
-pub fn first_matches(wanted: [Value], targets: [Value]) -> List<Size?> {
-  first_positions(wanted.map(lookup_key), targets.map(lookup_key))
+pub fn first_matches(wanted: [Value], index: FirstRecords) -> List<Size?> {
+  first_positions(wanted.map(lookup_key), index)
 }
 
-fn first_positions(wanted: [Value?], targets: [Value?]) -> List<Size?> {
-  // The index gives what a search from the top would.
-  claim result.size == wanted.size and every at in 0..wanted.size {
-    if result[at] is some(found) {
+// The index gives what a search from the top would.
+claim every wanted: List<Value?>, targets: List<Value?> {
+  matched = first_positions(wanted, index_positions(targets))
+  matched.size == wanted.size and every at in 0..wanted.size {
+    if matched[at] is some(found) {
       wanted[at] is not none
         and found < targets.size
         and targets[found] == wanted[at]
@@ -30,6 +36,19 @@ fn first_positions(wanted: [Value?], targets: [Value?]) -> List<Size?> {
     } else {
       wanted[at] is none or not targets.has(wanted[at])
     }
+  }
+}
+
+fn first_positions(wanted: [Value?], index: FirstRecords) -> List<Size?> {
+  wanted.map(key => if key is none { none } else { index.get(key) })
+}
+
+fn index_positions(targets: [Value?]) -> FirstRecords {
+  claim every record in 0..targets.size { result.has(targets[record]) }
+  claim every key, found in result {
+    found < targets.size
+      and targets[found] == key
+      and every earlier in 0..found { targets[earlier] != key }
   }
 
   var index = Map<Value?, Size>()
@@ -45,31 +64,38 @@ fn first_positions(wanted: [Value?], targets: [Value?]) -> List<Size?> {
     if not index.has(key) { index[key] = record }
   }
 
-  wanted.map(key => if key is none { none } else { index.get(key) })
+  index
 }
 
 // The values that a conditional sum matches on, one for each of its keys.
 pub type SumKey = List<Value>
 
-// `wanted` has a key for each record that sums, and `groups` has the records to be summed, by key.
-pub data SumMatches { wanted: List<SumKey>, groups: Map<SumKey, List<Size>> }
+// The records to be summed, by key. All the sums that test the same columns share one.
+pub type SumGroups = Frozen<Map<SumKey, List<Size>>>
+
+// `wanted` has a key for each record that sums.
+pub data SumMatches { wanted: List<SumKey>, groups: SumGroups }
 
 // A condition that comes from a blank cell looks for 0, and not for other blanks. It's "" that
 // finds those, along with other "".
-pub fn all_matches(take wanted: List<SumKey>, take targets: List<SumKey>) -> SumMatches {
+pub fn wanted_keys(take wanted: List<SumKey>) -> List<SumKey> {
   for edit key in wanted {
     for edit part in key {
       part = if part is :blank { arithmetic.zero() } else { criteria.comparable(part) }
     }
   }
 
+  wanted
+}
+
+pub fn sum_groups(take targets: List<SumKey>) -> SumGroups {
   for edit key in targets {
     for edit part in key {
       part = if part is :blank { Value.text("") } else { criteria.comparable(part) }
     }
   }
 
-  SumMatches { wanted, groups: group_positions(targets) }
+  Frozen.of(group_positions(targets))
 }
 
 fn group_positions(keys: [SumKey]) -> Map<SumKey, List<Size>> {
@@ -119,5 +145,5 @@ test "a lookup finds the first equal value, whatever its case" {
     :blank,
     :error("#N/A"),
   ]
-  expect first_matches(wanted, targets) == [3, 2, 1, none, none, none]
+  expect first_matches(wanted, first_records(targets)) == [3, 2, 1, none, none, none]
 }

@@ -1,7 +1,6 @@
 // Counts the records whose lookups find no match, since a fallback would hide them.
 import ./formula { Formula, Key }
 import ./logic
-import ./matching
 import ./recalculate { Values }
 import ./survey { Role }
 import ./value { Value }
@@ -62,7 +61,7 @@ fn Finder.follow(edit self, formula: Formula, records: [Size]) {
 fn Finder.look_up(edit self, key: Key, records: [Size]) -> List<Size> {
   @follow(key.wanted, records)
   wanted = @values.evaluate(@values.records_of(@table), key.wanted)
-  linked = matching.first_matches(wanted, @values.of(key.column))
+  linked = @values.first_matches(wanted, key.column)
   unlinked = records.filter(record => linked[record] is none)
   note_misses(edit @missed[key.column.table], unlinked, wanted)
   unlinked

@@ -6,7 +6,7 @@ import ./criteria { Condition }
 import ./formula { Formula, Key }
 import ./ranges { Span }
 import ./recalculate { Values }
-import ./tables { Table }
+import ./tables { ColumnId, Table }
 import ./value { Value }
 import ./wildcards { Pattern, TextIndex }
 
@@ -21,9 +21,19 @@ pub data WildcardCopy { record: Size, span: Span, position: Size }
 // `record` searches for `key`, which doesn't mean to a spreadsheet what it would to a link.
 pub data PatternKey { record: Size, key: Text }
 
+// The columns that patterns have been tried on. Each was final by then, so its index stays true.
+pub type TextIndexes = Map<ColumnId, TextIndex>
+
 // Returns the first one in the column.
-pub fn find_pattern(workbook: [Table], values: Values, searches: WildcardSearches) -> PatternKey? {
-  faults = searches.filter_map((search, copies) => find_in_copies(workbook, values, search, copies))
+pub fn find_pattern(
+  workbook: [Table],
+  values: Values,
+  searches: WildcardSearches,
+  edit texts: TextIndexes,
+) -> PatternKey? {
+  faults = searches.filter_map(
+    (search, copies) => find_in_copies(workbook, values, search, copies, edit texts)
+  )
   (first, key) = try faults.min_by(((found, _)) => (found.record, found.position))
   PatternKey { record: first.record, key }
 }
@@ -38,6 +48,7 @@ fn find_in_copies(
   values: Values,
   search: Formula,
   copies: [WildcardCopy],
+  edit texts: TextIndexes,
 ) -> (WildcardCopy, Text)? {
   keys = search.keys()
   records = copies.map(each => each.record)
@@ -53,20 +64,13 @@ fn find_in_copies(
   if doubtful.is_empty() { return none }
 
   (target, linked) = values.outermost_matches(records, search)
-  var checker = Checker {
-    values,
-    search,
-    keys,
-    target: workbook[target],
-    indexes: keys.map(key => TextIndex.new(values.of(key.column))),
-  }
-
+  checker = Checker { values, search, keys, target: workbook[target] }
   var checked = Set<(List<Value>, Span)>()
   for at in doubtful {
     each = copies[at]
     own = wanted.map(column => column[at])
     if checked.add((copy own, each.span))
-        and checker.key_at_fault(own, each.span, linked[at]) is some(key) {
+        and checker.key_at_fault(own, each.span, linked[at], edit texts) is some(key) {
       return (each, key)
     }
   }
@@ -74,19 +78,19 @@ fn find_in_copies(
   none
 }
 
-// Compares the copies of one lookup or sum with their links. `indexes` has one for each key.
-type Checker {
-  values: read Values,
-  search: read Formula,
-  keys: [Key],
-  target: read Table,
-  indexes: List<TextIndex>,
-}
+// Compares the copies of one lookup or sum with their links.
+type Checker { values: read Values, search: read Formula, keys: [Key], target: read Table }
 
 // `wanted` has one cell's keys, and `linked` has the first and last records that its link would
 // use. A pattern always fits its own text, so the cell can only differ from the link by leaving out
 // those beyond its range, or by matching one with another text.
-fn Checker.key_at_fault(edit self, wanted: [Value], span: Span, linked: [Size; 2]?) -> Text? {
+fn Checker.key_at_fault(
+  self,
+  wanted: [Value],
+  span: Span,
+  linked: [Size; 2]?,
+  edit texts: TextIndexes,
+) -> Text? {
   linked_rows = linked.map(ends => ends.map(end => @target.rows[end])) else List<Row>()
   tests = wanted.map(test_for)
   for at, each in wanted {
@@ -95,7 +99,9 @@ fn Checker.key_at_fault(edit self, wanted: [Value], span: Span, linked: [Size; 2
     :fits(pattern) = tests[at] else continue
     if not span.covers(linked_rows) { return key }
 
-    others = @indexes[at].others_that_fit(pattern)
+    column = @keys[at].column
+    edit index = texts.get_or_insert_by(column, () => TextIndex.new(@values.of(column)))
+    others = index.others_that_fit(pattern)
     matches_another = if @search is :rollup(rollup) {
       others.any(
         record => span.has(@target.rows[record])
@@ -105,7 +111,7 @@ fn Checker.key_at_fault(edit self, wanted: [Value], span: Span, linked: [Size; 2
     } else {
       // A lookup stops at its first match, even if that's the heading.
       var rows = others.map(record => @target.rows[record])
-      heading = @target.columns[@keys[at].column.column].heading.value
+      heading = @target.columns[column.column].heading.value
       if @target.heading_row is some(row) and pattern.fits(heading) { rows.push(row) }
       rows.any(row => span.has(row) and linked_rows.all(own => row < own))
     }

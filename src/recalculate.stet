@@ -2,12 +2,25 @@
 import ./arithmetic
 import ./formula { Formula, Key, Link, Rollup }
 import ./logic
-import ./matching { SumKey, SumMatches }
+import ./matching { FirstRecords, SumGroups, SumKey, SumMatches }
 import ./tables { ColumnId, Table }
 import ./value { Value }
 
 // What each field of each record holds in the new tables.
-pub data Values { tables: List<TableValues> }
+pub type Values {
+  pub readonly tables: List<TableValues>,
+
+  // A table's indexes are kept, since a thousand columns may search it. They change no answer.
+  lookup_indexes: Map<ColumnId, FirstRecords> = Map(),
+  sum_indexes: Map<Tested, SumGroups> = Map(),
+}
+
+// The table that a sum searches, and the columns that its keys test there.
+data Tested { table: Size, columns: List<ColumnId> }
+
+fn tested_by(table: Size, keys: [Key]) -> Tested {
+  Tested { table, columns: keys.map(key => key.column) }
+}
 
 pub data TableValues { record_count: Size, columns: List<List<Value>> }
 
@@ -21,6 +34,28 @@ pub fn exported_values(workbook: [Table]) -> Values {
 }
 
 pub fn Values.of(self, id: ColumnId) -> [Value] { @tables[id.table].columns[id.column] }
+
+// Replaces a column's values, and drops the indexes that were made from the old ones.
+pub fn Values.set(edit self, id: ColumnId, take column: List<Value>) {
+  @tables[id.table].columns[id.column] = column
+  _ = @lookup_indexes.swap_remove(id)
+  @sum_indexes.retain((tested, _) => not tested.columns.has(id))
+}
+
+// Keeps the index that a lookup or a sum needs. Without it, each use makes its own.
+pub fn Values.keep_index(edit self, search: Formula) {
+  match search {
+    :lookup(:first_match(key), _) => if not @lookup_indexes.has(key.column) {
+      @lookup_indexes[key.column] = matching.first_records(@of(key.column))
+    }
+    :rollup(rollup) => {
+      tested = tested_by(rollup.column.table, rollup.keys)
+      groups = @groups_by(tested)
+      @sum_indexes[tested] = groups
+    }
+    else => panic("only lookups and sums have indexes")
+  }
+}
 
 pub fn Values.records_of(self, table: Size) -> List<Size> {
   List.filled_by(@tables[table].record_count, record => Size(record))
@@ -105,8 +140,10 @@ pub fn Values.evaluate(
     :rollup(rollup) => {
       matches = @summed_records(records, rollup.column.table, rollup.keys)
       var totals = Map<SumKey, Value>()
-      for key, group in matches.groups { totals[key] = @total(rollup, group) }
-      matches.wanted.map(key => totals.get(key) else arithmetic.zero())
+      matches.wanted.map(key => {
+        group = matches.groups.get(key) else return arithmetic.zero()
+        totals.get_or_insert_by(key, () => @total(rollup, group))
+      })
     }
   }
 }
@@ -138,34 +175,52 @@ pub fn Values.outermost_matches(
       (column.table, @linked_records(records, link).map(linked => linked.map(one => [one, one])))
     :rollup(rollup) => {
       matches = @summed_records(records, rollup.column.table, rollup.keys)
-      var ends = Map<SumKey, [Size; 2]>()
-      for key, group in matches.groups {
-        used = group.filter(record => @passes_filters(rollup, record))
-        if not used.is_empty() { ends[key] = [used[0], used[used.size - 1]] }
-      }
+      var known = Map<SumKey, [Size; 2]?>()
+      ends = matches.wanted.map(key => {
+        group = try matches.groups.get(key)
+        known.get_or_insert_by(key, () => @outermost(rollup, group))
+      })
 
-      (rollup.column.table, matches.wanted.map(key => ends.get(key)))
+      (rollup.column.table, ends)
     }
     else => panic("only lookups and sums have ranges to search")
   }
 }
 
+fn Values.outermost(self, rollup: Rollup, records: [Size]) -> [Size; 2]? {
+  used = records.filter(record => @passes_filters(rollup, record))
+  if used.is_empty() { none } else { [used[0], used[used.size - 1]] }
+}
+
 // Returns the records that each of these records is linked to, before any filter.
 pub fn Values.summed_records(self, records: [Size], target: Size, keys: [Key]) -> SumMatches {
   wanted = keys.map(key => @evaluate(records, key.wanted))
-  matching.all_matches(
-    List.filled_by(records.size, at => wanted.map(values => values[at])),
-    List.filled_by(
-      @tables[target].record_count,
-      record => keys.map(key => @of(key.column)[record]),
+  SumMatches {
+    wanted: matching.wanted_keys(
+      List.filled_by(records.size, at => wanted.map(values => values[at]))
     ),
-  )
+    groups: @groups_by(tested_by(target, keys)),
+  }
+}
+
+fn Values.groups_by(self, tested: Tested) -> SumGroups {
+  if @sum_indexes.get(tested) is some(groups) { return groups }
+
+  keys = @records_of(tested.table).map(record => tested.columns.map(column => @of(column)[record]))
+  matching.sum_groups(keys)
+}
+
+// Returns, for each wanted value, the first record that has it in this column.
+pub fn Values.first_matches(self, wanted: [Value], column: ColumnId) -> List<Size?> {
+  if @lookup_indexes.get(column) is some(index) { return matching.first_matches(wanted, index) }
+
+  matching.first_matches(wanted, matching.first_records(@of(column)))
 }
 
 // Returns the record that each of these records is linked to.
 pub fn Values.linked_records(self, records: [Size], link: Link) -> List<Size?> {
   match link {
-    :first_match(key) => matching.first_matches(@evaluate(records, key.wanted), @of(key.column))
+    :first_match(key) => @first_matches(@evaluate(records, key.wanted), key.column)
     :record(record) => List.filled(records.size, some(record))
   }
 }

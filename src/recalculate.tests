@@ -206,3 +206,34 @@ test "SUM adds what + would of a value that's written or calculated, and only a 
     expect copied_down(grids, "=SUM(A2,{term})") == totals[at]
   }
 }
+
+const searches: List<Text> = [
+  "=VLOOKUP(B2,A:C,3,0)",
+  "=XLOOKUP(A2,B:B,C:C)",
+  "=SUMIF(A:A,B2,C:C)",
+  "=SUMIFS(C:C,A:A,A2,B:B,B2)",
+  "=SUMIFS(C:C,B:B,A2,A:A,B2)",
+  "=SUMIF(A:A,1,C:C)",
+  "=SUMIF(T!A:A,1)",
+]
+
+type Small = Int where 0 <= it <= 2
+type Search = Int where 0 <= it < searches.size
+type Step = keep(Search) | set(column: Small, numbers: [Small; 3])
+type Steps = List<Step> where it.size <= 20
+
+test "a kept index changes no answer, even after its columns have changed" (steps: Steps) {
+  workbook = workbook_of("# S\nA | B | C\n0 | 1 | 1\n1 | 1 | 2\n1 | 0 | 4\n# T\nA\n1")
+  formulas = searches.map(search => translate(workbook, 0, 2, search).formula)
+  var indexed = exported_values(workbook)
+  for step in steps {
+    match step {
+      :keep(search) => indexed.keep_index(formulas[search])
+      :set(column, numbers) =>
+        indexed.set(ColumnId { table: 0, column }, numbers.map(each => value.of_float(F64(each))))
+    }
+
+    plain = Values { tables: indexed.tables }
+    expect formulas.all(formula => indexed.recalculate(0, formula) == plain.recalculate(0, formula))
+  }
+}
