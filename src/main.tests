@@ -734,3 +734,44 @@ test "a link doesn't leave the range of INDEX" with scenarios {
     ]
   })
 }
+
+test "an added cell whose column has no field is left out" with scenarios {
+  grids = """
+    # Costs
+    Team | Rent |  | Power | Total            | Check
+    a    | 1    |  | 2     | =SUM(B2:D2) -> 3 | =B2+C2+D2 -> 3
+    b    | 3    |  | 4     | =B3+C3+D3 -> 7   | =B3+C3+D3 -> 7
+    """
+  with_export(grids, () => {
+    expect summary_lines() == [
+      "Costs: 2 records, headings from row 1",
+      `  Total = SUM({Rent}, {Power})`,
+      `  Check = {Rent} + {Power}`,
+      "0 fixed cells are listed in fixed-cells.csv.",
+    ]
+  })
+}
+
+test "a SUM along an anchored row is its anchored cells" with scenarios {
+  grids = """
+    # Rates
+    Year | Tax | Duty
+    2027 | 0.2 | 0.05
+    # Orders
+    Net | Due                               | Check
+    100 | =A2*(Rates!$B$2+Rates!$C$2) -> 25 | =A2*SUM(Rates!$B$2:$C$2) -> 25
+    40  | =A3*SUM(Rates!$B$2:$C$2) -> 10    | =A3*SUM(Rates!$B$2:$C$2) -> 10
+    """
+  with_export(grids, () => {
+    expect summary_lines() == [
+      "Rates: 1 record, headings from row 1",
+      "Orders: 2 records, headings from row 1",
+      `  Due = {Net} * ({Tax (from Rates)} + {Duty (from Rates)})`,
+      `  Check = {Net} * SUM({Tax (from Rates)}, {Duty (from Rates)})`,
+      "  Rates links to Rates, row 2",
+      "  Tax (from Rates) looks up Tax through Rates",
+      "  Duty (from Rates) looks up Duty through Rates",
+      "0 fixed cells are listed in fixed-cells.csv.",
+    ]
+  })
+}
