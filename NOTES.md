@@ -1,15 +1,11 @@
 # Notes
 
 ## Open questions about the spec
-- Two spellings of a formula can differ in a record, as `SUM` skips text that `+` refuses, and floats
-  round by their order. Where the written spelling would break rule 1, 5 or 7 for a cell that has
-  another, that cell stays an exception, so that its column keeps the formula. Is that what you want?
-- Other columns see the written spelling's value, which may differ from a cell's own by less than
-  `--places` shows. One that magnifies that is fixed. But a key or a condition that's calculated from
-  such a value isn't compared with the workbook's, so if no value shows it, a link or a miss could
-  differ. Ruling that out would fix cells for noise alone, wherever a total feeds a lookup. Should it?
-- A spelling that doesn't convert by itself gets no vote, as before: `B2+C2+D2` where C has no field, or
-  `SUM($B$2:$C$2)` for `$B$2+$C$2`. Should rule 10 reach those too?
+- A sum's key that comes from a cell or a heading is matched only as text, even if it's `2027-01-31` or
+  `$5` and the column that it tests has only numbers. A spreadsheet may read that as a number too, and
+  then rule 5 fails if no total shows it. Should it fix the column, as a written condition does?
+- I took "a sum" in your rule on percentages to mean `SUMIF` and `SUMIFS`. So `SUM(A2,"5%")` skips the
+  "5%" as other text, and `A2+"5%"` gives #VALUE!. Should those read it as 0.05 too?
 
 ## Rules that must always hold
 1. A column becomes a formula only if recalculating it gives every value that I exported, at the
@@ -17,11 +13,11 @@
 2. A number that I typed over a formula is never lost, even if the formula gives the same number.
 3. Each of my rows becomes exactly one record, in its original order.
 4. Every cell that had to become a fixed value is on the list, with the reason.
-5. A link leads to the records that my lookup or my sum would have matched, with no exception for
-   wildcards.
+5. A link or a rollup reaches the records that my lookup or my sum would have matched, or else its
+   column is fixed. There's no exception for wildcards, but only for the noise that README.md describes.
 6. The new tables are written whole or not at all, and never over something that I already have.
 7. No fallback hides a missing record: the summary counts each record whose lookup finds no match,
-   and no other.
+   and no other, however I spelled its condition.
 8. The written formula keeps every branch, even one that no record takes today.
 9. Formulas are spellings of one only if they differ just in the order or grouping of what's added or
    multiplied, or in `SUM` of two or more terms for `+`. No others are, even where their values agree.
@@ -35,10 +31,13 @@
 - A sheet is one table. A row is a record if the export lists any cell in it, even an empty one, so
   titles and totals are records too. Rows that it doesn't list leave a gap in the ids.
 - Columns to the right of a sheet's last heading, value or formula get no field, even if the export
-  lists their empty cells. A formula that needs a column with no field is fixed.
+  lists their empty cells. A formula that needs a column with no field is fixed, unless it only adds it.
 - Records with nothing in them don't count when the prevailing formula is chosen.
 - A difference or a quotient is one term, so `B2+(C2-D2)` is `C2-D2+B2`, but not `B2+C2-D2`. `5%` is
-  the quotient `5/100`. A range in a `SUM` has a term for each column that has a field.
+  the quotient `5/100`.
+- An added cell with no field still makes a `+` or a `SUM` one of two terms. So where C has none, `B2+C2`
+  is `SUM(B2:C2)` and `SUM(B2)`, but not `B2`. It's written as B's field alone, or with `+ 0` if some record
+  has a value there that adding would change, such as the text "5", or a blank that's then looked up.
 - A cell whose spelling makes it an exception still counts toward the majority and the choice of
   spelling, and the rules on ranges and patterns still apply to it.
 - A cell is such an exception if, in any branch, its spelling changes the records that a lookup or a sum
@@ -62,8 +61,8 @@
 - A link searches its whole table, even if the range stopped short, and the summary says so. If it
   would match a record that a cell's range leaves out, the column is fixed, whatever the values are.
   That goes for a range of results or amounts too, except `SUMIF`'s, which a spreadsheet stretches to fit.
-- A range that's anchored at only one end, as in a running total, isn't converted. Nor is a `SUM`
-  of a range with an anchored row, even if that's the formula's own, or an `AND` or `OR` of any range.
+- A range that's anchored at only one end, as in a running total, isn't converted. Nor is an `AND`
+  or `OR` of any range.
 - Lookups and sums ignore case. A lookup takes the first match, and tells 5 from the text "5". A sum
   doesn't, and takes a blank key for 0.
 - A sum's key or written condition of `""` matches both `""` and blanks, while `"="` matches only

@@ -48,6 +48,7 @@ it, the type is inferred, and codes such as 007 stay text.
 | `VLOOKUP(…, FALSE)`, `INDEX(…, MATCH(…, 0))`, and `XLOOKUP` with three arguments | a link and a lookup |
 | `XLOOKUP`'s fourth argument | a test of the link: `IF(ISBLANK({Items}), 0, {Price (from Items)})` |
 | an anchored cell, such as `Rates!$B$2` | a link to that record, and a lookup |
+| `SUM` along one anchored row, such as `SUM(Rates!$B$2:$C$2)` | a `SUM` of those anchored cells |
 | `SUMIF` and `SUMIFS` | a link and a rollup |
 
 A column's prevailing formula is the one that more than half of its records have, in any of its
@@ -74,11 +75,18 @@ Formulas count as one if they differ, at any depth, only in the order or groupin
 multiplied, or in having `SUM` of two or more terms for `+`. So `(B2+C2)*D2` is `D2*SUM(B2:C2)`.
 Nothing else is rearranged: `B2+C2-D2` is `C2+B2-D2` but not `B2-D2+C2`, and `B2*2` isn't `B2+B2`.
 The column is written in the spelling that most of those cells have, or the first of any that tie.
+An added cell whose column has no field is left out, as it is from a range, so `B2+C2+D2` converts over
+an empty spacer. A `SUM` of a range over several rows doesn't convert.
 
 Spellings can still differ in a record, as `SUM` skips text that `+` refuses. A cell becomes an
 exception if only its own spelling gives its exported value, or if the written one would look up or
 sum other records. It's listed as a formula that differs, and the column keeps its formula. A value
 that neither spelling gives fixes the whole column.
+
+**Other columns see the written spelling's value,** which can differ from a cell's own by noise that's
+too small for `--places` to show, as floats round by their order. No cell is fixed for that alone,
+unless its column is itself a key. Rarely, such noise can move another column's link or miss, or get
+that column fixed.
 
 ## Conditions and fallbacks
 - Only the branch that's taken gives the value. But a circle, a short range or a pattern in any

@@ -155,7 +155,7 @@ fn Conversion.try_formula(
   }
 
   cells = workbook[id.table].columns[id.column].cells
-  formula = writing.written(spelling)
+  formula = writing.written(@values, id.table, spelling)
   recalculated = @values.recalculate(id.table, formula)
 
   // These cells stay exceptions, so that their spelling doesn't cost the column its formula.

@@ -20,9 +20,10 @@ pub type Formula =
   | lookup(link: Link, column: ColumnId)
   | lookup_or(key: Key, column: ColumnId, fallback: Formula)  // It falls back if nothing matches.
   | rollup(Rollup)
-  // A heading such as TRUE or "5", which SUM skips, though it would count that constant. Only a
-  // spelling has one, and never the formula that's written.
+  // Only a spelling has these two, and never the formula that's written.
+  // One such as TRUE or "5", which SUM skips, though it would count that constant.
   | heading(Value)
+  | spacer  // An added cell with no field. It's kept only where + or SUM would lack a second term.
 
 // How each record finds the one record that it's linked to.
 pub type Link =
@@ -50,7 +51,7 @@ fn Key.inputs(self) -> List<ColumnId> { @wanted.inputs() + [@column] }
 // Returns the columns that have to be calculated before this formula can be.
 pub fn Formula.inputs(self) -> List<ColumnId> {
   match self {
-    :constant(_) | :heading(_) => []
+    :constant(_) | :heading(_) | :spacer => []
     :field(column) => [column]
     :negate(operand) | :test(_, operand) => operand.inputs()
     :binary(_, left, right) | :round(left, right) | :compare(_, left, right) =>

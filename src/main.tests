@@ -775,3 +775,23 @@ test "a SUM along an anchored row is its anchored cells" with scenarios {
     ]
   })
 }
+
+test "a term that's left alone keeps a + 0 only if that changes it" with scenarios {
+  grids = """
+    # S
+    N | | Code | Number      | Coded       | Twice            | Key
+    1 | | 01   | =A2+B2 -> 1 | =B2+C2 -> 1 | =(B2+C2)*2 -> 2  | =XLOOKUP(A2+B2,D:D,C:C) -> 01
+      | | 02   | =A3+B3 -> 0 | =B3+C3 -> 2 | =(B3+C3)*2 -> 4  | =XLOOKUP(A3+B3,D:D,C:C) -> 02
+    """
+  with_export(grids, () => {
+    expect summary_lines() == [
+      "S: 2 records, headings from row 1",
+      `  Number = {N}`,
+      `  Coded = {Code} + 0`,
+      `  Twice = {Code} * 2`,
+      "  Key looks up Code through S",
+      `  S links to S where Number is {N} + 0`,
+      "0 fixed cells are listed in fixed-cells.csv.",
+    ]
+  })
+}

@@ -81,6 +81,7 @@ pub fn Values.evaluate(
   record_count = records.size
   match formula {
     :constant(constant) | :heading(constant) => List.filled(record_count, constant)
+    :spacer => List.filled(record_count, arithmetic.zero())
     :field(column) => records.map(record => @of(column)[record])
     :negate(operand) => @evaluate(records, operand).map(each => arithmetic.negate(each))
     :binary(operator, left, right) => pairwise(

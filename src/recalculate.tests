@@ -8,7 +8,7 @@ fn copied_down(grids: Str, cell_formula: Str) -> Text {
   formula = translate(workbook, 0, 2, cell_formula).formula catch e { panic("{e.why}") }
   values = exported_values(workbook)
   results = values.recalculate(0, formula)
-  expect values.recalculate(0, writing.written(formula)) == results
+  expect values.recalculate(0, writing.written(values, 0, formula)) == results
   results.map(result => "{result}").join(" ")
 }
 

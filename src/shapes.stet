@@ -55,7 +55,7 @@ pub fn Shapes.forks_of(edit self, formula: Formula) -> List<Fork> {
 
 fn Shapes.visit(edit self, formula: Formula) -> ShapeId {
   shape: Shape = match formula {
-    :constant(_) | :field(_) | :lookup(:record(_), _) => :leaf(formula)
+    :constant(_) | :spacer | :field(_) | :lookup(:record(_), _) => :leaf(formula)
     :heading(held) => :leaf(:constant(held))
     :negate(operand) => :negate(@visit(operand))
     :binary(operator, _, _) if operator is :add | :multiply => @chain(operator, formula)
@@ -108,7 +108,9 @@ fn Shapes.chain(edit self, operator: Operator, formula: Formula) -> Shape {
   terms.sort_by(term => term.id)
   ids = terms.map(term => term.id)
   for term in take terms { @forks.append(take term.forks) }
-  :chain(operator, ids)
+
+  // Beside a spacer, a term is the same as a SUM of a range in which only it has a field.
+  if ids.size < 2 { :short_sum(ids) } else { :chain(operator, ids) }
 }
 
 // Collects all that `operator` joins, however it's grouped.
@@ -121,6 +123,7 @@ fn Shapes.gather(edit self, operator: Operator, formula: Formula, edit terms: Li
     :sum(summed) if operator is :add and stands_for_plus(summed) => for term in summed {
       @gather(operator, term, edit terms)
     }
+    :spacer => {}
     else => {
       known = @forks.size
       id = @visit(formula)

@@ -65,6 +65,8 @@ test "nothing else is rearranged or overlooked" {
     ("B2+C2", "B2+C2+0"),
     ("B2+C2", "SUM(B2+C2)"),
     ("B2+C2", "SUM(B2)+C2"),
+    ("B2+Z2", "B2"),
+    ("B2+Z2", "B2+0"),
     ("B2*C2*D2", "SUM(B2,C2)*D2"),
     ("(B2+C2)*D2", "B2*D2+C2*D2"),
     ("B2-C2", "B2+-C2"),

@@ -60,6 +60,7 @@ fn Translator.formula(edit self, expression: Expression, keeps_blank: Bool = fal
     :cell(reference) => @cell(reference, keeps_blank)
     :range(_) => fail unsupported("uses a range as a value")
     :negate(operand) => :negate(@formula(operand))
+    :binary(:add, left, right) => plus(@added(left), @added(right))
     :binary(operator, left, right) => :binary(operator, @formula(left), @formula(right))
     :compare(comparison, left, right) =>
       :compare(comparison, @formula(left, keeps_blank: true), @formula(right, keeps_blank: true))
@@ -97,7 +98,7 @@ fn Translator.call(edit self, name: Str, arguments: [Expression], keeps_blank: B
       [number, places] = arguments else fail bad_arguments(name)
       :round(@formula(number), @formula(places))
     }
-    "SUM" => :sum(arguments.flat_map(argument => @sum_terms(argument)))
+    "SUM" => sum_of(arguments.flat_map(argument => @sum_terms(argument)))
     "VLOOKUP" => @vlookup(arguments)
     "INDEX" => @index_match(arguments)
     "XLOOKUP" => @xlookup(arguments, keeps_blank)
@@ -155,22 +156,73 @@ fn Translator.name_cell(self, table: Size, reference: Reference) -> Text {
   "{@workbook[table].name}!{Address { row: reference.row, column: reference.column }}"
 }
 
-// A range in SUM has to lie across the formula's own row, and move down with it.
+// Translates a term of + or SUM, which may be a cell whose column has no field.
+fn Translator.added(edit self, term: Expression) -> Formula {
+  if term is :cell(reference) {
+    table = @table_named(reference.sheet)
+    is_reached = reference.is_anchored or (table == @table and reference.row == @row)
+    if is_reached and @workbook[table].find_column(reference.column) is none { return :spacer }
+  }
+
+  @formula(term)
+}
+
+// A spacer is left out once there are two other terms. Until then, it comes last.
+fn plus(take left: Formula, take right: Formula) -> Formula {
+  match take (without_spacer(left), without_spacer(right)) {
+    (:spacer, lone) | (lone, :spacer) => if lone is :binary(:add, _, _) {
+      lone
+    } else {
+      :binary(:add, lone, :spacer)
+    }
+    (first, second) => :binary(:add, first, second)
+  }
+}
+
+fn without_spacer(take term: Formula) -> Formula {
+  if term is :binary(:add, lone, :spacer) { lone } else { term }
+}
+
+fn sum_of(take terms: List<Formula>) -> Formula {
+  stands_for_plus = terms.size >= 2
+  terms.retain(term => term is not :spacer)
+  if stands_for_plus { terms.grow_to(2, :spacer) }
+  :sum(terms)
+}
+
+// A range in SUM has to lie along one row: an anchored one, or the formula's own as it moves down.
 fn Translator.sum_terms(edit self, argument: Expression) -> List<Formula> {
-  :range(range) = argument else return [@formula(argument)]
-  if @table_named(range.sheet) != @table or range.first_row != @row or range.last_row != @row {
+  :range(range) = argument else return [@added(argument)]
+  table = @table_named(range.sheet)
+  is_anchored = range.when_copied is :stays
+  if range.last_row != range.first_row
+      or (not is_anchored and (table != @table or range.first_row != @row)) {
     fail unsupported("adds up other rows")
   }
 
-  if range.when_copied is not :slides { fail unsupported("adds up an anchored range") }
+  if range.when_copied is :stretches { fail unsupported("adds up an anchored range") }
 
   var terms = List<Formula>()
-  for at, column in @workbook[@table].columns {
-    if range.first_column <= column.number <= range.last_column {
-      terms.push(:field(ColumnId { table: @table, column: at }))
-    }
+  for at, column in @workbook[table].columns {
+    if not range.first_column <= column.number <= range.last_column { continue }
+    terms.push(
+      if is_anchored {
+        @cell(
+          Reference {
+            sheet: range.sheet,
+            column: column.number,
+            row: range.first_row,
+            is_anchored,
+          },
+          keeps_blank: false,
+        )
+      } else {
+        :field(ColumnId { table, column: at })
+      }
+    )
   }
 
+  if range.first_column < range.last_column { terms.grow_to(2, :spacer) }
   terms
 }
 

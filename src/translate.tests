@@ -35,6 +35,22 @@ test "a sum across the row skips columns that hold nothing" {
   expect in_row(2, "=ROUND(-B2,C2)").inputs().map(id => id.column) == [1, 2]
 }
 
+test "a cell with no field is left out only where it's added" {
+  expect in_row(2, each("=C2+D2+E2", "=D2+C2+(Z2+E2)", "=C2+E2+Items!$D$2")) == in_row(2, "=C2+E2")
+  expect in_row(2, "=SUM(C2,D2,E2)") == in_row(2, "=SUM(C2:E2)")
+  expect refusal(each("=C2-D2", "=C2*D2", "=C2+-D2", "=SUM(C2,IF(1,D2))"))
+    == "refers to column D of Orders, which is empty"
+  expect refusal("=C2+D3") == "refers to Orders!D3, which is in another record"
+}
+
+test "a range along an anchored row is its anchored cells, in order" {
+  expect in_row(each(2, 3), "=SUM(C$2:E$2)") == in_row(2, "=SUM($C$2,$E$2)")
+  expect in_row(2, "=SUM(Items!$A$1:$B$1)") == in_row(2, "=SUM(Items!$A$1,Items!$B$1)")
+  expect refusal("=SUM(Items!$B$2:$C$3)") == "adds up other rows"
+  expect refusal("=SUM($B$2:C2)") == "adds up an anchored range"
+  expect refusal("=SUM($B$9:$C$9)") == "refers to Orders!B9, which is in an empty row"
+}
+
 test "a formula that reaches outside its record is refused" {
   expect refusal("=B3") == "refers to Orders!B3, which is in another record"
   expect refusal("=Items!B2") == "refers to Items!B2, which is in another record"

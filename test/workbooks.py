@@ -347,6 +347,8 @@ class SpellingMaker(GuardMaker):
     def chain(self, depth):
         symbol, spelling = self.rng.choice("++*"), self.book.rng
         terms = [self.part(depth) for _ in range(self.rng.randint(2, 3))]
+        if symbol == "+" and self.rng.random() < 0.3:  # No sheet has a field for this column.
+            terms[0] = from_cell("Z@", lambda at: None)
         while len(terms) > 1:
             spelling.shuffle(terms)
             if symbol == "+" and spelling.random() < 0.4:
