@@ -89,8 +89,8 @@ unless its column is itself a key. Rarely, such noise can move another column's 
 that column fixed.
 
 ## Conditions and fallbacks
-- Only the branch that's taken gives the value. But a circle, a short range or a pattern in any
-  branch fixes the column, since an edit may take it tomorrow.
+- Only the branch that's taken gives the value. But a circle, a short range, a pattern or a condition
+  that may be a number fixes the column in any branch, since an edit may take it tomorrow.
 - `IFERROR` and `ISERROR` catch every error, and `IFNA` and `ISNA` only #N/A. An error isn't blank.
   Other tests pass on their first error.
 - As a condition, 0 and a blank are false, other numbers are true, and text is #VALUE!. `AND` and `OR`

@@ -20,10 +20,9 @@ pub type Formula =
   | lookup(link: Link, column: ColumnId)
   | lookup_or(key: Key, column: ColumnId, fallback: Formula)  // It falls back if nothing matches.
   | rollup(Rollup)
-  // Only a spelling has these two, and never the formula that's written.
-  // One such as TRUE or "5", which SUM skips, though it would count that constant.
-  | heading(Value)
-  | spacer  // An added cell with no field. It's kept only where + or SUM would lack a second term.
+  // Only a spelling has these two. writing.stet takes them out of the formula that's written.
+  | heading(Value)  // One such as TRUE or "5", which SUM would count if it were a constant.
+  | spacer          // An added cell with no field, kept where + or SUM would lack a second term.
 
 // How each record finds the one record that it's linked to.
 pub type Link =

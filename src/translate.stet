@@ -117,17 +117,19 @@ fn Translator.call(edit self, name: Str, arguments: [Expression], keeps_blank: B
 
 fn bad_arguments(name: Str) -> Unsupported { unsupported("gives {name} unsupported arguments") }
 
+// A column's formula can use its own record, or a row that's the same for every record.
+fn Translator.can_reach(self, table: Size, row: Row, is_anchored: Bool) -> Bool {
+  is_anchored or (table == @table and row == @row)
+}
+
 fn Translator.cell(edit self, reference: Reference, keeps_blank: Bool) -> Formula {
   table = @table_named(reference.sheet)
-  if not reference.is_anchored {
-    if table != @table or reference.row != @row {
-      fail unsupported("refers to {@name_cell(table, reference)}, which is in another record")
-    }
-
-    return :field(@column(table, reference.column))
+  if not @can_reach(table, reference.row, reference.is_anchored) {
+    fail unsupported("refers to {@name_cell(table, reference)}, which is in another record")
   }
 
   column = @column(table, reference.column)
+  if not reference.is_anchored { return :field(column) }
   if @workbook[table].find_record(reference.row) is some(record) {
     return :lookup(:record(record), column)
   }
@@ -160,8 +162,8 @@ fn Translator.name_cell(self, table: Size, reference: Reference) -> Text {
 fn Translator.added(edit self, term: Expression) -> Formula {
   if term is :cell(reference) {
     table = @table_named(reference.sheet)
-    is_reached = reference.is_anchored or (table == @table and reference.row == @row)
-    if is_reached and @workbook[table].find_column(reference.column) is none { return :spacer }
+    has_field = @workbook[table].find_column(reference.column) is not none
+    if not has_field and @can_reach(table, reference.row, reference.is_anchored) { return :spacer }
   }
 
   @formula(term)
@@ -194,9 +196,8 @@ fn sum_of(take terms: List<Formula>) -> Formula {
 fn Translator.sum_terms(edit self, argument: Expression) -> List<Formula> {
   :range(range) = argument else return [@added(argument)]
   table = @table_named(range.sheet)
-  is_anchored = range.when_copied is :stays
-  if range.last_row != range.first_row
-      or (not is_anchored and (table != @table or range.first_row != @row)) {
+  (row, is_anchored) = (range.first_row, range.when_copied is :stays)
+  if range.last_row != row or not @can_reach(table, row, is_anchored) {
     fail unsupported("adds up other rows")
   }
 
@@ -205,23 +206,15 @@ fn Translator.sum_terms(edit self, argument: Expression) -> List<Formula> {
   var terms = List<Formula>()
   for at, column in @workbook[table].columns {
     if not range.first_column <= column.number <= range.last_column { continue }
-    terms.push(
-      if is_anchored {
-        @cell(
-          Reference {
-            sheet: range.sheet,
-            column: column.number,
-            row: range.first_row,
-            is_anchored,
-          },
-          keeps_blank: false,
-        )
-      } else {
-        :field(ColumnId { table, column: at })
-      }
-    )
+    if is_anchored {
+      cell = Reference { sheet: range.sheet, column: column.number, row, is_anchored }
+      terms.push(@cell(cell, keeps_blank: false))
+    } else {
+      terms.push(:field(ColumnId { table, column: at }))
+    }
   }
 
+  // Two or more cells stand for +, however few of them have fields.
   if range.first_column < range.last_column { terms.grow_to(2, :spacer) }
   terms
 }
@@ -312,8 +305,7 @@ fn Translator.conditional_sum(
   sum = Formula.rollup(rollup)
   @note_search(sum, searched, has_wildcards: true)
 
-  // A spreadsheet gives SUMIF's amounts the size of the range that it tests, however they're
-  // written.
+  // A spreadsheet stretches SUMIF's amounts to the size of the range that it tests.
   if name == "SUMIFS" { @note_range(sum, amounts) }
   sum
 }
