@@ -1,12 +1,5 @@
 # Notes
 
-## Open questions about the spec
-- A sum's key that comes from a cell or a heading is matched only as text, even if it's `2027-01-31` or
-  `$5` and the column that it tests has only numbers. A spreadsheet may read that as a number too, and
-  then rule 5 fails if no total shows it. Should it fix the column, as a written condition does?
-- I took "a sum" in your rule on percentages to mean `SUMIF` and `SUMIFS`. So `SUM(A2,"5%")` skips the
-  "5%" as other text, and `A2+"5%"` gives #VALUE!. Should those read it as 0.05 too?
-
 ## Rules that must always hold
 1. A column becomes a formula only if recalculating it gives every value that I exported, at the
    precision that I stated.
@@ -14,7 +7,8 @@
 3. Each of my rows becomes exactly one record, in its original order.
 4. Every cell that had to become a fixed value is on the list, with the reason.
 5. A link or a rollup reaches the records that my lookup or my sum would have matched, or else its
-   column is fixed. There's no exception for wildcards, but only for the noise that README.md describes.
+   column is fixed. There's no exception for wildcards. The only two are limits that README.md gives:
+   the noise from a respelling, and a date or an amount of money in a sum's key, which is matched as text.
 6. The new tables are written whole or not at all, and never over something that I already have.
 7. No fallback hides a missing record: the summary counts each record whose lookup finds no match,
    and no other, however I spelled its condition.

@@ -63,8 +63,9 @@ its link would, the column is fixed, whatever its values are. So a lookup for `M
 unless a name such as `M6x120` is listed above it. A key with a `~` always fixes the column, and so
 does a sum's key that begins with `<`, `>` or `=`. `XLOOKUP` takes every key as it stands.
 
-A sum takes the text "5" for 5 and "8.2%" for 0.082, in a key, in the column that it tests, and in a
-condition such as `">10%"`. **It reads no dates or amounts of money,** since what `"2027-01-31"` or `"$5"`
+`SUMIF` and `SUMIFS` take the text "5" for 5 and "8.2%" for 0.082, in a key, in the column that they test,
+and in a condition such as `">10%"`. Only they read "5%" as a number: `SUM` skips it, and `+` gives #VALUE!.
+**They read no dates or amounts of money,** since what `"2027-01-31"` or `"$5"`
 means depends on the spreadsheet's settings. So any other text with a digit that's written as a
 condition fixes the column, whatever its values are, if the column that it tests holds a number and
 lacks that text. Write the plain number to have it convert. Such text in a key, which comes from a cell
