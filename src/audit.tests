@@ -1,5 +1,5 @@
 import ./fixed_cells
-import ./fixtures { workbook_of }
+import ./fixtures { converted, verdicts, workbook_of }
 import ./layout
 import ./translate
 
@@ -29,8 +29,7 @@ const shop = """
 
 // Makes one slip in one of a workbook's files, and returns what the audit says about it.
 fn verdict_on(path: Str, right: Str, wrong: Str, grids: Str = shop) -> Text {
-  workbook = workbook_of(grids)
-  conversion = convert.convert(workbook, 2)
+  (workbook, conversion) = converted(grids)
   var files = files_for(workbook, conversion)
   edit file = files.first_where(each => each.path == path) else panic("there's no {path}")
   (before, some(after)) = file.text.cut_text(right) else panic("{right} isn't in {file.text}")
@@ -267,7 +266,7 @@ test "the deepest formulas that a spreadsheet allows pass" {
     "=" + "XLOOKUP(".repeat(100) + "A2" + ",A:A,A:A,0)".repeat(100) + " -> Ann",
     "=1" + "%".repeat(8190) + " -> 0",
   )
-  workbook = workbook_of("# S\nName | Deep\nAnn | {cell}")
-  expect convert.convert(workbook, 2).decisions[0][1].verdict is :formula(_)
-  expect audit_of(workbook) == "passed"
+  grids = "# S\nName | Deep\nAnn | {cell}"
+  expect verdicts(grids) == "stored formula"
+  expect audit_of(workbook_of(grids)) == "passed"
 }

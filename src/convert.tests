@@ -1,20 +1,4 @@
-import ./fixed_cells
-import ./fixtures { workbook_of }
-
-// Returns a word for each column of the first sheet.
-fn verdicts(grids: Str, places: Places = 2) -> Text {
-  convert(workbook_of(grids), places).decisions[0]
-    .map(decision => match decision.verdict {
-      :formula(_) => "formula"
-      :no_prevailing_formula => "stored"
-      :circular => "circular"
-      :has_pattern(found) => "pattern({found.record}, {found.key})"
-      :may_be_number(record, condition) => "may_be_number({record}, {condition})"
-      :differs(mismatch) => "differs({mismatch.record}, {mismatch.recalculated})"
-      :strays(stray) => "strays({stray.record}, {stray.row})"
-    })
-    .join(" ")
-}
+import ./fixtures { verdicts, why_fixed, workbook_of }
 
 test "one value that isn't reproduced keeps a column from becoming a formula" {
   grids = """
@@ -158,15 +142,6 @@ test "a short range counts in any spelling" {
     2 | 5
     """)
     == "stored strays(1, 2)"
-}
-
-// Returns why the first sheet's last column is fixed, or none if it becomes a formula.
-fn why_fixed(grids: Str) -> Text? {
-  workbook = workbook_of(grids)
-  id = ColumnId { table: 0, column: workbook[0].columns.size - 1 }
-  verdict = convert(workbook, 2).decision(id).verdict
-  if verdict is :formula(_) { return none }
-  fixed_cells.column_reason(workbook[0], workbook[0].columns[id.column], verdict)
 }
 
 fn may_be_number(cell: Str, condition: Str) -> Text {

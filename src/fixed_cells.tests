@@ -1,11 +1,7 @@
-import ./fixtures { workbook_of }
+import ./fixtures { fixed_cells_of }
 
 fn listed(grids: Str) -> List<Text> {
-  workbook = workbook_of(grids)
-  rows = csv.rows(to_csv(list(workbook, convert.convert(workbook, 2))), ',') catch e {
-    panic("{e}")
-  }
-
+  rows = csv.rows(to_csv(fixed_cells_of(grids)), ',') catch e { panic("{e}") }
   rows[1..].map(row => row.join(","))
 }
 

@@ -1,9 +1,4 @@
-import ./fixtures { workbook_of }
-
-fn tables_of(grids: Str) -> List<NewTable> {
-  workbook = workbook_of(grids)
-  build(workbook, convert.convert(workbook, 2), 2).tables
-}
+import ./fixtures { tables_of }
 
 fn formula_of(table: NewTable, name: Str) -> Text {
   field = table.fields.first_where(field => field.name == name) else return "no such field"

@@ -1,5 +1,4 @@
-import ./fixtures { workbook_of }
-import ./translate { translate }
+import ./fixtures { translated, workbook_of }
 
 const grids = """
   # Orders
@@ -25,7 +24,7 @@ fn missed(cell_formula: Str) -> Text {
   written = cell_formula
     .replace("OLD", "VLOOKUP(A2,Old!A:B,2,0)")
     .replace("ITEMS", "VLOOKUP(A2,Items!A:B,2,0)")
-  formula = translate(workbook, 0, 2, written).formula catch e { panic("{e.why}") }
+  formula = translated(workbook, written)
   find(recalculate.exported_values(workbook), 0, formula, List.filled(7, Role.follows))
     .map(each => "{each.count} in {workbook[each.table].name} from row {each.first + 2}")
     .join(", ")

@@ -1,17 +1,5 @@
 import unicode
-import ./convert
-import ./fixed_cells
-import ./fixtures { workbook_of }
-import ./tables { ColumnId }
-
-// Returns why the first sheet's last column is fixed, or none if it becomes a formula.
-fn why_fixed(grids: Str) -> Text? {
-  workbook = workbook_of(grids)
-  id = ColumnId { table: 0, column: workbook[0].columns.size - 1 }
-  verdict = convert.convert(workbook, 2).decision(id).verdict
-  if verdict is :formula(_) { return none }
-  fixed_cells.column_reason(workbook[0], workbook[0].columns[id.column], verdict)
-}
+import ./fixtures { why_fixed }
 
 fn reason(cell: Str, key: Str) -> Text {
   "{cell} searches for \"{key}\", which a spreadsheet reads as a pattern"

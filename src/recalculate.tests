@@ -1,11 +1,10 @@
-import ./fixtures { workbook_of }
-import ./translate { translate }
+import ./fixtures { translated, workbook_of }
 import ./writing
 
 // Copies a formula down the first sheet from row 2, and returns its values.
 fn copied_down(grids: Str, cell_formula: Str) -> Text {
   workbook = workbook_of(grids)
-  formula = translate(workbook, 0, 2, cell_formula).formula catch e { panic("{e.why}") }
+  formula = translated(workbook, cell_formula)
   values = exported_values(workbook)
   results = values.recalculate(0, formula)
   expect values.recalculate(0, writing.written(values, 0, formula)) == results
@@ -158,7 +157,7 @@ test "a conditional sum adds the numbers in the records that match" {
 test "some of the records get the values that they would among all" {
   workbook = workbook_of(operands)
   written = each("=A2+B2", "=XLOOKUP(A2,A:A,B:B,B2)", "=IF(B2,SUMIF(A:A,A2,B:B),$B$2)")
-  formula = translate(workbook, 0, 2, written).formula
+  formula = translated(workbook, written)
   values = exported_values(workbook)
   all = values.evaluate(values.records_of(0), formula)
   expect values.evaluate([1, 3, 4], formula) == [all[1], all[3], all[4]]
@@ -224,7 +223,7 @@ type Steps = List<Step> where it.size <= 20
 
 test "a kept index changes no answer, even after its columns have changed" (steps: Steps) {
   workbook = workbook_of("# S\nA | B | C\n0 | 1 | 1\n1 | 1 | 2\n1 | 0 | 4\n# T\nA\n1")
-  formulas = searches.map(search => translate(workbook, 0, 2, search).formula)
+  formulas = searches.map(search => translated(workbook, search))
   var indexed = exported_values(workbook)
   for step in steps {
     match step {

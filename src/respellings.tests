@@ -1,13 +1,9 @@
 import ./address
-import ./convert
-import ./fixed_cells
-import ./fixtures { workbook_of }
+import ./fixtures { fixed_cells_of }
 
 // Returns each fixed cell's address and reason.
 fn fixed_in(grids: Str) -> List<Text> {
-  workbook = workbook_of(grids)
-  fixed_cells.list(workbook, convert.convert(workbook, 2))
-    .map(each => "{each.address}: {each.reason}")
+  fixed_cells_of(grids).map(each => "{each.address}: {each.reason}")
 }
 
 const sizes = """

@@ -1,13 +1,9 @@
-import ./fixtures { workbook_of }
-import ./translate { translate }
+import ./fixtures { translated, workbook_of }
 
 fn are_one(first: Str, second: Str) -> Bool {
   workbook = workbook_of("# S\nA | B | C | D\n1 | 2 | 3 | 4\n1 | 2 | 3 | 4")
   var shapes = Shapes()
-  ids = [first, second].map(text => {
-    shapes.id_of(translate(workbook, 0, 2, text).formula catch e { panic("{e.why}") })
-  })
-
+  ids = [first, second].map(text => shapes.id_of(translated(workbook, text)))
   ids[0] == ids[1]
 }
 

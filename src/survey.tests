@@ -1,5 +1,5 @@
 import ./export
-import ./fixtures { workbook_of }
+import ./fixtures { translated, workbook_of }
 
 fn second_column(workbook: [Table]) -> Survey {
   survey(workbook, ColumnId { table: 0, column: 1 }, count_voters(workbook[0]))
@@ -63,5 +63,5 @@ test "spellings vote together, and the commonest is chosen, or the first on a ti
   })
 
   expect second_column(workbook).prevailing
-    == chosen.map(at => translate(workbook, 0, 2, texts[picks[at]].replace("@", "2")).formula)
+    == chosen.map(at => translated(workbook, texts[picks[at]].replace("@", "2")))
 }
