@@ -3,6 +3,7 @@ import server/scenarios {
   CommandResult, check_all_or_nothing, check_concurrent, read_file, run_command, start_command,
   write_file,
 }
+import ./command_fixtures { command, summary_lines, summary_of, with_export }
 import ./fixtures { export_of }
 
 const orders = """
@@ -12,13 +13,6 @@ const orders = """
   ink  | 1     | 4.00  | 3.50          | =D3*0.2 -> 0.8
   pad  | 3     | 2.00  | =B4*C4 -> 6   | =D4*0.2 -> 1.2
   """
-
-const command = "cells.csv --out new --places 2"
-
-// Runs a test's commands on a machine that has an export of these grids.
-fn with_export(grids: Str, scene: fn()) {
-  scenarios.run(main, autostart: false, files: [("cells.csv", export_of(grids))], scene)
-}
 
 fn refused(exit_code: u8, message: Str) -> CommandResult {
   CommandResult { exit_code, stderr: "columnize: {message}\n" }
@@ -136,13 +130,6 @@ test "a sheet of nothing but empty cells still has its records" with scenarios {
   })
 }
 
-// Returns the lines of a successful run's summary.
-fn summary_lines() -> List<Text> {
-  result = run_command(command)
-  expect result.exit_code == 0
-  result.stdout.lines().map(line => "{line}")
-}
-
 test "an order for M6*20 isn't linked to it if the workbook found M6x120" with scenarios {
   grids = """
     # Orders
@@ -184,14 +171,12 @@ test "a sum for P* doesn't become a rollup over nothing" with scenarios {
     P*   | =SUMIF(Orders!$A:$A,A3,Orders!$B:$B) -> 0
     {last} | =SUMIF(Orders!$A:$A,A4,Orders!$B:$B) -> 2
     """
-  with_export(grids, () => {
-    expect summary_lines() == [
-      "Orders: 4 records, headings from row 1",
-      "Kinds: 3 records, headings from row 1",
-      `  Spent: 3 fixed cells, as B3 searches for "P*", which a spreadsheet reads as a pattern`,
-      "3 fixed cells are listed in fixed-cells.csv.",
-    ]
-  })
+  expect summary_of(grids) == [
+    "Orders: 4 records, headings from row 1",
+    "Kinds: 3 records, headings from row 1",
+    `  Spent: 3 fixed cells, as B3 searches for "P*", which a spreadsheet reads as a pattern`,
+    "3 fixed cells are listed in fixed-cells.csv.",
+  ]
 }
 
 test "the list of fixed cells begins with a byte-order mark, and no other file does"
@@ -234,15 +219,13 @@ test "comparisons and conditions convert" with scenarios {
     TRADE  | tbc    | =IF(AND(A5="trade",B5>=100),10,0) -> 10 | =(B5<100)*5 -> 0 | =if(OR(B5+0.2=0.3,NOT(A5<>"T*")),"check") -> #VALUE!
     t*     |        | =IF(AND(A6="trade",B6>=100),10,0) -> 0  | =(B6<100)*5 -> 5 | =if(OR(B6+0.2=0.3,NOT(A6<>"T*")),"check") -> check
     """
-  with_export(grids, () => {
-    expect summary_lines() == [
-      "Orders: 5 records, headings from row 1",
-      `  Discount = IF(AND({Kind} = "trade", {Net} >= 100), 10, 0)`,
-      `  Postage = ({Net} < 100) * 5`,
-      `  Flag = IF(OR({Net} + 0.2 = 0.3, NOT({Kind} <> "T*")), "check", FALSE)`,
-      "0 fixed cells are listed in fixed-cells.csv.",
-    ]
-  })
+  expect summary_of(grids) == [
+    "Orders: 5 records, headings from row 1",
+    `  Discount = IF(AND({Kind} = "trade", {Net} >= 100), 10, 0)`,
+    `  Postage = ({Net} < 100) * 5`,
+    `  Flag = IF(OR({Net} + 0.2 = 0.3, NOT({Kind} <> "T*")), "check", FALSE)`,
+    "0 fixed cells are listed in fixed-cells.csv.",
+  ]
 }
 
 test "a workbook's own IF(ISBLANK(…)) isn't taken for a column's exceptions" with scenarios {
@@ -253,20 +236,18 @@ test "a workbook's own IF(ISBLANK(…)) isn't taken for a column's exceptions" w
     20      | 30     | =IF(ISBLANK(B3),A3,B3) -> 30 | =IF(C3=0,0,C3/SUMIF($C:$C,">0")) -> 0.3
     50      |        | 60                           | =IF(C4=0,0,C4/SUMIF($C:$C,">0")) -> 0.6
     """
-  with_export(grids, () => {
-    expect summary_lines() == [
-      "Costs: 3 records, headings from row 1",
-      `  Cost = IF(ISBLANK({Cost (fixed)}), IF(ISBLANK({Actual}), {Planned}, {Actual}), {Cost (fixed)})`,
-      `  Share = IF({Cost} = 0, 0, {Cost} / {Sum of Cost (from Costs)})`,
-      "  All Costs links to All Costs",
-      "  Sum of Cost (from Costs) looks up Sum of Cost (from Costs) through All Costs",
-      "  Cost: 1 fixed cell",
-      "All Costs: 1 record, new, to group Costs",
-      "  Costs links to Costs",
-      "  Sum of Cost (from Costs) totals Cost over Costs where Cost > 0",
-      "1 fixed cell is listed in fixed-cells.csv.",
-    ]
-  })
+  expect summary_of(grids) == [
+    "Costs: 3 records, headings from row 1",
+    `  Cost = IF(ISBLANK({Cost (fixed)}), IF(ISBLANK({Actual}), {Planned}, {Actual}), {Cost (fixed)})`,
+    `  Share = IF({Cost} = 0, 0, {Cost} / {Sum of Cost (from Costs)})`,
+    "  All Costs links to All Costs",
+    "  Sum of Cost (from Costs) looks up Sum of Cost (from Costs) through All Costs",
+    "  Cost: 1 fixed cell",
+    "All Costs: 1 record, new, to group Costs",
+    "  Costs links to Costs",
+    "  Sum of Cost (from Costs) totals Cost over Costs where Cost > 0",
+    "1 fixed cell is listed in fixed-cells.csv.",
+  ]
 }
 
 test "a guard doesn't excuse a short range or a pattern" with scenarios {
@@ -286,17 +267,15 @@ test "a guard doesn't excuse a short range or a pattern" with scenarios {
     M6*20  | 3
     Sample | 0
     """
-  with_export(grids, () => {
-    expect summary_lines() == [
-      "Orders: 2 records, headings from row 1",
-      "  Price: 2 fixed cells, as a link from B3 would lead to row 5 of Items, outside its range",
-      "  Price: a range leaves out rows of Items, which a link would search",
-      "Quotes: 2 records, headings from row 1",
-      `  Price: 2 fixed cells, as C3 searches for "M6*20", which a spreadsheet reads as a pattern`,
-      "Items: 4 records, headings from row 1",
-      "4 fixed cells are listed in fixed-cells.csv.",
-    ]
-  })
+  expect summary_of(grids) == [
+    "Orders: 2 records, headings from row 1",
+    "  Price: 2 fixed cells, as a link from B3 would lead to row 5 of Items, outside its range",
+    "  Price: a range leaves out rows of Items, which a link would search",
+    "Quotes: 2 records, headings from row 1",
+    `  Price: 2 fixed cells, as C3 searches for "M6*20", which a spreadsheet reads as a pattern`,
+    "Items: 4 records, headings from row 1",
+    "4 fixed cells are listed in fixed-cells.csv.",
+  ]
 }
 
 test "empty text is text in other columns too, and never reproduces a 0" with scenarios {
@@ -307,17 +286,15 @@ test "empty text is text in other columns too, and never reproduces a 0" with sc
           | 4     | =IF(A3="","",A3*B3) ->   | =IFERROR(C3*2,"none") -> none | =SUM(B3:C3) -> 4 | =ISBLANK(C3) -> FALSE | =IF(A3="","",A3*B3) -> 0
     0     | 5     | =IF(A4="","",A4*B4) -> 0 | =IFERROR(C4*2,"none") -> 0    | =SUM(B4:C4) -> 5 | =ISBLANK(C4) -> FALSE | =IF(A4="","",A4*B4) -> 0
     """
-  with_export(grids, () => {
-    expect summary_lines() == [
-      "Orders: 3 records, headings from row 1",
-      `  Net = IF({Count} = "", "", {Count} * {Price})`,
-      `  Double = IFERROR({Net} * 2, "none")`,
-      `  Both = SUM({Price}, {Net})`,
-      `  Empty = ISBLANK({Net})`,
-      `  Stale: 3 fixed cells, as recalculating G3 gives "", but the export has "0"`,
-      "3 fixed cells are listed in fixed-cells.csv.",
-    ]
-  })
+  expect summary_of(grids) == [
+    "Orders: 3 records, headings from row 1",
+    `  Net = IF({Count} = "", "", {Count} * {Price})`,
+    `  Double = IFERROR({Net} * 2, "none")`,
+    `  Both = SUM({Price}, {Net})`,
+    `  Empty = ISBLANK({Net})`,
+    `  Stale: 3 fixed cells, as recalculating G3 gives "", but the export has "0"`,
+    "3 fixed cells are listed in fixed-cells.csv.",
+  ]
 }
 
 test "a lookup that finds a blank can be told from one that finds 0" with scenarios {
@@ -333,17 +310,15 @@ test "a lookup that finds a blank can be told from one that finds 0" with scenar
     Desk   |
     Sample | 0
     """
-  with_export(grids, () => {
-    expect summary_lines() == [
-      "Orders: 3 records, headings from row 1",
-      "  Price looks up Price through Items",
-      `  Quote = IF({Price (from Items)} = "", "ask", {Price (from Items)})`,
-      `  Items links to Items where Item is {Item}`,
-      "  Price (from Items) looks up Price through Items",
-      "Items: 3 records, headings from row 1",
-      "0 fixed cells are listed in fixed-cells.csv.",
-    ]
-  })
+  expect summary_of(grids) == [
+    "Orders: 3 records, headings from row 1",
+    "  Price looks up Price through Items",
+    `  Quote = IF({Price (from Items)} = "", "ask", {Price (from Items)})`,
+    `  Items links to Items where Item is {Item}`,
+    "  Price (from Items) looks up Price through Items",
+    "Items: 3 records, headings from row 1",
+    "0 fixed cells are listed in fixed-cells.csv.",
+  ]
 }
 
 test "a guarded lookup keeps its link, and its misspelled items are counted" with scenarios {
@@ -361,19 +336,17 @@ test "a guarded lookup keeps its link, and its misspelled items are counted" wit
     Pen  | 3
     Ink  | 5
     """
-  with_export(grids, () => {
-    expect summary_lines() == [
-      "Orders: 6 records, headings from row 1",
-      `  Price = IF(ISBLANK({Price (fixed)}), IFERROR({Price (from Items)}, 0), {Price (fixed)})`,
-      `  Total = {Count} * {Price}`,
-      `  Items links to Items where Item is {Item}`,
-      "  Price (from Items) looks up Price through Items",
-      "  Price: 1 fixed cell",
-      "  Price: 2 records with no match in Items, first C3",
-      "Items: 2 records, headings from row 1",
-      "1 fixed cell is listed in fixed-cells.csv.",
-    ]
-  })
+  expect summary_of(grids) == [
+    "Orders: 6 records, headings from row 1",
+    `  Price = IF(ISBLANK({Price (fixed)}), IFERROR({Price (from Items)}, 0), {Price (fixed)})`,
+    `  Total = {Count} * {Price}`,
+    `  Items links to Items where Item is {Item}`,
+    "  Price (from Items) looks up Price through Items",
+    "  Price: 1 fixed cell",
+    "  Price: 2 records with no match in Items, first C3",
+    "Items: 2 records, headings from row 1",
+    "1 fixed cell is listed in fixed-cells.csv.",
+  ]
 }
 
 test "a record that's found with an error in it isn't a miss" with scenarios {
@@ -390,21 +363,19 @@ test "a record that's found with an error in it isn't a miss" with scenarios {
     Ink  | #N/A
     Tape | #DIV/0!
     """
-  with_export(grids, () => {
-    expect summary_lines() == [
-      "Orders: 4 records, headings from row 1",
-      `  Listed = IF(ISBLANK({Items}), 0, {Price (from Items)})`,
-      `  Known = IFNA({Price (from Items)}, 0)`,
-      `  Safe = IF(ISERROR({Price (from Items)}), 0, {Price (from Items)})`,
-      `  Items links to Items where Item is {Item}`,
-      "  Price (from Items) looks up Price through Items",
-      "  Listed: 1 record with no match in Items, first B5",
-      "  Known: 1 record with no match in Items, first C5",
-      "  Safe: 1 record with no match in Items, first D5",
-      "Items: 3 records, headings from row 1",
-      "0 fixed cells are listed in fixed-cells.csv.",
-    ]
-  })
+  expect summary_of(grids) == [
+    "Orders: 4 records, headings from row 1",
+    `  Listed = IF(ISBLANK({Items}), 0, {Price (from Items)})`,
+    `  Known = IFNA({Price (from Items)}, 0)`,
+    `  Safe = IF(ISERROR({Price (from Items)}), 0, {Price (from Items)})`,
+    `  Items links to Items where Item is {Item}`,
+    "  Price (from Items) looks up Price through Items",
+    "  Listed: 1 record with no match in Items, first B5",
+    "  Known: 1 record with no match in Items, first C5",
+    "  Safe: 1 record with no match in Items, first D5",
+    "Items: 3 records, headings from row 1",
+    "0 fixed cells are listed in fixed-cells.csv.",
+  ]
 }
 
 test "misses are counted for each table, in the branches that are taken" with scenarios {
@@ -422,21 +393,19 @@ test "misses are counted for each table, in the branches that are taken" with sc
     Item | Price
     Pen  | 3
     """
-  with_export(grids, () => {
-    expect summary_lines() == [
-      "Orders: 4 records, headings from row 1",
-      `  Price = IF({Free} = "yes", 0, IFNA({Price (from Items)}, {Price (from Old)}))`,
-      `  Items links to Items where Item is {Item}`,
-      "  Price (from Items) looks up Price through Items",
-      `  Old links to Old where Item is {Item}`,
-      "  Price (from Old) looks up Price through Old",
-      "  Price: 1 record with no match in Old, first C5",
-      "  Price: 2 records with no match in Items, first C4",
-      "Old: 1 record, headings from row 1",
-      "Items: 1 record, headings from row 1",
-      "0 fixed cells are listed in fixed-cells.csv.",
-    ]
-  })
+  expect summary_of(grids) == [
+    "Orders: 4 records, headings from row 1",
+    `  Price = IF({Free} = "yes", 0, IFNA({Price (from Items)}, {Price (from Old)}))`,
+    `  Items links to Items where Item is {Item}`,
+    "  Price (from Items) looks up Price through Items",
+    `  Old links to Old where Item is {Item}`,
+    "  Price (from Old) looks up Price through Old",
+    "  Price: 1 record with no match in Old, first C5",
+    "  Price: 2 records with no match in Items, first C4",
+    "Old: 1 record, headings from row 1",
+    "Items: 1 record, headings from row 1",
+    "0 fixed cells are listed in fixed-cells.csv.",
+  ]
 }
 
 test "two spellings with half of the column each are written as the first" with scenarios {
@@ -448,13 +417,11 @@ test "two spellings with half of the column each are written as the first" with 
     1     | 7     | =A4*B4 -> 7
     6     | 2     | =B5*A5 -> 12
     """
-  with_export(grids, () => {
-    expect summary_lines() == [
-      "Orders: 4 records, headings from row 1",
-      `  Net = {Price} * {Count}`,
-      "0 fixed cells are listed in fixed-cells.csv.",
-    ]
-  })
+  expect summary_of(grids) == [
+    "Orders: 4 records, headings from row 1",
+    `  Net = {Price} * {Count}`,
+    "0 fixed cells are listed in fixed-cells.csv.",
+  ]
 }
 
 test "SUM and + are one formula, written in its commonest spelling" with scenarios {
@@ -467,13 +434,11 @@ test "SUM and + are one formula, written in its commonest spelling" with scenari
     d    | 2   | 2   | 5   | =SUM(B5,C5,D5) -> 9
     e    | 10  | 20  | 30  | =SUM(C6:D6)+B6 -> 60
     """
-  with_export(grids, () => {
-    expect summary_lines() == [
-      "Costs: 5 records, headings from row 1",
-      `  Quarter = SUM({Jan}, {Feb}, {Mar})`,
-      "0 fixed cells are listed in fixed-cells.csv.",
-    ]
-  })
+  expect summary_of(grids) == [
+    "Costs: 5 records, headings from row 1",
+    `  Quarter = SUM({Jan}, {Feb}, {Mar})`,
+    "0 fixed cells are listed in fixed-cells.csv.",
+  ]
 }
 
 test "a respelling deep in a formula isn't fixed, but a typed value is" with scenarios {
@@ -486,14 +451,12 @@ test "a respelling deep in a formula isn't fixed, but a typed value is" with sce
     6     | 3     | 10   | =ROUND((A5+B5)*C5,2) -> 90
     4     | 4     | 15   | =ROUND(C6*SUM(A6:B6),2) -> 120
     """
-  with_export(grids, () => {
-    expect summary_lines() == [
-      "Pay: 5 records, headings from row 1",
-      `  Due = IF(ISBLANK({Due (fixed)}), ROUND(({Hours} + {Extra}) * {Rate}, 2), {Due (fixed)})`,
-      "  Due: 1 fixed cell",
-      "1 fixed cell is listed in fixed-cells.csv.",
-    ]
-  })
+  expect summary_of(grids) == [
+    "Pay: 5 records, headings from row 1",
+    `  Due = IF(ISBLANK({Due (fixed)}), ROUND(({Hours} + {Extra}) * {Rate}, 2), {Due (fixed)})`,
+    "  Due: 1 fixed cell",
+    "1 fixed cell is listed in fixed-cells.csv.",
+  ]
 }
 
 test "misses are counted in every spelling" with scenarios {
@@ -509,17 +472,15 @@ test "misses are counted in every spelling" with scenarios {
     pen  | 2
     ink  | 5
     """
-  with_export(grids, () => {
-    expect summary_lines() == [
-      "Orders: 4 records, headings from row 1",
-      `  Net = IFERROR({Count} * {Price (from Items)}, 0)`,
-      `  Items links to Items where Item is {Item}`,
-      "  Price (from Items) looks up Price through Items",
-      "  Net: 2 records with no match in Items, first C3",
-      "Items: 2 records, headings from row 1",
-      "0 fixed cells are listed in fixed-cells.csv.",
-    ]
-  })
+  expect summary_of(grids) == [
+    "Orders: 4 records, headings from row 1",
+    `  Net = IFERROR({Count} * {Price (from Items)}, 0)`,
+    `  Items links to Items where Item is {Item}`,
+    "  Price (from Items) looks up Price through Items",
+    "  Net: 2 records with no match in Items, first C3",
+    "Items: 2 records, headings from row 1",
+    "0 fixed cells are listed in fixed-cells.csv.",
+  ]
 }
 
 test "formulas that differ in other ways are fixed, though their values agree" with scenarios {
@@ -530,20 +491,18 @@ test "formulas that differ in other ways are fixed, though their values agree" w
     6   | 2  | 4   | =B3+A3-C3 -> 4  | =B3*A3/C3 -> 3  | =2*A3 -> 12 | =B3+A3 -> 8
     4   | 0  | 2   | =A4-C4+B4 -> 2  | =A4/C4*B4 -> 0  | =A4+A4 -> 8 | =A4+B4+B4 -> 4
     """
-  with_export(grids, () => {
-    expect summary_lines() == [
-      "Stock: 3 records, headings from row 1",
-      `  Left = IF(ISBLANK({Left (fixed)}), {Had} + {In} - {Out}, {Left (fixed)})`,
-      `  Part = IF(ISBLANK({Part (fixed)}), {Had} * {In} / {Out}, {Part (fixed)})`,
-      `  Twice = IF(ISBLANK({Twice (fixed)}), {Had} * 2, {Twice (fixed)})`,
-      `  Both = IF(ISBLANK({Both (fixed)}), {Had} + {In}, {Both (fixed)})`,
-      "  Left: 1 fixed cell",
-      "  Part: 1 fixed cell",
-      "  Twice: 1 fixed cell",
-      "  Both: 1 fixed cell",
-      "4 fixed cells are listed in fixed-cells.csv.",
-    ]
-  })
+  expect summary_of(grids) == [
+    "Stock: 3 records, headings from row 1",
+    `  Left = IF(ISBLANK({Left (fixed)}), {Had} + {In} - {Out}, {Left (fixed)})`,
+    `  Part = IF(ISBLANK({Part (fixed)}), {Had} * {In} / {Out}, {Part (fixed)})`,
+    `  Twice = IF(ISBLANK({Twice (fixed)}), {Had} * 2, {Twice (fixed)})`,
+    `  Both = IF(ISBLANK({Both (fixed)}), {Had} + {In}, {Both (fixed)})`,
+    "  Left: 1 fixed cell",
+    "  Part: 1 fixed cell",
+    "  Twice: 1 fixed cell",
+    "  Both: 1 fixed cell",
+    "4 fixed cells are listed in fixed-cells.csv.",
+  ]
 }
 
 test "spellings need more than half of the records between them" with scenarios {
@@ -555,13 +514,11 @@ test "spellings need more than half of the records between them" with scenarios 
     2     | 2     | =A4+B4 -> 4
     6     | 2     | 12
     """
-  with_export(grids, () => {
-    expect summary_lines() == [
-      "Orders: 4 records, headings from row 1",
-      "  Net: 3 fixed cells, as no supported formula is in more than half of the column",
-      "3 fixed cells are listed in fixed-cells.csv.",
-    ]
-  })
+  expect summary_of(grids) == [
+    "Orders: 4 records, headings from row 1",
+    "  Net: 3 fixed cells, as no supported formula is in more than half of the column",
+    "3 fixed cells are listed in fixed-cells.csv.",
+  ]
 }
 
 test "a percentage in a sum's condition is the number that it names" with scenarios {
@@ -577,18 +534,16 @@ test "a percentage in a sum's condition is the number that it names" with scenar
     Ann  | =SUMIFS(Sales!$C:$C,Sales!$A:$A,A2,Sales!$B:$B,"5%") -> 0 | =SUMIFS(Sales!$C:$C,Sales!$A:$A,A2,Sales!$B:$B,"8.2%") -> 30 | =SUMIFS(Sales!$C:$C,Sales!$A:$A,A2,Sales!$B:$B,">10%") -> 100 | =SUMIFS(Sales!$C:$C,Sales!$A:$A,A2,Sales!$B:$B,"<>0%") -> 130
     Bob  | =SUMIFS(Sales!$C:$C,Sales!$A:$A,A3,Sales!$B:$B,"5%") -> 0 | =SUMIFS(Sales!$C:$C,Sales!$A:$A,A3,Sales!$B:$B,"8.2%") -> 0  | =SUMIFS(Sales!$C:$C,Sales!$A:$A,A3,Sales!$B:$B,">10%") -> 50  | =SUMIFS(Sales!$C:$C,Sales!$A:$A,A3,Sales!$B:$B,"<>0%") -> 50
     """
-  with_export(grids, () => {
-    expect summary_lines() == [
-      "Sales: 4 records, headings from row 1",
-      "Customers: 2 records, headings from row 1",
-      "  Reduced totals Net over Sales where Rate = 0.05",
-      "  State totals Net over Sales where Rate = 0.082",
-      "  High totals Net over Sales where Rate > 0.1",
-      "  Taxed totals Net over Sales where Rate <> 0",
-      `  Sales links to Sales where Customer is {Name}`,
-      "0 fixed cells are listed in fixed-cells.csv.",
-    ]
-  })
+  expect summary_of(grids) == [
+    "Sales: 4 records, headings from row 1",
+    "Customers: 2 records, headings from row 1",
+    "  Reduced totals Net over Sales where Rate = 0.05",
+    "  State totals Net over Sales where Rate = 0.082",
+    "  High totals Net over Sales where Rate > 0.1",
+    "  Taxed totals Net over Sales where Rate <> 0",
+    `  Sales links to Sales where Customer is {Name}`,
+    "0 fixed cells are listed in fixed-cells.csv.",
+  ]
 }
 
 test "a percentage is that number in a sum's key too, and in the column that it tests"
@@ -604,15 +559,13 @@ test "a percentage is that number in a sum's key too, and in the column that it 
     0.05 | =SUMIF(Sales!$A:$A,A2,Sales!$B:$B) -> 42
     20%  | =SUMIF(Sales!$A:$A,A3,Sales!$B:$B) -> 100
     """
-  with_export(grids, () => {
-    expect summary_lines() == [
-      "Sales: 3 records, headings from row 1",
-      "Rates: 2 records, headings from row 1",
-      "  Sold totals Net over Sales",
-      `  Sales links to Sales where Rate is {Rate}`,
-      "0 fixed cells are listed in fixed-cells.csv.",
-    ]
-  })
+  expect summary_of(grids) == [
+    "Sales: 3 records, headings from row 1",
+    "Rates: 2 records, headings from row 1",
+    "  Sold totals Net over Sales",
+    `  Sales links to Sales where Rate is {Rate}`,
+    "0 fixed cells are listed in fixed-cells.csv.",
+  ]
 }
 
 test "a condition that may be a date fixes its column, but a code that's in use doesn't"
@@ -628,17 +581,15 @@ test "a condition that may be a date fixes its column, but a code that's in use 
     Ann  | =SUMIFS(Sales!$C:$C,Sales!$A:$A,A2,Sales!$B:$B,"2027-01-31") -> 0 | =SUMIFS(Sales!$C:$C,Sales!$A:$A,A2,Sales!$D:$D,"4000-10") -> 100 | =SUMIFS(Sales!$C:$C,Sales!$A:$A,A2,Sales!$B:$B,"<>n/a") -> 100
     Bob  | =SUMIFS(Sales!$C:$C,Sales!$A:$A,A3,Sales!$B:$B,"2027-01-31") -> 0 | =SUMIFS(Sales!$C:$C,Sales!$A:$A,A3,Sales!$D:$D,"4000-10") -> 9   | =SUMIFS(Sales!$C:$C,Sales!$A:$A,A3,Sales!$B:$B,"<>n/a") -> 50
     """
-  with_export(grids, () => {
-    expect summary_lines() == [
-      "Sales: 3 records, headings from row 1",
-      "Customers: 2 records, headings from row 1",
-      `  Fees totals Net over Sales where Account = "4000-10"`,
-      `  Dated totals Net over Sales where Day <> "n/a"`,
-      `  Sales links to Sales where Customer is {Name}`,
-      `  Month end: 2 fixed cells, as B2 has the condition "2027-01-31", which a spreadsheet may read as a number`,
-      "2 fixed cells are listed in fixed-cells.csv.",
-    ]
-  })
+  expect summary_of(grids) == [
+    "Sales: 3 records, headings from row 1",
+    "Customers: 2 records, headings from row 1",
+    `  Fees totals Net over Sales where Account = "4000-10"`,
+    `  Dated totals Net over Sales where Day <> "n/a"`,
+    `  Sales links to Sales where Customer is {Name}`,
+    `  Month end: 2 fixed cells, as B2 has the condition "2027-01-31", which a spreadsheet may read as a number`,
+    "2 fixed cells are listed in fixed-cells.csv.",
+  ]
 }
 
 test "a SUM of comparisons links to the right record, and hides no miss" with scenarios {
@@ -657,20 +608,18 @@ test "a SUM of comparisons links to the right record, and hides no miss" with sc
     7     | 0    | pen  | =VLOOKUP(SUM(A3>0,B3>0),Fees!$A:$B,2,FALSE) -> 5 | =IF(SUM(A3>0,B3>0),IFERROR(VLOOKUP(C3,Items!$A:$B,2,FALSE),0),0) -> 5
     1     | 1    | pne  | =VLOOKUP(SUM(A4>0,B4>0),Fees!$A:$B,2,FALSE) -> 9 | =IF(SUM(A4>0,B4>0),IFERROR(VLOOKUP(C4,Items!$A:$B,2,FALSE),0),0) -> 0
     """
-  with_export(grids, () => {
-    expect summary_lines() == [
-      "Fees: 3 records, headings from row 1",
-      "Items: 1 record, headings from row 1",
-      "Days: 3 records, headings from row 1",
-      "  Fee looks up Fee through Fees",
-      `  Price = IF(SUM({Early} > 0, {Late} > 0), IFERROR({Price (from Items)}, 0), 0)`,
-      `  Fees links to Fees where Visits is SUM({Early} > 0, {Late} > 0)`,
-      `  Items links to Items where Item is {Item}`,
-      "  Price (from Items) looks up Price through Items",
-      "  Price: 1 record with no match in Items, first E4",
-      "0 fixed cells are listed in fixed-cells.csv.",
-    ]
-  })
+  expect summary_of(grids) == [
+    "Fees: 3 records, headings from row 1",
+    "Items: 1 record, headings from row 1",
+    "Days: 3 records, headings from row 1",
+    "  Fee looks up Fee through Fees",
+    `  Price = IF(SUM({Early} > 0, {Late} > 0), IFERROR({Price (from Items)}, 0), 0)`,
+    `  Fees links to Fees where Visits is SUM({Early} > 0, {Late} > 0)`,
+    `  Items links to Items where Item is {Item}`,
+    "  Price (from Items) looks up Price through Items",
+    "  Price: 1 record with no match in Items, first E4",
+    "0 fixed cells are listed in fixed-cells.csv.",
+  ]
 }
 
 test "SUM counts a TRUE that's written or calculated, but not one from a cell" with scenarios {
@@ -681,16 +630,14 @@ test "SUM counts a TRUE that's written or calculated, but not one from a cell" w
     3   | 0   | 4    | =SUM(A3>0,B3>0) -> 1 | =SUM(A3,TRUE,"5") -> 9 | =SUM(A3,C3) -> 7 | =SUM(A3,IF(B3>0,C3,0)) -> 3
     0   | 2   | n/a  | =(A4>0)+(B4>0) -> 1  | =SUM(A4,TRUE,"5") -> 6 | =SUM(A4,C4) -> 0 | =SUM(A4,IF(B4>0,C4,0)) -> 0
     """
-  with_export(grids, () => {
-    expect summary_lines() == [
-      "Scores: 3 records, headings from row 1",
-      `  Passed = SUM({One} > 0, {Two} > 0)`,
-      `  Plus = SUM({One}, TRUE, "5")`,
-      `  Cells = SUM({One}, {Mark})`,
-      `  Chosen = SUM({One}, IF({Two} > 0, {Mark}, 0))`,
-      "0 fixed cells are listed in fixed-cells.csv.",
-    ]
-  })
+  expect summary_of(grids) == [
+    "Scores: 3 records, headings from row 1",
+    `  Passed = SUM({One} > 0, {Two} > 0)`,
+    `  Plus = SUM({One}, TRUE, "5")`,
+    `  Cells = SUM({One}, {Mark})`,
+    `  Chosen = SUM({One}, IF({Two} > 0, {Mark}, 0))`,
+    "0 fixed cells are listed in fixed-cells.csv.",
+  ]
 }
 
 test "a heading that SUM skips is written so that it still does" with scenarios {
@@ -700,16 +647,14 @@ test "a heading that SUM skips is written so that it still does" with scenarios 
     1 |      |    | =SUM(A2,A$1,B$1,C$1) -> 1  | =A2+B$1+C$1 -> 7 | =SUM(A2,B$1) -> 1
     2 |      |    | =SUM(A3,A$1,B$1,C$1) -> 2  | =A3+B$1+C$1 -> 8 | =A3+B$1 -> 3
     """
-  with_export(grids, () => {
-    expect summary_lines().filter(line => not line.contains("a copy of the heading")) == [
-      "S: 2 records, headings from row 1",
-      `  Sum = SUM({N}, "N", 0, 0)`,
-      `  Plus = {N} + TRUE + "05"`,
-      `  Either = IF(ISBLANK({Either (fixed)}), SUM({N}, 0), {Either (fixed)})`,
-      "  Either: 1 fixed cell",
-      "1 fixed cell is listed in fixed-cells.csv.",
-    ]
-  })
+  expect summary_of(grids).filter(line => not line.contains("a copy of the heading")) == [
+    "S: 2 records, headings from row 1",
+    `  Sum = SUM({N}, "N", 0, 0)`,
+    `  Plus = {N} + TRUE + "05"`,
+    `  Either = IF(ISBLANK({Either (fixed)}), SUM({N}, 0), {Either (fixed)})`,
+    "  Either: 1 fixed cell",
+    "1 fixed cell is listed in fixed-cells.csv.",
+  ]
 }
 
 test "a link doesn't leave the range of INDEX" with scenarios {
@@ -724,15 +669,13 @@ test "a link doesn't leave the range of INDEX" with scenarios {
     pen  | 1     | =IF(B2>0,INDEX(Items!$B$2:$B$3,MATCH(A2,Items!$A$2:$A$4,0)),0) -> 1
     pad  | 0     | =IF(B3>0,INDEX(Items!$B$2:$B$3,MATCH(A3,Items!$A$2:$A$4,0)),0) -> 0
     """
-  with_export(grids, () => {
-    expect summary_lines() == [
-      "Items: 3 records, headings from row 1",
-      "Orders: 2 records, headings from row 1",
-      "  Price: 2 fixed cells, as a link from C3 would lead to row 4 of Items, outside its range",
-      "  Price: a range leaves out rows of Items, which a link would search",
-      "2 fixed cells are listed in fixed-cells.csv.",
-    ]
-  })
+  expect summary_of(grids) == [
+    "Items: 3 records, headings from row 1",
+    "Orders: 2 records, headings from row 1",
+    "  Price: 2 fixed cells, as a link from C3 would lead to row 4 of Items, outside its range",
+    "  Price: a range leaves out rows of Items, which a link would search",
+    "2 fixed cells are listed in fixed-cells.csv.",
+  ]
 }
 
 test "an added cell whose column has no field is left out" with scenarios {
@@ -742,14 +685,12 @@ test "an added cell whose column has no field is left out" with scenarios {
     a    | 1    |  | 2     | =SUM(B2:D2) -> 3 | =B2+C2+D2 -> 3
     b    | 3    |  | 4     | =B3+C3+D3 -> 7   | =B3+C3+D3 -> 7
     """
-  with_export(grids, () => {
-    expect summary_lines() == [
-      "Costs: 2 records, headings from row 1",
-      `  Total = SUM({Rent}, {Power})`,
-      `  Check = {Rent} + {Power}`,
-      "0 fixed cells are listed in fixed-cells.csv.",
-    ]
-  })
+  expect summary_of(grids) == [
+    "Costs: 2 records, headings from row 1",
+    `  Total = SUM({Rent}, {Power})`,
+    `  Check = {Rent} + {Power}`,
+    "0 fixed cells are listed in fixed-cells.csv.",
+  ]
 }
 
 test "a SUM along an anchored row is its anchored cells" with scenarios {
@@ -762,18 +703,16 @@ test "a SUM along an anchored row is its anchored cells" with scenarios {
     100 | =A2*(Rates!$B$2+Rates!$C$2) -> 25 | =A2*SUM(Rates!$B$2:$C$2) -> 25
     40  | =A3*SUM(Rates!$B$2:$C$2) -> 10    | =A3*SUM(Rates!$B$2:$C$2) -> 10
     """
-  with_export(grids, () => {
-    expect summary_lines() == [
-      "Rates: 1 record, headings from row 1",
-      "Orders: 2 records, headings from row 1",
-      `  Due = {Net} * ({Tax (from Rates)} + {Duty (from Rates)})`,
-      `  Check = {Net} * SUM({Tax (from Rates)}, {Duty (from Rates)})`,
-      "  Rates links to Rates, row 2",
-      "  Tax (from Rates) looks up Tax through Rates",
-      "  Duty (from Rates) looks up Duty through Rates",
-      "0 fixed cells are listed in fixed-cells.csv.",
-    ]
-  })
+  expect summary_of(grids) == [
+    "Rates: 1 record, headings from row 1",
+    "Orders: 2 records, headings from row 1",
+    `  Due = {Net} * ({Tax (from Rates)} + {Duty (from Rates)})`,
+    `  Check = {Net} * SUM({Tax (from Rates)}, {Duty (from Rates)})`,
+    "  Rates links to Rates, row 2",
+    "  Tax (from Rates) looks up Tax through Rates",
+    "  Duty (from Rates) looks up Duty through Rates",
+    "0 fixed cells are listed in fixed-cells.csv.",
+  ]
 }
 
 test "a term that's left alone keeps a + 0 only if that changes it" with scenarios {
@@ -783,15 +722,13 @@ test "a term that's left alone keeps a + 0 only if that changes it" with scenari
     1 | | 01   | =A2+B2 -> 1 | =B2+C2 -> 1 | =(B2+C2)*2 -> 2  | =XLOOKUP(A2+B2,D:D,C:C) -> 01
       | | 02   | =A3+B3 -> 0 | =B3+C3 -> 2 | =(B3+C3)*2 -> 4  | =XLOOKUP(A3+B3,D:D,C:C) -> 02
     """
-  with_export(grids, () => {
-    expect summary_lines() == [
-      "S: 2 records, headings from row 1",
-      `  Number = {N}`,
-      `  Coded = {Code} + 0`,
-      `  Twice = {Code} * 2`,
-      "  Key looks up Code through S",
-      `  S links to S where Number is {N} + 0`,
-      "0 fixed cells are listed in fixed-cells.csv.",
-    ]
-  })
+  expect summary_of(grids) == [
+    "S: 2 records, headings from row 1",
+    `  Number = {N}`,
+    `  Coded = {Code} + 0`,
+    `  Twice = {Code} * 2`,
+    "  Key looks up Code through S",
+    `  S links to S where Number is {N} + 0`,
+    "0 fixed cells are listed in fixed-cells.csv.",
+  ]
 }

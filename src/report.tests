@@ -1,12 +1,7 @@
-import ./fixtures { workbook_of }
+import server/scenarios
+import ./command_fixtures { summary_of }
 
-fn summary_of(grids: Str) -> List<Text> {
-  workbook = workbook_of(grids)
-  conversion = convert.convert(workbook, 2)
-  summary(workbook, conversion, layout.build(workbook, conversion, 2)).lines().map(line => "{line}")
-}
-
-test "a range that stops short is pointed out, whether or not it changes a value" {
+test "a range that stops short is pointed out, whether or not it changes a value" with scenarios {
   most = "=SUMIF(Costs!A2:A3,A2,Costs!B2:B3)"
   part = "=SUMIF(Costs!A3:A4,A2,Costs!B3:B4)"
   all = "=SUMIF(Costs!A2:A4,A2,Costs!B2:B4)"
@@ -29,10 +24,12 @@ test "a range that stops short is pointed out, whether or not it changes a value
       `  Some: 1 fixed cell, as recalculating C2 gives "3", but the export has "2"`,
       "  Some: a range leaves out rows of Costs, which a link would search",
       "Costs: 3 records, headings from row 1",
+      "1 fixed cell is listed in fixed-cells.csv.",
     ]
 }
 
-test "a column's remarks end with its records that find no match, even with no guard" {
+test "a column's remarks end with its records that find no match, even with no guard"
+    with scenarios {
   expect summary_of("""
     # Orders
     Item | Price
@@ -45,24 +42,26 @@ test "a column's remarks end with its records that find no match, even with no g
     pen  | 3
     ink  | 5
     """)
-      .last_items(4)
+      .last_items(5)
     == [
       "  Price: a range leaves out rows of Items, which a link would search",
       "  Price: 1 fixed cell",
       "  Price: 1 record with no match in Items, first B5",
       "Items: 2 records, headings from row 1",
+      "1 fixed cell is listed in fixed-cells.csv.",
     ]
 }
 
-test "a heading that's copied into a formula is pointed out" {
+test "a heading that's copied into a formula is pointed out" with scenarios {
   expect summary_of("# S\nNet | Tax | 0.2\n5 | =A2*$C$1 -> 1") == [
     "S: 1 record, headings from row 1",
     `  Tax = {Net} * 0.2`,
     `  Tax: the formula has a copy of the heading "0.2" from S`,
+    "0 fixed cells are listed in fixed-cells.csv.",
   ]
 }
 
-test "a table of groups ends by saying that it needs upkeep" {
+test "a table of groups ends by saying that it needs upkeep" with scenarios {
   expect summary_of("""
     # Orders
     Team   | Cost | Team total
@@ -78,24 +77,26 @@ test "a table of groups ends by saying that it needs upkeep" {
       `  Orders links to Orders where Team is {Team}`,
       "  Sum of Cost (from Orders) totals Cost over Orders",
       "  Add a record here for each new key, or its total will be #N/A.",
+      "0 fixed cells are listed in fixed-cells.csv.",
     ]
 }
 
-test "a table of groups with no key needs no upkeep" {
+test "a table of groups with no key needs no upkeep" with scenarios {
   expect summary_of("""
     # Costs
     Cost | Share
     1    | =A2/SUMIF(A:A,">0") -> 0.25
     3    | =A3/SUMIF(A:A,">0") -> 0.75
     """)
-      .last_items(3)
+      .last_items(4)
     == [
       "All Costs: 1 record, new, to group Costs",
       "  Costs links to Costs",
       "  Sum of Cost (from Costs) totals Cost over Costs where Cost > 0",
+      "0 fixed cells are listed in fixed-cells.csv.",
     ]
 }
 
-test "a sheet's name can't send codes to the terminal" {
+test "a sheet's name can't send codes to the terminal" with scenarios {
   expect not summary_of("# a\u{1b}[2J\n1")[0].contains("\u{1b}")
 }
