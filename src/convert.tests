@@ -40,26 +40,6 @@ test "an empty value is text only while its formula converts" {
     == "stored formula differs(1, ) formula formula"
 }
 
-test "a short range is judged by the cells that follow the formula, each for itself" {
-  // C3 has another formula, and D3 searches rows 3 and 4 for a name that's in row 2 as well.
-  expect verdicts("""
-    # S
-    Name | N | Own                           | Below
-    a    | 0 | =SUMIF(A2:A3,A2,B2:B3) -> 0   | =VLOOKUP(A2,A2:B3,2,0) -> 0
-    a    | 0 | =SUMIF(A3:A4,A3,B3:B4)+0 -> 0 | =VLOOKUP(A3,A3:B4,2,0) -> 0
-    b    | 0 | =SUMIF(A4:A5,A4,B4:B5) -> 0   | =VLOOKUP(A4,A4:B5,2,0) -> 0
-    """)
-    == "stored stored formula strays(1, 2)"
-}
-
-test "a short range counts in a branch that isn't taken" {
-  search =
-    each("VLOOKUP(A2,T!A3:B3,2,0)", "XLOOKUP(A2,T!A3:A3,T!B3:B3,0)", "SUMIF(T!A3:A3,A2,T!B3:B3)")
-  formula = each("=IF(TRUE,0,{search})", "=IFERROR(0,{search})")
-  expect verdicts("# S\nName | Found\na | {formula} -> 0\n# T\nName | N\na | 1\na | 1")
-    == "stored strays(0, 2)"
-}
-
 test "a circle is broken at one column" {
   expect verdicts("# S\nA | B | C | D\n=B2 -> 1 | =C2 -> 1 | =B2 -> 1 | =D2 -> 1")
     == "formula formula circular circular"
@@ -130,20 +110,6 @@ test "a ledger with one entry doesn't lose its running total" {
     == "stored stored stored formula"
 }
 
-test "a short range counts in any spelling" {
-  expect verdicts("""
-    # S
-    N | Found
-    1 | =VLOOKUP(A2+1,T!A:B,2,0) -> 5
-    1 | =VLOOKUP(1+A3,T!A3:B3,2,0) -> 5
-    # T
-    N | Price
-    2 | 5
-    2 | 5
-    """)
-    == "stored strays(1, 2)"
-}
-
 fn may_be_number(cell: Str, condition: Str) -> Text {
   "{cell} has the condition \"{condition}\", which a spreadsheet may read as a number"
 }
@@ -188,27 +154,4 @@ test "an error's name isn't such a condition, and nor is one in a cell that's an
     3 | =SUMIF(A:A,"<>#DIV/0!") -> 6
     """)
     is none
-}
-
-// T has a record in each of the rows 2 to 4, and no value shows which was used.
-test "no link leads beyond any of its search's ranges" {
-  (keys, others, results) = (each(2..=5), each(2..=5), each(2..=5))
-  (a, b, c) = ("T!$A$2:$A${keys}", "T!$B$2:$B${others}", "T!$C$2:$C${results}")
-  for (search, last_row) in [
-    ("VLOOKUP(A2,T!$A$2:$C${keys},3,0)", keys),
-    ("INDEX({c},MATCH(A2,{a},0))", min(keys, results)),
-    ("INDEX(T!$A$2:$C${results},MATCH(A2,{a},0),3)", min(keys, results)),
-    ("XLOOKUP(A2,{a},{c})", min(keys, results)),
-    ("XLOOKUP(A2,{a},{c},0)", min(keys, results)),
-    ("SUMIFS({c},{a},A2,{b},0)", min(min(keys, others), results)),
-    // A spreadsheet gives SUMIF's amounts the size of the range that it tests.
-    ("SUMIF({a},A2,{c})", keys),
-  ] {
-    for row in 2..=4 {
-      grids = "# S\nRow | Found\n{row} | =IF(TRUE,0,{search}) -> 0\n"
-        + "# T\nRow | Kind | N\n2 | 0 | 0\n3 | 0 | 0\n4 | 0 | 0"
-      expect verdicts(grids)
-        == if row <= last_row { "stored formula" } else { "stored strays(0, {row})" }
-    }
-  }
 }

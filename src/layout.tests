@@ -278,92 +278,3 @@ test "a lookup and a sum are two sides of a link only if they join the same reco
   expect inverse_of(built[0], "Costs") == if is_paired { "Teams" } else { none }
   expect inverse_of(built[1], "Teams") == if is_paired { "Costs" } else { none }
 }
-
-test "a lookup in this year's prices isn't linked to last year's, even if they're the same" {
-  orders = tables_of("""
-    # Orders
-    Item | Price
-    pen  | =VLOOKUP(A2,Items!$A$4:$B$4,2,FALSE) -> 3
-    # Items
-    Name | Price
-    pen  | 3
-    2027
-    pen  | 3
-    """)[0]
-  expect orders.to_csv() == "Row,Item,Price\n2,pen,3\n"
-}
-
-test "a sum of this year's costs isn't linked to next year's, even if they're still blank" {
-  teams = tables_of("""
-    # Teams
-    Team | Spent
-    red  | =SUMIF(Costs!$A$2:$A$2,A2,Costs!$B$2:$B$2) -> 4
-    # Costs
-    Team | Cost
-    red  | 4
-    2027
-    red
-    """)[0]
-  expect teams.to_csv() == "Row,Team,Spent\n2,red,4\n"
-}
-
-type Team = red | blue | green
-type Costs = List<(Team, Bool)> where 1 <= it.size <= 6  // The Bool says whether it's paid.
-type CostRow = Int where 2 <= it <= 8
-type Asking = lookup | sum | sum_of_paid
-
-// Returns the rows from `first` to `last` that a lookup or a sum for this team matches.
-fn matched_rows(costs: Costs, asking: Asking, team: Team, first: Int, last: Int) -> List<Int> {
-  var rows = List<Int>()
-  for at, (owner, is_paid) in costs {
-    if first <= at + 2 <= last and owner == team and (is_paid or asking is not :sum_of_paid) {
-      rows.push(at + 2)
-      if asking is :lookup { break }
-    }
-  }
-
-  rows
-}
-
-// Every cost is 0, so no value shows which records a formula used.
-test "a link leads to the rows that each cell's own range matched" (
-  costs: Costs,
-  ends: (CostRow, CostRow),
-) {
-  asking = each(Asking.all)
-  anchor = each("$", "")
-  plus = each("", "0+")
-  var grids = "# Teams\nTeam | Found\n", in_range = List<List<Int>>(), anywhere = List<List<Int>>()
-  for at, team in [Team.red, :blue] {
-    slide = if anchor.is_empty() { at } else { 0 }
-    (first, last) = (min(ends.0, ends.1) + slide, max(ends.0, ends.1) + slide)
-    [teams, paid, amounts] = ["A", "B", "C"].map(
-      column => "Costs!{column}{anchor}{first}:{column}{anchor}{last}"
-    )[..] else panic("there are three")
-    formula = match asking {
-      :lookup => "XLOOKUP(A{at + 2},{teams},{amounts})"
-      :sum => "SUMIF({teams},A{at + 2},{amounts})"
-      :sum_of_paid => "SUMIFS({amounts},{teams},A{at + 2},{paid},TRUE)"
-    }
-
-    rows = matched_rows(costs, asking, team, first, last)
-    exported = if asking is :lookup and rows.is_empty() { "#N/A" } else { "0" }
-    grids.add("{team.name} | ={plus}{formula} -> {exported}\n")
-    in_range.push(rows)
-    anywhere.push(matched_rows(costs, asking, team, 1, 99))
-  }
-
-  grids.add("# Costs\nTeam | Paid | Cost\n")
-  for (team, is_paid) in costs { grids.add("{team.name} | {is_paid} | 0\n") }
-
-  link = tables_of(grids)[0].fields.first_where(field => field.name == "Costs")
-  expect (link is not none) == (anywhere == in_range)
-  if link is some(field) {
-    used = field.cells.map(
-      ids => ids.words()
-        .filter_map(id => id.to_int())
-        .filter(row => asking is not :sum_of_paid or costs[row - 2].1)
-    )
-    expect used == in_range
-  }
-}

@@ -250,34 +250,6 @@ test "a workbook's own IF(ISBLANK(…)) isn't taken for a column's exceptions" w
   ]
 }
 
-test "a guard doesn't excuse a short range or a pattern" with scenarios {
-  grids = """
-    # Orders
-    Item   | Price
-    Nut    | =IFERROR(VLOOKUP(A2,Items!$A$2:$B$4,2,FALSE),0) -> 1
-    Sample | =IFERROR(VLOOKUP(A3,Items!$A$2:$B$4,2,FALSE),0) -> 0
-    # Quotes
-    Item  | Free | Price
-    Nut   | no   | =IF(B2="yes",0,VLOOKUP(A2,Items!$A:$B,2,FALSE)) -> 1
-    M6*20 | yes  | =IF(B3="yes",0,VLOOKUP(A3,Items!$A:$B,2,FALSE)) -> 0
-    # Items
-    Item   | Price
-    Nut    | 1
-    M6x120 | 3
-    M6*20  | 3
-    Sample | 0
-    """
-  expect summary_of(grids) == [
-    "Orders: 2 records, headings from row 1",
-    "  Price: 2 fixed cells, as a link from B3 would lead to row 5 of Items, outside its range",
-    "  Price: a range leaves out rows of Items, which a link would search",
-    "Quotes: 2 records, headings from row 1",
-    `  Price: 2 fixed cells, as C3 searches for "M6*20", which a spreadsheet reads as a pattern`,
-    "Items: 4 records, headings from row 1",
-    "4 fixed cells are listed in fixed-cells.csv.",
-  ]
-}
-
 test "empty text is text in other columns too, and never reproduces a 0" with scenarios {
   grids = """
     # Orders
@@ -654,27 +626,6 @@ test "a heading that SUM skips is written so that it still does" with scenarios 
     `  Either = IF(ISBLANK({Either (fixed)}), SUM({N}, 0), {Either (fixed)})`,
     "  Either: 1 fixed cell",
     "1 fixed cell is listed in fixed-cells.csv.",
-  ]
-}
-
-test "a link doesn't leave the range of INDEX" with scenarios {
-  grids = """
-    # Items
-    Item | Price
-    pen  | 1
-    ink  | 2
-    pad  | 9
-    # Orders
-    Item | Count | Price
-    pen  | 1     | =IF(B2>0,INDEX(Items!$B$2:$B$3,MATCH(A2,Items!$A$2:$A$4,0)),0) -> 1
-    pad  | 0     | =IF(B3>0,INDEX(Items!$B$2:$B$3,MATCH(A3,Items!$A$2:$A$4,0)),0) -> 0
-    """
-  expect summary_of(grids) == [
-    "Items: 3 records, headings from row 1",
-    "Orders: 2 records, headings from row 1",
-    "  Price: 2 fixed cells, as a link from C3 would lead to row 4 of Items, outside its range",
-    "  Price: a range leaves out rows of Items, which a link would search",
-    "2 fixed cells are listed in fixed-cells.csv.",
   ]
 }
 

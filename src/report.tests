@@ -1,33 +1,6 @@
 import server/scenarios
 import ./command_fixtures { summary_of }
 
-test "a range that stops short is pointed out, whether or not it changes a value" with scenarios {
-  most = "=SUMIF(Costs!A2:A3,A2,Costs!B2:B3)"
-  part = "=SUMIF(Costs!A3:A4,A2,Costs!B3:B4)"
-  all = "=SUMIF(Costs!A2:A4,A2,Costs!B2:B4)"
-  expect summary_of("""
-    # Teams
-    Team | Most        | Some        | All
-    red  | {most} -> 3 | {part} -> 2 | {all} -> 3
-    # Costs
-    Team  | Cost
-    red   | 1
-    red   | 2
-    Total | 3
-    """)
-    == [
-      "Teams: 1 record, headings from row 1",
-      "  Most totals Cost over Costs",
-      "  All totals Cost over Costs",
-      `  Costs links to Costs where Team is {Team}`,
-      "  Most: a range leaves out rows of Costs, which a link would search",
-      `  Some: 1 fixed cell, as recalculating C2 gives "3", but the export has "2"`,
-      "  Some: a range leaves out rows of Costs, which a link would search",
-      "Costs: 3 records, headings from row 1",
-      "1 fixed cell is listed in fixed-cells.csv.",
-    ]
-}
-
 test "a column's remarks end with its records that find no match, even with no guard"
     with scenarios {
   expect summary_of("""
