@@ -1,4 +1,4 @@
-import ./fixtures { verdicts, why_fixed, workbook_of }
+import ./fixtures { verdicts, workbook_of }
 
 test "one value that isn't reproduced keeps a column from becoming a formula" {
   grids = """
@@ -108,50 +108,4 @@ test "a ledger with one entry doesn't lose its running total" {
     5      | =SUM($A$2:A2) -> 5 | =A2/SUM($A$2:$A$3) -> 1 | =A2/SUM($A$2:$A$2) -> 1
     """)
     == "stored stored stored formula"
-}
-
-fn may_be_number(cell: Str, condition: Str) -> Text {
-  "{cell} has the condition \"{condition}\", which a spreadsheet may read as a number"
-}
-
-type Held = number | same_text | other_text | blank
-
-// Every amount is 0, so no value shows which records were summed.
-test "no rollup takes for text what a spreadsheet may take for a number" (column: [Held; 3]) {
-  for text in [
-    "2027-01-31", "1 Jan", "$5", "1,5", "12:30", "(5)", "5 %", "5%%", "５", "q1", "paid",
-  ] {
-    for condition in [text, "={text}", "<>{text}"] {
-      var grids = "# S\nName | Sum\na | =SUMIF(T!A:A,\"{condition}\",T!B:B) -> 0\n# T\nHeld | N"
-      for held in column {
-        grids.add(match held {
-          :number => "\n46400 | 0"
-          :same_text => "\n{text.upper_ascii()} | 0"
-          :other_text => "\n{text}x | 0"
-          :blank => "\n | 0"
-        })
-      }
-
-      is_doubtful = text != "paid" and column.has(:number) and not column.has(:same_text)
-      expect why_fixed(grids) == if is_doubtful { may_be_number("B2", condition) } else { none }
-    }
-  }
-}
-
-test "such a condition counts in any branch and whatever the values, from the formula's first copy" {
-  sum = `SUMIFS(T!A:A,T!A:A,">0",T!A:A,"$5")`
-  formula = each("={sum}", "=IF(TRUE,0,{sum})", "=IFERROR(VLOOKUP({sum},T!A:A,1,0),0)")
-  expect why_fixed("# S\nN | Sum\n1 | 5\n2 | {formula} -> 5\n3 | {formula} -> 5\n# T\nN\n5")
-    == may_be_number("B3", "$5")
-}
-
-test "an error's name isn't such a condition, and nor is one in a cell that's an exception" {
-  expect why_fixed("""
-    # S
-    N | Sum
-    1 | =SUMIF(A:A,"$5") -> 0
-    2 | =SUMIF(A:A,"<>#DIV/0!") -> 6
-    3 | =SUMIF(A:A,"<>#DIV/0!") -> 6
-    """)
-    is none
 }

@@ -1,3 +1,6 @@
+import server/scenarios
+import ./command_fixtures { summary_of }
+
 // Returns those of some sample values that meet the condition.
 fn accepted(condition: Str) -> Text {
   parsed = parse(:text(condition)) catch e { return e.why }
@@ -40,4 +43,51 @@ test "a percentage means just what the same number does in plain digits" (number
       expect parse(:text(symbol + percentage)) == parse(:text(symbol + plain))
     }
   }
+}
+
+test "a percentage in a sum's condition is the number that it names" with scenarios {
+  grids = """
+    # Sales
+    Customer | Rate  | Net
+    Ann      | 0.2   | 100
+    Bob      | 0.2   | 50
+    Ann      | 0.082 | 30
+    Bob      | 0     | 7
+    # Customers
+    Name | Reduced                                                   | State                                                        | High                                                          | Taxed
+    Ann  | =SUMIFS(Sales!$C:$C,Sales!$A:$A,A2,Sales!$B:$B,"5%") -> 0 | =SUMIFS(Sales!$C:$C,Sales!$A:$A,A2,Sales!$B:$B,"8.2%") -> 30 | =SUMIFS(Sales!$C:$C,Sales!$A:$A,A2,Sales!$B:$B,">10%") -> 100 | =SUMIFS(Sales!$C:$C,Sales!$A:$A,A2,Sales!$B:$B,"<>0%") -> 130
+    Bob  | =SUMIFS(Sales!$C:$C,Sales!$A:$A,A3,Sales!$B:$B,"5%") -> 0 | =SUMIFS(Sales!$C:$C,Sales!$A:$A,A3,Sales!$B:$B,"8.2%") -> 0  | =SUMIFS(Sales!$C:$C,Sales!$A:$A,A3,Sales!$B:$B,">10%") -> 50  | =SUMIFS(Sales!$C:$C,Sales!$A:$A,A3,Sales!$B:$B,"<>0%") -> 50
+    """
+  expect summary_of(grids) == [
+    "Sales: 4 records, headings from row 1",
+    "Customers: 2 records, headings from row 1",
+    "  Reduced totals Net over Sales where Rate = 0.05",
+    "  State totals Net over Sales where Rate = 0.082",
+    "  High totals Net over Sales where Rate > 0.1",
+    "  Taxed totals Net over Sales where Rate <> 0",
+    `  Sales links to Sales where Customer is {Name}`,
+    "0 fixed cells are listed in fixed-cells.csv.",
+  ]
+}
+
+test "a percentage is that number in a sum's key too, and in the column that it tests"
+    with scenarios {
+  grids = """
+    # Sales
+    Rate | Net
+    0.05 | 30
+    5%   | 12
+    0.2  | 100
+    # Rates
+    Rate | Sold
+    0.05 | =SUMIF(Sales!$A:$A,A2,Sales!$B:$B) -> 42
+    20%  | =SUMIF(Sales!$A:$A,A3,Sales!$B:$B) -> 100
+    """
+  expect summary_of(grids) == [
+    "Sales: 3 records, headings from row 1",
+    "Rates: 2 records, headings from row 1",
+    "  Sold totals Net over Sales",
+    `  Sales links to Sales where Rate is {Rate}`,
+    "0 fixed cells are listed in fixed-cells.csv.",
+  ]
 }

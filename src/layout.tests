@@ -1,3 +1,5 @@
+import server/scenarios
+import ./command_fixtures { summary_of }
 import ./fixtures { tables_of }
 
 fn formula_of(table: NewTable, name: Str) -> Text {
@@ -108,6 +110,30 @@ test "lookups with the same key share a link" {
 test "a lookup that finds a blank leaves its extra field empty" {
   table = tables_of("# S\nN | Net | Found\n1 | | =IFNA(VLOOKUP(A2,A:B,2,0),9) -> 0")[0]
   expect table.to_csv() == "Row,N,Net,Found,S,Net (from S)\n2,1,,0,2,\n"
+}
+
+test "a lookup that finds a blank can be told from one that finds 0" with scenarios {
+  grids = """
+    # Orders
+    Item   | Price                                 | Quote
+    Pen    | =VLOOKUP(A2,Items!$A:$B,2,FALSE) -> 3 | =IF(VLOOKUP(A2,Items!$A:$B,2,FALSE)="","ask",VLOOKUP(A2,Items!$A:$B,2,FALSE)) -> 3
+    Desk   | =VLOOKUP(A3,Items!$A:$B,2,FALSE) -> 0 | =IF(VLOOKUP(A3,Items!$A:$B,2,FALSE)="","ask",VLOOKUP(A3,Items!$A:$B,2,FALSE)) -> ask
+    Sample | =VLOOKUP(A4,Items!$A:$B,2,FALSE) -> 0 | =IF(VLOOKUP(A4,Items!$A:$B,2,FALSE)="","ask",VLOOKUP(A4,Items!$A:$B,2,FALSE)) -> 0
+    # Items
+    Item   | Price
+    Pen    | 3
+    Desk   |
+    Sample | 0
+    """
+  expect summary_of(grids) == [
+    "Orders: 3 records, headings from row 1",
+    "  Price looks up Price through Items",
+    `  Quote = IF({Price (from Items)} = "", "ask", {Price (from Items)})`,
+    `  Items links to Items where Item is {Item}`,
+    "  Price (from Items) looks up Price through Items",
+    "Items: 3 records, headings from row 1",
+    "0 fixed cells are listed in fixed-cells.csv.",
+  ]
 }
 
 test "a lookup that finds empty text leaves its extra field empty" {

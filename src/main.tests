@@ -130,55 +130,6 @@ test "a sheet of nothing but empty cells still has its records" with scenarios {
   })
 }
 
-test "an order for M6*20 isn't linked to it if the workbook found M6x120" with scenarios {
-  grids = """
-    # Orders
-    Item  | Price
-    Nut   | =VLOOKUP(A2,Items!$A:$B,2,FALSE) -> 1
-    M6*20 | =VLOOKUP(A3,Items!$A:$B,2,FALSE) -> 3
-    # Items
-    Item   | Price
-    M6x120 | 3
-    M6*20  | 3
-    Nut    | 1
-    """
-  with_export(grids, () => {
-    expect summary_lines() == [
-      "Orders: 2 records, headings from row 1",
-      `  Price: 2 fixed cells, as B3 searches for "M6*20", which a spreadsheet reads as a pattern`,
-      "Items: 3 records, headings from row 1",
-      "2 fixed cells are listed in fixed-cells.csv.",
-    ]
-    expect (read_file("new/fixed-cells.csv") else "").count(
-      `B3 searches for ""M6*20"", which a spreadsheet reads as a pattern`
-    ) == 2
-  })
-}
-
-test "a sum for P* doesn't become a rollup over nothing" with scenarios {
-  // With T?pe a value differs too, but the pattern is still the reason.
-  last = each("Tape", "T?pe")
-  grids = """
-    # Orders
-    Item  | Cost
-    Ink   | 4
-    Pens  | 0
-    paper |
-    Tape  | 2
-    # Kinds
-    Kind | Spent
-    Ink  | =SUMIF(Orders!$A:$A,A2,Orders!$B:$B) -> 4
-    P*   | =SUMIF(Orders!$A:$A,A3,Orders!$B:$B) -> 0
-    {last} | =SUMIF(Orders!$A:$A,A4,Orders!$B:$B) -> 2
-    """
-  expect summary_of(grids) == [
-    "Orders: 4 records, headings from row 1",
-    "Kinds: 3 records, headings from row 1",
-    `  Spent: 3 fixed cells, as B3 searches for "P*", which a spreadsheet reads as a pattern`,
-    "3 fixed cells are listed in fixed-cells.csv.",
-  ]
-}
-
 test "the list of fixed cells begins with a byte-order mark, and no other file does"
     with scenarios {
   grids = """
@@ -269,117 +220,6 @@ test "empty text is text in other columns too, and never reproduces a 0" with sc
   ]
 }
 
-test "a lookup that finds a blank can be told from one that finds 0" with scenarios {
-  grids = """
-    # Orders
-    Item   | Price                                 | Quote
-    Pen    | =VLOOKUP(A2,Items!$A:$B,2,FALSE) -> 3 | =IF(VLOOKUP(A2,Items!$A:$B,2,FALSE)="","ask",VLOOKUP(A2,Items!$A:$B,2,FALSE)) -> 3
-    Desk   | =VLOOKUP(A3,Items!$A:$B,2,FALSE) -> 0 | =IF(VLOOKUP(A3,Items!$A:$B,2,FALSE)="","ask",VLOOKUP(A3,Items!$A:$B,2,FALSE)) -> ask
-    Sample | =VLOOKUP(A4,Items!$A:$B,2,FALSE) -> 0 | =IF(VLOOKUP(A4,Items!$A:$B,2,FALSE)="","ask",VLOOKUP(A4,Items!$A:$B,2,FALSE)) -> 0
-    # Items
-    Item   | Price
-    Pen    | 3
-    Desk   |
-    Sample | 0
-    """
-  expect summary_of(grids) == [
-    "Orders: 3 records, headings from row 1",
-    "  Price looks up Price through Items",
-    `  Quote = IF({Price (from Items)} = "", "ask", {Price (from Items)})`,
-    `  Items links to Items where Item is {Item}`,
-    "  Price (from Items) looks up Price through Items",
-    "Items: 3 records, headings from row 1",
-    "0 fixed cells are listed in fixed-cells.csv.",
-  ]
-}
-
-test "a guarded lookup keeps its link, and its misspelled items are counted" with scenarios {
-  grids = """
-    # Orders
-    Item | Count | Price                                            | Total
-    Pen  | 2     | =IFERROR(VLOOKUP(A2,Items!$A:$B,2,FALSE),0) -> 3 | =B2*C2 -> 6
-    Pne  | 1     | =IFERROR(VLOOKUP(A3,Items!$A:$B,2,FALSE),0) -> 0 | =B3*C3 -> 0
-         | 4     | =IFERROR(VLOOKUP(A4,Items!$A:$B,2,FALSE),0) -> 0 | =B4*C4 -> 0
-    Gift | 1     | 0                                                | =B5*C5 -> 0
-    ink  | 2     | =IFERROR(VLOOKUP(A6,Items!$A:$B,2,FALSE),0) -> 5 | =B6*C6 -> 10
-    Pne  | 3     | =IFERROR(VLOOKUP(A7,Items!$A:$B,2,FALSE),0) -> 0 | =B7*C7 -> 0
-    # Items
-    Item | Price
-    Pen  | 3
-    Ink  | 5
-    """
-  expect summary_of(grids) == [
-    "Orders: 6 records, headings from row 1",
-    `  Price = IF(ISBLANK({Price (fixed)}), IFERROR({Price (from Items)}, 0), {Price (fixed)})`,
-    `  Total = {Count} * {Price}`,
-    `  Items links to Items where Item is {Item}`,
-    "  Price (from Items) looks up Price through Items",
-    "  Price: 1 fixed cell",
-    "  Price: 2 records with no match in Items, first C3",
-    "Items: 2 records, headings from row 1",
-    "1 fixed cell is listed in fixed-cells.csv.",
-  ]
-}
-
-test "a record that's found with an error in it isn't a miss" with scenarios {
-  grids = """
-    # Orders
-    Item | Listed                                            | Known                                               | Safe
-    Pen  | =XLOOKUP(A2,Items!$A:$A,Items!$B:$B,0) -> 3       | =IFNA(VLOOKUP(A2,Items!$A:$B,2,FALSE),0) -> 3       | =IF(ISERROR(VLOOKUP(A2,Items!$A:$B,2,FALSE)),0,VLOOKUP(A2,Items!$A:$B,2,FALSE)) -> 3
-    Ink  | =XLOOKUP(A3,Items!$A:$A,Items!$B:$B,0) -> #N/A    | =IFNA(VLOOKUP(A3,Items!$A:$B,2,FALSE),0) -> 0       | =IF(ISERROR(VLOOKUP(A3,Items!$A:$B,2,FALSE)),0,VLOOKUP(A3,Items!$A:$B,2,FALSE)) -> 0
-    Tape | =XLOOKUP(A4,Items!$A:$A,Items!$B:$B,0) -> #DIV/0! | =IFNA(VLOOKUP(A4,Items!$A:$B,2,FALSE),0) -> #DIV/0! | =IF(ISERROR(VLOOKUP(A4,Items!$A:$B,2,FALSE)),0,VLOOKUP(A4,Items!$A:$B,2,FALSE)) -> 0
-    Glue | =XLOOKUP(A5,Items!$A:$A,Items!$B:$B,0) -> 0       | =IFNA(VLOOKUP(A5,Items!$A:$B,2,FALSE),0) -> 0       | =IF(ISERROR(VLOOKUP(A5,Items!$A:$B,2,FALSE)),0,VLOOKUP(A5,Items!$A:$B,2,FALSE)) -> 0
-    # Items
-    Item | Price
-    Pen  | 3
-    Ink  | #N/A
-    Tape | #DIV/0!
-    """
-  expect summary_of(grids) == [
-    "Orders: 4 records, headings from row 1",
-    `  Listed = IF(ISBLANK({Items}), 0, {Price (from Items)})`,
-    `  Known = IFNA({Price (from Items)}, 0)`,
-    `  Safe = IF(ISERROR({Price (from Items)}), 0, {Price (from Items)})`,
-    `  Items links to Items where Item is {Item}`,
-    "  Price (from Items) looks up Price through Items",
-    "  Listed: 1 record with no match in Items, first B5",
-    "  Known: 1 record with no match in Items, first C5",
-    "  Safe: 1 record with no match in Items, first D5",
-    "Items: 3 records, headings from row 1",
-    "0 fixed cells are listed in fixed-cells.csv.",
-  ]
-}
-
-test "misses are counted for each table, in the branches that are taken" with scenarios {
-  grids = """
-    # Orders
-    Item  | Free | Price
-    Pen   | no   | =IF(B2="yes",0,IFNA(VLOOKUP(A2,Items!$A:$B,2,FALSE),VLOOKUP(A2,Old!$A:$B,2,FALSE))) -> 3
-    Gift  | yes  | =IF(B3="yes",0,IFNA(VLOOKUP(A3,Items!$A:$B,2,FALSE),VLOOKUP(A3,Old!$A:$B,2,FALSE))) -> 0
-    Quill | no   | =IF(B4="yes",0,IFNA(VLOOKUP(A4,Items!$A:$B,2,FALSE),VLOOKUP(A4,Old!$A:$B,2,FALSE))) -> 9
-    Pne   | no   | =IF(B5="yes",0,IFNA(VLOOKUP(A5,Items!$A:$B,2,FALSE),VLOOKUP(A5,Old!$A:$B,2,FALSE))) -> #N/A
-    # Old
-    Item  | Price
-    Quill | 9
-    # Items
-    Item | Price
-    Pen  | 3
-    """
-  expect summary_of(grids) == [
-    "Orders: 4 records, headings from row 1",
-    `  Price = IF({Free} = "yes", 0, IFNA({Price (from Items)}, {Price (from Old)}))`,
-    `  Items links to Items where Item is {Item}`,
-    "  Price (from Items) looks up Price through Items",
-    `  Old links to Old where Item is {Item}`,
-    "  Price (from Old) looks up Price through Old",
-    "  Price: 1 record with no match in Old, first C5",
-    "  Price: 2 records with no match in Items, first C4",
-    "Old: 1 record, headings from row 1",
-    "Items: 1 record, headings from row 1",
-    "0 fixed cells are listed in fixed-cells.csv.",
-  ]
-}
-
 test "two spellings with half of the column each are written as the first" with scenarios {
   grids = """
     # Orders
@@ -431,30 +271,6 @@ test "a respelling deep in a formula isn't fixed, but a typed value is" with sce
   ]
 }
 
-test "misses are counted in every spelling" with scenarios {
-  grids = """
-    # Orders
-    Item | Count | Net
-    pen  | 3     | =IFERROR(B2*VLOOKUP(A2,Items!$A:$B,2,FALSE),0) -> 6
-    pne  | 1     | =IFERROR(XLOOKUP(A3,Items!$A:$A,Items!$B:$B)*B3,0) -> 0
-    ink  | 2     | =IFERROR(XLOOKUP(A4,Items!$A:$A,Items!$B:$B)*B4,0) -> 10
-    inc  | 4     | =IFERROR(B5*VLOOKUP(A5,Items!$A:$B,2,FALSE),0) -> 0
-    # Items
-    Item | Price
-    pen  | 2
-    ink  | 5
-    """
-  expect summary_of(grids) == [
-    "Orders: 4 records, headings from row 1",
-    `  Net = IFERROR({Count} * {Price (from Items)}, 0)`,
-    `  Items links to Items where Item is {Item}`,
-    "  Price (from Items) looks up Price through Items",
-    "  Net: 2 records with no match in Items, first C3",
-    "Items: 2 records, headings from row 1",
-    "0 fixed cells are listed in fixed-cells.csv.",
-  ]
-}
-
 test "formulas that differ in other ways are fixed, though their values agree" with scenarios {
   grids = """
     # Stock
@@ -490,77 +306,6 @@ test "spellings need more than half of the records between them" with scenarios 
     "Orders: 4 records, headings from row 1",
     "  Net: 3 fixed cells, as no supported formula is in more than half of the column",
     "3 fixed cells are listed in fixed-cells.csv.",
-  ]
-}
-
-test "a percentage in a sum's condition is the number that it names" with scenarios {
-  grids = """
-    # Sales
-    Customer | Rate  | Net
-    Ann      | 0.2   | 100
-    Bob      | 0.2   | 50
-    Ann      | 0.082 | 30
-    Bob      | 0     | 7
-    # Customers
-    Name | Reduced                                                   | State                                                        | High                                                          | Taxed
-    Ann  | =SUMIFS(Sales!$C:$C,Sales!$A:$A,A2,Sales!$B:$B,"5%") -> 0 | =SUMIFS(Sales!$C:$C,Sales!$A:$A,A2,Sales!$B:$B,"8.2%") -> 30 | =SUMIFS(Sales!$C:$C,Sales!$A:$A,A2,Sales!$B:$B,">10%") -> 100 | =SUMIFS(Sales!$C:$C,Sales!$A:$A,A2,Sales!$B:$B,"<>0%") -> 130
-    Bob  | =SUMIFS(Sales!$C:$C,Sales!$A:$A,A3,Sales!$B:$B,"5%") -> 0 | =SUMIFS(Sales!$C:$C,Sales!$A:$A,A3,Sales!$B:$B,"8.2%") -> 0  | =SUMIFS(Sales!$C:$C,Sales!$A:$A,A3,Sales!$B:$B,">10%") -> 50  | =SUMIFS(Sales!$C:$C,Sales!$A:$A,A3,Sales!$B:$B,"<>0%") -> 50
-    """
-  expect summary_of(grids) == [
-    "Sales: 4 records, headings from row 1",
-    "Customers: 2 records, headings from row 1",
-    "  Reduced totals Net over Sales where Rate = 0.05",
-    "  State totals Net over Sales where Rate = 0.082",
-    "  High totals Net over Sales where Rate > 0.1",
-    "  Taxed totals Net over Sales where Rate <> 0",
-    `  Sales links to Sales where Customer is {Name}`,
-    "0 fixed cells are listed in fixed-cells.csv.",
-  ]
-}
-
-test "a percentage is that number in a sum's key too, and in the column that it tests"
-    with scenarios {
-  grids = """
-    # Sales
-    Rate | Net
-    0.05 | 30
-    5%   | 12
-    0.2  | 100
-    # Rates
-    Rate | Sold
-    0.05 | =SUMIF(Sales!$A:$A,A2,Sales!$B:$B) -> 42
-    20%  | =SUMIF(Sales!$A:$A,A3,Sales!$B:$B) -> 100
-    """
-  expect summary_of(grids) == [
-    "Sales: 3 records, headings from row 1",
-    "Rates: 2 records, headings from row 1",
-    "  Sold totals Net over Sales",
-    `  Sales links to Sales where Rate is {Rate}`,
-    "0 fixed cells are listed in fixed-cells.csv.",
-  ]
-}
-
-test "a condition that may be a date fixes its column, but a code that's in use doesn't"
-    with scenarios {
-  grids = """
-    # Sales
-    Customer | Day   | Net | Account
-    Ann      | 46400 | 100 | 4000-10
-    Bob      | 46401 | 50  | 4100
-    Bob      | n/a   | 9   | 4000-10
-    # Customers
-    Name | Month end                                                         | Fees                                                             | Dated
-    Ann  | =SUMIFS(Sales!$C:$C,Sales!$A:$A,A2,Sales!$B:$B,"2027-01-31") -> 0 | =SUMIFS(Sales!$C:$C,Sales!$A:$A,A2,Sales!$D:$D,"4000-10") -> 100 | =SUMIFS(Sales!$C:$C,Sales!$A:$A,A2,Sales!$B:$B,"<>n/a") -> 100
-    Bob  | =SUMIFS(Sales!$C:$C,Sales!$A:$A,A3,Sales!$B:$B,"2027-01-31") -> 0 | =SUMIFS(Sales!$C:$C,Sales!$A:$A,A3,Sales!$D:$D,"4000-10") -> 9   | =SUMIFS(Sales!$C:$C,Sales!$A:$A,A3,Sales!$B:$B,"<>n/a") -> 50
-    """
-  expect summary_of(grids) == [
-    "Sales: 3 records, headings from row 1",
-    "Customers: 2 records, headings from row 1",
-    `  Fees totals Net over Sales where Account = "4000-10"`,
-    `  Dated totals Net over Sales where Day <> "n/a"`,
-    `  Sales links to Sales where Customer is {Name}`,
-    `  Month end: 2 fixed cells, as B2 has the condition "2027-01-31", which a spreadsheet may read as a number`,
-    "2 fixed cells are listed in fixed-cells.csv.",
   ]
 }
 

@@ -1,8 +1,59 @@
 import unicode
+import server/scenarios { read_file }
+import ./command_fixtures { summary_lines, summary_of, with_export }
 import ./fixtures { why_fixed }
 
 fn reason(cell: Str, key: Str) -> Text {
   "{cell} searches for \"{key}\", which a spreadsheet reads as a pattern"
+}
+
+test "an order for M6*20 isn't linked to it if the workbook found M6x120" with scenarios {
+  grids = """
+    # Orders
+    Item  | Price
+    Nut   | =VLOOKUP(A2,Items!$A:$B,2,FALSE) -> 1
+    M6*20 | =VLOOKUP(A3,Items!$A:$B,2,FALSE) -> 3
+    # Items
+    Item   | Price
+    M6x120 | 3
+    M6*20  | 3
+    Nut    | 1
+    """
+  with_export(grids, () => {
+    expect summary_lines() == [
+      "Orders: 2 records, headings from row 1",
+      `  Price: 2 fixed cells, as B3 searches for "M6*20", which a spreadsheet reads as a pattern`,
+      "Items: 3 records, headings from row 1",
+      "2 fixed cells are listed in fixed-cells.csv.",
+    ]
+    expect (read_file("new/fixed-cells.csv") else "").count(
+      `B3 searches for ""M6*20"", which a spreadsheet reads as a pattern`
+    ) == 2
+  })
+}
+
+test "a sum for P* doesn't become a rollup over nothing" with scenarios {
+  // With T?pe a value differs too, but the pattern is still the reason.
+  last = each("Tape", "T?pe")
+  grids = """
+    # Orders
+    Item  | Cost
+    Ink   | 4
+    Pens  | 0
+    paper |
+    Tape  | 2
+    # Kinds
+    Kind | Spent
+    Ink  | =SUMIF(Orders!$A:$A,A2,Orders!$B:$B) -> 4
+    P*   | =SUMIF(Orders!$A:$A,A3,Orders!$B:$B) -> 0
+    {last} | =SUMIF(Orders!$A:$A,A4,Orders!$B:$B) -> 2
+    """
+  expect summary_of(grids) == [
+    "Orders: 4 records, headings from row 1",
+    "Kinds: 3 records, headings from row 1",
+    `  Spent: 3 fixed cells, as B3 searches for "P*", which a spreadsheet reads as a pattern`,
+    "3 fixed cells are listed in fixed-cells.csv.",
+  ]
 }
 
 const bolts = """
