@@ -100,12 +100,3 @@ test "the final check rejects tables that differ from the export" {
 
   expect not is_faithful(workbook, conversion, 2)
 }
-
-test "a ledger with one entry doesn't lose its running total" {
-  expect verdicts("""
-    # S
-    Amount | Balance            | Share                   | Share of the first
-    5      | =SUM($A$2:A2) -> 5 | =A2/SUM($A$2:$A$3) -> 1 | =A2/SUM($A$2:$A$2) -> 1
-    """)
-    == "stored stored stored formula"
-}

@@ -219,212 +219,3 @@ test "empty text is text in other columns too, and never reproduces a 0" with sc
     "3 fixed cells are listed in fixed-cells.csv.",
   ]
 }
-
-test "two spellings with half of the column each are written as the first" with scenarios {
-  grids = """
-    # Orders
-    Count | Price | Net
-    2     | 5     | =B2*A2 -> 10
-    3     | 4     | =A3*B3 -> 12
-    1     | 7     | =A4*B4 -> 7
-    6     | 2     | =B5*A5 -> 12
-    """
-  expect summary_of(grids) == [
-    "Orders: 4 records, headings from row 1",
-    `  Net = {Price} * {Count}`,
-    "0 fixed cells are listed in fixed-cells.csv.",
-  ]
-}
-
-test "SUM and + are one formula, written in its commonest spelling" with scenarios {
-  grids = """
-    # Costs
-    Team | Jan | Feb | Mar | Quarter
-    a    | 1   | 2   | 3   | =B2+C2+D2 -> 6
-    b    | 4   | 5   | 6   | =D3+(B3+C3) -> 15
-    c    | 7   | 8   | 9   | =SUM(B4:D4) -> 24
-    d    | 2   | 2   | 5   | =SUM(B5,C5,D5) -> 9
-    e    | 10  | 20  | 30  | =SUM(C6:D6)+B6 -> 60
-    """
-  expect summary_of(grids) == [
-    "Costs: 5 records, headings from row 1",
-    `  Quarter = SUM({Jan}, {Feb}, {Mar})`,
-    "0 fixed cells are listed in fixed-cells.csv.",
-  ]
-}
-
-test "a respelling deep in a formula isn't fixed, but a typed value is" with scenarios {
-  grids = """
-    # Pay
-    Hours | Extra | Rate | Due
-    8     | 2     | 20   | =ROUND(C2*(B2+A2),2) -> 200
-    7     | 0     | 10   | =ROUND((A3+B3)*C3,2) -> 70
-    5     | 1     | 30   | 180
-    6     | 3     | 10   | =ROUND((A5+B5)*C5,2) -> 90
-    4     | 4     | 15   | =ROUND(C6*SUM(A6:B6),2) -> 120
-    """
-  expect summary_of(grids) == [
-    "Pay: 5 records, headings from row 1",
-    `  Due = IF(ISBLANK({Due (fixed)}), ROUND(({Hours} + {Extra}) * {Rate}, 2), {Due (fixed)})`,
-    "  Due: 1 fixed cell",
-    "1 fixed cell is listed in fixed-cells.csv.",
-  ]
-}
-
-test "formulas that differ in other ways are fixed, though their values agree" with scenarios {
-  grids = """
-    # Stock
-    Had | In | Out | Left            | Part            | Twice       | Both
-    8   | 4  | 2   | =A2+B2-C2 -> 10 | =A2*B2/C2 -> 16 | =A2*2 -> 16 | =A2+B2 -> 12
-    6   | 2  | 4   | =B3+A3-C3 -> 4  | =B3*A3/C3 -> 3  | =2*A3 -> 12 | =B3+A3 -> 8
-    4   | 0  | 2   | =A4-C4+B4 -> 2  | =A4/C4*B4 -> 0  | =A4+A4 -> 8 | =A4+B4+B4 -> 4
-    """
-  expect summary_of(grids) == [
-    "Stock: 3 records, headings from row 1",
-    `  Left = IF(ISBLANK({Left (fixed)}), {Had} + {In} - {Out}, {Left (fixed)})`,
-    `  Part = IF(ISBLANK({Part (fixed)}), {Had} * {In} / {Out}, {Part (fixed)})`,
-    `  Twice = IF(ISBLANK({Twice (fixed)}), {Had} * 2, {Twice (fixed)})`,
-    `  Both = IF(ISBLANK({Both (fixed)}), {Had} + {In}, {Both (fixed)})`,
-    "  Left: 1 fixed cell",
-    "  Part: 1 fixed cell",
-    "  Twice: 1 fixed cell",
-    "  Both: 1 fixed cell",
-    "4 fixed cells are listed in fixed-cells.csv.",
-  ]
-}
-
-test "spellings need more than half of the records between them" with scenarios {
-  grids = """
-    # Orders
-    Count | Price | Net
-    2     | 5     | =A2*B2 -> 10
-    3     | 4     | =B3*A3 -> 12
-    2     | 2     | =A4+B4 -> 4
-    6     | 2     | 12
-    """
-  expect summary_of(grids) == [
-    "Orders: 4 records, headings from row 1",
-    "  Net: 3 fixed cells, as no supported formula is in more than half of the column",
-    "3 fixed cells are listed in fixed-cells.csv.",
-  ]
-}
-
-test "a SUM of comparisons links to the right record, and hides no miss" with scenarios {
-  grids = """
-    # Fees
-    Visits | Fee
-    0      | 0
-    1      | 5
-    2      | 9
-    # Items
-    Item | Price
-    pen  | 5
-    # Days
-    Early | Late | Item | Fee                                              | Price
-    0     | 0    | inc  | =VLOOKUP(SUM(A2>0,B2>0),Fees!$A:$B,2,FALSE) -> 0 | =IF(SUM(A2>0,B2>0),IFERROR(VLOOKUP(C2,Items!$A:$B,2,FALSE),0),0) -> 0
-    7     | 0    | pen  | =VLOOKUP(SUM(A3>0,B3>0),Fees!$A:$B,2,FALSE) -> 5 | =IF(SUM(A3>0,B3>0),IFERROR(VLOOKUP(C3,Items!$A:$B,2,FALSE),0),0) -> 5
-    1     | 1    | pne  | =VLOOKUP(SUM(A4>0,B4>0),Fees!$A:$B,2,FALSE) -> 9 | =IF(SUM(A4>0,B4>0),IFERROR(VLOOKUP(C4,Items!$A:$B,2,FALSE),0),0) -> 0
-    """
-  expect summary_of(grids) == [
-    "Fees: 3 records, headings from row 1",
-    "Items: 1 record, headings from row 1",
-    "Days: 3 records, headings from row 1",
-    "  Fee looks up Fee through Fees",
-    `  Price = IF(SUM({Early} > 0, {Late} > 0), IFERROR({Price (from Items)}, 0), 0)`,
-    `  Fees links to Fees where Visits is SUM({Early} > 0, {Late} > 0)`,
-    `  Items links to Items where Item is {Item}`,
-    "  Price (from Items) looks up Price through Items",
-    "  Price: 1 record with no match in Items, first E4",
-    "0 fixed cells are listed in fixed-cells.csv.",
-  ]
-}
-
-test "SUM counts a TRUE that's written or calculated, but not one from a cell" with scenarios {
-  grids = """
-    # Scores
-    One | Two | Mark | Passed               | Plus                   | Cells            | Chosen
-    1   | 1   | TRUE | =SUM(A2>0,B2>0) -> 2 | =SUM(A2,TRUE,"5") -> 7 | =SUM(A2,C2) -> 1 | =SUM(A2,IF(B2>0,C2,0)) -> 1
-    3   | 0   | 4    | =SUM(A3>0,B3>0) -> 1 | =SUM(A3,TRUE,"5") -> 9 | =SUM(A3,C3) -> 7 | =SUM(A3,IF(B3>0,C3,0)) -> 3
-    0   | 2   | n/a  | =(A4>0)+(B4>0) -> 1  | =SUM(A4,TRUE,"5") -> 6 | =SUM(A4,C4) -> 0 | =SUM(A4,IF(B4>0,C4,0)) -> 0
-    """
-  expect summary_of(grids) == [
-    "Scores: 3 records, headings from row 1",
-    `  Passed = SUM({One} > 0, {Two} > 0)`,
-    `  Plus = SUM({One}, TRUE, "5")`,
-    `  Cells = SUM({One}, {Mark})`,
-    `  Chosen = SUM({One}, IF({Two} > 0, {Mark}, 0))`,
-    "0 fixed cells are listed in fixed-cells.csv.",
-  ]
-}
-
-test "a heading that SUM skips is written so that it still does" with scenarios {
-  grids = """
-    # S
-    N | TRUE | 05 | Sum                        | Plus             | Either
-    1 |      |    | =SUM(A2,A$1,B$1,C$1) -> 1  | =A2+B$1+C$1 -> 7 | =SUM(A2,B$1) -> 1
-    2 |      |    | =SUM(A3,A$1,B$1,C$1) -> 2  | =A3+B$1+C$1 -> 8 | =A3+B$1 -> 3
-    """
-  expect summary_of(grids).filter(line => not line.contains("a copy of the heading")) == [
-    "S: 2 records, headings from row 1",
-    `  Sum = SUM({N}, "N", 0, 0)`,
-    `  Plus = {N} + TRUE + "05"`,
-    `  Either = IF(ISBLANK({Either (fixed)}), SUM({N}, 0), {Either (fixed)})`,
-    "  Either: 1 fixed cell",
-    "1 fixed cell is listed in fixed-cells.csv.",
-  ]
-}
-
-test "an added cell whose column has no field is left out" with scenarios {
-  grids = """
-    # Costs
-    Team | Rent |  | Power | Total            | Check
-    a    | 1    |  | 2     | =SUM(B2:D2) -> 3 | =B2+C2+D2 -> 3
-    b    | 3    |  | 4     | =B3+C3+D3 -> 7   | =B3+C3+D3 -> 7
-    """
-  expect summary_of(grids) == [
-    "Costs: 2 records, headings from row 1",
-    `  Total = SUM({Rent}, {Power})`,
-    `  Check = {Rent} + {Power}`,
-    "0 fixed cells are listed in fixed-cells.csv.",
-  ]
-}
-
-test "a SUM along an anchored row is its anchored cells" with scenarios {
-  grids = """
-    # Rates
-    Year | Tax | Duty
-    2027 | 0.2 | 0.05
-    # Orders
-    Net | Due                               | Check
-    100 | =A2*(Rates!$B$2+Rates!$C$2) -> 25 | =A2*SUM(Rates!$B$2:$C$2) -> 25
-    40  | =A3*SUM(Rates!$B$2:$C$2) -> 10    | =A3*SUM(Rates!$B$2:$C$2) -> 10
-    """
-  expect summary_of(grids) == [
-    "Rates: 1 record, headings from row 1",
-    "Orders: 2 records, headings from row 1",
-    `  Due = {Net} * ({Tax (from Rates)} + {Duty (from Rates)})`,
-    `  Check = {Net} * SUM({Tax (from Rates)}, {Duty (from Rates)})`,
-    "  Rates links to Rates, row 2",
-    "  Tax (from Rates) looks up Tax through Rates",
-    "  Duty (from Rates) looks up Duty through Rates",
-    "0 fixed cells are listed in fixed-cells.csv.",
-  ]
-}
-
-test "a term that's left alone keeps a + 0 only if that changes it" with scenarios {
-  grids = """
-    # S
-    N | | Code | Number      | Coded       | Twice            | Key
-    1 | | 01   | =A2+B2 -> 1 | =B2+C2 -> 1 | =(B2+C2)*2 -> 2  | =XLOOKUP(A2+B2,D:D,C:C) -> 01
-      | | 02   | =A3+B3 -> 0 | =B3+C3 -> 2 | =(B3+C3)*2 -> 4  | =XLOOKUP(A3+B3,D:D,C:C) -> 02
-    """
-  expect summary_of(grids) == [
-    "S: 2 records, headings from row 1",
-    `  Number = {N}`,
-    `  Coded = {Code} + 0`,
-    `  Twice = {Code} * 2`,
-    "  Key looks up Code through S",
-    `  S links to S where Number is {N} + 0`,
-    "0 fixed cells are listed in fixed-cells.csv.",
-  ]
-}

@@ -1,3 +1,5 @@
+import server/scenarios
+import ./command_fixtures { summary_of }
 import ./fixtures { translated, workbook_of }
 import ./writing
 
@@ -204,6 +206,54 @@ test "SUM adds what + would of a value that's written or calculated, and only a 
     grids = "# S\nOne | Held\n1 | {held}\n# T\nA | {held} | C\n1 | {held}"
     expect copied_down(grids, "=SUM(A2,{term})") == totals[at]
   }
+}
+
+test "SUM counts a TRUE that's written or calculated, but not one from a cell" with scenarios {
+  grids = """
+    # Scores
+    One | Two | Mark | Passed               | Plus                   | Cells            | Chosen
+    1   | 1   | TRUE | =SUM(A2>0,B2>0) -> 2 | =SUM(A2,TRUE,"5") -> 7 | =SUM(A2,C2) -> 1 | =SUM(A2,IF(B2>0,C2,0)) -> 1
+    3   | 0   | 4    | =SUM(A3>0,B3>0) -> 1 | =SUM(A3,TRUE,"5") -> 9 | =SUM(A3,C3) -> 7 | =SUM(A3,IF(B3>0,C3,0)) -> 3
+    0   | 2   | n/a  | =(A4>0)+(B4>0) -> 1  | =SUM(A4,TRUE,"5") -> 6 | =SUM(A4,C4) -> 0 | =SUM(A4,IF(B4>0,C4,0)) -> 0
+    """
+  expect summary_of(grids) == [
+    "Scores: 3 records, headings from row 1",
+    `  Passed = SUM({One} > 0, {Two} > 0)`,
+    `  Plus = SUM({One}, TRUE, "5")`,
+    `  Cells = SUM({One}, {Mark})`,
+    `  Chosen = SUM({One}, IF({Two} > 0, {Mark}, 0))`,
+    "0 fixed cells are listed in fixed-cells.csv.",
+  ]
+}
+
+test "a SUM of comparisons links to the right record, and hides no miss" with scenarios {
+  grids = """
+    # Fees
+    Visits | Fee
+    0      | 0
+    1      | 5
+    2      | 9
+    # Items
+    Item | Price
+    pen  | 5
+    # Days
+    Early | Late | Item | Fee                                              | Price
+    0     | 0    | inc  | =VLOOKUP(SUM(A2>0,B2>0),Fees!$A:$B,2,FALSE) -> 0 | =IF(SUM(A2>0,B2>0),IFERROR(VLOOKUP(C2,Items!$A:$B,2,FALSE),0),0) -> 0
+    7     | 0    | pen  | =VLOOKUP(SUM(A3>0,B3>0),Fees!$A:$B,2,FALSE) -> 5 | =IF(SUM(A3>0,B3>0),IFERROR(VLOOKUP(C3,Items!$A:$B,2,FALSE),0),0) -> 5
+    1     | 1    | pne  | =VLOOKUP(SUM(A4>0,B4>0),Fees!$A:$B,2,FALSE) -> 9 | =IF(SUM(A4>0,B4>0),IFERROR(VLOOKUP(C4,Items!$A:$B,2,FALSE),0),0) -> 0
+    """
+  expect summary_of(grids) == [
+    "Fees: 3 records, headings from row 1",
+    "Items: 1 record, headings from row 1",
+    "Days: 3 records, headings from row 1",
+    "  Fee looks up Fee through Fees",
+    `  Price = IF(SUM({Early} > 0, {Late} > 0), IFERROR({Price (from Items)}, 0), 0)`,
+    `  Fees links to Fees where Visits is SUM({Early} > 0, {Late} > 0)`,
+    `  Items links to Items where Item is {Item}`,
+    "  Price (from Items) looks up Price through Items",
+    "  Price: 1 record with no match in Items, first E4",
+    "0 fixed cells are listed in fixed-cells.csv.",
+  ]
 }
 
 const searches: List<Text> = [

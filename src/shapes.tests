@@ -1,3 +1,5 @@
+import server/scenarios
+import ./command_fixtures { summary_of }
 import ./fixtures { translated, workbook_of }
 
 fn are_one(first: Str, second: Str) -> Bool {
@@ -84,6 +86,28 @@ test "nothing else is rearranged or overlooked" {
     ("SUMIFS(C:C,A:A,A2,B:B,B2)", "SUMIFS(C:C,B:B,B2,A:A,A2)"),
   )
   expect not are_one(first, second)
+}
+
+test "formulas that differ in other ways are fixed, though their values agree" with scenarios {
+  grids = """
+    # Stock
+    Had | In | Out | Left            | Part            | Twice       | Both
+    8   | 4  | 2   | =A2+B2-C2 -> 10 | =A2*B2/C2 -> 16 | =A2*2 -> 16 | =A2+B2 -> 12
+    6   | 2  | 4   | =B3+A3-C3 -> 4  | =B3*A3/C3 -> 3  | =2*A3 -> 12 | =B3+A3 -> 8
+    4   | 0  | 2   | =A4-C4+B4 -> 2  | =A4/C4*B4 -> 0  | =A4+A4 -> 8 | =A4+B4+B4 -> 4
+    """
+  expect summary_of(grids) == [
+    "Stock: 3 records, headings from row 1",
+    `  Left = IF(ISBLANK({Left (fixed)}), {Had} + {In} - {Out}, {Left (fixed)})`,
+    `  Part = IF(ISBLANK({Part (fixed)}), {Had} * {In} / {Out}, {Part (fixed)})`,
+    `  Twice = IF(ISBLANK({Twice (fixed)}), {Had} * 2, {Twice (fixed)})`,
+    `  Both = IF(ISBLANK({Both (fixed)}), {Had} + {In}, {Both (fixed)})`,
+    "  Left: 1 fixed cell",
+    "  Part: 1 fixed cell",
+    "  Twice: 1 fixed cell",
+    "  Both: 1 fixed cell",
+    "4 fixed cells are listed in fixed-cells.csv.",
+  ]
 }
 
 // Returns every formula with this many fields, each of which is one of two.

@@ -1,7 +1,9 @@
+import server/scenarios
+import ./command_fixtures { summary_of }
 import ./export
-import ./fixtures { workbook_of }
+import ./fixtures { verdicts, workbook_of }
 
-const grids = """
+const shop = """
   # Orders
   Item | Count | Price | | Fee
   pen  | 2     | 3     | | 1
@@ -14,7 +16,7 @@ const grids = """
 
 // Translates a formula that stands in this row of Orders.
 fn in_row(row: Row, cell_formula: Str) -> Formula {
-  translate(workbook_of(grids), 0, row, cell_formula).formula
+  translate(workbook_of(shop), 0, row, cell_formula).formula
 }
 
 fn refusal(cell_formula: Str) -> Text {
@@ -49,6 +51,37 @@ test "a range along an anchored row is its anchored cells, in order" {
   expect refusal("=SUM(Items!$B$2:$C$3)") == "adds up other rows"
   expect refusal("=SUM($B$2:C2)") == "adds up an anchored range"
   expect refusal("=SUM($B$9:$C$9)") == "refers to Orders!B9, which is in an empty row"
+}
+
+test "a SUM along an anchored row is its anchored cells" with scenarios {
+  grids = """
+    # Rates
+    Year | Tax | Duty
+    2027 | 0.2 | 0.05
+    # Orders
+    Net | Due                               | Check
+    100 | =A2*(Rates!$B$2+Rates!$C$2) -> 25 | =A2*SUM(Rates!$B$2:$C$2) -> 25
+    40  | =A3*SUM(Rates!$B$2:$C$2) -> 10    | =A3*SUM(Rates!$B$2:$C$2) -> 10
+    """
+  expect summary_of(grids) == [
+    "Rates: 1 record, headings from row 1",
+    "Orders: 2 records, headings from row 1",
+    `  Due = {Net} * ({Tax (from Rates)} + {Duty (from Rates)})`,
+    `  Check = {Net} * SUM({Tax (from Rates)}, {Duty (from Rates)})`,
+    "  Rates links to Rates, row 2",
+    "  Tax (from Rates) looks up Tax through Rates",
+    "  Duty (from Rates) looks up Duty through Rates",
+    "0 fixed cells are listed in fixed-cells.csv.",
+  ]
+}
+
+test "a ledger with one entry doesn't lose its running total" {
+  expect verdicts("""
+    # S
+    Amount | Balance            | Share                   | Share of the first
+    5      | =SUM($A$2:A2) -> 5 | =A2/SUM($A$2:$A$3) -> 1 | =A2/SUM($A$2:$A$2) -> 1
+    """)
+    == "stored stored stored formula"
 }
 
 test "a formula that reaches outside its record is refused" {
