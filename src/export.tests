@@ -1,3 +1,6 @@
+import server/scenarios { read_file, run_command }
+import ./command_fixtures { command, with_export }
+
 const header = "sheet,cell,value,formula,type\n"
 
 test "cells are gathered by sheet, whatever its case" {
@@ -53,6 +56,26 @@ test "a repeated boolean was typed, however it's spelled" {
   text = each("TRUE", "True", "true")
   expect not has_formula(text, each("TRUE", "True"))
   expect has_formula(text, each("=TRUE", "FALSE"))
+}
+
+// Python spells a typed 1 as 1.0 and TRUE as True, while the workbook's own text has 1 and TRUE.
+test "typed values stay data when the export repeats them in another spelling" with scenarios {
+  grids = """
+    # S
+    Item | Count    | Paid           | Fee         | 0.2
+    pen  | 1 -> 1.0 | TRUE -> True   | =$E$1 -> 0.2
+    ink  | 1 -> 1.0 | TRUE -> True   | =$E$1 -> 0.2
+    pad  | 2 -> 2.0 | FALSE -> False | 0.2 -> 0.20
+    """
+  with_export(grids, () => {
+    expect run_command(command).exit_code == 0
+    expect (read_file("new/tables/S.csv") else "").lines() == [
+      "Row,Item,Count,Paid,Fee,0.2,Fee (fixed)",
+      "2,pen,1.0,True,0.2,,",
+      "3,ink,1.0,True,0.2,,",
+      "4,pad,2.0,False,0.20,,0.20",
+    ]
+  })
 }
 
 fn problem(text: Str) -> Text {

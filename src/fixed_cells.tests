@@ -1,3 +1,5 @@
+import server/scenarios { read_file, run_command }
+import ./command_fixtures { command, summary_lines, with_export }
 import ./fixtures { fixed_cells_of }
 
 fn listed(grids: Str) -> List<Text> {
@@ -42,4 +44,34 @@ test "every formula in a column that stays fixed is listed" {
 test "a heading's formula is listed" {
   expect listed("# S\nName | Team | =2026+1 -> 2027")
     == ["S,C1,2027,'=2026+1,a heading can't be a formula"]
+}
+
+test "the list of fixed cells begins with a byte-order mark, and no other file does"
+    with scenarios {
+  grids = """
+    # Café
+    Thé   | Prix | Total
+    Vert  | 4    | =B2*2 -> 8
+    Noir  | 5    | à voir
+    Blanc | 6    | =B4*2 -> 12
+    """
+  with_export(grids, () => {
+    expect summary_lines() == [
+      "Café: 3 records, headings from row 1",
+      `  Total = IF(ISBLANK({Total (fixed)}), {Prix} * 2, {Total (fixed)})`,
+      "  Total: 1 fixed cell",
+      "1 fixed cell is listed in fixed-cells.csv.",
+    ]
+    expect read_file("new/fixed-cells.csv")
+      == "\u{feff}sheet,cell,value,formula,reason\nCafé,C3,à voir,,typed over the column's formula\n"
+    expect (read_file("new/tables/Café.csv") else "").starts_with("Row,")
+    expect (read_file("new/schema.json") else "").starts_with("\{")
+  })
+}
+
+test "the list has the mark even if it's empty" with scenarios {
+  with_export("# S\nName\nAnn", () => {
+    expect run_command(command).exit_code == 0
+    expect read_file("new/fixed-cells.csv") == "\u{feff}sheet,cell,value,formula,reason\n"
+  })
 }

@@ -29,6 +29,28 @@ test "a column's exceptions move to fields that its formula looks at first" {
   ]
 }
 
+test "a workbook's own IF(ISBLANK(…)) isn't taken for a column's exceptions" with scenarios {
+  grids = """
+    # Costs
+    Planned | Actual | Cost                         | Share
+    10      |        | =IF(ISBLANK(B2),A2,B2) -> 10 | =IF(C2=0,0,C2/SUMIF($C:$C,">0")) -> 0.1
+    20      | 30     | =IF(ISBLANK(B3),A3,B3) -> 30 | =IF(C3=0,0,C3/SUMIF($C:$C,">0")) -> 0.3
+    50      |        | 60                           | =IF(C4=0,0,C4/SUMIF($C:$C,">0")) -> 0.6
+    """
+  expect summary_of(grids) == [
+    "Costs: 3 records, headings from row 1",
+    `  Cost = IF(ISBLANK({Cost (fixed)}), IF(ISBLANK({Actual}), {Planned}, {Actual}), {Cost (fixed)})`,
+    `  Share = IF({Cost} = 0, 0, {Cost} / {Sum of Cost (from Costs)})`,
+    "  All Costs links to All Costs",
+    "  Sum of Cost (from Costs) looks up Sum of Cost (from Costs) through All Costs",
+    "  Cost: 1 fixed cell",
+    "All Costs: 1 record, new, to group Costs",
+    "  Costs links to Costs",
+    "  Sum of Cost (from Costs) totals Cost over Costs where Cost > 0",
+    "1 fixed cell is listed in fixed-cells.csv.",
+  ]
+}
+
 test "headings keep their names, and new fields make way" {
   table = tables_of("# S\nRow | X | x | | X (fixed)\n1 | =A2 -> 1 | | 1\n1 | =A3 -> 1\n1 | 5")[0]
   expect table.fields.map(field => field.name)

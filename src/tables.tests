@@ -1,3 +1,5 @@
+import server/scenarios { read_file, run_command, write_file }
+import ./command_fixtures { command, with_export }
 import ./fixtures { workbook_of }
 
 test "records follow the rows' order, and not the export's" {
@@ -26,4 +28,12 @@ test "empty cells to the right of a sheet don't become fields" {
   var text = "sheet,cell,value,formula\nS,A1,Name,\nS,C2,5,\n"
   for column in 2..=16_384 { text.add("S,{Address { row: 1, column }},,\n") }
   expect tabulate(export.read_sheets(text)[0], 1).columns.size == 3
+}
+
+test "a sheet of nothing but empty cells still has its records" with scenarios {
+  with_export("", () => {
+    write_file("cells.csv", "sheet,cell,value,formula\nS,A1,,\nS,B3,,\n")
+    expect run_command(command).exit_code == 0
+    expect read_file("new/tables/S.csv") == "Row\n1\n3\n"
+  })
 }
