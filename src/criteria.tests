@@ -91,3 +91,25 @@ test "a percentage is that number in a sum's key too, and in the column that it 
     "0 fixed cells are listed in fixed-cells.csv.",
   ]
 }
+
+test "a date in a key is only text, and so is a percentage in SUM or +" with scenarios {
+  grids = """
+    # Sales
+    Day   | Net
+    46400 | 2
+    46401 | 7
+    # Days
+    Day        | Sold                                    | Summed                | Added
+    46401      | =SUMIF(Sales!$A:$A,A2,Sales!$B:$B) -> 7 | =SUM(B2,"5%") -> 7.05 | =B2+"5%" -> 7.05
+    2027-03-31 | =SUMIF(Sales!$A:$A,A3,Sales!$B:$B) -> 0 | =SUM(B3,"5%") -> 0.05 | =B3+"5%" -> 0.05
+    """
+  expect summary_of(grids) == [
+    "Sales: 2 records, headings from row 1",
+    "Days: 2 records, headings from row 1",
+    "  Sold totals Net over Sales",
+    `  Sales links to Sales where Day is {Day}`,
+    `  Summed: 2 fixed cells, as recalculating C2 gives "7", but the export has "7.05"`,
+    `  Added: 2 fixed cells, as recalculating D2 gives "#VALUE!", but the export has "7.05"`,
+    "4 fixed cells are listed in fixed-cells.csv.",
+  ]
+}

@@ -1,5 +1,5 @@
-import server/scenarios { read_file, run_command }
-import ./command_fixtures { command, with_export }
+import server/scenarios { read_file, run_command, write_file }
+import ./command_fixtures { command, summary_lines, with_export }
 
 const header = "sheet,cell,value,formula,type\n"
 
@@ -16,6 +16,44 @@ test "cells are gathered by sheet, whatever its case" {
 test "the type is optional, and other columns are ignored" {
   sheets = read_sheets("\u{feff}Formula,Value,Font,Cell,Sheet\r\n,x,bold,A1,S\r\n")
   expect sheets[0].cells.values() == [Cell { text: "x", value: :text("x") }]
+}
+
+test "a stated type tells the code 1.10 from the number 1.1" with scenarios {
+  cells = """
+    sheet,cell,value,formula,type
+    Orders,A1,Code,,text
+    Orders,B1,Price,,text
+    Orders,C1,Third,,text
+    Orders,D1,Eighth,,text
+    Orders,A2,1.10,,text
+    Orders,B2,5,"=IFNA(VLOOKUP(A2,Items!$A:$B,2,FALSE),0)",number
+    Orders,C2,1.667,=B2/3,number
+    Orders,D2,0.63,=B2/8,number
+    Orders,A3,1.1,,number
+    Orders,B3,0,"=IFNA(VLOOKUP(A3,Items!$A:$B,2,FALSE),0)",number
+    Orders,C3,0,=B3/3,number
+    Orders,D3,0,=B3/8,number
+    Items,A1,Code,,text
+    Items,B1,Price,,text
+    Items,A2,1.1,,text
+    Items,B2,4,,number
+    Items,A3,1.10,,text
+    Items,B3,5,,number
+    """
+  with_export("", () => {
+    write_file("cells.csv", cells)
+    expect summary_lines("cells.csv --out new --places 3") == [
+      "Orders: 2 records, headings from row 1",
+      `  Price = IFNA({Price (from Items)}, 0)`,
+      `  Third = {Price} / 3`,
+      `  Items links to Items where Code is {Code}`,
+      "  Price (from Items) looks up Price through Items",
+      "  Price: 1 record with no match in Items, first B3",
+      `  Eighth: 2 fixed cells, as recalculating D2 gives "0.625", but the export has "0.63"`,
+      "Items: 2 records, headings from row 1",
+      "2 fixed cells are listed in fixed-cells.csv.",
+    ]
+  })
 }
 
 test "a value that's repeated as its own formula was typed" {

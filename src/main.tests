@@ -3,7 +3,7 @@ import server/scenarios {
   CommandResult, check_all_or_nothing, check_concurrent, read_file, run_command, start_command,
   write_file,
 }
-import ./command_fixtures { command, with_export }
+import ./command_fixtures { command, summary_lines, with_export }
 import ./fixtures { export_of }
 
 const orders = """
@@ -50,6 +50,34 @@ test "rows above the headings are records too" with scenarios {
   })
 }
 
+test "each sheet can be given its own headings" with scenarios {
+  grids = """
+    # Orders
+    Purchases
+    Item      | Count | Price                                 | Net
+    pen       | 2     | =VLOOKUP(A3,Items!$A:$C,3,FALSE) -> 3 | =B3*C3 -> 6
+    ink       | 1     | =VLOOKUP(A4,Items!$A:$C,3,FALSE) -> 5 | =B4*C4 -> 5
+    pen       | 4     | =VLOOKUP(A5,Items!$A:$C,3,FALSE) -> 3 | =B5*C5 -> 12
+    Total     |       |                                       | =SUM(D3:D5) -> 23
+    # Items
+    pen | Office | 3
+    ink | Office | 5
+    """
+  with_export(grids, () => {
+    expect summary_lines("{command} --headings Orders=2 --headings Items=none") == [
+      "Orders: 5 records, headings from row 2",
+      `  Price = IF({Price (blank)}, BLANK(), {C (from Items)})`,
+      `  Net = IF({Net (blank)}, BLANK(), IF(ISBLANK({Net (fixed)}), {Count} * {Price}, {Net (fixed)}))`,
+      `  Items links to Items where A is {Item}`,
+      "  C (from Items) looks up C through Items",
+      "  Price: 2 fixed cells",
+      "  Net: 2 fixed cells",
+      "Items: 2 records, no headings",
+      "4 fixed cells are listed in fixed-cells.csv.",
+    ]
+  })
+}
+
 test "a bad request or export writes nothing" with scenarios {
   with_export(orders, () => {
     expect run_command("cells.csv --out new").exit_code == 2
@@ -73,6 +101,18 @@ test "a bad request or export writes nothing" with scenarios {
   })
 }
 
+test "a cell that's listed twice is refused, and no folder is made" with scenarios {
+  with_export("", () => {
+    cells = "sheet,cell,value,formula\nOrders,A1,Count,\nOrders,A2,1,\n"
+    write_file("cells.csv", cells + "ORDERS,a2,2,\n")
+    expect run_command(command) == refused(1, "line 4: ORDERS!A2 is listed twice")
+
+    // Even an empty folder would be in this run's way.
+    write_file("cells.csv", cells)
+    expect run_command(command).exit_code == 0
+  })
+}
+
 test "nothing that's already there is replaced" with scenarios {
   with_export(orders, () => {
     expect run_command(command).exit_code == 0
@@ -81,6 +121,17 @@ test "nothing that's already there is replaced" with scenarios {
     expect run_command("cells.csv --out cells.csv --places 2").exit_code == 3
     expect read_file("new/schema.json") == "edited"
     expect read_file("cells.csv") == export_of(orders)
+  })
+}
+
+test "a folder of the user's is left as it was" with scenarios {
+  with_export("# Orders\nCount | Double\n1 | =A2*2 -> 2", () => {
+    write_file("new/mine.txt", "keep\n")
+    expect run_command(command) == refused(3, "can't create the folder: new: it already exists")
+    expect read_file("new/mine.txt") == "keep\n"
+    expect ["schema.json", "fixed-cells.csv", "tables/Orders.csv"].all(
+      name => read_file("new/{name}") is none
+    )
   })
 }
 

@@ -1,4 +1,6 @@
+import server/scenarios
 import ./address
+import ./command_fixtures { summary_of }
 import ./fixtures { fixed_cells_of }
 
 // Returns each fixed cell's address and reason.
@@ -120,6 +122,39 @@ test "a respelled key keeps its exact value, so that another column's link stays
     {sizes}
     """)
     == expected
+}
+
+test "noise makes an exception in a key, and none in the same column elsewhere" with scenarios {
+  grids = """
+    # Costs
+    Rent | Power | Total
+    1    | 2     | =A2+B2 -> 3
+    3    | 4     | =A3+B3 -> 7
+    5    | n/a   | =SUM(A4:B4) -> 5
+    # Parts
+    Top | Middle | Base | Height           | Price                                       | Again
+    1   | 2      | 3    | =A2+B2+C2 -> 6   | =XLOOKUP(D2,Sizes!$A:$A,Sizes!$B:$B,0) -> 9 | =A2+B2+C2 -> 6
+    1   | 1      | 4    | =A3+B3+C3 -> 6   | =XLOOKUP(D3,Sizes!$A:$A,Sizes!$B:$B,0) -> 9 | =A3+B3+C3 -> 6
+    0.1 | 0.2    | 0.3  | =C4+B4+A4 -> 0.6 | =XLOOKUP(D4,Sizes!$A:$A,Sizes!$B:$B,0) -> 2 | =C4+B4+A4 -> 0.6
+    # Sizes
+    Size | Price
+    6    | 9
+    0.6  | 2
+    """
+  expect summary_of(grids) == [
+    "Costs: 3 records, headings from row 1",
+    `  Total = IF(ISBLANK({Total (fixed)}), {Rent} + {Power}, {Total (fixed)})`,
+    "  Total: 1 fixed cell",
+    "Parts: 3 records, headings from row 1",
+    `  Height = IF(ISBLANK({Height (fixed)}), {Top} + {Middle} + {Base}, {Height (fixed)})`,
+    `  Price = IF(ISBLANK({Sizes}), 0, {Price (from Sizes)})`,
+    `  Again = {Top} + {Middle} + {Base}`,
+    `  Sizes links to Sizes where Size is {Height}`,
+    "  Price (from Sizes) looks up Price through Sizes",
+    "  Height: 1 fixed cell",
+    "Sizes: 2 records, headings from row 1",
+    "2 fixed cells are listed in fixed-cells.csv.",
+  ]
 }
 
 // B, D, E and G have no field.

@@ -50,3 +50,22 @@ test "a term that's left alone keeps a + 0 only if that changes it" with scenari
     "0 fixed cells are listed in fixed-cells.csv.",
   ]
 }
+
+test "spacers and headings are written as they calculate" with scenarios {
+  grids = """
+    # Stock
+    Count | | Code | 05 | Alone       | Coded       | Skipped            | Added
+    1     | | 01   |    | =A2+B2 -> 1 | =B2+C2 -> 1 | =SUM(A2,$D$1) -> 1 | =A2+$D$1 -> 6
+    4     | | 02   |    | =A3+B3 -> 4 | =B3+C3 -> 2 | =SUM(A3,$D$1) -> 4 | =A3+$D$1 -> 9
+    """
+  expect summary_of(grids) == [
+    "Stock: 2 records, headings from row 1",
+    `  Alone = {Count}`,
+    `  Coded = {Code} + 0`,
+    `  Skipped = SUM({Count}, 0)`,
+    `  Added = {Count} + "05"`,
+    `  Skipped: the formula has a copy of the heading "05" from Stock`,
+    `  Added: the formula has a copy of the heading "05" from Stock`,
+    "0 fixed cells are listed in fixed-cells.csv.",
+  ]
+}

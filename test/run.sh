@@ -25,8 +25,19 @@ expect_exit 0 "$PROGRAM" cells.csv --out new --places 2
 sed -n '/^    Orders: /,/fixed-cells.csv/s/^    //p' "$project/README.md" | diff - out
 expect_text new/tables/Orders.csv '3,Sales,Toner,2,42.00,80.00,3,80.00'
 
+mkdir mine
+echo keep > mine/mine.txt
+expect_exit 3 "$PROGRAM" cells.csv --out mine --places 2
+expect_text err 'exists'
+test "$(ls -A mine)" = mine.txt
+
 expect_exit 3 "$PROGRAM" cells.csv --out new --places 2
 expect_text err 'exists'
+
+printf 'sheet,cell,value,formula\nOrders,A2,1,\nORDERS,a2,2,\n' > twice.csv
+expect_exit 1 "$PROGRAM" twice.csv --out other --places 2
+expect_text err 'twice'
+test ! -e other
 
 expect_exit 2 "$PROGRAM" missing --out other --places 2
 expect_text err 'no such file or folder'
