@@ -136,6 +136,11 @@ test "a cell's first key at fault is the first in its own spelling" {
     == reason("C3", "N~t")
 }
 
+test "a search that a cell has twice comes where it's first made, even by XLOOKUP" {
+  (own, escaped) = ("VLOOKUP(A@,Items!A:B,2,0)", `VLOOKUP("N~t",Items!A:B,2,0)`)
+  expect why_orders_are_fixed([("M6*20", "{by_xlookup}*{escaped}*{own}")]) == reason("C2", "M6*20")
+}
+
 test "cells with the same key are each judged by their own range" {
   below = "=VLOOKUP(A@,Items!$A$3:$B$6,2,FALSE)"
   expect why_orders_are_fixed([("M6*20", below)]) is none

@@ -91,6 +91,40 @@ test "a short range counts in any spelling" {
     == "stored strays(1, 2)"
 }
 
+// Both lookups stray in row 3, and only the second is short in row 2.
+test "of two searches that stray, the one that was short in an earlier cell is named" {
+  expect verdicts("""
+    # S
+    Name | Found
+    b    | =VLOOKUP(A2,T!A:A,1,0)=VLOOKUP(A2,U!A$2:A$2,1,0) -> TRUE
+    a    | =VLOOKUP(A3,T!A$3:A$3,1,0)=VLOOKUP(A3,U!A$2:A$2,1,0) -> TRUE
+    # T
+    Name
+    a
+    b
+    # U
+    Name
+    b
+    a
+    """)
+    == "stored strays(1, 3)"
+}
+
+test "a sum's tested range is checked before its amounts" {
+  expect verdicts("""
+    # S
+    Name | Found
+    a    | =SUMIFS(T!B$2:B$3,T!A$2:A$4,A2) -> 0
+    # T
+    Name | N
+    b    | 0
+    b    | 0
+    a    | 0
+    a    | 0
+    """)
+    == "stored strays(0, 5)"
+}
+
 test "a guard doesn't excuse a short range or a pattern" with scenarios {
   grids = """
     # Orders
