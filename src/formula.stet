@@ -37,11 +37,21 @@ pub data Rollup { column: ColumnId, keys: List<Key> = [], filters: List<Filter> 
 
 pub data Filter { column: ColumnId, condition: Condition }
 
-pub fn Formula.keys(self) -> List<Key> {
+// A lookup or a sum, which is a part of a formula that searches a table.
+pub type Search = lookup(key: Key, column: ColumnId) | sum(Rollup)
+
+pub fn Search.keys(self) -> List<Key> {
   match self {
-    :lookup(:first_match(key), _) => [key]
-    :rollup(rollup) => rollup.keys
-    else => panic("only lookups and sums have keys")
+    :lookup(key, _) => [key]
+    :sum(rollup) => rollup.keys
+  }
+}
+
+// Returns the table that's searched.
+pub fn Search.target(self) -> Size {
+  match self {
+    :lookup(_, column) => column.table
+    :sum(rollup) => rollup.column.table
   }
 }
 

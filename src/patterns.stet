@@ -3,7 +3,7 @@
 import ./address { Row }
 import ./arithmetic
 import ./criteria { Condition }
-import ./formula { Formula, Key }
+import ./formula { Key, Search }
 import ./ranges { Span }
 import ./recalculate { Values }
 import ./tables { ColumnId, Table }
@@ -12,7 +12,7 @@ import ./wildcards { Pattern, TextIndex }
 
 // For each spelling of each lookup or sum in a column's formula, the copies of it that have
 // wildcards, as all but XLOOKUP do. A search with no such copy still has an entry.
-pub type WildcardSearches = Map<Formula, List<WildcardCopy>>
+pub type WildcardSearches = Map<Search, List<WildcardCopy>>
 
 // `span` has the rows that `record` searched. `position` is where this search comes among its
 // cell's, with one that's in another's key first.
@@ -39,14 +39,14 @@ pub fn find_pattern(
 }
 
 // A ~ escapes a wildcard, and a sum takes a leading <, > or = for a comparison.
-fn is_never_linked(key: Str, search: Formula) -> Bool {
-  key.has('~') or (search is :rollup(_) and key.bytes is ['<' | '>' | '=', ..])
+fn is_never_linked(key: Str, search: Search) -> Bool {
+  key.has('~') or (search is :sum(_) and key.bytes is ['<' | '>' | '=', ..])
 }
 
 fn find_in_copies(
   workbook: [Table],
   values: Values,
-  search: Formula,
+  search: Search,
   copies: [WildcardCopy],
   edit texts: TextIndexes,
 ) -> (WildcardCopy, Text)? {
@@ -63,8 +63,8 @@ fn find_in_copies(
     )
   if doubtful.is_empty() { return none }
 
-  (target, linked) = values.outermost_matches(records, search)
-  checker = Checker { values, search, keys, target: workbook[target] }
+  linked = values.outermost_matches(records, search)
+  checker = Checker { values, search, keys, target: workbook[search.target()] }
   var checked = Set<(List<Value>, Span)>()
   for at in doubtful {
     each = copies[at]
@@ -79,7 +79,7 @@ fn find_in_copies(
 }
 
 // Compares the copies of one lookup or sum with their links.
-type Checker { values: read Values, search: read Formula, keys: [Key], target: read Table }
+type Checker { values: read Values, search: read Search, keys: [Key], target: read Table }
 
 // `wanted` has one cell's keys, and `linked` has the first and last records that its link would
 // use. A pattern always fits its own text, so the cell can only differ from the link by leaving out
@@ -102,7 +102,7 @@ fn Checker.key_at_fault(
     column = @keys[at].column
     edit index = texts.get_or_insert_by(column, () => TextIndex.new(@values.of(column)))
     others = index.others_that_fit(pattern)
-    matches_another = if @search is :rollup(rollup) {
+    matches_another = if @search is :sum(rollup) {
       others.any(
         record => span.has(@target.rows[record])
           and @passes(tests, record)

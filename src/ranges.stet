@@ -1,6 +1,6 @@
 // A link searches a whole table. This finds where that would take it outside a cell's own range.
 import ./address { Row }
-import ./formula { Formula }
+import ./formula { Search }
 import ./recalculate { Values }
 import ./syntax { Range }
 import ./tables { Table }
@@ -21,19 +21,20 @@ pub fn Span.covers(self, rows: [Row]) -> Bool {
 
 // For each lookup or sum in a column's formula, the records whose copy of it searched only a part
 // of the table, and which part.
-pub type ShortRanges = Map<Formula, List<(Size, Span)>>
+pub type ShortRanges = Map<Search, List<(Size, Span)>>
 
 // `record` would be linked to `row` of `sheet`, which its cell's range leaves out.
 pub data Stray { record: Size, sheet: Text, row: Row }
 
 pub fn find_stray(workbook: [Table], values: Values, short: ShortRanges) -> Stray? {
   for search, spans in short {
-    (target, matched) = values.outermost_matches(spans.map(((record, _)) => record), search)
+    target = workbook[search.target()]
+    matched = values.outermost_matches(spans.map(((record, _)) => record), search)
     for at, (record, span) in spans {
       ends = matched[at] else continue
       for end in ends {
-        row = workbook[target].rows[end]
-        if not span.has(row) { return Stray { record, sheet: workbook[target].name, row } }
+        row = target.rows[end]
+        if not span.has(row) { return Stray { record, sheet: target.name, row } }
       }
     }
   }

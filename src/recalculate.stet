@@ -1,6 +1,6 @@
 // Calculates a column formula for each record of a table.
 import ./arithmetic
-import ./formula { Formula, Key, Link, Rollup }
+import ./formula { Formula, Key, Link, Rollup, Search }
 import ./logic
 import ./matching { FirstRecords, SumGroups, SumKey, SumMatches }
 import ./tables { ColumnId, Table }
@@ -43,17 +43,16 @@ pub fn Values.set(edit self, id: ColumnId, take column: List<Value>) {
 }
 
 // Keeps the index that a lookup or a sum needs. Without it, each use makes its own.
-pub fn Values.keep_index(edit self, search: Formula) {
+pub fn Values.keep_index(edit self, search: Search) {
   match search {
-    :lookup(:first_match(key), _) => if not @lookup_indexes.has(key.column) {
+    :lookup(key, _) => if not @lookup_indexes.has(key.column) {
       @lookup_indexes[key.column] = matching.first_records(@of(key.column))
     }
-    :rollup(rollup) => {
+    :sum(rollup) => {
       tested = tested_by(rollup.column.table, rollup.keys)
       groups = @groups_by(tested)
       @sum_indexes[tested] = groups
     }
-    else => panic("only lookups and sums have indexes")
   }
 }
 
@@ -164,27 +163,19 @@ pub fn Values.passes_filters(self, rollup: Rollup, record: Size) -> Bool {
   rollup.filters.all(filter => filter.condition.accepts(@of(filter.column)[record]))
 }
 
-// Returns the table that a lookup or a sum searches, and for each of these records, the
-// first and the last record that it uses there.
-pub fn Values.outermost_matches(
-  self,
-  records: [Size],
-  search: Formula,
-) -> (Size, List<[Size; 2]?>) {
+// Returns, for each of these records, the first and the last record that its search uses.
+pub fn Values.outermost_matches(self, records: [Size], search: Search) -> List<[Size; 2]?> {
   match search {
-    :lookup(link, column) =>
-      (column.table, @linked_records(records, link).map(linked => linked.map(one => [one, one])))
-    :rollup(rollup) => {
+    :lookup(key, _) => @first_matches(@evaluate(records, key.wanted), key.column)
+      .map(linked => linked.map(one => [one, one]))
+    :sum(rollup) => {
       matches = @summed_records(records, rollup.column.table, rollup.keys)
       var known = Map<SumKey, [Size; 2]?>()
-      ends = matches.wanted.map(key => {
+      matches.wanted.map(key => {
         group = try matches.groups.get(key)
         known.get_or_insert_by(key, () => @outermost(rollup, group))
       })
-
-      (rollup.column.table, ends)
     }
-    else => panic("only lookups and sums have ranges to search")
   }
 }
 

@@ -1,6 +1,7 @@
 import server/scenarios
 import ./command_fixtures { summary_of }
 import ./fixtures { translated, workbook_of }
+import ./translate { translate }
 import ./writing
 
 // Copies a formula down the first sheet from row 2, and returns its values.
@@ -267,8 +268,8 @@ const searches: List<Text> = [
 ]
 
 type Small = Int where 0 <= it <= 2
-type Search = Int where 0 <= it < searches.size
-type Step = keep(Search) | set(column: Small, numbers: [Small; 3])
+type Pick = Int where 0 <= it < searches.size
+type Step = keep(Pick) | set(column: Small, numbers: [Small; 3])
 type Steps = List<Step> where it.size <= 20
 
 test "a kept index changes no answer, even after its columns have changed" (steps: Steps) {
@@ -277,7 +278,8 @@ test "a kept index changes no answer, even after its columns have changed" (step
   var indexed = exported_values(workbook)
   for step in steps {
     match step {
-      :keep(search) => indexed.keep_index(formulas[search])
+      :keep(pick) =>
+        indexed.keep_index(translate(workbook, 0, 2, searches[pick]).searches[0].search)
       :set(column, numbers) =>
         indexed.set(ColumnId { table: 0, column }, numbers.map(each => value.of_float(F64(each))))
     }

@@ -67,8 +67,8 @@ fn outcomes(values: Values, records: [Size], fork: Fork) -> List<Outcome> {
       if logic.as_condition(held) is :boolean(branch) { Outcome.takes(branch) } else { :nothing }
     })
     :search(search) => {
-      (_, matched) = values.outermost_matches(records, search)
-      can_miss = if search is :lookup(:first_match(key), _) {
+      matched = values.outermost_matches(records, search)
+      can_miss = if search is :lookup(key, _) {
         values.evaluate(records, key.wanted).map(misses.can_miss)
       } else {
         List.filled(records.size, false)

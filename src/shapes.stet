@@ -1,5 +1,5 @@
 // Tells which formulas are spellings of one, by giving them the same number.
-import ./formula { Filter, Formula, Key }
+import ./formula { Filter, Formula, Key, Search }
 import ./logic { Guard, Junction, Test }
 import ./syntax { Comparison, Operator }
 import ./tables { ColumnId }
@@ -28,7 +28,7 @@ data KeyShape { wanted: ShapeId, column: ColumnId }
 
 // A part of a formula, as it's spelled, that decides which records a cell finds or misses. A
 // condition counts only if there's a search in what it chooses between.
-pub type Fork = search(Formula) | condition(Formula)
+pub type Fork = search(Search) | condition(Formula)
 
 pub type Shapes {
   ids: Map<Shape, ShapeId>,
@@ -79,13 +79,13 @@ fn Shapes.visit(edit self, formula: Formula) -> ShapeId {
     :test(test, operand) => :test(test, @visit(operand))
     :junction(junction, terms) => :junction(junction, terms.map(term => @visit(term)))
     :lookup(:first_match(key), column) => {
-      @forks.push(:search(formula))
+      @forks.push(:search(:lookup(key, column)))
       :lookup(@key_shape(key), column)
     }
     :lookup_or(key, column, fallback) =>
       :lookup_or(@visit(:lookup(:first_match(copy key), column)), @visit(fallback))
     :rollup(rollup) => {
-      @forks.push(:search(formula))
+      @forks.push(:search(:sum(rollup)))
       :rollup(rollup.column, rollup.keys.map(key => @key_shape(key)), rollup.filters)
     }
   }

@@ -214,11 +214,11 @@ fn wildcard_searches_of(readings: [Reading], roles: [Role]) -> WildcardSearches 
   for record, reading in readings {
     :translated(translation, _) = reading else continue
     if roles[record] is not :follows { continue }
-    for at, search in translation.searches {
-      edit copies = searches.get_or_insert(search.formula, [])
-      if not search.has_wildcards { continue }
-      earlier = translation.searches[..at].find_where(other => other.formula == search.formula)
-      copies.push(WildcardCopy { record, span: search.span, position: earlier else at })
+    for at, written in translation.searches {
+      edit copies = searches.get_or_insert(written.search, [])
+      if not written.has_wildcards { continue }
+      earlier = translation.searches[..at].find_where(other => other.search == written.search)
+      copies.push(WildcardCopy { record, span: written.span, position: earlier else at })
     }
   }
 

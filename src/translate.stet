@@ -4,7 +4,7 @@ import ./address { Address, Row }
 import ./arithmetic
 import ./criteria
 import ./doubts { Doubt, is_doubtful }
-import ./formula { Filter, Formula, Key, Rollup }
+import ./formula { Filter, Formula, Key, Rollup, Search }
 import ./logic { Guard, Junction, Test }
 import ./ranges { Span, span_of }
 import ./syntax { Expression, Range, Reference, Unsupported }
@@ -19,13 +19,13 @@ pub type Caveat = widened_range(table: Size) | copied_heading(ColumnId)
 pub data Translation {
   formula: Formula,
   caveats: List<Caveat>,
-  short_ranges: List<(Formula, Span)>,
-  searches: List<Search>,
+  short_ranges: List<(Search, Span)>,
+  searches: List<WrittenSearch>,
   doubts: List<Doubt>,
 }
 
 // How one cell wrote a lookup or a sum. XLOOKUP has no wildcards, though it gives the same formula.
-pub data Search { formula: Formula, span: Span, has_wildcards: Bool }
+pub data WrittenSearch { search: Search, span: Span, has_wildcards: Bool }
 
 // `table` and `row` are where the formula stands.
 type Translator {
@@ -33,8 +33,8 @@ type Translator {
   table: Size,
   row: Row,
   caveats: List<Caveat> = [],
-  short_ranges: List<(Formula, Span)> = [],
-  searches: List<Search> = [],
+  short_ranges: List<(Search, Span)> = [],
+  searches: List<WrittenSearch> = [],
   doubts: List<Doubt> = [],
 }
 
@@ -271,10 +271,11 @@ fn Translator.lookup(
 ) -> Formula {
   @check_side_by_side(keys, results)
   key = Key { wanted: @formula(wanted, keeps_blank: true), column: @whole_column(keys) }
-  lookup = Formula.lookup(:first_match(key), @whole_column(results))
+  column = @whole_column(results)
+  lookup = Search.lookup(key, column)
   @note_search(lookup, [keys], has_wildcards)
   if results.last_row != keys.last_row { @note_range(lookup, results) }
-  lookup
+  :lookup(:first_match(key), column)
 }
 
 // `tests` has a range and then its condition, any number of times. A condition that's written out
@@ -302,16 +303,16 @@ fn Translator.conditional_sum(
     }
   }
 
-  sum = Formula.rollup(rollup)
+  sum = Search.sum(rollup)
   @note_search(sum, searched, has_wildcards: true)
 
   // A spreadsheet stretches SUMIF's amounts to the size of the range that it tests.
   if name == "SUMIFS" { @note_range(sum, amounts) }
-  sum
+  :rollup(rollup)
 }
 
 // `searched` has a range for each condition. They all start on the same row.
-fn Translator.note_search(edit self, search: Formula, searched: [Range], has_wildcards: Bool) {
+fn Translator.note_search(edit self, search: Search, searched: [Range], has_wildcards: Bool) {
   for range in searched { @note_range(search, range) }
 
   shortest = Span {
@@ -319,11 +320,11 @@ fn Translator.note_search(edit self, search: Formula, searched: [Range], has_wil
     last: searched.filter_map(range => range.last_row).min(),
   }
 
-  @searches.push(Search { formula: search, span: shortest, has_wildcards })
+  @searches.push(WrittenSearch { search, span: shortest, has_wildcards })
 }
 
 // The search's link mustn't lead beyond this range.
-fn Translator.note_range(edit self, search: Formula, range: Range) {
+fn Translator.note_range(edit self, search: Search, range: Range) {
   span = span_of(range)
   if not span.covers(@workbook[@table_named(range.sheet)].rows) {
     @short_ranges.push_unique((copy search, span))
