@@ -1,12 +1,11 @@
 // Decides which columns become formulas.
-import ./doubts { Doubt }
 import ./export { Cell }
 import ./formula { Formula }
-import ./patterns { PatternKey, TextIndexes, WildcardSearches }
-import ./ranges { ShortRanges, Stray }
+import ./patterns { PatternKey, TextIndexes }
+import ./ranges { Stray }
 import ./recalculate { Values }
-import ./respellings { Respellings, with_own_links, with_own_value }
-import ./survey { Role }
+import ./respellings { with_own_links, with_own_value }
+import ./survey { Prevailing, Role, Survey }
 import ./tables { ColumnId, Table }
 import ./translate { Caveat }
 import ./value { Places, Value, agrees }
@@ -25,15 +24,7 @@ pub type Verdict =
 pub data Mismatch { record: Size, recalculated: Value }
 
 // `roles` has a role for each record.
-pub data Decision {
-  verdict: Verdict,
-  roles: List<Role>,
-  respellings: Respellings,
-  caveats: List<Caveat>,
-  short_ranges: ShortRanges,
-  wildcard_searches: WildcardSearches,
-  doubts: List<(Size, Doubt)>,
-}
+pub data Decision { verdict: Verdict, roles: List<Role>, caveats: List<Caveat> }
 
 // `decisions` has a list for each table, with a decision for each column.
 pub data Conversion { decisions: List<List<Decision>>, values: Values }
@@ -56,11 +47,11 @@ pub fn Decision.is_calculated(self, record: Size) -> Bool {
 pub fn convert(workbook: [Table], places: Places) -> Conversion {
   claim is_faithful(workbook, result, places)
 
-  var conversion = propose(workbook)
+  var (conversion, proposals) = propose(workbook)
   var states = conversion.decisions.map(columns => List.filled(columns.size, State.waiting))
   var texts: TextIndexes = Map()
   for id in tables.column_ids(workbook) {
-    try_with_inputs(edit conversion, edit states, edit texts, workbook, id, places)
+    try_with_inputs(edit conversion, edit states, edit texts, workbook, proposals, id, places)
   }
 
   if not is_faithful(workbook, conversion, places) {
@@ -70,29 +61,24 @@ pub fn convert(workbook: [Table], places: Places) -> Conversion {
   conversion
 }
 
-// Gives each column its prevailing formula, which has yet to be tried.
-fn propose(workbook: [Table]) -> Conversion {
+// The formulas that are to be tried, in the order of their columns.
+type Proposals = Map<ColumnId, Prevailing>
+
+// Returns a conversion in which every column is still stored, and the prevailing formulas.
+fn propose(workbook: [Table]) -> (Conversion, Proposals) {
+  var proposals: Proposals = Map()
   decisions = List.filled_by(workbook.size, table => {
     voters = survey.count_voters(workbook[table])
     List.filled_by(workbook[table].columns.size, column => {
-      found = survey.survey(workbook, ColumnId { table, column }, voters)
-      Decision {
-        verdict: if found.prevailing is some(formula) {
-          :formula(formula)
-        } else {
-          :no_prevailing_formula
-        },
-        roles: found.roles,
-        respellings: found.respellings,
-        caveats: found.caveats,
-        short_ranges: found.short_ranges,
-        wildcard_searches: found.wildcard_searches,
-        doubts: found.doubts,
-      }
+      id = ColumnId { table, column }
+      Survey { roles, prevailing } = survey.survey(workbook, id, voters)
+      caveats = prevailing?.caveats.keys() else List<Caveat>()
+      if take prevailing is some(proposal) { proposals[id] = proposal }
+      Decision { verdict: :no_prevailing_formula, roles, caveats }
     })
   })
 
-  Conversion { decisions, values: recalculate.exported_values(workbook) }
+  (Conversion { decisions, values: recalculate.exported_values(workbook) }, proposals)
 }
 
 type State = waiting | open | done
@@ -104,16 +90,16 @@ fn try_with_inputs(
   edit states: List<List<State>>,
   edit texts: TextIndexes,
   workbook: [Table],
+  proposals: Proposals,
   start: ColumnId,
   places: Places,
 ) {
   var path: List<ColumnId> = [start]
   while path.last() is some(last) {
     id = copy last
-    if states[id.table][id.column] is not :done
-        and conversion.decision(id).verdict is :formula(formula) {
+    if states[id.table][id.column] is not :done and proposals.get(id) is some(proposal) {
       states[id.table][id.column] = :open
-      inputs = formula.inputs()
+      inputs = proposal.spelling.inputs()
       if inputs.any(input => states[input.table][input.column] is :open) {
         conversion.decisions[id.table][id.column].verdict = :circular
       } else if inputs.first_where(input => states[input.table][input.column] is :waiting)
@@ -121,7 +107,7 @@ fn try_with_inputs(
         path.push(input)
         continue
       } else {
-        conversion.try_formula(edit texts, workbook, id, formula, places)
+        conversion.try_formula(edit texts, workbook, proposals, id, places)
       }
     }
 
@@ -134,33 +120,33 @@ fn Conversion.try_formula(
   edit self,
   edit texts: TextIndexes,
   workbook: [Table],
+  proposals: Proposals,
   id: ColumnId,
-  spelling: Formula,
   places: Places,
 ) {
-  is_respelled_key = not @decision(id).respellings.is_empty() and @is_key(id)
+  proposal = proposals[id]
+  is_respelled_key = not proposal.respellings.is_empty() and is_key(proposals, id)
   edit decision = @decisions[id.table][id.column]
-  for search, _ in decision.wildcard_searches { @values.keep_index(search) }
+  for search, _ in proposal.searches { @values.keep_index(search) }
 
   // These come first, as either would be the cause of a value that differs or a link that strays.
-  if patterns.find_pattern(workbook, @values, decision.wildcard_searches, edit texts)
-      is some(found) {
+  if patterns.find_pattern(workbook, @values, proposal.searches, edit texts) is some(found) {
     decision.verdict = :has_pattern(found)
     return
   }
 
-  if decision.doubts.first_where(((_, doubt)) => doubt.matters(@values)) is some((record, doubt)) {
+  if proposal.doubts.first_where(((_, doubt)) => doubt.matters(@values)) is some((record, doubt)) {
     decision.verdict = :may_be_number(record, doubt.written)
     return
   }
 
   cells = workbook[id.table].columns[id.column].cells
-  formula = writing.written(@values, id.table, spelling)
+  formula = writing.written(@values, id.table, proposal.spelling)
   recalculated = @values.recalculate(id.table, formula)
 
   // These cells stay exceptions, so that their spelling doesn't cost the column its formula.
-  others = decision.respellings
-  var exceptions = with_own_links(@values, others, spelling)
+  others = proposal.respellings
+  var exceptions = with_own_links(@values, others, proposal.spelling)
   exceptions += with_own_value(@values, others, cells, recalculated, (a, b) => agrees(a, b, places))
 
   // A key is matched exactly, so even a difference that's too small to show could move a link.
@@ -176,7 +162,7 @@ fn Conversion.try_formula(
   }
 
   // The wrong record may have the right value today, but it won't after an edit.
-  if ranges.find_stray(workbook, @values, decision.short_ranges) is some(stray) {
+  if ranges.find_stray(workbook, @values, proposal.searches) is some(stray) {
     decision.verdict = :strays(stray)
     return
   }
@@ -186,12 +172,10 @@ fn Conversion.try_formula(
 }
 
 // Says whether some column's lookup or sum searches this column, or searches for its values.
-fn Conversion.is_key(self, id: ColumnId) -> Bool {
-  @decisions.any(
-    columns => columns.any(
-      decision => decision.wildcard_searches.any(
-        (search, _) => search.keys().any(key => key.column == id or key.wanted == :field(id))
-      )
+fn is_key(proposals: Proposals, id: ColumnId) -> Bool {
+  proposals.any(
+    (_, proposal) => proposal.searches.any(
+      (search, _) => search.keys().any(key => key.column == id or key.wanted == :field(id))
     )
   )
 }

@@ -4,19 +4,11 @@ import ./address { Row }
 import ./arithmetic
 import ./criteria { Condition }
 import ./formula { Key, Search }
-import ./ranges { Span }
 import ./recalculate { Values }
+import ./searches { SearchCopy, Searches, Span, copies_where }
 import ./tables { ColumnId, Table }
 import ./value { Value }
 import ./wildcards { Pattern, TextIndex }
-
-// For each spelling of each lookup or sum in a column's formula, the copies of it that have
-// wildcards, as all but XLOOKUP do. A search with no such copy still has an entry.
-pub type WildcardSearches = Map<Search, List<WildcardCopy>>
-
-// `span` has the rows that `record` searched. `position` is where this search comes among its
-// cell's, with one that's in another's key first.
-pub data WildcardCopy { record: Size, span: Span, position: Size }
 
 // `record` searches for `key`, which doesn't mean to a spreadsheet what it would to a link.
 pub data PatternKey { record: Size, key: Text }
@@ -28,14 +20,19 @@ pub type TextIndexes = Map<ColumnId, TextIndex>
 pub fn find_pattern(
   workbook: [Table],
   values: Values,
-  searches: WildcardSearches,
+  searches: Searches,
   edit texts: TextIndexes,
 ) -> PatternKey? {
-  faults = searches.filter_map(
-    (search, copies) => find_in_copies(workbook, values, search, copies, edit texts)
-  )
-  (first, key) = try faults.min_by(((found, _)) => (found.record, found.position))
-  PatternKey { record: first.record, key }
+  faults = searches.filter_map((search, copies) => {
+    with_wildcards = copies_where(copies, reach => reach.has_wildcards)
+    found = try find_in_copies(workbook, values, search, with_wildcards, edit texts)
+
+    // A search that its cell makes twice comes where it's first made.
+    first = copies[copies.partition_point(each => each.record < found.record)]
+    (first.position, found)
+  })
+
+  faults.min_by(((position, found)) => (found.record, position)).map(((_, found)) => found)
 }
 
 // A ~ escapes a wildcard, and a sum takes a leading <, > or = for a comparison.
@@ -47,9 +44,9 @@ fn find_in_copies(
   workbook: [Table],
   values: Values,
   search: Search,
-  copies: [WildcardCopy],
+  copies: [read SearchCopy],
   edit texts: TextIndexes,
-) -> (WildcardCopy, Text)? {
+) -> PatternKey? {
   keys = search.keys()
   records = copies.map(each => each.record)
   wanted = keys.map(key => values.evaluate(records, key.wanted))
@@ -67,11 +64,11 @@ fn find_in_copies(
   checker = Checker { values, search, keys, target: workbook[search.target()] }
   var checked = Set<(List<Value>, Span)>()
   for at in doubtful {
-    each = copies[at]
+    span = copies[at].reach.searched()
     own = wanted.map(column => column[at])
-    if checked.add((copy own, each.span))
-        and checker.key_at_fault(own, each.span, linked[at], edit texts) is some(key) {
-      return (each, key)
+    if checked.add((copy own, span))
+        and checker.key_at_fault(own, span, linked[at], edit texts) is some(key) {
+      return PatternKey { record: records[at], key }
     }
   }
 

@@ -2,40 +2,28 @@
 import ./address { Row }
 import ./formula { Search }
 import ./recalculate { Values }
-import ./syntax { Range }
+import ./searches { SearchCopy, Searches, copies_where }
 import ./tables { Table }
-
-// The rows of a range. `last` is none if it runs to the bottom of the sheet.
-pub data Span { first: Row, last: Row? }
-
-pub fn span_of(range: Range) -> Span { Span { first: range.first_row, last: range.last_row } }
-
-pub fn Span.has(self, row: Row) -> Bool {
-  @first <= row and (@last is not some(last) or row <= last)
-}
-
-// `rows` are in order.
-pub fn Span.covers(self, rows: [Row]) -> Bool {
-  rows.is_empty() or (@has(rows[0]) and @has(rows[rows.size - 1]))
-}
-
-// For each lookup or sum in a column's formula, the records whose copy of it searched only a part
-// of the table, and which part.
-pub type ShortRanges = Map<Search, List<(Size, Span)>>
 
 // `record` would be linked to `row` of `sheet`, which its cell's range leaves out.
 pub data Stray { record: Size, sheet: Text, row: Row }
 
-pub fn find_stray(workbook: [Table], values: Values, short: ShortRanges) -> Stray? {
-  for search, spans in short {
+// If several searches stray, this names the one that's the first to have a short range.
+pub fn find_stray(workbook: [Table], values: Values, searches: Searches) -> Stray? {
+  var short = List<(read Search, List<read SearchCopy>)>()
+  for search, all in searches {
+    copies = copies_where(all, reach => reach.is_short())
+    if not copies.is_empty() { short.push((search, copies)) }
+  }
+
+  short.sort_by(((_, copies)) => (copies[0].record, copies[0].position))
+  for (search, copies) in short {
     target = workbook[search.target()]
-    matched = values.outermost_matches(spans.map(((record, _)) => record), search)
-    for at, (record, span) in spans {
-      ends = matched[at] else continue
-      for end in ends {
-        row = target.rows[end]
-        if not span.has(row) { return Stray { record, sheet: target.name, row } }
-      }
+    matched = values.outermost_matches(copies.map(each => each.record), search)
+    for at, each in copies {
+      [first, last] = matched[at] else continue
+      row = each.reach.left_out([target.rows[first], target.rows[last]]) else continue
+      return Stray { record: each.record, sheet: target.name, row }
     }
   }
 

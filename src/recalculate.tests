@@ -279,7 +279,7 @@ test "a kept index changes no answer, even after its columns have changed" (step
   for step in steps {
     match step {
       :keep(pick) =>
-        indexed.keep_index(translate(workbook, 0, 2, searches[pick]).searches[0].search)
+        indexed.keep_index(translate(workbook, 0, 2, searches[pick]).findings.searches[0].0)
       :set(column, numbers) =>
         indexed.set(ColumnId { table: 0, column }, numbers.map(each => value.of_float(F64(each))))
     }

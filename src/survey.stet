@@ -2,9 +2,8 @@
 import ./doubts { Doubt }
 import ./export { Cell }
 import ./formula { Formula }
-import ./patterns { WildcardCopy, WildcardSearches }
-import ./ranges { ShortRanges }
 import ./respellings { Respellings }
+import ./searches { SearchCopy, Searches }
 import ./shapes { ShapeId, Shapes }
 import ./syntax { Unsupported }
 import ./tables { ColumnId, Table }
@@ -18,14 +17,15 @@ pub type Role =
   | unsupported(why: Text)
 
 // `roles` has a role for each record.
-pub data Survey {
-  prevailing: Formula?,
-  roles: List<Role>,
-  respellings: Respellings,
-  caveats: List<Caveat>,
-  short_ranges: ShortRanges,
-  wildcard_searches: WildcardSearches,
-  doubts: List<(Size, Doubt)>,
+pub data Survey { roles: List<Role>, prevailing: Prevailing? }
+
+// A column's prevailing formula, in its commonest spelling, and the findings of all its copies.
+pub data Prevailing {
+  spelling: Formula,
+  respellings: Respellings = Map(),
+  caveats: Set<Caveat> = Set(),
+  searches: Searches = Map(),
+  doubts: List<(Size, Doubt)> = [],  // Each with the first record that has it.
 }
 
 type Reading = no_formula | translated(Translation, ShapeId) | unsupported(why: Text)
@@ -43,18 +43,9 @@ pub fn survey(workbook: [Table], id: ColumnId, voters: Size) -> Survey {
 
   column = workbook[id.table].columns[id.column]
   readings = read_cells(workbook, id.table, column.cells)
-  prevailing = majority(readings, voters)
-  roles = List.filled_by(readings.size, at => role(column.cells[at], readings[at], prevailing))
-  written = prevailing.map(shape => commonest_spelling(readings, shape))
-  Survey {
-    prevailing: written,
-    roles,
-    respellings: respellings_of(readings, roles, written),
-    caveats: caveats_of(readings, roles),
-    short_ranges: short_ranges_of(readings, roles),
-    wildcard_searches: wildcard_searches_of(readings, roles),
-    doubts: doubts_of(readings, roles),
-  }
+  shape = majority(readings, voters)
+  roles = List.filled_by(readings.size, at => role(column.cells[at], readings[at], shape))
+  Survey { roles, prevailing: if shape is some(own) { gather(readings, own) } else { none } }
 }
 
 fn read_cells(workbook: [Table], table: Size, cells: [Cell]) -> List<Reading> {
@@ -174,65 +165,29 @@ fn role(cell: Cell, reading: Reading, prevailing: ShapeId?) -> Role {
   }
 }
 
-fn respellings_of(readings: [Reading], roles: [Role], written: Formula?) -> Respellings {
-  var others: Respellings = Map()
-  for record, reading in readings {
-    :translated(translation, _) = reading else continue
-    if roles[record] is :follows and translation.formula != written {
-      others.get_or_insert(translation.formula, []).push(record)
+fn gather(take readings: List<Reading>, shape: ShapeId) -> Prevailing {
+  var prevailing = Prevailing { spelling: commonest_spelling(readings, shape) }
+  for record, reading in take readings {
+    match take reading {
+      :translated(translation, own) if own == shape => prevailing.add_copy(record, translation)
+      else => {}
     }
   }
 
-  others
+  prevailing
 }
 
-fn caveats_of(readings: [Reading], roles: [Role]) -> List<Caveat> {
-  var caveats = Set<Caveat>()
-  for record, reading in readings {
-    :translated(translation, _) = reading else continue
-    if roles[record] is :follows { caveats.extend(translation.caveats) }
+fn Prevailing.add_copy(edit self, record: Size, take translation: Translation) {
+  Translation { formula, findings } = take translation
+  if formula != @spelling { @respellings.get_or_insert(formula, []).push(record) }
+  @caveats.extend(findings.caveats)
+
+  // Every copy of a formula has the same filters, so the first speaks for them all.
+  if @doubts.is_empty() { @doubts = findings.doubts.map(doubt => (record, doubt)) }
+
+  for position, (search, reach) in take findings.searches {
+    @searches.get_or_insert(search, []).push(SearchCopy { record, position, reach })
   }
-
-  caveats.keys()
-}
-
-fn short_ranges_of(readings: [Reading], roles: [Role]) -> ShortRanges {
-  var short: ShortRanges = Map()
-  for record, reading in readings {
-    :translated(translation, _) = reading else continue
-    if roles[record] is not :follows { continue }
-    for (search, span) in translation.short_ranges {
-      short.get_or_insert(search, []).push((record, span))
-    }
-  }
-
-  short
-}
-
-fn wildcard_searches_of(readings: [Reading], roles: [Role]) -> WildcardSearches {
-  var searches: WildcardSearches = Map()
-  for record, reading in readings {
-    :translated(translation, _) = reading else continue
-    if roles[record] is not :follows { continue }
-    for at, written in translation.searches {
-      edit copies = searches.get_or_insert(written.search, [])
-      if not written.has_wildcards { continue }
-      earlier = translation.searches[..at].find_where(other => other.search == written.search)
-      copies.push(WildcardCopy { record, span: written.span, position: earlier else at })
-    }
-  }
-
-  searches
-}
-
-// Every copy of a formula has the same filters, so the first record with one speaks for them all.
-fn doubts_of(readings: [Reading], roles: [Role]) -> List<(Size, Doubt)> {
-  for record, reading in readings {
-    :translated(translation, _) = reading else continue
-    if roles[record] is :follows { return translation.doubts.map(doubt => (record, doubt)) }
-  }
-
-  []
 }
 
 pub fn count_voters(table: Table) -> Size {

@@ -21,7 +21,8 @@ test "each cell is compared with the formula that most records have" {
     1 | =A9*2 -> 2
     1 | =A10*2 -> 2
     """))
-  expect found.prevailing is some(:binary(:multiply, :field(_), :constant(two))) and "{two}" == "2"
+  expect found.prevailing?.spelling is some(:binary(:multiply, :field(_), :constant(two)))
+    and "{two}" == "2"
   expect found.roles == [
     :other_formula,
     :follows,
@@ -64,7 +65,7 @@ test "spellings vote together, and the commonest is chosen, or the first on a ti
     else => forward + backward < 2
   })
 
-  expect second_column(workbook).prevailing
+  expect second_column(workbook).prevailing?.spelling
     == chosen.map(at => translated(workbook, texts[picks[at]].replace("@", "2")))
 }
 

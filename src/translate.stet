@@ -6,7 +6,7 @@ import ./criteria
 import ./doubts { Doubt, is_doubtful }
 import ./formula { Filter, Formula, Key, Rollup, Search }
 import ./logic { Guard, Junction, Test }
-import ./ranges { Span, span_of }
+import ./searches { Reach, Span, span_of }
 import ./syntax { Expression, Range, Reference, Unsupported }
 import ./tables { ColumnId, Table }
 import ./value { Value }
@@ -14,41 +14,23 @@ import ./value { Value }
 // A way in which the column formula would answer a later edit differently from the cell's.
 pub type Caveat = widened_range(table: Size) | copied_heading(ColumnId)
 
-// `short_ranges` has each lookup or sum in the formula that searched only a part of its table.
-// `searches` has them all, in the order that they're calculated.
-pub data Translation {
-  formula: Formula,
-  caveats: List<Caveat>,
-  short_ranges: List<(Search, Span)>,
-  searches: List<WrittenSearch>,
-  doubts: List<Doubt>,
-}
+pub data Translation { formula: Formula, findings: Findings }
 
-// How one cell wrote a lookup or a sum. XLOOKUP has no wildcards, though it gives the same formula.
-pub data WrittenSearch { search: Search, span: Span, has_wildcards: Bool }
-
-// `table` and `row` are where the formula stands.
-type Translator {
-  workbook: [Table],
-  table: Size,
-  row: Row,
+// What a cell's formula has that the column formula doesn't show.
+pub data Findings {
   caveats: List<Caveat> = [],
-  short_ranges: List<(Search, Span)> = [],
-  searches: List<WrittenSearch> = [],
+  searches: List<(Search, Reach)> = [],  // In the order that they're calculated.
   doubts: List<Doubt> = [],
 }
+
+// `table` and `row` are where the formula stands.
+type Translator { workbook: [Table], table: Size, row: Row, findings: Findings = Findings {} }
 
 // Fails with Unsupported if no column formula means the same.
 pub fn translate(workbook: [Table], table: Size, row: Row, cell_formula: Str) -> Translation {
   var translator = Translator { workbook, table, row }
   formula = translator.formula(syntax.parse(cell_formula))
-  Translation {
-    formula,
-    caveats: take translator.caveats,
-    short_ranges: take translator.short_ranges,
-    searches: take translator.searches,
-    doubts: take translator.doubts,
-  }
+  Translation { formula, findings: take translator.findings }
 }
 
 fn unsupported(why: Str) -> Unsupported { Unsupported { why } }
@@ -139,7 +121,7 @@ fn Translator.cell(edit self, reference: Reference, keeps_blank: Bool) -> Formul
   }
 
   // A heading becomes a field's name, which no link can lead to.
-  @caveats.push_unique(:copied_heading(column))
+  @findings.caveats.push_unique(:copied_heading(column))
   copy_of_heading(@workbook[table].columns[column.column].heading.value, keeps_blank)
 }
 
@@ -270,11 +252,12 @@ fn Translator.lookup(
   has_wildcards: Bool = true,
 ) -> Formula {
   @check_side_by_side(keys, results)
-  key = Key { wanted: @formula(wanted, keeps_blank: true), column: @whole_column(keys) }
-  column = @whole_column(results)
-  lookup = Search.lookup(key, column)
-  @note_search(lookup, [keys], has_wildcards)
-  if results.last_row != keys.last_row { @note_range(lookup, results) }
+  sought = @formula(wanted, keeps_blank: true)
+  (key_column, key_span) = @whole_column(keys)
+  (column, result_span) = @whole_column(results)
+  key = Key { wanted: sought, column: key_column }
+  reach = Reach { tested: [key_span], results: result_span, has_wildcards }
+  @findings.searches.push((Search.lookup(key, column), reach))
   :lookup(:first_match(key), column)
 }
 
@@ -287,48 +270,30 @@ fn Translator.conditional_sum(
   tests: [Expression],
 ) -> Formula {
   :range(amounts) = summed else fail bad_arguments(name)
-  var rollup = Rollup { column: @whole_column(amounts) }, searched = List<Range>()
+  (amount_column, amount_span) = @whole_column(amounts)
+  var rollup = Rollup { column: amount_column }, spans = List<Span>()
   for pair in tests.chunks(2) {
     [:range(tested), condition] = pair else fail bad_arguments(name)
     @check_side_by_side(amounts, tested)
-    column = @whole_column(tested)
-    searched.push(tested)
+    (column, span) = @whole_column(tested)
+    spans.push(span)
     if condition is :literal(literal) {
       has_formulas = @workbook[column.table].columns[column.column].has_formulas
       filter = Filter { column, condition: criteria.parse(literal, has_formulas) }
-      if is_doubtful(filter.condition) { @doubts.push(Doubt { filter, written: "{literal}" }) }
+      if is_doubtful(filter.condition) {
+        @findings.doubts.push(Doubt { filter, written: "{literal}" })
+      }
+
       rollup.filters.push(filter)
     } else {
       rollup.keys.push(Key { wanted: @formula(condition), column })
     }
   }
 
-  sum = Search.sum(rollup)
-  @note_search(sum, searched, has_wildcards: true)
-
-  // A spreadsheet stretches SUMIF's amounts to the size of the range that it tests.
-  if name == "SUMIFS" { @note_range(sum, amounts) }
+  results = if name == "SUMIFS" { some(amount_span) } else { none }
+  reach = Reach { tested: spans, results, has_wildcards: true }
+  @findings.searches.push((Search.sum(rollup), reach))
   :rollup(rollup)
-}
-
-// `searched` has a range for each condition. They all start on the same row.
-fn Translator.note_search(edit self, search: Search, searched: [Range], has_wildcards: Bool) {
-  for range in searched { @note_range(search, range) }
-
-  shortest = Span {
-    first: searched[0].first_row,
-    last: searched.filter_map(range => range.last_row).min(),
-  }
-
-  @searches.push(WrittenSearch { search, span: shortest, has_wildcards })
-}
-
-// The search's link mustn't lead beyond this range.
-fn Translator.note_range(edit self, search: Search, range: Range) {
-  span = span_of(range)
-  if not span.covers(@workbook[@table_named(range.sheet)].rows) {
-    @short_ranges.push_unique((copy search, span))
-  }
 }
 
 // Two ranges describe the same records only if they start on the same row of the same sheet.
@@ -340,7 +305,7 @@ fn Translator.check_side_by_side(self, a: Range, b: Range) {
 
 // A link searches a whole table, even if the range stopped short. Trying the formula then shows
 // whether that changes any value or any match.
-fn Translator.whole_column(edit self, range: Range) -> ColumnId {
+fn Translator.whole_column(edit self, range: Range) -> (ColumnId, Span) {
   if range.first_column != range.last_column {
     fail unsupported("has a range that isn't one column")
   }
@@ -350,11 +315,9 @@ fn Translator.whole_column(edit self, range: Range) -> ColumnId {
   }
 
   table = @table_named(range.sheet)
-  if not span_of(range).covers(@workbook[table].rows) {
-    @caveats.push_unique(:widened_range(table))
-  }
-
-  @column(table, range.first_column)
+  span = span_of(range, @workbook[table].rows)
+  if span.is_short { @findings.caveats.push_unique(:widened_range(table)) }
+  (@column(table, range.first_column), span)
 }
 
 fn Translator.table_named(self, sheet: Text?) -> Size {
