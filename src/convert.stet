@@ -1,7 +1,7 @@
 // Decides which columns become formulas.
 import ./export { Cell }
 import ./formula { Formula }
-import ./patterns { PatternKey, TextIndexes }
+import ./patterns { PatternKey }
 import ./ranges { Stray }
 import ./recalculate { Values }
 import ./respellings { with_own_links, with_own_value }
@@ -49,9 +49,8 @@ pub fn convert(workbook: [Table], places: Places) -> Conversion {
 
   var (conversion, proposals) = propose(workbook)
   var states = conversion.decisions.map(columns => List.filled(columns.size, State.waiting))
-  var texts: TextIndexes = Map()
   for id in tables.column_ids(workbook) {
-    try_with_inputs(edit conversion, edit states, edit texts, workbook, proposals, id, places)
+    try_with_inputs(edit conversion, edit states, workbook, proposals, id, places)
   }
 
   if not is_faithful(workbook, conversion, places) {
@@ -88,7 +87,6 @@ type State = waiting | open | done
 fn try_with_inputs(
   edit conversion: Conversion,
   edit states: List<List<State>>,
-  edit texts: TextIndexes,
   workbook: [Table],
   proposals: Proposals,
   start: ColumnId,
@@ -107,7 +105,7 @@ fn try_with_inputs(
         path.push(input)
         continue
       } else {
-        conversion.try_formula(edit texts, workbook, proposals, id, places)
+        conversion.try_formula(workbook, proposals, id, places)
       }
     }
 
@@ -118,7 +116,6 @@ fn try_with_inputs(
 
 fn Conversion.try_formula(
   edit self,
-  edit texts: TextIndexes,
   workbook: [Table],
   proposals: Proposals,
   id: ColumnId,
@@ -130,7 +127,7 @@ fn Conversion.try_formula(
   for search, _ in proposal.searches { @values.keep_index(search) }
 
   // These come first, as either would be the cause of a value that differs or a link that strays.
-  if patterns.find_pattern(workbook, @values, proposal.searches, edit texts) is some(found) {
+  if patterns.find_pattern(workbook, edit @values, proposal.searches) is some(found) {
     decision.verdict = :has_pattern(found)
     return
   }

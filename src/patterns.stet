@@ -6,26 +6,18 @@ import ./criteria { Condition }
 import ./formula { Key, Search }
 import ./recalculate { Values }
 import ./searches { SearchCopy, Searches, Span, copies_where }
-import ./tables { ColumnId, Table }
+import ./tables { Table }
 import ./value { Value }
-import ./wildcards { Pattern, TextIndex }
+import ./wildcards { Pattern }
 
 // `record` searches for `key`, which doesn't mean to a spreadsheet what it would to a link.
 pub data PatternKey { record: Size, key: Text }
 
-// The columns that patterns have been tried on. Each was final by then, so its index stays true.
-pub type TextIndexes = Map<ColumnId, TextIndex>
-
-// Returns the first one in the column.
-pub fn find_pattern(
-  workbook: [Table],
-  values: Values,
-  searches: Searches,
-  edit texts: TextIndexes,
-) -> PatternKey? {
+// Returns the first one in the column. This changes no value, but may keep an index.
+pub fn find_pattern(workbook: [Table], edit values: Values, searches: Searches) -> PatternKey? {
   faults = searches.filter_map((search, copies) => {
     with_wildcards = copies_where(copies, reach => reach.has_wildcards)
-    found = try find_in_copies(workbook, values, search, with_wildcards, edit texts)
+    found = try find_in_copies(workbook, edit values, search, with_wildcards)
 
     // A search that its cell makes twice comes where it's first made.
     first = copies[copies.partition_point(each => each.record < found.record)]
@@ -42,10 +34,9 @@ fn is_never_linked(key: Str, search: Search) -> Bool {
 
 fn find_in_copies(
   workbook: [Table],
-  values: Values,
+  edit values: Values,
   search: Search,
   copies: [read SearchCopy],
-  edit texts: TextIndexes,
 ) -> PatternKey? {
   keys = search.keys()
   records = copies.map(each => each.record)
@@ -61,13 +52,13 @@ fn find_in_copies(
   if doubtful.is_empty() { return none }
 
   linked = values.outermost_matches(records, search)
-  checker = Checker { values, search, keys, target: workbook[search.target()] }
+  checker = Checker { search, keys, target: workbook[search.target()] }
   var checked = Set<(List<Value>, Span)>()
   for at in doubtful {
     span = copies[at].reach.searched()
     own = wanted.map(column => column[at])
     if checked.add((copy own, span))
-        and checker.key_at_fault(own, span, linked[at], edit texts) is some(key) {
+        and checker.key_at_fault(edit values, own, span, linked[at]) is some(key) {
       return PatternKey { record: records[at], key }
     }
   }
@@ -76,17 +67,17 @@ fn find_in_copies(
 }
 
 // Compares the copies of one lookup or sum with their links.
-type Checker { values: read Values, search: read Search, keys: [Key], target: read Table }
+type Checker { search: read Search, keys: [Key], target: read Table }
 
 // `wanted` has one cell's keys, and `linked` has the first and last records that its link would
 // use. A pattern always fits its own text, so the cell can only differ from the link by leaving out
 // those beyond its range, or by matching one with another text.
 fn Checker.key_at_fault(
   self,
+  edit values: Values,
   wanted: [Value],
   span: Span,
   linked: [Size; 2]?,
-  edit texts: TextIndexes,
 ) -> Text? {
   linked_rows = linked.map(ends => ends.map(end => @target.rows[end])) else List<Row>()
   tests = wanted.map(test_for)
@@ -97,13 +88,12 @@ fn Checker.key_at_fault(
     if not span.covers(linked_rows) { return key }
 
     column = @keys[at].column
-    edit index = texts.get_or_insert_by(column, () => TextIndex.new(@values.of(column)))
-    others = index.others_that_fit(pattern)
+    others = values.others_that_fit(column, pattern)
     matches_another = if @search is :sum(rollup) {
       others.any(
         record => span.has(@target.rows[record])
-          and @passes(tests, record)
-          and @values.passes_filters(rollup, record)
+          and @passes(values, tests, record)
+          and values.passes_filters(rollup, record)
       )
     } else {
       // A lookup stops at its first match, even if that's the heading.
@@ -127,9 +117,9 @@ fn test_for(wanted: Value) -> Test {
   :meets(Condition { comparison: :equal, operand: arithmetic.blank_as_zero(wanted) })
 }
 
-fn Checker.passes(self, tests: [Test], record: Size) -> Bool {
+fn Checker.passes(self, values: Values, tests: [Test], record: Size) -> Bool {
   for at, key in @keys {
-    held = @values.of(key.column)[record]
+    held = values.of(key.column)[record]
     is_match = match tests[at] {
       :fits(pattern) => pattern.fits(held)
       :meets(condition) => condition.accepts(held)

@@ -5,6 +5,7 @@ import ./logic
 import ./matching { FirstRecords, SumGroups, SumKey, SumMatches }
 import ./tables { ColumnId, Table }
 import ./value { Value }
+import ./wildcards { Pattern, TextIndex }
 
 // What each field of each record holds in the new tables.
 pub type Values {
@@ -13,6 +14,7 @@ pub type Values {
   // A table's indexes are kept, since a thousand columns may search it. They change no answer.
   lookup_indexes: Map<ColumnId, FirstRecords> = Map(),
   sum_indexes: Map<Tested, SumGroups> = Map(),
+  text_indexes: Map<ColumnId, TextIndex> = Map(),
 }
 
 // The table that a sum searches, and the columns that its keys test there.
@@ -40,6 +42,7 @@ pub fn Values.set(edit self, id: ColumnId, take column: List<Value>) {
   @tables[id.table].columns[id.column] = column
   _ = @lookup_indexes.swap_remove(id)
   @sum_indexes.retain((tested, _) => not tested.columns.has(id))
+  _ = @text_indexes.swap_remove(id)
 }
 
 // Keeps the index that a lookup or a sum needs. Without it, each use makes its own.
@@ -207,6 +210,13 @@ pub fn Values.first_matches(self, wanted: [Value], column: ColumnId) -> List<Siz
   if @lookup_indexes.get(column) is some(index) { return matching.first_matches(wanted, index) }
 
   matching.first_matches(wanted, matching.first_records(@of(column)))
+}
+
+// Returns the records whose text in this column fits the pattern, but isn't the pattern itself. Few
+// searches have a pattern, so this index isn't made until one does.
+pub fn Values.others_that_fit(edit self, column: ColumnId, pattern: Pattern) -> List<Size> {
+  if not @text_indexes.has(column) { @text_indexes[column] = TextIndex.new(@of(column)) }
+  @text_indexes[column].others_that_fit(pattern)
 }
 
 // Returns the record that each of these records is linked to.

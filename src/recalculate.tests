@@ -288,3 +288,23 @@ test "a kept index changes no answer, even after its columns have changed" (step
     expect formulas.all(formula => indexed.recalculate(0, formula) == plain.recalculate(0, formula))
   }
 }
+
+type TextStep = ask(column: Small) | set(column: Small, words: [Small; 2])
+type TextSteps = List<TextStep> where it.size <= 20
+
+test "a pattern is tried on the texts that its column has now" (steps: TextSteps) {
+  var values = exported_values(workbook_of("# S\nA | B | C\nab | b | a*\nb | ab | ac"))
+  for step in steps {
+    match step {
+      :ask(column) => {
+        id = ColumnId { table: 0, column }
+        expect values.others_that_fit(id, Pattern.new("a*")).sorted()
+          == values.records_of(0).filter(record => values.of(id)[record] is :text("ab" | "ac"))
+      }
+      :set(column, words) => values.set(
+        ColumnId { table: 0, column },
+        words.map(word => Value.text(["ab", "b", "a*"][word])),
+      )
+    }
+  }
+}
