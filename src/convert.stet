@@ -8,6 +8,7 @@ import ./respellings { with_own_links, with_own_value }
 import ./survey { Prevailing, Role, Survey }
 import ./tables { ColumnId, Table }
 import ./translate { Caveat }
+import ./trial_order
 import ./value { Places, Value, agrees }
 import ./writing
 
@@ -48,9 +49,14 @@ pub fn convert(workbook: [Table], places: Places) -> Conversion {
   claim is_faithful(workbook, result, places)
 
   var (conversion, proposals) = propose(workbook)
-  var states = conversion.decisions.map(columns => List.filled(columns.size, State.waiting))
-  for id in tables.column_ids(workbook) {
-    try_with_inputs(edit conversion, edit states, workbook, proposals, id, places)
+  inputs = Map.of_pairs(proposals.map((id, proposal) => (id, proposal.spelling.inputs())))
+  for turn in trial_order.turns(inputs) {
+    id = turn.column
+    if turn.closes_circle {
+      conversion.decisions[id.table][id.column].verdict = :circular
+    } else {
+      conversion.try_formula(workbook, proposals, id, places)
+    }
   }
 
   if not is_faithful(workbook, conversion, places) {
@@ -78,40 +84,6 @@ fn propose(workbook: [Table]) -> (Conversion, Proposals) {
   })
 
   (Conversion { decisions, values: recalculate.exported_values(workbook) }, proposals)
-}
-
-type State = waiting | open | done
-
-// Tries a column's formula after those that it depends on. So it's tried on the values that the new
-// tool will give it, and differences that are too small to show one by one can't add up unseen.
-fn try_with_inputs(
-  edit conversion: Conversion,
-  edit states: List<List<State>>,
-  workbook: [Table],
-  proposals: Proposals,
-  start: ColumnId,
-  places: Places,
-) {
-  var path: List<ColumnId> = [start]
-  while path.last() is some(last) {
-    id = copy last
-    if states[id.table][id.column] is not :done and proposals.get(id) is some(proposal) {
-      states[id.table][id.column] = :open
-      inputs = proposal.spelling.inputs()
-      if inputs.any(input => states[input.table][input.column] is :open) {
-        conversion.decisions[id.table][id.column].verdict = :circular
-      } else if inputs.first_where(input => states[input.table][input.column] is :waiting)
-          is some(input) {
-        path.push(input)
-        continue
-      } else {
-        conversion.try_formula(workbook, proposals, id, places)
-      }
-    }
-
-    states[id.table][id.column] = :done
-    _ = path.pop()
-  }
 }
 
 fn Conversion.try_formula(
