@@ -1,28 +1,14 @@
 // Decides which columns become formulas.
-import ./export { Cell }
 import ./formula { Formula }
-import ./patterns { PatternKey }
-import ./ranges { Stray }
 import ./recalculate { Values }
-import ./respellings { with_own_links, with_own_value }
 import ./survey { Prevailing, Role, Survey }
 import ./tables { ColumnId, Table }
 import ./translate { Caveat }
+import ./trial { Refusal, Trial }
 import ./trial_order
 import ./value { Places, Value, agrees }
-import ./writing
 
-pub type Verdict =
-  | formula(Formula)
-  | no_prevailing_formula
-  | circular
-  | has_pattern(PatternKey)
-  | may_be_number(record: Size, condition: Text)
-  | differs(Mismatch)
-  | strays(Stray)
-
-// The first record in which the prevailing formula doesn't give the exported value.
-pub data Mismatch { record: Size, recalculated: Value }
+pub type Verdict = formula(Formula) | no_prevailing_formula | circular | refused(Refusal)
 
 // `roles` has a role for each record.
 pub data Decision { verdict: Verdict, roles: List<Role>, caveats: List<Caveat> }
@@ -49,13 +35,20 @@ pub fn convert(workbook: [Table], places: Places) -> Conversion {
   claim is_faithful(workbook, result, places)
 
   var (conversion, proposals) = propose(workbook)
+  keys = key_columns(proposals)
   inputs = Map.of_pairs(proposals.map((id, proposal) => (id, proposal.spelling.inputs())))
   for turn in trial_order.turns(inputs) {
     id = turn.column
     if turn.closes_circle {
       conversion.decisions[id.table][id.column].verdict = :circular
     } else {
-      conversion.try_formula(workbook, proposals, id, places)
+      conversion.decide(Trial {
+        workbook,
+        id,
+        prevailing: proposals[id],
+        is_key: keys.has(id),
+        places,
+      })
     }
   }
 
@@ -86,97 +79,33 @@ fn propose(workbook: [Table]) -> (Conversion, Proposals) {
   (Conversion { decisions, values: recalculate.exported_values(workbook) }, proposals)
 }
 
-fn Conversion.try_formula(
-  edit self,
-  workbook: [Table],
-  proposals: Proposals,
-  id: ColumnId,
-  places: Places,
-) {
-  proposal = proposals[id]
-  is_respelled_key = not proposal.respellings.is_empty() and is_key(proposals, id)
-  edit decision = @decisions[id.table][id.column]
-  for search, _ in proposal.searches { @values.keep_index(search) }
-
-  // These come first, as either would be the cause of a value that differs or a link that strays.
-  if patterns.find_pattern(workbook, edit @values, proposal.searches) is some(found) {
-    decision.verdict = :has_pattern(found)
-    return
+// Returns the columns that some lookup or sum searches, or whose values it searches for.
+fn key_columns(proposals: Proposals) -> Set<ColumnId> {
+  var columns = Set<ColumnId>()
+  for _, proposal in proposals {
+    for search, _ in proposal.searches {
+      for key in search.keys() {
+        columns.add(key.column)
+        if key.wanted is :field(column) { columns.add(column) }
+      }
+    }
   }
 
-  if proposal.doubts.first_where(((_, doubt)) => doubt.matters(@values)) is some((record, doubt)) {
-    decision.verdict = :may_be_number(record, doubt.written)
-    return
-  }
+  columns
+}
 
-  cells = workbook[id.table].columns[id.column].cells
-  formula = writing.written(@values, id.table, proposal.spelling)
-  recalculated = @values.recalculate(id.table, formula)
+// If the column passes its trial, the columns that use it go on to see its recalculated values.
+fn Conversion.decide(edit self, trial: Trial) {
+  for search, _ in trial.prevailing.searches { @values.keep_index(search) }
 
-  // These cells stay exceptions, so that their spelling doesn't cost the column its formula.
-  others = proposal.respellings
-  var exceptions = with_own_links(@values, others, proposal.spelling)
-  exceptions += with_own_value(@values, others, cells, recalculated, (a, b) => agrees(a, b, places))
-
-  // A key is matched exactly, so even a difference that's too small to show could move a link.
-  if is_respelled_key {
-    exceptions += with_own_value(@values, others, cells, recalculated, (a, b) => a == b)
-  }
-
-  for record in exceptions { decision.roles[record] = :other_formula }
-
-  settled = settle(cells, decision.roles, recalculated, places) catch mismatch {
-    decision.verdict = :differs(mismatch)
-    return
-  }
-
-  // The wrong record may have the right value today, but it won't after an edit.
-  if ranges.find_stray(workbook, @values, proposal.searches) is some(stray) {
-    decision.verdict = :strays(stray)
+  edit decision = @decisions[trial.id.table][trial.id.column]
+  (formula, values) = trial.run(edit @values, edit decision.roles) catch refusal {
+    decision.verdict = :refused(refusal)
     return
   }
 
   decision.verdict = :formula(formula)
-  @values.set(id, settled)
-}
-
-// Says whether some column's lookup or sum searches this column, or searches for its values.
-fn is_key(proposals: Proposals, id: ColumnId) -> Bool {
-  proposals.any(
-    (_, proposal) => proposal.searches.any(
-      (search, _) => search.keys().any(key => key.column == id or key.wanted == :field(id))
-    )
-  )
-}
-
-// Returns a formula column's new values, or fails if the formula doesn't reproduce the export.
-fn settle(cells: [Cell], roles: [Role], recalculated: [Value], places: Places) -> List<Value> {
-  require roles.size == cells.size, recalculated.size == cells.size
-
-  // A formula is refused exactly when one of its copies has some other value.
-  claim succeeds == every at in 0..cells.size {
-    if roles[at] is :follows { agrees(recalculated[at], cells[at].value, places) }
-  }
-
-  // No record changes its value, and a cell that isn't a copy of the formula keeps it exactly.
-  claim if succeeds {
-    result.size == cells.size and every at in 0..cells.size {
-      agrees(result[at], cells[at].value, places)
-        and result[at] == if roles[at] is :follows { recalculated[at] } else { cells[at].value }
-    }
-  }
-
-  for record, cell in cells {
-    if roles[record] is :follows and not agrees(recalculated[record], cell.value, places) {
-      fail Mismatch { record, recalculated: recalculated[record] }
-    }
-  }
-
-  List.filled_by(cells.size, at => if roles[at] is :follows {
-    recalculated[at]
-  } else {
-    cells[at].value
-  })
+  @values.set(trial.id, values)
 }
 
 // Recalculates the finished tables, and says whether they all reproduce the export. This doesn't

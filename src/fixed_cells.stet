@@ -135,20 +135,20 @@ pub fn column_reason(table: Table, column: Column, verdict: Verdict) -> Text {
     :formula(_) => "the column has a formula"
     :no_prevailing_formula => "no supported formula is in more than half of the column"
     :circular => "the column's formula depends on the column itself"
-    :has_pattern(found) => {
+    :refused(:has_pattern(found)) => {
       place = Address { row: table.rows[found.record], column: column.number }
       "{place} searches for \"{found.key}\", which a spreadsheet reads as a pattern"
     }
-    :may_be_number(record, condition) => {
+    :refused(:may_be_number(record, condition)) => {
       place = Address { row: table.rows[record], column: column.number }
       "{place} has the condition \"{condition}\", which a spreadsheet may read as a number"
     }
-    :differs(mismatch) => {
+    :refused(:differs(mismatch)) => {
       place = Address { row: table.rows[mismatch.record], column: column.number }
       exported = column.cells[mismatch.record].text
       "recalculating {place} gives \"{mismatch.recalculated}\", but the export has \"{exported}\""
     }
-    :strays(stray) => {
+    :refused(:strays(stray)) => {
       place = Address { row: table.rows[stray.record], column: column.number }
       "a link from {place} would lead to row {stray.row} of {stray.sheet}, outside its range"
     }

@@ -73,10 +73,10 @@ pub fn verdicts(grids: Str, places: Places = 2) -> Text {
       :formula(_) => "formula"
       :no_prevailing_formula => "stored"
       :circular => "circular"
-      :has_pattern(found) => "pattern({found.record}, {found.key})"
-      :may_be_number(record, condition) => "may_be_number({record}, {condition})"
-      :differs(mismatch) => "differs({mismatch.record}, {mismatch.recalculated})"
-      :strays(stray) => "strays({stray.record}, {stray.row})"
+      :refused(:has_pattern(found)) => "pattern({found.record}, {found.key})"
+      :refused(:may_be_number(record, condition)) => "may_be_number({record}, {condition})"
+      :refused(:differs(mismatch)) => "differs({mismatch.record}, {mismatch.recalculated})"
+      :refused(:strays(stray)) => "strays({stray.record}, {stray.row})"
     })
     .join(" ")
 }

@@ -89,12 +89,7 @@ fn remarks(workbook: [Table], conversion: Conversion, id: ColumnId) -> List<Text
 
       lines
     }
-    :no_prevailing_formula
-        | :circular
-        | :has_pattern(_)
-        | :may_be_number(_, _)
-        | :differs(_)
-        | :strays(_) => {
+    :no_prevailing_formula | :circular | :refused(_) => {
       if count == 0 { return [] }
       var lines: List<Text> = [
         "{cells}, as {fixed_cells.column_reason(table, column, decision.verdict)}",
