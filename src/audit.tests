@@ -234,7 +234,8 @@ test "any names and values pass" (words: [Word; 6], extra: Text, typing: Typing)
   var table = copy workbook[0]
   for edit column in table.columns[2..] {
     translated = translate.translate(workbook, 0, 2, column.cells[0].formula) catch _ { continue }
-    for record, held in recalculate.exported_values(workbook).recalculate(0, translated.formula) {
+    for record, held in recalculate.exported_values(workbook)
+        .recalculate(0, translated.spelling.formula()) {
       column.cells[record].text = "{held}"
       column.cells[record].value = if "{held}".is_empty() { Value.blank } else { held }
     }

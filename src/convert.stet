@@ -36,7 +36,7 @@ pub fn convert(workbook: [Table], places: Places) -> Conversion {
 
   var (conversion, proposals) = propose(workbook)
   keys = key_columns(proposals)
-  inputs = Map.of_pairs(proposals.map((id, proposal) => (id, proposal.spelling.inputs())))
+  inputs = Map.of_pairs(proposals.map((id, proposal) => (id, proposal.spelling.formula().inputs())))
   for turn in trial_order.turns(inputs) {
     id = turn.column
     if turn.closes_circle {

@@ -5,8 +5,8 @@ import ./convert { Conversion }
 import ./database { NewTable }
 import ./export
 import ./fixed_cells { FixedCell }
-import ./formula { Formula }
 import ./layout
+import ./spelling { Spelling }
 import ./tables { ColumnId, Table }
 import ./translate { translate }
 import ./value { Places }
@@ -45,8 +45,8 @@ pub fn workbook_of(grids: Str) -> List<Table> {
 }
 
 // Translates a formula that stands in row 2 of the first sheet.
-pub fn translated(workbook: [Table], cell_formula: Str) -> Formula {
-  translate(workbook, 0, 2, cell_formula).formula catch e { panic("{e.why}") }
+pub fn translated(workbook: [Table], cell_formula: Str) -> Spelling {
+  translate(workbook, 0, 2, cell_formula).spelling catch e { panic("{e.why}") }
 }
 
 pub fn converted(grids: Str, places: Places = 2) -> (List<Table>, Conversion) {

@@ -1,4 +1,4 @@
-// A column's formula. It names no cell by its address, so copies of a cell formula come out equal.
+// A column's formula as it's calculated and written, with fields and constants in place of cells.
 import ./criteria { Condition }
 import ./logic { Guard, Junction, Test }
 import ./syntax { Comparison, Operator }
@@ -20,27 +20,29 @@ pub type Formula =
   | lookup(link: Link, column: ColumnId)
   | lookup_or(key: Key, column: ColumnId, fallback: Formula)  // It falls back if nothing matches.
   | rollup(Rollup)
-  // Only a spelling has these two. writing.stet takes them out of the formula that's written.
-  | heading(Value)  // One such as TRUE or "5", which SUM would count if it were a constant.
-  | spacer          // An added cell with no field, kept where + or SUM would lack a second term.
 
 // How each record finds the one record that it's linked to.
 pub type Link =
   | first_match(Key)
   | record(Size)  // They're all linked to this one, as they would be to a tax rate.
 
-// Records match if this record's `wanted` equals the other's `column`.
-pub data Key { wanted: Formula, column: ColumnId }
+// Records match if this record's `wanted` equals the other's `column`. Here and below, `Part` is
+// a Spelling until the formula is written.
+pub data Key<Part = Formula> { wanted: Part, column: ColumnId }
 
 // The total of `column`, over the records that match every key and pass every filter.
-pub data Rollup { column: ColumnId, keys: List<Key> = [], filters: List<Filter> = [] }
+pub data Rollup<Part = Formula> {
+  column: ColumnId,
+  keys: List<Key<Part>> = [],
+  filters: List<Filter> = [],
+}
 
 pub data Filter { column: ColumnId, condition: Condition }
 
 // A lookup or a sum, which is a part of a formula that searches a table.
-pub type Search = lookup(key: Key, column: ColumnId) | sum(Rollup)
+pub type Search<Part: Copy = Formula> = lookup(key: Key<Part>, column: ColumnId) | sum(Rollup<Part>)
 
-pub fn Search.keys(self) -> List<Key> {
+pub fn Search.keys(self) -> List<Key<Part>> {
   match self {
     :lookup(key, _) => [key]
     :sum(rollup) => rollup.keys
@@ -55,12 +57,12 @@ pub fn Search.target(self) -> Size {
   }
 }
 
-fn Key.inputs(self) -> List<ColumnId> { @wanted.inputs() + [@column] }
+fn inputs_of(key: Key) -> List<ColumnId> { key.wanted.inputs() + [key.column] }
 
 // Returns the columns that have to be calculated before this formula can be.
 pub fn Formula.inputs(self) -> List<ColumnId> {
   match self {
-    :constant(_) | :heading(_) | :spacer => []
+    :constant(_) => []
     :field(column) => [column]
     :negate(operand) | :test(_, operand) => operand.inputs()
     :binary(_, left, right) | :round(left, right) | :compare(_, left, right) =>
@@ -69,11 +71,11 @@ pub fn Formula.inputs(self) -> List<ColumnId> {
       condition.inputs() + if_true.inputs() + if_false.inputs()
     :guarded(_, tried, fallback) => tried.inputs() + fallback.inputs()
     :sum(terms) | :junction(_, terms) => terms.flat_map(term => term.inputs())
-    :lookup(:first_match(key), column) => key.inputs() + [column]
+    :lookup(:first_match(key), column) => inputs_of(key) + [column]
     :lookup(:record(_), column) => [column]
-    :lookup_or(key, column, fallback) => key.inputs() + [column] + fallback.inputs()
+    :lookup_or(key, column, fallback) => inputs_of(key) + [column] + fallback.inputs()
     :rollup(rollup) => [rollup.column]
-      + rollup.keys.flat_map(key => key.inputs())
+      + rollup.keys.flat_map(key => inputs_of(key))
       + rollup.filters.map(filter => filter.column)
   }
 }

@@ -310,7 +310,6 @@ fn Builder.render(edit self, table: Size, formula: Formula, precedence: Int = 0)
     }
     :rollup(rollup) =>
       braced(@helper_field(table, formula, @rollup_name(rollup), @rollup(table, rollup)))
-    :heading(_) | :spacer => panic("only a spelling has these")
   }
 }
 

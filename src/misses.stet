@@ -29,7 +29,7 @@ type Finder { values: read Values, table: Size, missed: List<Set<Size>> }
 // `records` are those that come to this part of the formula.
 fn Finder.follow(edit self, formula: Formula, records: [Size]) {
   match formula {
-    :constant(_) | :heading(_) | :spacer | :field(_) | :lookup(:record(_), _) => {}
+    :constant(_) | :field(_) | :lookup(:record(_), _) => {}
     :negate(operand) | :test(_, operand) => @follow(operand, records)
     :binary(_, left, right) | :round(left, right) | :compare(_, left, right) => {
       @follow(left, records)

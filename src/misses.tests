@@ -26,7 +26,7 @@ fn missed(cell_formula: Str) -> Text {
   written = cell_formula
     .replace("OLD", "VLOOKUP(A2,Old!A:B,2,0)")
     .replace("ITEMS", "VLOOKUP(A2,Items!A:B,2,0)")
-  formula = translated(workbook, written)
+  formula = translated(workbook, written).formula()
   find(recalculate.exported_values(workbook), 0, formula, List.filled(7, Role.follows))
     .map(each => "{each.count} in {workbook[each.table].name} from row {each.first + 2}")
     .join(", ")

@@ -6,6 +6,7 @@ import ./criteria { Condition }
 import ./formula { Key, Search }
 import ./recalculate { Values }
 import ./searches { SearchCopy, Searches, Span, copies_where }
+import ./spelling { search_of }
 import ./tables { Table }
 import ./value { Value }
 import ./wildcards { Pattern }
@@ -15,9 +16,9 @@ pub data PatternKey { record: Size, key: Text }
 
 // Returns the first one in the column. This changes no value, but may keep an index.
 pub fn find_pattern(workbook: [Table], edit values: Values, searches: Searches) -> PatternKey? {
-  faults = searches.filter_map((search, copies) => {
+  faults = searches.filter_map((spelled, copies) => {
     with_wildcards = copies_where(copies, reach => reach.has_wildcards)
-    found = try find_in_copies(workbook, edit values, search, with_wildcards)
+    found = try find_in_copies(workbook, edit values, search_of(spelled), with_wildcards)
 
     // A search that its cell makes twice comes where it's first made.
     first = copies[copies.partition_point(each => each.record < found.record)]

@@ -20,7 +20,7 @@ pub type Values {
 // The table that a sum searches, and the columns that its keys test there.
 data Tested { table: Size, columns: List<ColumnId> }
 
-fn tested_by(table: Size, keys: [Key]) -> Tested {
+fn tested_by<Part>(table: Size, keys: [Key<Part>]) -> Tested {
   Tested { table, columns: keys.map(key => key.column) }
 }
 
@@ -46,7 +46,7 @@ pub fn Values.set(edit self, id: ColumnId, take column: List<Value>) {
 }
 
 // Keeps the index that a lookup or a sum needs. Without it, each use makes its own.
-pub fn Values.keep_index(edit self, search: Search) {
+pub fn Values.keep_index<Part: Copy>(edit self, search: Search<Part>) {
   match search {
     :lookup(key, _) => if not @lookup_indexes.has(key.column) {
       @lookup_indexes[key.column] = matching.first_records(@of(key.column))
@@ -82,8 +82,7 @@ pub fn Values.evaluate(
 
   record_count = records.size
   match formula {
-    :constant(constant) | :heading(constant) => List.filled(record_count, constant)
-    :spacer => List.filled(record_count, arithmetic.zero())
+    :constant(constant) => List.filled(record_count, constant)
     :field(column) => records.map(record => @of(column)[record])
     :negate(operand) => @evaluate(records, operand).map(each => arithmetic.negate(each))
     :binary(operator, left, right) => pairwise(

@@ -2,15 +2,14 @@ import server/scenarios
 import ./command_fixtures { summary_of }
 import ./fixtures { translated, workbook_of }
 import ./translate { translate }
-import ./writing
 
 // Copies a formula down the first sheet from row 2, and returns its values.
 fn copied_down(grids: Str, cell_formula: Str) -> Text {
   workbook = workbook_of(grids)
-  formula = translated(workbook, cell_formula)
+  spelling = translated(workbook, cell_formula)
   values = exported_values(workbook)
-  results = values.recalculate(0, formula)
-  expect values.recalculate(0, writing.written(values, 0, formula)) == results
+  results = values.recalculate(0, spelling.formula())
+  expect values.recalculate(0, spelling.written(values, 0)) == results
   results.map(result => "{result}").join(" ")
 }
 
@@ -160,7 +159,7 @@ test "a conditional sum adds the numbers in the records that match" {
 test "some of the records get the values that they would among all" {
   workbook = workbook_of(operands)
   written = each("=A2+B2", "=XLOOKUP(A2,A:A,B:B,B2)", "=IF(B2,SUMIF(A:A,A2,B:B),$B$2)")
-  formula = translated(workbook, written)
+  formula = translated(workbook, written).formula()
   values = exported_values(workbook)
   all = values.evaluate(values.records_of(0), formula)
   expect values.evaluate([1, 3, 4], formula) == [all[1], all[3], all[4]]
@@ -274,7 +273,7 @@ type Steps = List<Step> where it.size <= 20
 
 test "a kept index changes no answer, even after its columns have changed" (steps: Steps) {
   workbook = workbook_of("# S\nA | B | C\n0 | 1 | 1\n1 | 1 | 2\n1 | 0 | 4\n# T\nA\n1")
-  formulas = searches.map(search => translated(workbook, search))
+  formulas = searches.map(search => translated(workbook, search).formula())
   var indexed = exported_values(workbook)
   for step in steps {
     match step {

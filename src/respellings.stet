@@ -2,15 +2,15 @@
 // floats round by their order. This finds the cells that the written spelling can't stand in for.
 import ./arithmetic
 import ./export { Cell }
-import ./formula { Formula }
 import ./logic
 import ./misses
 import ./recalculate { Values }
 import ./shapes { Fork, Shapes }
+import ./spelling { Spelling, search_of }
 import ./value { Value }
 
 // Each spelling of a column's formula but the written one, and the records that have it.
-pub type Respellings = Map<Formula, List<Size>>
+pub type Respellings = Map<Spelling, List<Size>>
 
 // Returns the records whose exported value only their own spelling gives. `written` has what the
 // written spelling gives. A value that neither gives is stale, and counts against the column.
@@ -26,7 +26,7 @@ pub fn with_own_value(
     doubtful = records.filter(record => not gives(written[record], cells[record].value))
     if doubtful.is_empty() { continue }
 
-    own = values.evaluate(doubtful, spelling).map(arithmetic.blank_as_zero)
+    own = values.evaluate(doubtful, spelling.formula()).map(arithmetic.blank_as_zero)
     for at, record in doubtful {
       if gives(own[at], cells[record].value) { found.push(record) }
     }
@@ -37,7 +37,7 @@ pub fn with_own_value(
 
 // Returns the records whose own spelling would find or miss other records than the written one.
 // The values needn't show it, as when a fallback gives 0 either way.
-pub fn with_own_links(values: Values, respellings: Respellings, written: Formula) -> List<Size> {
+pub fn with_own_links(values: Values, respellings: Respellings, written: Spelling) -> List<Size> {
   var shapes = Shapes(), respelled = Map<(Size, Fork), List<Size>>()
   written_forks = shapes.forks_of(written)
   for spelling, records in respellings {
@@ -63,10 +63,11 @@ type Outcome = matches([Size; 2]) | misses | takes(Bool) | nothing
 
 fn outcomes(values: Values, records: [Size], fork: Fork) -> List<Outcome> {
   match fork {
-    :condition(condition) => values.evaluate(records, condition).map(held => {
+    :condition(condition) => values.evaluate(records, condition.formula()).map(held => {
       if logic.as_condition(held) is :boolean(branch) { Outcome.takes(branch) } else { :nothing }
     })
-    :search(search) => {
+    :search(spelled) => {
+      search = search_of(spelled)
       matched = values.outermost_matches(records, search)
       can_miss = if search is :lookup(key, _) {
         values.evaluate(records, key.wanted).map(misses.can_miss)

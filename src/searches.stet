@@ -2,10 +2,11 @@
 // formula leaves these out, and ranges.stet and patterns.stet check that they didn't matter.
 import ./address { Row }
 import ./formula { Search }
+import ./spelling { Spelling }
 import ./syntax { Range }
 
 // Each lookup or sum in a column's formula, in each spelling, and its copies in the records' order.
-pub type Searches = Map<Search, List<SearchCopy>>
+pub type Searches = Map<Search<Spelling>, List<SearchCopy>>
 
 // `position` is where this search comes among its cell's, with one that's in another's key first.
 pub data SearchCopy { record: Size, position: Size, reach: Reach }

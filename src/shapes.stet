@@ -1,6 +1,7 @@
 // Tells which formulas are spellings of one, by giving them the same number.
-import ./formula { Filter, Formula, Key, Search }
+import ./formula { Filter, Key, Search }
 import ./logic { Guard, Junction, Test }
+import ./spelling { Spelling }
 import ./syntax { Comparison, Operator }
 import ./tables { ColumnId }
 
@@ -9,7 +10,7 @@ pub type ShapeId = Size
 
 // What all the spellings of a formula have in common. Its parts are ids, since those can be sorted.
 type Shape =
-  | leaf(Formula)
+  | leaf(Spelling)
   | chain(Operator, List<ShapeId>)  // All that's added, or all that's multiplied, sorted.
   | negate(ShapeId)
   | binary(Operator, ShapeId, ShapeId)
@@ -28,40 +29,40 @@ data KeyShape { wanted: ShapeId, column: ColumnId }
 
 // A part of a formula, as it's spelled, that decides which records a cell finds or misses. A
 // condition counts only if there's a search in what it chooses between.
-pub type Fork = search(Search) | condition(Formula)
+pub type Fork = search(Search<Spelling>) | condition(Spelling)
 
 pub type Shapes {
   ids: Map<Shape, ShapeId>,
-  last: (Formula, ShapeId)? = none,  // Most cells repeat the one above.
-  forks: List<Fork> = [],            // Those that have been met in the last formula.
+  last: (Spelling, ShapeId)? = none,  // Most cells repeat the one above.
+  forks: List<Fork> = [],             // Those that have been met in the last formula.
 }
 
 pub fn Shapes.new() -> Shapes { Shapes { ids: Map() } }
 
-pub fn Shapes.id_of(edit self, formula: Formula) -> ShapeId {
-  if @last is some((known, id)) and known == formula { return id }
+pub fn Shapes.id_of(edit self, spelling: Spelling) -> ShapeId {
+  if @last is some((known, id)) and known == spelling { return id }
 
   @forks.clear()
-  id = @visit(formula)
-  @last = (copy formula, id)
+  id = @visit(spelling)
+  @last = (copy spelling, id)
   id
 }
 
 // Spellings of one formula list their forks in the same order, so that they can be paired.
-pub fn Shapes.forks_of(edit self, formula: Formula) -> List<Fork> {
-  _ = @id_of(formula)
+pub fn Shapes.forks_of(edit self, spelling: Spelling) -> List<Fork> {
+  _ = @id_of(spelling)
   @forks
 }
 
-fn Shapes.visit(edit self, formula: Formula) -> ShapeId {
-  shape: Shape = match formula {
-    :constant(_) | :spacer | :field(_) | :lookup(:record(_), _) => :leaf(formula)
+fn Shapes.visit(edit self, spelling: Spelling) -> ShapeId {
+  shape: Shape = match spelling {
+    :constant(_) | :spacer | :field(_) | :anchored(_, _) => :leaf(spelling)
     :heading(held) => :leaf(:constant(held))
     :negate(operand) => :negate(@visit(operand))
-    :binary(operator, _, _) if operator is :add | :multiply => @chain(operator, formula)
+    :binary(operator, _, _) if operator is :add | :multiply => @chain(operator, spelling)
     :binary(operator, left, right) => :binary(operator, @visit(left), @visit(right))
     :round(number, places) => :round(@visit(number), @visit(places))
-    :sum(terms) if stands_for_plus(terms) => @chain(:add, formula)
+    :sum(terms) if stands_for_plus(terms) => @chain(:add, spelling)
     :sum(terms) => :short_sum(terms.map(term => @visit(term)))
     :compare(comparison, left, right) => :compare(comparison, @visit(left), @visit(right))
     :choice(condition, if_true, if_false) => {
@@ -78,33 +79,33 @@ fn Shapes.visit(edit self, formula: Formula) -> ShapeId {
     }
     :test(test, operand) => :test(test, @visit(operand))
     :junction(junction, terms) => :junction(junction, terms.map(term => @visit(term)))
-    :lookup(:first_match(key), column) => {
-      @forks.push(:search(:lookup(key, column)))
-      :lookup(@key_shape(key), column)
+    :search(search) => {
+      @forks.push(:search(search))
+      match search {
+        :lookup(key, column) => :lookup(@key_shape(key), column)
+        :sum(rollup) =>
+          :rollup(rollup.column, rollup.keys.map(key => @key_shape(key)), rollup.filters)
+      }
     }
     :lookup_or(key, column, fallback) =>
-      :lookup_or(@visit(:lookup(:first_match(copy key), column)), @visit(fallback))
-    :rollup(rollup) => {
-      @forks.push(:search(:sum(rollup)))
-      :rollup(rollup.column, rollup.keys.map(key => @key_shape(key)), rollup.filters)
-    }
+      :lookup_or(@visit(:search(:lookup(copy key, column))), @visit(fallback))
   }
 
   next = @ids.size
   @ids.get_or_insert(shape, next)
 }
 
-fn stands_for_plus(summed: [Formula]) -> Bool { summed.size >= 2 }
+fn stands_for_plus(summed: [Spelling]) -> Bool { summed.size >= 2 }
 
-fn Shapes.key_shape(edit self, key: Key) -> KeyShape {
+fn Shapes.key_shape(edit self, key: Key<Spelling>) -> KeyShape {
   KeyShape { wanted: @visit(key.wanted), column: key.column }
 }
 
 data Term { id: ShapeId, forks: List<Fork> }
 
-fn Shapes.chain(edit self, operator: Operator, formula: Formula) -> Shape {
+fn Shapes.chain(edit self, operator: Operator, spelling: Spelling) -> Shape {
   var terms = List<Term>()
-  @gather(operator, formula, edit terms)
+  @gather(operator, spelling, edit terms)
   terms.sort_by(term => term.id)
   ids = terms.map(term => term.id)
   for term in take terms { @forks.append(take term.forks) }
@@ -114,8 +115,8 @@ fn Shapes.chain(edit self, operator: Operator, formula: Formula) -> Shape {
 }
 
 // Collects all that `operator` joins, however it's grouped.
-fn Shapes.gather(edit self, operator: Operator, formula: Formula, edit terms: List<Term>) {
-  match formula {
+fn Shapes.gather(edit self, operator: Operator, spelling: Spelling, edit terms: List<Term>) {
+  match spelling {
     :binary(own, left, right) if own == operator => {
       @gather(operator, left, edit terms)
       @gather(operator, right, edit terms)
@@ -126,7 +127,7 @@ fn Shapes.gather(edit self, operator: Operator, formula: Formula, edit terms: Li
     :spacer => {}
     else => {
       known = @forks.size
-      id = @visit(formula)
+      id = @visit(spelling)
       terms.push(Term { id, forks: @forks.split_off(known) })
     }
   }

@@ -111,12 +111,12 @@ test "formulas that differ in other ways are fixed, though their values agree" w
 }
 
 // Returns every formula with this many fields, each of which is one of two.
-fn all_formulas(fields: Int) -> List<Formula> {
+fn all_formulas(fields: Int) -> List<Spelling> {
   if fields == 1 {
-    return List.filled_by(2, column => Formula.field(ColumnId { table: 0, column }))
+    return List.filled_by(2, column => Spelling.field(ColumnId { table: 0, column }))
   }
 
-  var all = List<Formula>()
+  var all = List<Spelling>()
   for split in 1..fields {
     for left in all_formulas(split) {
       for right in all_formulas(fields - split) {
@@ -132,12 +132,12 @@ fn all_formulas(fields: Int) -> List<Formula> {
 }
 
 // Returns what one swap, one regrouping or one exchange of SUM and + can make of a formula.
-fn one_step_from(formula: Formula) -> List<Formula> {
+fn one_step_from(formula: Spelling) -> List<Spelling> {
   if formula is :sum(terms) { return [:binary(:add, terms[0], terms[1])] }
   :binary(operator, left, right) = formula else return []
 
-  var found = one_step_from(left).map(other => Formula.binary(operator, other, right))
-    + one_step_from(right).map(other => Formula.binary(operator, left, other))
+  var found = one_step_from(left).map(other => Spelling.binary(operator, other, right))
+    + one_step_from(right).map(other => Spelling.binary(operator, left, other))
   if operator is :add { found.push(:sum([left, right])) }
   if operator is :add | :multiply {
     found.push(:binary(operator, right, left))
@@ -150,13 +150,13 @@ fn one_step_from(formula: Formula) -> List<Formula> {
 }
 
 test "small formulas share an id exactly when such steps lead from one to the other" {
-  var shapes = Shapes(), reached = Set<Formula>(), used = Set<ShapeId>()
+  var shapes = Shapes(), reached = Set<Spelling>(), used = Set<ShapeId>()
   for start in [1, 2, 3, 4].flat_map(fields => all_formulas(fields)) {
     if reached.has(start) { continue }
     id = shapes.id_of(start)
     expect used.add(id)
 
-    var waiting: List<Formula> = [start]
+    var waiting: List<Spelling> = [start]
     while waiting.pop() is some(formula) {
       if not reached.add(formula) { continue }
       expect shapes.id_of(formula) == id

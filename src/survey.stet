@@ -1,10 +1,10 @@
 // Finds a column's prevailing formula, and how each cell stands to it.
 import ./doubts { Doubt }
 import ./export { Cell }
-import ./formula { Formula }
 import ./respellings { Respellings }
 import ./searches { SearchCopy, Searches }
 import ./shapes { ShapeId, Shapes }
+import ./spelling { Spelling }
 import ./syntax { Unsupported }
 import ./tables { ColumnId, Table }
 import ./translate { Caveat, Translation, translate }
@@ -21,7 +21,7 @@ pub data Survey { roles: List<Role>, prevailing: Prevailing? }
 
 // A column's prevailing formula, in its commonest spelling, and the findings of all its copies.
 pub data Prevailing {
-  spelling: Formula,
+  spelling: Spelling,
   respellings: Respellings = Map(),
   caveats: Set<Caveat> = Set(),
   searches: Searches = Map(),
@@ -76,7 +76,7 @@ fn read_cell(
     return :unsupported(e.why)
   }
 
-  shape = shapes.id_of(translation.formula)
+  shape = shapes.id_of(translation.spelling)
   :translated(translation, shape)
 }
 
@@ -109,9 +109,9 @@ spec fn copies_of(shape: ShapeId, readings: [Reading]) -> Int {
 }
 
 // Returns the spelling in which a formula is written for its column.
-fn commonest_spelling(readings: [Reading], shape: ShapeId) -> Formula {
+fn commonest_spelling(readings: [Reading], shape: ShapeId) -> Spelling {
   // No spelling is commoner.
-  claim every other: Formula {
+  claim every other: Spelling {
     uses_of(other, shape, readings) <= uses_of(result, shape, readings)
   }
 
@@ -119,38 +119,38 @@ fn commonest_spelling(readings: [Reading], shape: ShapeId) -> Formula {
   claim any first, reading in readings {
     reading.spells(result, shape) and every above in readings[..first] {
       if above is :translated(other, own) and own == shape {
-        uses_of(other.formula, shape, readings) < uses_of(result, shape, readings)
+        uses_of(other.spelling, shape, readings) < uses_of(result, shape, readings)
       }
     }
   }
 
-  var counts = Map<Formula, Int>(), most = 0
+  var counts = Map<Spelling, Int>(), most = 0
   for at, reading in readings {
-    invariant every spelling: Formula {
+    invariant every spelling: Spelling {
       (counts.get(spelling) else 0) == uses_of(spelling, shape, readings[..at])
         and (counts.get(spelling) else 0) <= most
     }
 
     :translated(translation, own) = reading else continue
     if own != shape { continue }
-    edit count = counts.get_or_insert(translation.formula, 0)
+    edit count = counts.get_or_insert(translation.spelling, 0)
     count += 1
     most = max(most, count)
   }
 
   for reading in readings {
     :translated(translation, own) = reading else continue
-    if own == shape and counts.get(translation.formula) == most { return translation.formula }
+    if own == shape and counts.get(translation.spelling) == most { return translation.spelling }
   }
 
   panic("a prevailing formula has a copy")
 }
 
-spec fn Reading.spells(self, spelling: Formula, shape: ShapeId) -> Bool {
-  self is :translated(translation, own) and own == shape and translation.formula == spelling
+spec fn Reading.spells(self, spelling: Spelling, shape: ShapeId) -> Bool {
+  self is :translated(translation, own) and own == shape and translation.spelling == spelling
 }
 
-spec fn uses_of(spelling: Formula, shape: ShapeId, readings: [Reading]) -> Int {
+spec fn uses_of(spelling: Spelling, shape: ShapeId, readings: [Reading]) -> Int {
   readings.count(reading => reading.spells(spelling, shape))
 }
 
@@ -178,8 +178,8 @@ fn gather(take readings: List<Reading>, shape: ShapeId) -> Prevailing {
 }
 
 fn Prevailing.add_copy(edit self, record: Size, take translation: Translation) {
-  Translation { formula, findings } = take translation
-  if formula != @spelling { @respellings.get_or_insert(formula, []).push(record) }
+  Translation { spelling, findings } = take translation
+  if spelling != @spelling { @respellings.get_or_insert(spelling, []).push(record) }
   @caveats.extend(findings.caveats)
 
   // Every copy of a formula has the same filters, so the first speaks for them all.

@@ -1,12 +1,13 @@
-// Restates one cell's formula as the column formula that it's a copy of.
+// Restates one cell's formula as a spelling of the column formula that it's a copy of.
 import unicode
 import ./address { Address, Row }
 import ./arithmetic
 import ./criteria
 import ./doubts { Doubt, is_doubtful }
-import ./formula { Filter, Formula, Key, Rollup, Search }
+import ./formula { Filter, Key, Rollup, Search }
 import ./logic { Guard, Junction, Test }
 import ./searches { Reach, Span, span_of }
+import ./spelling { Spelling }
 import ./syntax { Expression, Range, Reference, Unsupported }
 import ./tables { ColumnId, Table }
 import ./value { Value }
@@ -14,12 +15,12 @@ import ./value { Value }
 // A way in which the column formula would answer a later edit differently from the cell's.
 pub type Caveat = widened_range(table: Size) | copied_heading(ColumnId)
 
-pub data Translation { formula: Formula, findings: Findings }
+pub data Translation { spelling: Spelling, findings: Findings }
 
 // What a cell's formula has that the column formula doesn't show.
 pub data Findings {
   caveats: List<Caveat> = [],
-  searches: List<(Search, Reach)> = [],  // In the order that they're calculated.
+  searches: List<(Search<Spelling>, Reach)> = [],  // In the order that they're calculated.
   doubts: List<Doubt> = [],
 }
 
@@ -29,56 +30,52 @@ type Translator { workbook: [Table], table: Size, row: Row, findings: Findings =
 // Fails with Unsupported if no column formula means the same.
 pub fn translate(workbook: [Table], table: Size, row: Row, cell_formula: Str) -> Translation {
   var translator = Translator { workbook, table, row }
-  formula = translator.formula(syntax.parse(cell_formula))
-  Translation { formula, findings: take translator.findings }
+  spelling = translator.part(syntax.parse(cell_formula))
+  Translation { spelling, findings: take translator.findings }
 }
 
 fn unsupported(why: Str) -> Unsupported { Unsupported { why } }
 
 // `keeps_blank` says whether the value goes to something that can tell a blank from 0.
-fn Translator.formula(edit self, expression: Expression, keeps_blank: Bool = false) -> Formula {
+fn Translator.part(edit self, expression: Expression, keeps_blank: Bool = false) -> Spelling {
   match expression {
     :literal(constant) => :constant(constant)
     :cell(reference) => @cell(reference, keeps_blank)
     :range(_) => fail unsupported("uses a range as a value")
-    :negate(operand) => :negate(@formula(operand))
+    :negate(operand) => :negate(@part(operand))
     :binary(:add, left, right) => plus(@added(left), @added(right))
-    :binary(operator, left, right) => :binary(operator, @formula(left), @formula(right))
+    :binary(operator, left, right) => :binary(operator, @part(left), @part(right))
     :compare(comparison, left, right) =>
-      :compare(comparison, @formula(left, keeps_blank: true), @formula(right, keeps_blank: true))
+      :compare(comparison, @part(left, keeps_blank: true), @part(right, keeps_blank: true))
     :call(name, arguments) => @call(name, arguments, keeps_blank)
   }
 }
 
-fn Translator.call(edit self, name: Str, arguments: [Expression], keeps_blank: Bool) -> Formula {
+fn Translator.call(edit self, name: Str, arguments: [Expression], keeps_blank: Bool) -> Spelling {
   if Guard.all.first_where(each => each.function == name) is some(guard) {
     [tried, fallback] = arguments else fail bad_arguments(name)
-    return :guarded(guard, @formula(tried, keeps_blank), @formula(fallback, keeps_blank))
+    return :guarded(guard, @part(tried, keeps_blank), @part(fallback, keeps_blank))
   }
 
   if Test.all.first_where(each => each.function == name) is some(test) {
     [operand] = arguments else fail bad_arguments(name)
-    return :test(test, @formula(operand, keeps_blank: true))
+    return :test(test, @part(operand, keeps_blank: true))
   }
 
   if Junction.all.first_where(each => each.function == name) is some(junction) {
     if arguments.is_empty() { fail bad_arguments(name) }
-    return :junction(junction, arguments.map(argument => @formula(argument, keeps_blank: true)))
+    return :junction(junction, arguments.map(argument => @part(argument, keeps_blank: true)))
   }
 
   match name {
     "IF" => {
       if arguments.size is not 2 | 3 { fail bad_arguments(name) }
       if_false = arguments.get(2) else Expression.literal(:boolean(false))
-      :choice(
-        @formula(arguments[0]),
-        @formula(arguments[1], keeps_blank),
-        @formula(if_false, keeps_blank),
-      )
+      :choice(@part(arguments[0]), @part(arguments[1], keeps_blank), @part(if_false, keeps_blank))
     }
     "ROUND" => {
       [number, places] = arguments else fail bad_arguments(name)
-      :round(@formula(number), @formula(places))
+      :round(@part(number), @part(places))
     }
     "SUM" => sum_of(arguments.flat_map(argument => @sum_terms(argument)))
     "VLOOKUP" => @vlookup(arguments)
@@ -104,7 +101,7 @@ fn Translator.can_reach(self, table: Size, row: Row, is_anchored: Bool) -> Bool 
   is_anchored or (table == @table and row == @row)
 }
 
-fn Translator.cell(edit self, reference: Reference, keeps_blank: Bool) -> Formula {
+fn Translator.cell(edit self, reference: Reference, keeps_blank: Bool) -> Spelling {
   table = @table_named(reference.sheet)
   if not @can_reach(table, reference.row, reference.is_anchored) {
     fail unsupported("refers to {@name_cell(table, reference)}, which is in another record")
@@ -113,7 +110,7 @@ fn Translator.cell(edit self, reference: Reference, keeps_blank: Bool) -> Formul
   column = @column(table, reference.column)
   if not reference.is_anchored { return :field(column) }
   if @workbook[table].find_record(reference.row) is some(record) {
-    return :lookup(:record(record), column)
+    return :anchored(record, column)
   }
 
   if reference.row != @workbook[table].heading_row {
@@ -126,7 +123,7 @@ fn Translator.cell(edit self, reference: Reference, keeps_blank: Bool) -> Formul
 }
 
 // Returns what stands for a heading's value in a formula.
-fn copy_of_heading(held: Value, keeps_blank: Bool) -> Formula {
+fn copy_of_heading(held: Value, keeps_blank: Bool) -> Spelling {
   match held {
     // A blank cell gives 0. In the new tables, BLANK() would leave the column blank.
     :blank if not keeps_blank => :constant(arithmetic.zero())
@@ -141,18 +138,18 @@ fn Translator.name_cell(self, table: Size, reference: Reference) -> Text {
 }
 
 // Translates a term of + or SUM, which may be a cell whose column has no field.
-fn Translator.added(edit self, term: Expression) -> Formula {
+fn Translator.added(edit self, term: Expression) -> Spelling {
   if term is :cell(reference) {
     table = @table_named(reference.sheet)
     has_field = @workbook[table].find_column(reference.column) is not none
     if not has_field and @can_reach(table, reference.row, reference.is_anchored) { return :spacer }
   }
 
-  @formula(term)
+  @part(term)
 }
 
 // A spacer is left out once there are two other terms. Until then, it comes last.
-fn plus(take left: Formula, take right: Formula) -> Formula {
+fn plus(take left: Spelling, take right: Spelling) -> Spelling {
   match take (without_spacer(left), without_spacer(right)) {
     (:spacer, lone) | (lone, :spacer) => if lone is :binary(:add, _, _) {
       lone
@@ -163,11 +160,11 @@ fn plus(take left: Formula, take right: Formula) -> Formula {
   }
 }
 
-fn without_spacer(take term: Formula) -> Formula {
+fn without_spacer(take term: Spelling) -> Spelling {
   if term is :binary(:add, lone, :spacer) { lone } else { term }
 }
 
-fn sum_of(take terms: List<Formula>) -> Formula {
+fn sum_of(take terms: List<Spelling>) -> Spelling {
   stands_for_plus = terms.size >= 2
   terms.retain(term => term is not :spacer)
   if stands_for_plus { terms.grow_to(2, :spacer) }
@@ -175,7 +172,7 @@ fn sum_of(take terms: List<Formula>) -> Formula {
 }
 
 // A range in SUM has to lie along one row: an anchored one, or the formula's own as it moves down.
-fn Translator.sum_terms(edit self, argument: Expression) -> List<Formula> {
+fn Translator.sum_terms(edit self, argument: Expression) -> List<Spelling> {
   :range(range) = argument else return [@added(argument)]
   table = @table_named(range.sheet)
   (row, is_anchored) = (range.first_row, range.when_copied is :stays)
@@ -185,7 +182,7 @@ fn Translator.sum_terms(edit self, argument: Expression) -> List<Formula> {
 
   if range.when_copied is :stretches { fail unsupported("adds up an anchored range") }
 
-  var terms = List<Formula>()
+  var terms = List<Spelling>()
   for at, column in @workbook[table].columns {
     if not range.first_column <= column.number <= range.last_column { continue }
     if is_anchored {
@@ -201,14 +198,14 @@ fn Translator.sum_terms(edit self, argument: Expression) -> List<Formula> {
   terms
 }
 
-fn Translator.vlookup(edit self, arguments: [Expression]) -> Formula {
+fn Translator.vlookup(edit self, arguments: [Expression]) -> Spelling {
   if arguments.size == 3 { fail approximate() }
   [wanted, :range(range), position, mode] = arguments else fail bad_arguments("VLOOKUP")
   if not is_exact(mode) { fail approximate() }
   @lookup(wanted, Range { ..range, last_column: range.first_column }, nth_column(range, position))
 }
 
-fn Translator.index_match(edit self, arguments: [Expression]) -> Formula {
+fn Translator.index_match(edit self, arguments: [Expression]) -> Spelling {
   [:range(range), :call("MATCH", search), ..] = arguments else fail bad_arguments("INDEX")
   if arguments.size > 3 { fail bad_arguments("INDEX") }
   if search.size == 2 { fail approximate() }
@@ -221,13 +218,13 @@ fn Translator.index_match(edit self, arguments: [Expression]) -> Formula {
   )
 }
 
-fn Translator.xlookup(edit self, arguments: [Expression], keeps_blank: Bool) -> Formula {
+fn Translator.xlookup(edit self, arguments: [Expression], keeps_blank: Bool) -> Spelling {
   [wanted, :range(keys), :range(results), ..] = arguments else fail bad_arguments("XLOOKUP")
   if arguments.size > 4 { fail bad_arguments("XLOOKUP") }
   lookup = @lookup(wanted, keys, results, has_wildcards: false)
   fallback = arguments.get(3) else return lookup
-  :lookup(:first_match(key), column) = lookup else panic("a lookup has a key")
-  :lookup_or(key, column, @formula(fallback, keeps_blank))
+  :search(:lookup(key, column)) = lookup else panic("a lookup has a key")
+  :lookup_or(key, column, @part(fallback, keeps_blank))
 }
 
 fn is_exact(mode: Expression) -> Bool {
@@ -250,15 +247,15 @@ fn Translator.lookup(
   keys: Range,
   results: Range,
   has_wildcards: Bool = true,
-) -> Formula {
+) -> Spelling {
   @check_side_by_side(keys, results)
-  sought = @formula(wanted, keeps_blank: true)
+  sought = @part(wanted, keeps_blank: true)
   (key_column, key_span) = @whole_column(keys)
   (column, result_span) = @whole_column(results)
   key = Key { wanted: sought, column: key_column }
   reach = Reach { tested: [key_span], results: result_span, has_wildcards }
   @findings.searches.push((Search.lookup(key, column), reach))
-  :lookup(:first_match(key), column)
+  :search(:lookup(key, column))
 }
 
 // `tests` has a range and then its condition, any number of times. A condition that's written out
@@ -268,10 +265,10 @@ fn Translator.conditional_sum(
   name: Str,
   summed: Expression,
   tests: [Expression],
-) -> Formula {
+) -> Spelling {
   :range(amounts) = summed else fail bad_arguments(name)
   (amount_column, amount_span) = @whole_column(amounts)
-  var rollup = Rollup { column: amount_column }, spans = List<Span>()
+  var rollup = Rollup<Spelling> { column: amount_column }, spans = List<Span>()
   for pair in tests.chunks(2) {
     [:range(tested), condition] = pair else fail bad_arguments(name)
     @check_side_by_side(amounts, tested)
@@ -286,14 +283,14 @@ fn Translator.conditional_sum(
 
       rollup.filters.push(filter)
     } else {
-      rollup.keys.push(Key { wanted: @formula(condition), column })
+      rollup.keys.push(Key { wanted: @part(condition), column })
     }
   }
 
   results = if name == "SUMIFS" { some(amount_span) } else { none }
   reach = Reach { tested: spans, results, has_wildcards: true }
   @findings.searches.push((Search.sum(rollup), reach))
-  :rollup(rollup)
+  :search(:sum(rollup))
 }
 
 // Two ranges describe the same records only if they start on the same row of the same sheet.

@@ -15,8 +15,8 @@ const shop = """
   """
 
 // Translates a formula that stands in this row of Orders.
-fn in_row(row: Row, cell_formula: Str) -> Formula {
-  translate(workbook_of(shop), 0, row, cell_formula).formula
+fn in_row(row: Row, cell_formula: Str) -> Spelling {
+  translate(workbook_of(shop), 0, row, cell_formula).spelling
 }
 
 fn refusal(cell_formula: Str) -> Text {
@@ -24,7 +24,7 @@ fn refusal(cell_formula: Str) -> Text {
   "none"
 }
 
-fn orders(column: Size) -> Formula { :field(ColumnId { table: 0, column }) }
+fn orders(column: Size) -> Spelling { :field(ColumnId { table: 0, column }) }
 
 test "copies of a formula are the same column formula, however they're spelled" {
   expect in_row(2, "=B2*C2") == :binary(:multiply, orders(1), orders(2))
@@ -34,7 +34,7 @@ test "copies of a formula are the same column formula, however they're spelled" 
 
 test "a sum across the row skips columns that hold nothing" {
   expect in_row(2, "=SUM(C2:Z2,B2)") == :sum([orders(2), orders(3), orders(1)])
-  expect in_row(2, "=ROUND(-B2,C2)").inputs().map(id => id.column) == [1, 2]
+  expect in_row(2, "=ROUND(-B2,C2)").formula().inputs().map(id => id.column) == [1, 2]
 }
 
 test "a cell with no field is left out only where it's added" {
@@ -119,7 +119,7 @@ test "each way to write an exact lookup gives the same link" {
       "=INDEX(Items!A2:C3,MATCH(A2,Items!A2:A3,0),2)",
       "=_xlfn.XLOOKUP(A2,Items!A:A,Items!B:B)",
     ),
-  ) == :lookup(:first_match(key), ColumnId { table: 1, column: 1 })
+  ) == :search(:lookup(key, ColumnId { table: 1, column: 1 }))
 }
 
 test "a lookup that no link could do is refused" {
@@ -141,8 +141,8 @@ test "a lookup that no link could do is refused" {
 }
 
 test "an anchored cell is the same one for every record, even its own" {
-  expect in_row(each(2, 3), "=C$2") == :lookup(:record(0), ColumnId { table: 0, column: 2 })
-  expect in_row(2, "=Items!$B$3") == :lookup(:record(1), ColumnId { table: 1, column: 1 })
+  expect in_row(each(2, 3), "=C$2") == :anchored(0, ColumnId { table: 0, column: 2 })
+  expect in_row(2, "=Items!$B$3") == :anchored(1, ColumnId { table: 1, column: 1 })
   expect in_row(2, "=$B$1") == :constant(:text("Count"))
   expect refusal("=$B$9") == "refers to Orders!B9, which is in an empty row"
 }
@@ -150,7 +150,7 @@ test "an anchored cell is the same one for every record, even its own" {
 test "SUMIF and SUMIFS give the same rollup" {
   expect in_row(2, "=SUMIF(Items!A:A,A2,Items!B:B)")
     == in_row(3, "=SUMIFS(Items!B2:B3,Items!A2:A3,A3)")
-  expect in_row(2, `=SUMIFS(Items!B:B,Items!A:A,A2,Items!C:C,"a")`).inputs().size == 4
+  expect in_row(2, `=SUMIFS(Items!B:B,Items!A:A,A2,Items!C:C,"a")`).formula().inputs().size == 4
 }
 
 test "a sum that no rollup could do is refused" {

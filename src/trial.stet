@@ -8,7 +8,6 @@ import ./respellings { with_own_links, with_own_value }
 import ./survey { Prevailing, Role }
 import ./tables { ColumnId, Table }
 import ./value { Places, Value, agrees }
-import ./writing
 
 // If several apply, the user reads the first. A pattern or a condition that may be a number would
 // be the cause of a value that differs, and a stray matters most when no value shows it.
@@ -36,7 +35,7 @@ pub fn Trial.run(self, edit values: Values, edit roles: List<Role>) -> (Formula,
   @check_patterns(edit values)
   @check_conditions(values)
 
-  formula = writing.written(values, @id.table, @prevailing.spelling)
+  formula = @prevailing.spelling.written(values, @id.table)
   recalculated = values.recalculate(@id.table, formula)
   for record in @respelled_exceptions(values, recalculated) { roles[record] = :other_formula }
 
