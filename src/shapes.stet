@@ -15,7 +15,6 @@ type Shape =
   | negate(ShapeId)
   | binary(Operator, ShapeId, ShapeId)
   | round(ShapeId, ShapeId)
-  | short_sum(List<ShapeId>)  // A SUM of fewer than two terms, which stands for no +.
   | compare(Comparison, ShapeId, ShapeId)
   | choice(ShapeId, ShapeId, ShapeId)
   | guarded(Guard, ShapeId, ShapeId)
@@ -56,14 +55,15 @@ pub fn Shapes.forks_of(edit self, spelling: Spelling) -> List<Fork> {
 
 fn Shapes.visit(edit self, spelling: Spelling) -> ShapeId {
   shape: Shape = match spelling {
-    :constant(_) | :spacer | :field(_) | :anchored(_, _) => :leaf(spelling)
+    :constant(_) | :field(_) | :anchored(_, _) => :leaf(spelling)
     :heading(held) => :leaf(:constant(held))
     :negate(operand) => :negate(@visit(operand))
     :binary(operator, _, _) if operator is :add | :multiply => @chain(operator, spelling)
     :binary(operator, left, right) => :binary(operator, @visit(left), @visit(right))
     :round(number, places) => :round(@visit(number), @visit(places))
-    :sum(terms) if stands_for_plus(terms) => @chain(:add, spelling)
-    :sum(terms) => :short_sum(terms.map(term => @visit(term)))
+    :plus_spacer(_) | :sum(_, true) => @chain(:add, spelling)
+    // This SUM has at most one term, which isn't taken apart, since the SUM stands for no +.
+    :sum(terms, false) => :chain(:add, terms.map(term => @visit(term)))
     :compare(comparison, left, right) => :compare(comparison, @visit(left), @visit(right))
     :choice(condition, if_true, if_false) => {
       known = @forks.size
@@ -95,8 +95,6 @@ fn Shapes.visit(edit self, spelling: Spelling) -> ShapeId {
   @ids.get_or_insert(shape, next)
 }
 
-fn stands_for_plus(summed: [Spelling]) -> Bool { summed.size >= 2 }
-
 fn Shapes.key_shape(edit self, key: Key<Spelling>) -> KeyShape {
   KeyShape { wanted: @visit(key.wanted), column: key.column }
 }
@@ -109,9 +107,7 @@ fn Shapes.chain(edit self, operator: Operator, spelling: Spelling) -> Shape {
   terms.sort_by(term => term.id)
   ids = terms.map(term => term.id)
   for term in take terms { @forks.append(take term.forks) }
-
-  // Beside a spacer, a term is the same as a SUM of a range in which only it has a field.
-  if ids.size < 2 { :short_sum(ids) } else { :chain(operator, ids) }
+  :chain(operator, ids)
 }
 
 // Collects all that `operator` joins, however it's grouped.
@@ -121,10 +117,12 @@ fn Shapes.gather(edit self, operator: Operator, spelling: Spelling, edit terms: 
       @gather(operator, left, edit terms)
       @gather(operator, right, edit terms)
     }
-    :sum(summed) if operator is :add and stands_for_plus(summed) => for term in summed {
+    :sum(summed, true) if operator is :add => for term in summed {
       @gather(operator, term, edit terms)
     }
-    :spacer => {}
+    :plus_spacer(addend) if operator is :add => if addend is some(term) {
+      @gather(operator, term, edit terms)
+    }
     else => {
       known = @forks.size
       id = @visit(spelling)

@@ -120,7 +120,7 @@ fn all_formulas(fields: Int) -> List<Spelling> {
   for split in 1..fields {
     for left in all_formulas(split) {
       for right in all_formulas(fields - split) {
-        all.push(:sum([left, right]))
+        all.push(:sum([left, right], true))
         for operator in [Operator.add, :subtract, :multiply] {
           all.push(:binary(operator, left, right))
         }
@@ -133,12 +133,12 @@ fn all_formulas(fields: Int) -> List<Spelling> {
 
 // Returns what one swap, one regrouping or one exchange of SUM and + can make of a formula.
 fn one_step_from(formula: Spelling) -> List<Spelling> {
-  if formula is :sum(terms) { return [:binary(:add, terms[0], terms[1])] }
+  if formula is :sum(terms, _) { return [:binary(:add, terms[0], terms[1])] }
   :binary(operator, left, right) = formula else return []
 
   var found = one_step_from(left).map(other => Spelling.binary(operator, other, right))
     + one_step_from(right).map(other => Spelling.binary(operator, left, other))
-  if operator is :add { found.push(:sum([left, right])) }
+  if operator is :add { found.push(:sum([left, right], true)) }
   if operator is :add | :multiply {
     found.push(:binary(operator, right, left))
     if left is :binary(inner, first, second) and inner == operator {

@@ -1,4 +1,6 @@
 // A formula as a cell spells it, and the column formula that this becomes.
+part spacers
+
 import ./arithmetic
 import ./formula { Formula, Key, Rollup, Search }
 import ./logic { Guard, Junction, Test }
@@ -11,13 +13,13 @@ import ./value { Value }
 pub type Spelling =
   | constant(Value)
   | heading(Value)   // One such as TRUE or "5", which SUM would count if it were a constant.
-  | spacer           // An added cell with no field, kept where + or SUM would lack a second term.
   | field(ColumnId)  // A field of the same record.
   | anchored(record: Size, column: ColumnId)
   | negate(Spelling)
   | binary(Operator, Spelling, Spelling)
+  | plus_spacer(Addend)  // See spacers.stet.
   | round(number: Spelling, places: Spelling)
-  | sum(List<Spelling>)
+  | sum(terms: List<Spelling>, stands_for_plus: Bool)
   | compare(Comparison, Spelling, Spelling)
   | choice(condition: Spelling, if_true: Spelling, if_false: Spelling)
   | guarded(guard: Guard, tried: Spelling, fallback: Spelling)
@@ -50,14 +52,13 @@ fn Restater.part(self, spelling: Spelling, use: Use = :other) -> Formula {
   match spelling {
     :constant(constant) => :constant(constant)
     :heading(held) => :constant(if use is :term { arithmetic.zero() } else { held })
-    :spacer => :constant(arithmetic.zero())
     :field(column) => :field(column)
     :anchored(record, column) => :lookup(:record(record), column)
-    :binary(:add, lone, :spacer) if @is_number_already(lone, use) => @part(lone, use)
     :negate(operand) => :negate(@operand(operand))
     :binary(operator, left, right) => :binary(operator, @operand(left), @operand(right))
+    :plus_spacer(addend) => @plus_spacer(addend, use)
     :round(number, places) => :round(@operand(number), @operand(places))
-    :sum(terms) => :sum(terms.filter(term => term is not :spacer).map(term => @part(term, :term)))
+    :sum(terms, _) => :sum(terms.map(term => @part(term, :term)))
     :compare(comparison, left, right) => :compare(comparison, @part(left), @part(right))
     :choice(condition, if_true, if_false) =>
       :choice(@part(condition), @part(if_true, use), @part(if_false, use))
@@ -69,22 +70,6 @@ fn Restater.part(self, spelling: Spelling, use: Use = :other) -> Formula {
       :sum(rollup) => :rollup(rollup)
     }
     :lookup_or(key, column, fallback) => :lookup_or(@key(key), column, @part(fallback, use))
-  }
-}
-
-// Adding a spacer to a lone term makes a number of it. Where that changes a value, it stays as + 0.
-fn Restater.is_number_already(self, lone: Spelling, use: Use) -> Bool {
-  today = @today else return false
-  today.values.evaluate(today.values.records_of(today.table), lone.formula())
-    .all(held => held is :number(_) | :error(_) or (held is :blank and use is not :other))
-}
-
-// Arithmetic makes a number of its operand anyway.
-fn Restater.operand(self, spelling: Spelling) -> Formula {
-  if @today is not none and spelling is :binary(:add, lone, :spacer) {
-    @part(lone, :result)
-  } else {
-    @part(spelling, :result)
   }
 }
 

@@ -18,39 +18,6 @@ test "a heading that SUM skips is written so that it still does" with scenarios 
   ]
 }
 
-test "an added cell whose column has no field is left out" with scenarios {
-  grids = """
-    # Costs
-    Team | Rent |  | Power | Total            | Check
-    a    | 1    |  | 2     | =SUM(B2:D2) -> 3 | =B2+C2+D2 -> 3
-    b    | 3    |  | 4     | =B3+C3+D3 -> 7   | =B3+C3+D3 -> 7
-    """
-  expect summary_of(grids) == [
-    "Costs: 2 records, headings from row 1",
-    `  Total = SUM({Rent}, {Power})`,
-    `  Check = {Rent} + {Power}`,
-    "0 fixed cells are listed in fixed-cells.csv.",
-  ]
-}
-
-test "a term that's left alone keeps a + 0 only if that changes it" with scenarios {
-  grids = """
-    # S
-    N | | Code | Number      | Coded       | Twice            | Key
-    1 | | 01   | =A2+B2 -> 1 | =B2+C2 -> 1 | =(B2+C2)*2 -> 2  | =XLOOKUP(A2+B2,D:D,C:C) -> 01
-      | | 02   | =A3+B3 -> 0 | =B3+C3 -> 2 | =(B3+C3)*2 -> 4  | =XLOOKUP(A3+B3,D:D,C:C) -> 02
-    """
-  expect summary_of(grids) == [
-    "S: 2 records, headings from row 1",
-    `  Number = {N}`,
-    `  Coded = {Code} + 0`,
-    `  Twice = {Code} * 2`,
-    "  Key looks up Code through S",
-    `  S links to S where Number is {N} + 0`,
-    "0 fixed cells are listed in fixed-cells.csv.",
-  ]
-}
-
 test "spacers and headings are written as they calculate" with scenarios {
   grids = """
     # Stock

@@ -7,7 +7,7 @@ import ./doubts { Doubt, is_doubtful }
 import ./formula { Filter, Key, Rollup, Search }
 import ./logic { Guard, Junction, Test }
 import ./searches { Reach, Span, span_of }
-import ./spelling { Spelling }
+import ./spelling { Addend, Spelling, plus, range_addends, sum_of }
 import ./syntax { Expression, Range, Reference, Unsupported }
 import ./tables { ColumnId, Table }
 import ./value { Value }
@@ -138,41 +138,18 @@ fn Translator.name_cell(self, table: Size, reference: Reference) -> Text {
 }
 
 // Translates a term of + or SUM, which may be a cell whose column has no field.
-fn Translator.added(edit self, term: Expression) -> Spelling {
+fn Translator.added(edit self, term: Expression) -> Addend {
   if term is :cell(reference) {
     table = @table_named(reference.sheet)
     has_field = @workbook[table].find_column(reference.column) is not none
-    if not has_field and @can_reach(table, reference.row, reference.is_anchored) { return :spacer }
+    if not has_field and @can_reach(table, reference.row, reference.is_anchored) { return none }
   }
 
   @part(term)
 }
 
-// A spacer is left out once there are two other terms. Until then, it comes last.
-fn plus(take left: Spelling, take right: Spelling) -> Spelling {
-  match take (without_spacer(left), without_spacer(right)) {
-    (:spacer, lone) | (lone, :spacer) => if lone is :binary(:add, _, _) {
-      lone
-    } else {
-      :binary(:add, lone, :spacer)
-    }
-    (first, second) => :binary(:add, first, second)
-  }
-}
-
-fn without_spacer(take term: Spelling) -> Spelling {
-  if term is :binary(:add, lone, :spacer) { lone } else { term }
-}
-
-fn sum_of(take terms: List<Spelling>) -> Spelling {
-  stands_for_plus = terms.size >= 2
-  terms.retain(term => term is not :spacer)
-  if stands_for_plus { terms.grow_to(2, :spacer) }
-  :sum(terms)
-}
-
 // A range in SUM has to lie along one row: an anchored one, or the formula's own as it moves down.
-fn Translator.sum_terms(edit self, argument: Expression) -> List<Spelling> {
+fn Translator.sum_terms(edit self, argument: Expression) -> List<Addend> {
   :range(range) = argument else return [@added(argument)]
   table = @table_named(range.sheet)
   (row, is_anchored) = (range.first_row, range.when_copied is :stays)
@@ -182,20 +159,18 @@ fn Translator.sum_terms(edit self, argument: Expression) -> List<Spelling> {
 
   if range.when_copied is :stretches { fail unsupported("adds up an anchored range") }
 
-  var terms = List<Spelling>()
+  var terms = List<Addend>()
   for at, column in @workbook[table].columns {
     if not range.first_column <= column.number <= range.last_column { continue }
     if is_anchored {
       cell = Reference { sheet: range.sheet, column: column.number, row, is_anchored }
       terms.push(@cell(cell, keeps_blank: false))
     } else {
-      terms.push(:field(ColumnId { table, column: at }))
+      terms.push(Spelling.field(ColumnId { table, column: at }))
     }
   }
 
-  // Two or more cells stand for +, however few of them have fields.
-  if range.first_column < range.last_column { terms.grow_to(2, :spacer) }
-  terms
+  range_addends(terms, width: range.last_column - range.first_column + 1)
 }
 
 fn Translator.vlookup(edit self, arguments: [Expression]) -> Spelling {

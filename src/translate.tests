@@ -33,7 +33,7 @@ test "copies of a formula are the same column formula, however they're spelled" 
 }
 
 test "a sum across the row skips columns that hold nothing" {
-  expect in_row(2, "=SUM(C2:Z2,B2)") == :sum([orders(2), orders(3), orders(1)])
+  expect in_row(2, "=SUM(C2:Z2,B2)") == :sum([orders(2), orders(3), orders(1)], true)
   expect in_row(2, "=ROUND(-B2,C2)").formula().inputs().map(id => id.column) == [1, 2]
 }
 
