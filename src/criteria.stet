@@ -1,5 +1,5 @@
 // The conditions in a conditional sum.
-import ./export { fold_case }
+import ./letter_case { fold_case }
 import ./syntax { Comparison, Unsupported }
 import ./value { Value }
 

@@ -1,7 +1,7 @@
 // Reads the export, which is a CSV with a line for each cell.
 import csv
-import unicode
 import ./address { Address }
+import ./letter_case { fold_case }
 import ./value { Value }
 
 pub data Cell {
@@ -23,11 +23,6 @@ pub BadExport is Shown {
 }
 
 const required_columns: List<Text> = ["sheet", "cell", "value", "formula"]
-
-// Spreadsheets ignore case in names and in matched text.
-pub fn fold_case(text: Str) -> Text {
-  if text.is_ascii() { text.lower_ascii() } else { unicode.fold_simple(text) }
-}
 
 // Returns the sheets in the order that they first appear. Cells may come in any order.
 pub fn read_sheets(text: Str) -> List<Sheet> {

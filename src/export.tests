@@ -131,7 +131,3 @@ test "a damaged export is refused, with its line" {
   expect problem(header + "S,A1,1,,date\n") == `line 2: "1" can't be read as type "date"`
   expect problem(header + "S,A1,1\n").starts_with("line 2: ")
 }
-
-test "the short cut for ASCII folds case as Unicode does" (text: Text) {
-  expect fold_case(text) == unicode.fold_simple(text)
-}

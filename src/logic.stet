@@ -1,6 +1,6 @@
 // A spreadsheet's comparisons, conditions and fallbacks.
 import ./arithmetic
-import ./export { fold_case }
+import ./letter_case { fold_case }
 import ./syntax { Comparison }
 import ./value { Value }
 

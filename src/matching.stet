@@ -1,7 +1,7 @@
 // Finds the records that a link leads to.
 import ./arithmetic
 import ./criteria
-import ./export { fold_case }
+import ./letter_case { fold_case }
 import ./value { Value }
 
 // An exact lookup ignores case, but tells the number 5 from the text "5". A blank or an error has

@@ -1,5 +1,5 @@
 // Gives out names that differ by more than their case.
-import ./export { fold_case }
+import ./letter_case { fold_case }
 
 // For each name that's taken, this holds the last number that was tried after it.
 pub type Names { taken: Map<Text, Int> }

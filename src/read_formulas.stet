@@ -1,9 +1,9 @@
 // Works out which column formula a field of the written tables amounts to, by following its names.
 import ./arithmetic
+import ./audit_parser { Term }
 import ./criteria { Condition }
 import ./database { Database, Definition, Field, FieldFilter, LinkField, Match, RollupField }
 import ./formula { Filter, Formula, Key, Link, Rollup }
-import ./formula_text { Term }
 import ./logic { Guard, Junction, Test }
 import ./read_back { flaw }
 import ./syntax { Comparison }
@@ -58,7 +58,7 @@ pub data ColumnFormula { formula: Formula, blank: Text? = none, fixed: Text? = n
 pub fn Schema.column_formula(self, id: ColumnId) -> ColumnFormula? {
   match @loaded.tables[id.table].fields[id.column + 1].definition.value {
     :stored => none
-    :formula(written) => @with_exceptions(id.table, formula_text.parse(written.formula))
+    :formula(written) => @with_exceptions(id.table, audit_parser.parse(written.formula))
     other => ColumnFormula { formula: @through_link(id.table, other) }
   }
 }
@@ -199,7 +199,7 @@ pub fn Schema.keys(self, table: Size, link: LinkField) -> List<Key> {
 }
 
 fn Schema.key(self, table: Size, wanted: Str, target: Size, field: Str) -> Key {
-  Key { wanted: @formula(table, formula_text.parse(wanted)), column: @column(target, field) }
+  Key { wanted: @formula(table, audit_parser.parse(wanted)), column: @column(target, field) }
 }
 
 // A record finds its group by `inward`, and the group finds what it totals by `outward`.
@@ -212,7 +212,7 @@ pub fn Schema.keys_through_groups(
   (first, second) = (matches_of(inward), matches_of(outward))
   if inward.many
       or first.map(each => Term.field(each.field))
-        != second.map(each => formula_text.parse(each.value)) {
+        != second.map(each => audit_parser.parse(each.value)) {
     fail flaw("the links to and from {inward.table} don't use the same keys")
   }
 
@@ -237,7 +237,7 @@ fn Schema.rollup(self, written: RollupField, link: LinkField, take keys: List<Ke
 fn condition_of(filter: FieldFilter) -> Condition {
   comparison = Comparison.all.first_where(each => each.symbol == filter.operator)
     else fail flaw("a filter has the operator {filter.operator}")
-  match formula_text.parse(filter.value) {
+  match audit_parser.parse(filter.value) {
     :constant(operand) => Condition { comparison, operand }
     :negate(:constant(size)) => Condition { comparison, operand: arithmetic.negate(size) }
     :call("BLANK", nothing) if nothing.is_empty() => Condition { comparison, operand: :blank }

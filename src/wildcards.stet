@@ -1,6 +1,6 @@
 // Finds the texts that fit a pattern, in which * is any run of characters and ? is any one.
 import glob
-import ./export { fold_case }
+import ./letter_case { fold_case }
 import ./value { Value }
 
 pub fn has_any(text: [u8]) -> Bool { text.has('*') or text.has('?') }

@@ -1,4 +1,4 @@
-// Parses a formula as schema.json has it, with field names in braces.
+// The audit's own parser, for a formula as schema.json has it, with field names in braces.
 import scan { Scanner }
 import ./read_back { Flaw, flaw }
 import ./syntax { Comparison, Operator }
