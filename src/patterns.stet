@@ -42,7 +42,7 @@ fn find_in_copies(
   keys = search.keys()
   records = copies.map(each => each.record)
   wanted = keys.map(key => values.evaluate(records, key.wanted))
-  doubtful = List
+  with_patterns = List
     .filled_by(copies.size, at => at)
     .filter(
       at => wanted.any(
@@ -50,12 +50,12 @@ fn find_in_copies(
           and (wildcards.has_any(key) or is_never_linked(key, search))
       )
     )
-  if doubtful.is_empty() { return none }
+  if with_patterns.is_empty() { return none }
 
   linked = values.outermost_matches(records, search)
   checker = Checker { search, keys, target: workbook[search.target()] }
   var checked = Set<(List<Value>, Span)>()
-  for at in doubtful {
+  for at in with_patterns {
     span = copies[at].reach.searched()
     own = wanted.map(column => column[at])
     if checked.add((copy own, span))

@@ -23,11 +23,11 @@ pub fn with_own_value(
 ) -> List<Size> {
   var found = List<Size>()
   for spelling, records in respellings {
-    doubtful = records.filter(record => not gives(written[record], cells[record].value))
-    if doubtful.is_empty() { continue }
+    differing = records.filter(record => not gives(written[record], cells[record].value))
+    if differing.is_empty() { continue }
 
-    own = values.evaluate(doubtful, spelling.formula()).map(arithmetic.blank_as_zero)
-    for at, record in doubtful {
+    own = values.evaluate(differing, spelling.formula()).map(arithmetic.blank_as_zero)
+    for at, record in differing {
       if gives(own[at], cells[record].value) { found.push(record) }
     }
   }

@@ -23,7 +23,7 @@ pub fn copies_where(copies: [SearchCopy], test: fn(Reach) -> Bool) -> List<read 
 // What one cell's lookup or sum could find. Its ranges all start on the same row.
 pub data Reach {
   tested: List<Span>,   // A range for each key or condition.
-  results: Span?,       // This is none for SUMIF, whose amounts stretch to fit what it tests.
+  results: Span?,       // The results or the amounts, if their range sets a limit of its own.
   has_wildcards: Bool,  // Only XLOOKUP has none.
 }
 

@@ -1,6 +1,6 @@
 // Finds a column's prevailing formula, and how each cell stands to it.
-import ./doubts { Doubt }
 import ./export { Cell }
+import ./number_like_conditions { NumberLikeCondition }
 import ./respellings { Respellings }
 import ./searches { SearchCopy, Searches }
 import ./shapes { ShapeId, Shapes }
@@ -25,7 +25,7 @@ pub data Prevailing {
   respellings: Respellings = Map(),
   caveats: Set<Caveat> = Set(),
   searches: Searches = Map(),
-  doubts: List<(Size, Doubt)> = [],  // Each with the first record that has it.
+  number_like: List<(Size, NumberLikeCondition)> = [],  // Each with its first record.
 }
 
 type Reading = no_formula | translated(Translation, ShapeId) | unsupported(why: Text)
@@ -183,7 +183,9 @@ fn Prevailing.add_copy(edit self, record: Size, take translation: Translation) {
   @caveats.extend(findings.caveats)
 
   // Every copy of a formula has the same filters, so the first speaks for them all.
-  if @doubts.is_empty() { @doubts = findings.doubts.map(doubt => (record, doubt)) }
+  if @number_like.is_empty() {
+    @number_like = findings.number_like.map(each => (record, each))
+  }
 
   for position, (search, reach) in take findings.searches {
     @searches.get_or_insert(search, []).push(SearchCopy { record, position, reach })

@@ -3,9 +3,9 @@ import unicode
 import ./address { Address, Row }
 import ./arithmetic
 import ./criteria
-import ./doubts { Doubt, is_doubtful }
 import ./formula { Filter, Key, Rollup, Search }
 import ./logic { Guard, Junction, Test }
+import ./number_like_conditions { NumberLikeCondition, is_number_like }
 import ./searches { Reach, Span, span_of }
 import ./spelling { Addend, Spelling, plus, range_addends, sum_of }
 import ./syntax { Expression, Range, Reference, Unsupported }
@@ -21,7 +21,7 @@ pub data Translation { spelling: Spelling, findings: Findings }
 pub data Findings {
   caveats: List<Caveat> = [],
   searches: List<(Search<Spelling>, Reach)> = [],  // In the order that they're calculated.
-  doubts: List<Doubt> = [],
+  number_like: List<NumberLikeCondition> = [],
 }
 
 // `table` and `row` are where the formula stands.
@@ -250,22 +250,28 @@ fn Translator.conditional_sum(
     (column, span) = @whole_column(tested)
     spans.push(span)
     if condition is :literal(literal) {
-      has_formulas = @workbook[column.table].columns[column.column].has_formulas
-      filter = Filter { column, condition: criteria.parse(literal, has_formulas) }
-      if is_doubtful(filter.condition) {
-        @findings.doubts.push(Doubt { filter, written: "{literal}" })
-      }
-
-      rollup.filters.push(filter)
+      rollup.filters.push(@filter(column, literal))
     } else {
       rollup.keys.push(Key { wanted: @part(condition), column })
     }
   }
 
+  // A spreadsheet stretches SUMIF's amounts to the size of the range that it tests.
   results = if name == "SUMIFS" { some(amount_span) } else { none }
   reach = Reach { tested: spans, results, has_wildcards: true }
   @findings.searches.push((Search.sum(rollup), reach))
   :search(:sum(rollup))
+}
+
+fn Translator.filter(edit self, column: ColumnId, literal: Value) -> Filter {
+  // An empty exported value is read as a blank, so only a formula can put "" in a column.
+  may_meet_empty_text = @workbook[column.table].columns[column.column].has_formulas
+  filter = Filter { column, condition: criteria.parse(literal, may_meet_empty_text) }
+  if is_number_like(filter.condition) {
+    @findings.number_like.push(NumberLikeCondition { filter, written: "{literal}" })
+  }
+
+  filter
 }
 
 // Two ranges describe the same records only if they start on the same row of the same sheet.

@@ -56,8 +56,8 @@ fn Trial.check_patterns(self, edit values: Values) {
 }
 
 fn Trial.check_conditions(self, values: Values) {
-  for (record, doubt) in @prevailing.doubts {
-    if doubt.matters(values) { fail Refusal.may_be_number(record, doubt.written) }
+  for (record, condition) in @prevailing.number_like {
+    if condition.matters(values) { fail Refusal.may_be_number(record, condition.written) }
   }
 }
 

@@ -48,8 +48,8 @@ test "no rollup takes for text what a spreadsheet may take for a number" (column
         })
       }
 
-      is_doubtful = text != "paid" and column.has(:number) and not column.has(:same_text)
-      expect why_fixed(grids) == if is_doubtful { may_be_number("B2", condition) } else { none }
+      is_refused = text != "paid" and column.has(:number) and not column.has(:same_text)
+      expect why_fixed(grids) == if is_refused { may_be_number("B2", condition) } else { none }
     }
   }
 }

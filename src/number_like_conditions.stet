@@ -6,14 +6,14 @@ import ./formula { Filter }
 import ./recalculate { Values }
 
 // A filter for text that has a digit, and the condition as its cell has it, with any operator.
-pub data Doubt { filter: Filter, written: Text }
+pub data NumberLikeCondition { filter: Filter, written: Text }
 
-pub fn is_doubtful(condition: Condition) -> Bool {
+pub fn is_number_like(condition: Condition) -> Bool {
   condition.operand is :text(text) and text.char_list().any(c => unicode.is_digit(c))
 }
 
 // A column with no numbers has none to miss, and one that has this very text shows what was meant.
-pub fn Doubt.matters(self, values: Values) -> Bool {
+pub fn NumberLikeCondition.matters(self, values: Values) -> Bool {
   tested = values.of(@filter.column)
   is_that_text = Condition { ..@filter.condition, comparison: :equal }
   tested.any(held => held is :number(_)) and not tested.any(held => is_that_text.accepts(held))
