@@ -1,22 +1,15 @@
 #!/usr/bin/env python3
 """Converts a large workbook, in which a search or a link for each pair of rows would never end."""
-import csv
 import os
-import subprocess
 import sys
 
-orders = int(sys.argv[1]) if len(sys.argv) > 1 else 100_000
+sys.dont_write_bytecode = True
+from speed import convert, export, size
+
+orders = size(100_000)
 items = orders // 5
 
-with open("cells.csv", "w", newline="") as file:
-    out = csv.writer(file)
-    out.writerow(["sheet", "cell", "value", "formula"])
-
-    def write_row(sheet, row, *cells):
-        for column, cell in zip("ABCDE", cells):
-            value, formula = cell if isinstance(cell, tuple) else (cell, "")
-            out.writerow([sheet, f"{column}{row}", value, formula])
-
+with export() as write_row:
     write_row("Orders", 1, "Item", "Region", "Price", "Total", "Region total")
     for at in range(orders):
         row = at + 2
@@ -29,9 +22,7 @@ with open("cells.csv", "w", newline="") as file:
         row = at + 2
         write_row("Items", row, f"item {at}", 1.5, (15, f"=SUMIF(Orders!A:A,A{row},Orders!D:D)"))
 
-command = [os.environ["PROGRAM"], "cells.csv", "--out", "new", "--places", "2"]
-summary = subprocess.run(command, check=True, capture_output=True, text=True, timeout=120).stdout
-assert f"{orders // 1000} fixed cells are listed" in summary.replace(",", ""), summary
+convert(timeout=120, fixed_cells=orders // 1000)
 with open("new/tables/Orders.csv") as file:
     assert [line.split(",")[0] for line in file][1:] == [str(at + 2) for at in range(orders)]
 written = sum(os.path.getsize(f"new/tables/{name}") for name in os.listdir("new/tables"))

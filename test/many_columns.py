@@ -1,9 +1,10 @@
 #!/usr/bin/env python3
 """However they search it, 300 small columns cost about as much as 3 do beside one large table."""
-import csv
-import os
 import resource
-import subprocess
+import sys
+
+sys.dont_write_bytecode = True
+from speed import convert, export
 
 ENTRIES = 60_000
 LAST = ENTRIES + 1  # The ledger has one more row below this, so a range that ends here is short.
@@ -22,20 +23,16 @@ SEARCHES = {  # Each with its key in A2, and its value.
 def seconds_for(name, sheets):
     """Returns the processor's time, which other work on the machine has little effect on."""
     search, key, value = SEARCHES[name]
-    with open("cells.csv", "w", newline="") as file:
-        out = csv.writer(file)
-        out.writerow(["sheet", "cell", "value", "formula"])
-        for row in range(1, LAST + 2):
-            values = [f"entry {row}", "Cost", 1] if row > 1 else ["Entry", "Kind", "Amount"]
-            out.writerows(["Ledger", f"{column}{row}", each, ""] for column, each in zip("ABC", values))
+    with export() as write_row:
+        write_row("Ledger", 1, "Entry", "Kind", "Amount")
+        for row in range(2, LAST + 2):
+            write_row("Ledger", row, f"entry {row}", "Cost", 1)
         for sheet in range(sheets):
-            out.writerows([f"Sheet {sheet}", *cell] for cell in
-                          [("A1", "Cost", ""), ("B1", "Found", ""), ("A2", key, ""), ("B2", value, f"={search}")])
+            write_row(f"Sheet {sheet}", 1, "Cost", "Found")
+            write_row(f"Sheet {sheet}", 2, key, (value, f"={search}"))
 
-    command = [os.environ["PROGRAM"], "cells.csv", "--out", f"{name} {sheets}", "--places", "2"]
     before = resource.getrusage(resource.RUSAGE_CHILDREN).ru_utime
-    summary = subprocess.run(command, check=True, capture_output=True, text=True, timeout=120).stdout
-    assert summary.splitlines()[-1] == "0 fixed cells are listed in fixed-cells.csv.", summary
+    convert(timeout=120, folder=f"{name} {sheets}")
     return resource.getrusage(resource.RUSAGE_CHILDREN).ru_utime - before
 
 
