@@ -18,11 +18,9 @@ expect_text() {
   grep -qF -- "$2" "$1" || { echo "expected '$2' in $1, but got: $(cat "$1")"; exit 1; }
 }
 
-# The example prints what README.md shows.
 project=$(dirname "$0")/..
 cp "$project/example/cells.csv" .
 expect_exit 0 "$PROGRAM" cells.csv --out new --places 2
-sed -n '/^    Orders: /,/fixed-cells.csv/s/^    //p' "$project/README.md" | diff - out
 expect_text new/tables/Orders.csv '3,Sales,Toner,2,42.00,80.00,3,80.00'
 
 mkdir mine

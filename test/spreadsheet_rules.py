@@ -1,5 +1,5 @@
-"""A spreadsheet's values and arithmetic, written from NOTES.md. A value is None, a float, a bool or a
-str, and an error is raised."""
+"""A spreadsheet's values and arithmetic, written from README.md and NOTES.md. A value is None, a
+float, a bool or a str, and an error is raised."""
 import decimal
 import math
 import operator
