@@ -55,10 +55,11 @@ These are the ones that neither SPEC.md nor README.md gives.
 - An added cell with no field still makes a `+` or a `SUM` one of two terms. So where C has none, `B2+C2`
   is `SUM(B2:C2)` and `SUM(B2)`, but not `B2`. It's written as B's field alone, or with `+ 0` if some record
   has a value there that adding would change, such as the text "5", or a blank that's then looked up.
-- A cell's spelling also makes it an exception if, in any branch, it changes whether a lookup has a key
-  to miss with, or a condition that leads to a lookup or a sum. In a column that's itself a key, so does
-  being the only spelling that gives the exported value to the last digit. Such a cell still counts toward
-  the majority and the choice of spelling, and the rules on ranges and patterns still apply to it.
+- A cell's spelling makes it an exception in any branch, taken or not, where it changes the records that
+  are matched, whether a lookup has a key to miss with, or a condition that leads to a lookup or a sum.
+  In a column that's itself a key, so does being the only spelling that gives the exported value to the
+  last digit. Such a cell still counts toward the majority and the choice of spelling, and the rules on
+  ranges and patterns still apply to it.
 
 ### Lookups and sums
 - A link searches its whole table, even if the range stopped short, and the summary says so. It mustn't
